@@ -1,0 +1,28 @@
+test "text has every digit, and at least two places" {
+  expect Exact.of(0).text() == "0.00"
+  expect Exact.of(600).text() == "600.00"
+  expect Exact.of(-0.5).text() == "-0.50"
+  expect Exact.of(0.000000001).text() == "0.000000001"
+  expect Exact.of(9_000_000_000).times(Int.max_value()).text() == "83010348331692982263000000000.00"
+  expect Exact { units: big.Integer.from_int(-1) }.text() == "-0.{"0".repeat(46)}1"
+}
+
+test "text reads back as the same number" (number: Number) {
+  expect Number.read(Exact.of(number).text()) == number
+}
+
+test "the smallest excess is rounded up, and the smallest shortfall down" {
+  smallest = Exact { units: big.Integer.from_int(1) }
+  expect Exact.of(600).plus(smallest).rounded_up().text() == "600.01"
+  expect Exact.of(600).minus(smallest).rounded_down().text() == "599.99"
+  expect Exact.of(0).minus(smallest).rounded_down().text() == "-0.01"
+  expect Exact.of(0).minus(smallest).rounded_up().text() == "0.00"
+}
+
+test "rounding agrees with the standard library's" (number: Number) {
+  if number.round(2, :floor) is some(down) {
+    expect Exact.of(number).rounded_down() == Exact.of(down)
+  }
+
+  if number.round(2, :ceiling) is some(up) { expect Exact.of(number).rounded_up() == Exact.of(up) }
+}
