@@ -1,0 +1,152 @@
+// One panel's ratings, and what they become at the site's temperature extremes.
+import big
+import ./exact { Exact, Number }
+
+pub type Positive = Number where it > 0, "must be more than 0"
+pub type NotNegative = Number where it >= 0, "can't be negative"
+
+// A dropped minus sign would make a cold panel's voltage look lower than it is.
+pub type VoltageCoefficient = Number where it <= 0, "can't be positive: is its minus sign missing?"
+pub type Celsius = Number where it >= -273.15, "is below absolute zero"
+pub type SafetyFactor = Number where it >= 1, "must be at least 1"
+
+// A datasheet's ratings, which are for a panel at 25 °C.
+pub data Panel {
+  voc_volts: Positive,
+  vmp_volts: Positive,
+  isc_amps: Positive,
+  max_fuse_amps: Positive,
+  voc_percent_per_c: VoltageCoefficient,
+  vmp_percent_per_c: VoltageCoefficient,
+  isc_percent_per_c: NotNegative,
+} where vmp_volts <= voc_volts, "vmp_volts is above voc_volts"
+
+// The air's extremes, and how much hotter than the air a panel gets in the sun.
+pub data Site { lowest_c: Celsius, highest_c: Celsius, panel_heating_c: NotNegative }
+  where lowest_c <= highest_c, "lowest_c is above highest_c",
+    highest_c.units <= Int.max_value() - panel_heating_c.units, "the panels are too hot to add up"
+
+// `current` multiplies every current, and `equipment` multiplies it again to size equipment.
+pub data SafetyFactors { current: SafetyFactor, equipment: SafetyFactor }
+
+// One panel at its worst.
+pub type Figures {
+  pub readonly highest_volts: Exact,
+  pub readonly lowest_volts: Exact,
+  pub readonly amps: Exact,
+  pub readonly equipment_amps: Exact,
+}
+  claim @highest_volts.value() > 0 and @lowest_volts.value() > 0
+  claim @amps.value() > 0 and @equipment_amps.value() > 0
+
+const rated_c: Number = 25
+const one: Number = 1
+
+pub fn Site.hottest_panel_c(self) -> Number {
+  claim result.units == @highest_c.units + @panel_heating_c.units
+
+  @highest_c + @panel_heating_c
+}
+
+// rating × (100 + percent_per_c × (celsius - 25)) %, with 29 decimal places.
+pub spec fn rating_at(rating: Number, percent_per_c: Number, celsius: Number) -> Int {
+  rating.units
+    * (100 * 1_000_000_000 * 1_000_000_000 + percent_per_c.units * (celsius.units - 25_000_000_000))
+}
+
+// These three are in the units of an Exact.
+pub spec fn Panel.open_volts_at(self, celsius: Number) -> Int {
+  rating_at(@voc_volts, @voc_percent_per_c, celsius) * 1_000_000_000 * 1_000_000_000
+}
+
+pub spec fn Panel.working_volts_at(self, celsius: Number) -> Int {
+  rating_at(@vmp_volts, @vmp_percent_per_c, celsius) * 1_000_000_000 * 1_000_000_000
+}
+
+pub spec fn Panel.amps_at(self, celsius: Number, first: Number, second: Number) -> Int {
+  rating_at(@isc_amps, @isc_percent_per_c, celsius) * first.units * second.units
+}
+
+// Corrects a rating for temperature, and multiplies it by two factors.
+fn corrected(
+  rating: Number,
+  percent_per_c: Number,
+  celsius: Number,
+  first: Number = one,
+  second: Number = one,
+) -> Exact {
+  claim result.value() == rating_at(rating, percent_per_c, celsius) * first.units * second.units
+
+  degrees = big.Integer.from_int(celsius.units).sub_int(rated_c.units)
+  hundred = big.Integer.from_int(100).mul_int(one.units * one.units)
+  percent = hundred.add(degrees.mul_int(percent_per_c.units))
+  Exact { units: percent.mul_int(rating.units).mul_int(first.units).mul_int(second.units) }
+}
+
+// Returns none if a rating falls to zero or below, which takes a mistyped coefficient or
+// temperature.
+pub fn Panel.figures(self, site: Site, factors: SafetyFactors) -> Figures? {
+  spec hottest = site.hottest_panel_c()
+  claim (result is not none)
+    == (@open_volts_at(site.lowest_c) > 0
+      and @working_volts_at(hottest) > 0
+      and @amps_at(hottest, factors.current, 1) > 0
+      and @amps_at(hottest, factors.current, factors.equipment) > 0)
+  claim if result is some(figures) {
+    figures.highest_volts.value() == @open_volts_at(site.lowest_c)
+      and figures.lowest_volts.value() == @working_volts_at(hottest)
+      and figures.amps.value() == @amps_at(hottest, factors.current, 1)
+      and figures.equipment_amps.value() == @amps_at(hottest, factors.current, factors.equipment)
+  }
+
+  hot = site.hottest_panel_c()
+  highest_volts = corrected(@voc_volts, @voc_percent_per_c, site.lowest_c)
+  lowest_volts = corrected(@vmp_volts, @vmp_percent_per_c, hot)
+  amps = corrected(@isc_amps, @isc_percent_per_c, hot, factors.current)
+  equipment_amps = corrected(@isc_amps, @isc_percent_per_c, hot, factors.current, factors.equipment)
+  if not (highest_volts.is_positive() and lowest_volts.is_positive()) { return none }
+  if not (amps.is_positive() and equipment_amps.is_positive()) { return none }
+  Figures { highest_volts, lowest_volts, amps, equipment_amps }
+}
+
+// No weather between the extremes is worse than the figures say.
+pub proof fn voltages_are_the_worst_case(
+  panel: Panel,
+  site: Site,
+  factors: SafetyFactors,
+  celsius: Number,
+) {
+  require site.lowest_c <= celsius <= site.hottest_panel_c()
+
+  claim if panel.figures(site, factors) is some(figures) {
+    panel.open_volts_at(celsius) <= figures.highest_volts.value()
+      and panel.working_volts_at(celsius) >= figures.lowest_volts.value()
+  }
+}
+
+// The same for current, and a safety factor never makes a current smaller.
+pub proof fn currents_are_the_worst_case(
+  panel: Panel,
+  site: Site,
+  factors: SafetyFactors,
+  celsius: Number,
+) {
+  require celsius <= site.hottest_panel_c()
+
+  claim if panel.figures(site, factors) is some(figures) {
+    panel.amps_at(celsius, 1, 1) <= figures.amps.value() <= figures.equipment_amps.value()
+  }
+
+  spec hot_amps = rating_at(panel.isc_amps, panel.isc_percent_per_c, site.hottest_panel_c())
+  prove rating_at(panel.isc_amps, panel.isc_percent_per_c, celsius) <= hot_amps
+  factor_never_shrinks(hot_amps, factors.current)
+  factor_never_shrinks(hot_amps * factors.current.units, factors.equipment)
+}
+
+proof fn factor_never_shrinks(amount: Int, factor: SafetyFactor) {
+  claim if amount > 0 {
+    amount * factor.units >= amount * one.units
+  } else {
+    amount * factor.units <= 0
+  }
+}
