@@ -1,0 +1,71 @@
+// Choosing a fuse or a breaker from the office's standard sizes.
+import ./exact { Exact, Number, value_of }
+import ./panel { Positive }
+
+// The sizes may be in any order. `submitted_size` is the one that the installer means to fit.
+pub data Equipment { sizes: List<Positive>, largest_allowed: Number?, submitted_size: Number? }
+
+// Why a size can't be used, whatever the current is.
+pub type Objection = not_standard | too_large
+
+pub spec fn Equipment.permits(self, size: Number) -> Bool {
+  @sizes.any(standard => standard == size)
+    and not (@largest_allowed is some(largest) and size > largest)
+}
+
+pub spec fn Equipment.suits(self, size: Number, needed: Int) -> Bool {
+  @permits(size) and needed <= value_of(size)
+}
+
+// The installer's size suits the current, or if they named none, some standard size does.
+pub spec fn Equipment.can_carry(self, needed: Int) -> Bool {
+  if @submitted_size is some(size) {
+    @suits(size, needed)
+  } else {
+    @sizes.any(size => @suits(size, needed))
+  }
+}
+
+fn Equipment.is_too_large(self, size: Number) -> Bool {
+  @largest_allowed is some(largest) and size > largest
+}
+
+pub fn Equipment.objection_to(self, size: Number) -> Objection? {
+  claim (result is none) == @permits(size)
+
+  if @is_too_large(size) { return :too_large }
+  if @sizes.any(standard => standard == size) { none } else { :not_standard }
+}
+
+pub fn Equipment.smallest_suitable(self, needed: Exact) -> Number? {
+  claim (result is not none) == @sizes.any(size => @suits(size, needed.value()))
+  claim if result is some(chosen) { @suits(chosen, needed.value()) }
+  claim if result is some(chosen) {
+    every size in @sizes {
+      if @suits(size, needed.value()) { chosen <= size }
+    }
+  }
+
+  var smallest: Number? = none
+  for size in @sizes {
+    if @is_too_large(size) or not needed.is_at_most(Exact.of(size)) { continue }
+    smallest = min(smallest else size, size)
+  }
+
+  smallest
+}
+
+// The size that the current is measured against. It's the installer's, which may be too small, or
+// else the smallest that suits. It's none if theirs isn't permitted, or if nothing suits.
+pub fn Equipment.size_in_use(self, needed: Exact) -> Number? {
+  claim if result is some(size) { @permits(size) }
+  claim (result is some(size) and needed.value() <= value_of(size)) == @can_carry(needed.value())
+  claim if @submitted_size is some(size) {
+    result == if @permits(size) { some(size) } else { none }
+  } else {
+    result == @smallest_suitable(needed)
+  }
+
+  submitted = @submitted_size else return @smallest_suitable(needed)
+  if @objection_to(submitted) is none { submitted } else { none }
+}

@@ -1,0 +1,21 @@
+const fuses = Equipment { sizes: [25, 15, 20, 15], largest_allowed: 20, submitted_size: none }
+
+test "the smallest size that carries the current is chosen, from an unsorted list" {
+  expect fuses.size_in_use(Exact.of(1)) == 15
+  expect fuses.size_in_use(Exact.of(15)) == 15
+  expect fuses.size_in_use(Exact.of(15.000000001)) == 20
+}
+
+test "no size is chosen above the largest allowed, or from an empty list" {
+  expect fuses.size_in_use(Exact.of(20.001)) is none
+  expect Equipment { ..fuses, largest_allowed: none }.size_in_use(Exact.of(20.001)) == 25
+  expect Equipment { ..fuses, sizes: [] }.size_in_use(Exact.of(1)) is none
+}
+
+test "a submitted size is used even if it's too small, but not if it isn't permitted" {
+  expect Equipment { ..fuses, submitted_size: 15 }.size_in_use(Exact.of(16)) == 15
+  expect Equipment { ..fuses, submitted_size: 17 }.size_in_use(Exact.of(16)) is none
+  expect Equipment { ..fuses, submitted_size: 25 }.size_in_use(Exact.of(16)) is none
+  expect fuses.objection_to(17) == :not_standard
+  expect fuses.objection_to(25) == :too_large
+}
