@@ -59,6 +59,7 @@ pub fn Exact.is_positive(self) -> Bool {
 // Rounds to hundredths, toward minus infinity.
 pub fn Exact.rounded_down(self) -> Exact {
   claim result.value() <= @value() < result.value() + value_of(0.01)
+  claim (result.value() >= 0) == (@value() >= 0)
 
   division = @units.div_rem_floor(Exact.of(0.01).units) else panic("a hundredth isn't zero")
   Exact { units: @units.sub(division.remainder) }

@@ -1,0 +1,97 @@
+// One line of the worksheet: a value against its limit, and how that's rounded for printing.
+import ./equipment { Equipment }
+import ./exact { Exact, Number, value_of }
+
+pub type Limit = at_most(Number) | at_least(Number) | carried_by(Equipment)
+
+// `submitted` is the installer's figure for the same value.
+pub data Check { value: Exact, limit: Limit, submitted: Number? }
+
+// What's wrong with a submitted figure.
+pub type Flag =
+  | hides_failure  // It passes, and the true value fails.
+  | false_alarm    // It fails, and the true value passes.
+  | too_favorable  // It looks safer than the true value, but has the same result.
+
+pub spec fn Limit.is_met_by(self, value: Int) -> Bool {
+  match self {
+    :at_most(highest) => value <= value_of(highest)
+    :at_least(lowest) => value >= value_of(lowest)
+    :carried_by(equipment) => equipment.can_carry(value)
+  }
+}
+
+// How far `value` is on the safe side of `bound`.
+pub spec fn Limit.room(self, value: Int, bound: Int) -> Int {
+  if self is :at_least(_) { value - bound } else { bound - value }
+}
+
+fn Limit.distance(self, value: Exact, bound: Exact) -> Exact {
+  if self is :at_least(_) { value.minus(bound) } else { bound.minus(value) }
+}
+
+// The number that a value is compared with. It's none if there's no equipment that could be used.
+pub fn Limit.bound(self, value: Exact) -> Number? {
+  claim if self is :at_most(number) | :at_least(number) { result == number }
+  claim if self is :carried_by(equipment) { result == equipment.size_in_use(value) }
+
+  match self {
+    :at_most(number) | :at_least(number) => number
+    :carried_by(equipment) => equipment.size_in_use(value)
+  }
+}
+
+fn Limit.margin(self, value: Exact) -> Exact? { @distance(value, Exact.of(try @bound(value))) }
+
+fn Limit.allows(self, value: Exact) -> Bool {
+  claim result == @is_met_by(value.value())
+
+  @margin(value) is some(margin) and Exact.of(0).is_at_most(margin)
+}
+
+pub fn Check.passes(self) -> Bool {
+  claim result == @limit.is_met_by(@value.value())
+
+  @limit.allows(@value)
+}
+
+pub fn Check.printed_value(self) -> Exact {
+  // It's on the worse side of the true value, by less than a hundredth.
+  claim 0 <= @limit.room(@value.value(), result.value()) < value_of(0.01)
+
+  if @limit is :at_least(_) { @value.rounded_down() } else { @value.rounded_up() }
+}
+
+pub fn Check.printed_margin(self) -> Exact? {
+  claim (result is none) == (@limit.bound(@value) is none)
+
+  // It's never larger than the true margin, and is less than a hundredth short of it.
+  claim if result is some(margin) and @limit.bound(@value) is some(bound) {
+    margin.value() <= @limit.room(@value.value(), value_of(bound)) < margin.value() + value_of(0.01)
+  }
+
+  // Nobody sees a failure with room to spare, or a pass with a negative margin.
+  claim (result is some(margin) and margin.value() >= 0) == @limit.is_met_by(@value.value())
+
+  (try @limit.margin(@value)).rounded_down()
+}
+
+pub fn Check.flag(self) -> Flag? {
+  spec passes = @limit.is_met_by(@value.value())
+  claim (result == :hides_failure)
+    == (@submitted is some(figure) and @limit.is_met_by(value_of(figure)) and not passes)
+  claim (result == :false_alarm)
+    == (@submitted is some(figure) and not @limit.is_met_by(value_of(figure)) and passes)
+
+  // No figure that looks safer than the truth goes without some flag.
+  claim if @submitted is some(figure) and @limit.room(value_of(figure), @value.value()) > 0 {
+    result is not none
+  }
+
+  submitted = Exact.of(try @submitted)
+  match (@limit.allows(submitted), @passes()) {
+    (true, false) => :hides_failure
+    (false, true) => :false_alarm
+    else => if @limit.distance(submitted, @value).is_positive() { :too_favorable } else { none }
+  }
+}
