@@ -31,6 +31,7 @@ pub data SafetyFactors { current: SafetyFactor, equipment: SafetyFactor }
 
 // One panel at its worst.
 pub type Figures {
+  pub readonly panel: Panel,
   pub readonly highest_volts: Exact,
   pub readonly lowest_volts: Exact,
   pub readonly amps: Exact,
@@ -93,7 +94,8 @@ pub fn Panel.figures(self, site: Site, factors: SafetyFactors) -> Figures? {
       and @amps_at(hottest, factors.current, 1) > 0
       and @amps_at(hottest, factors.current, factors.equipment) > 0)
   claim if result is some(figures) {
-    figures.highest_volts.value() == @open_volts_at(site.lowest_c)
+    figures.panel == self
+      and figures.highest_volts.value() == @open_volts_at(site.lowest_c)
       and figures.lowest_volts.value() == @working_volts_at(hottest)
       and figures.amps.value() == @amps_at(hottest, factors.current, 1)
       and figures.equipment_amps.value() == @amps_at(hottest, factors.current, factors.equipment)
@@ -106,7 +108,7 @@ pub fn Panel.figures(self, site: Site, factors: SafetyFactors) -> Figures? {
   equipment_amps = corrected(@isc_amps, @isc_percent_per_c, hot, factors.current, factors.equipment)
   if not (highest_volts.is_positive() and lowest_volts.is_positive()) { return none }
   if not (amps.is_positive() and equipment_amps.is_positive()) { return none }
-  Figures { highest_volts, lowest_volts, amps, equipment_amps }
+  Figures { panel: self, highest_volts, lowest_volts, amps, equipment_amps }
 }
 
 // No weather between the extremes is worse than the figures say.

@@ -1,5 +1,6 @@
 // Values that several modules' tests start from.
-import ./panel { Panel, SafetyFactors, Site }
+import ./panel { Panel, Positive, SafetyFactors, Site }
+import ./wiring { Count, Run }
 
 pub const typical_panel = Panel {
   voc_volts: 49.5,
@@ -13,3 +14,25 @@ pub const typical_panel = Panel {
 
 pub const typical_site = Site { lowest_c: -12, highest_c: 38, panel_heating_c: 30 }
 pub const typical_factors = SafetyFactors { current: 1.25, equipment: 1.25 }
+
+// Panels whose ratings don't change with temperature, so that sums are easy to do by hand.
+pub fn steady_run(
+  count: Count,
+  voc_volts: Positive,
+  vmp_volts: Positive,
+  isc_amps: Positive = 10,
+  max_fuse_amps: Positive = 20,
+) -> Run {
+  panel = Panel {
+    voc_volts,
+    vmp_volts,
+    isc_amps,
+    max_fuse_amps,
+    voc_percent_per_c: 0,
+    vmp_percent_per_c: 0,
+    isc_percent_per_c: 0,
+  }
+
+  figures = panel.figures(typical_site, typical_factors) else panic("its ratings are positive")
+  Run { model: "steady", figures, count }
+}

@@ -1,0 +1,98 @@
+// Voltages add along a chain of panels, and currents add across a group's parallel chains.
+import ./exact { Exact, Number }
+import ./panel { Figures, SafetyFactors, Site }
+
+pub type Count = Int where it >= 1, "must be at least 1"
+
+// The panels of one model in a chain.
+pub data Run { model: Text, figures: Figures, count: Count }
+
+// `copies` is how many chains like this one the group has.
+pub data Chain { runs: List<Run>, copies: Count } where runs.size > 0
+
+// What's measured at the two ends of a chain.
+pub type Voltage = highest | lowest
+
+// The current that's compared with the office's limit, and the one that equipment has to carry.
+pub type Current = design | equipment
+
+pub fn Run.volts_each(self, voltage: Voltage) -> Exact {
+  match voltage {
+    :highest => @figures.highest_volts
+    :lowest => @figures.lowest_volts
+  }
+}
+
+pub fn Run.amps(self, current: Current) -> Exact {
+  match current {
+    :design => @figures.amps
+    :equipment => @figures.equipment_amps
+  }
+}
+
+pub spec fn series_volts(runs: [Run], voltage: Voltage) -> Int {
+  runs.sum(run => run.count * run.volts_each(voltage).value())
+}
+
+pub fn Chain.volts(self, voltage: Voltage) -> Exact {
+  claim result.value() == series_volts(@runs, voltage)
+
+  var total = Exact.of(0)
+  for at, run in @runs {
+    invariant total.value() == series_volts(@runs[..at], voltage)
+
+    total = total.plus(run.volts_each(voltage).times(run.count))
+  }
+
+  total
+}
+
+// A weaker panel can be bypassed, so the cautious current is that of the strongest.
+pub fn Chain.amps(self, current: Current) -> Exact {
+  claim every run in @runs { run.amps(current).value() <= result.value() }
+  claim any run in @runs { run.amps(current).value() == result.value() }
+
+  var highest = @runs[0].amps(current)
+  for run in @runs {
+    if highest.is_at_most(run.amps(current)) { highest = run.amps(current) }
+  }
+
+  highest
+}
+
+// The fuse has to protect every panel in the chain.
+pub fn Chain.largest_fuse(self) -> Number {
+  claim every run in @runs { result <= run.figures.panel.max_fuse_amps }
+  claim any run in @runs { result == run.figures.panel.max_fuse_amps }
+
+  @runs.map(run => run.figures.panel.max_fuse_amps).min() else panic("a chain has panels")
+}
+
+pub fn parallel_amps(chains: [Chain], current: Current) -> Exact {
+  claim result.value() == chains.sum(chain => chain.copies * chain.amps(current).value())
+
+  var total = Exact.of(0)
+  for chain in chains { total = total.plus(chain.amps(current).times(chain.copies)) }
+  total
+}
+
+// No weather between the extremes takes a chain outside the voltages that are checked.
+pub proof fn chain_voltages_are_the_worst_case(
+  runs: [Run],
+  site: Site,
+  factors: SafetyFactors,
+  celsius: Number,
+) {
+  require site.lowest_c <= celsius <= site.hottest_panel_c()
+  require every run in runs { run.figures.panel.figures(site, factors) == run.figures }
+
+  claim runs.sum(run => run.count * run.figures.panel.open_volts_at(celsius))
+    <= series_volts(runs, :highest)
+  claim runs.sum(run => run.count * run.figures.panel.working_volts_at(celsius))
+    >= series_volts(runs, :lowest)
+
+  if runs.last() is some(last) {
+    chain_voltages_are_the_worst_case(runs[..runs.size - 1], site, factors, celsius)
+    panel.voltages_are_the_worst_case(last.figures.panel, site, factors, celsius)
+  }
+}
