@@ -56,6 +56,15 @@ pub fn Exact.is_positive(self) -> Bool {
   @units.sign() > 0
 }
 
+// How many whole steps fit in this number. It's negative if the number is.
+pub fn Exact.whole_steps(self, step: Exact) -> big.Integer {
+  proved require step.value() > 0
+  claim result.value() * step.value() <= @value() < (result.value() + 1) * step.value()
+
+  division = @units.div_rem_floor(step.units) else panic("a step isn't zero")
+  division.quotient
+}
+
 // Rounds to hundredths, toward minus infinity.
 pub fn Exact.rounded_down(self) -> Exact {
   claim result.value() <= @value() < result.value() + value_of(0.01)
