@@ -1,6 +1,7 @@
 // Values that several modules' tests start from.
 import ./panel { Panel, Positive, SafetyFactors, Site }
 import ./wiring { Count, Run }
+import ./worksheet { Office }
 
 pub const typical_panel = Panel {
   voc_volts: 49.5,
@@ -14,6 +15,15 @@ pub const typical_panel = Panel {
 
 pub const typical_site = Site { lowest_c: -12, highest_c: 38, panel_heating_c: 30 }
 pub const typical_factors = SafetyFactors { current: 1.25, equipment: 1.25 }
+
+pub const typical_office = Office {
+  max_volts: 600,
+  min_volts: 200,
+  max_amps: 40,
+  safety_factors: typical_factors,
+  fuse_sizes: [15, 20, 25],
+  breaker_sizes: [20, 30, 40, 60],
+}
 
 // Panels whose ratings don't change with temperature, so that sums are easy to do by hand.
 pub fn steady_run(

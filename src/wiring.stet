@@ -1,14 +1,31 @@
 // Voltages add along a chain of panels, and currents add across a group's parallel chains.
 import ./exact { Exact, Number }
-import ./panel { Figures, SafetyFactors, Site }
+import ./panel { Figures, Positive, SafetyFactors, Site }
 
 pub type Count = Int where it >= 1, "must be at least 1"
 
 // The panels of one model in a chain.
 pub data Run { model: Text, figures: Figures, count: Count }
 
+// What the installer's worksheet says. Any of it may be left out.
+pub data SubmittedChain {
+  highest_volts: Positive? = none,
+  lowest_volts: Positive? = none,
+  fuse_needed_amps: Positive? = none,
+  fuse_size: Positive? = none,
+}
+
+pub data SubmittedGroup {
+  amps: Positive? = none,
+  breaker_needed_amps: Positive? = none,
+  breaker_size: Positive? = none,
+}
+
 // `copies` is how many chains like this one the group has.
-pub data Chain { runs: List<Run>, copies: Count } where runs.size > 0
+pub data Chain { runs: List<Run>, copies: Count, submitted: SubmittedChain = SubmittedChain {} }
+  where runs.size > 0
+
+pub data Group { name: Text, chains: List<Chain>, submitted: SubmittedGroup = SubmittedGroup {} }
 
 // What's measured at the two ends of a chain.
 pub type Voltage = highest | lowest

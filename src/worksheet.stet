@@ -1,0 +1,133 @@
+// Which checks a design has to pass, and whether it does.
+import ./checks { Check }
+import ./equipment { Equipment }
+import ./exact { value_of }
+import ./lengths { Counts }
+import ./panel { Figures, NotNegative, Positive, SafetyFactors, Site }
+import ./wiring { Chain, Current, Group, parallel_amps, series_volts }
+
+// The voltage limits apply to each chain, and the current limit to each group.
+pub data Office {
+  max_volts: Positive,
+  min_volts: NotNegative,
+  max_amps: Positive,
+  safety_factors: SafetyFactors,
+  fuse_sizes: List<Positive>,
+  breaker_sizes: List<Positive>,
+} where min_volts <= max_volts, "min_volts is above max_volts"
+
+pub data Design {
+  title: Text,
+  site: Site,
+  office: Office,
+  models: Map<Text, Figures>,
+  groups: List<Group>,
+}
+
+// `counts` has an entry for each of the chain's runs.
+pub data ChainSheet {
+  highest_volts: Check,
+  lowest_volts: Check,
+  fuse: Check,
+  counts: List<Counts?>,
+}
+
+// `chains` is in the order of the group's.
+pub data GroupSheet { chains: List<ChainSheet>, current: Check, breaker: Check }
+
+pub data Worksheet { groups: List<GroupSheet> }
+
+spec fn is_sound_chain(chain: Chain, office: Office) -> Bool {
+  fuses = Equipment {
+    sizes: office.fuse_sizes,
+    largest_allowed: chain.largest_fuse(),
+    submitted_size: chain.submitted.fuse_size,
+  }
+
+  series_volts(chain.runs, :highest) <= value_of(office.max_volts)
+    and series_volts(chain.runs, :lowest) >= value_of(office.min_volts)
+    and fuses.can_carry(chain.amps(:equipment).value())
+}
+
+spec fn is_sound_group(group: Group, office: Office) -> Bool {
+  breakers = Equipment {
+    sizes: office.breaker_sizes,
+    largest_allowed: none,
+    submitted_size: group.submitted.breaker_size,
+  }
+
+  group.chains.all(chain => is_sound_chain(chain, office))
+    and parallel_amps(group.chains, :design).value() <= value_of(office.max_amps)
+    and breakers.can_carry(parallel_amps(group.chains, :equipment).value())
+}
+
+pub fn ChainSheet.passes(self) -> Bool {
+  @highest_volts.passes() and @lowest_volts.passes() and @fuse.passes()
+}
+
+pub fn GroupSheet.passes(self) -> Bool {
+  @chains.all(chain => chain.passes()) and @current.passes() and @breaker.passes()
+}
+
+pub fn Worksheet.passes(self) -> Bool { @groups.all(group => group.passes()) }
+
+fn check_chain(chain: Chain, office: Office) -> ChainSheet {
+  claim result.passes() == is_sound_chain(chain, office)
+
+  submitted = chain.submitted
+  fuses = Equipment {
+    sizes: office.fuse_sizes,
+    largest_allowed: chain.largest_fuse(),
+    submitted_size: submitted.fuse_size,
+  }
+
+  ChainSheet {
+    highest_volts: Check {
+      value: chain.volts(:highest),
+      limit: :at_most(office.max_volts),
+      submitted: submitted.highest_volts,
+    },
+    lowest_volts: Check {
+      value: chain.volts(:lowest),
+      limit: :at_least(office.min_volts),
+      submitted: submitted.lowest_volts,
+    },
+    fuse: Check {
+      value: chain.amps(:equipment),
+      limit: :carried_by(fuses),
+      submitted: submitted.fuse_needed_amps,
+    },
+    counts: lengths.passing_counts(chain, office.min_volts, office.max_volts),
+  }
+}
+
+fn check_group(group: Group, office: Office) -> GroupSheet {
+  claim result.passes() == is_sound_group(group, office)
+
+  submitted = group.submitted
+  breakers = Equipment {
+    sizes: office.breaker_sizes,
+    largest_allowed: none,
+    submitted_size: submitted.breaker_size,
+  }
+
+  GroupSheet {
+    chains: group.chains.map(chain => check_chain(chain, office)),
+    current: Check {
+      value: parallel_amps(group.chains, :design),
+      limit: :at_most(office.max_amps),
+      submitted: submitted.amps,
+    },
+    breaker: Check {
+      value: parallel_amps(group.chains, :equipment),
+      limit: :carried_by(breakers),
+      submitted: submitted.breaker_needed_amps,
+    },
+  }
+}
+
+pub fn Design.worksheet(self) -> Worksheet {
+  claim result.passes() == @groups.all(group => is_sound_group(group, @office))
+
+  Worksheet { groups: @groups.map(group => check_group(group, @office)) }
+}
