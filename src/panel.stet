@@ -1,5 +1,6 @@
 // One panel's ratings, and what they become at the site's temperature extremes.
 import big
+import json { Json }
 import ./exact { Exact, Number }
 
 pub type Positive = Number where it > 0, "must be more than 0"
@@ -11,7 +12,7 @@ pub type Celsius = Number where it >= -273.15, "is below absolute zero"
 pub type SafetyFactor = Number where it >= 1, "must be at least 1"
 
 // A datasheet's ratings, which are for a panel at 25 °C.
-pub data Panel {
+pub data Panel is Json {
   voc_volts: Positive,
   vmp_volts: Positive,
   isc_amps: Positive,
@@ -22,12 +23,12 @@ pub data Panel {
 } where vmp_volts <= voc_volts, "vmp_volts is above voc_volts"
 
 // The air's extremes, and how much hotter than the air a panel gets in the sun.
-pub data Site { lowest_c: Celsius, highest_c: Celsius, panel_heating_c: NotNegative }
+pub data Site is Json { lowest_c: Celsius, highest_c: Celsius, panel_heating_c: NotNegative }
   where lowest_c <= highest_c, "lowest_c is above highest_c",
     highest_c.units <= Int.max_value() - panel_heating_c.units, "the panels are too hot to add up"
 
 // `current` multiplies every current, and `equipment` multiplies it again to size equipment.
-pub data SafetyFactors { current: SafetyFactor, equipment: SafetyFactor }
+pub data SafetyFactors is Json { current: SafetyFactor, equipment: SafetyFactor }
 
 // One panel at its worst.
 pub type Figures {

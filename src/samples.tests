@@ -46,3 +46,16 @@ pub fn steady_run(
   figures = panel.figures(typical_site, typical_factors) else panic("its ratings are positive")
   Run { model: "steady", figures, count }
 }
+
+const example_bytes: [u8] = embed "../examples/alder-street.json"
+
+// The README's example, with each piece of text replaced by another.
+pub fn example(changes: [(Str, Str)] = []) -> Text {
+  var text = example_bytes.utf8_lossy()
+  for (before, after) in changes {
+    if not text.contains(before) { panic("the example doesn't have the text to replace") }
+    text = text.replace(before, after)
+  }
+
+  text
+}

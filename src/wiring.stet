@@ -1,4 +1,5 @@
 // Voltages add along a chain of panels, and currents add across a group's parallel chains.
+import json { Json }
 import ./exact { Exact, Number }
 import ./panel { Figures, Positive, SafetyFactors, Site }
 
@@ -8,14 +9,14 @@ pub type Count = Int where it >= 1, "must be at least 1"
 pub data Run { model: Text, figures: Figures, count: Count }
 
 // What the installer's worksheet says. Any of it may be left out.
-pub data SubmittedChain {
+pub data SubmittedChain is Json {
   highest_volts: Positive? = none,
   lowest_volts: Positive? = none,
   fuse_needed_amps: Positive? = none,
   fuse_size: Positive? = none,
 }
 
-pub data SubmittedGroup {
+pub data SubmittedGroup is Json {
   amps: Positive? = none,
   breaker_needed_amps: Positive? = none,
   breaker_size: Positive? = none,

@@ -1,4 +1,5 @@
 // Which checks a design has to pass, and whether it does.
+import json { Json }
 import ./checks { Check }
 import ./equipment { Equipment }
 import ./exact { value_of }
@@ -7,7 +8,7 @@ import ./panel { Figures, NotNegative, Positive, SafetyFactors, Site }
 import ./wiring { Chain, Current, Group, parallel_amps, series_volts }
 
 // The voltage limits apply to each chain, and the current limit to each group.
-pub data Office {
+pub data Office is Json {
   max_volts: Positive,
   min_volts: NotNegative,
   max_amps: Positive,

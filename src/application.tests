@@ -1,0 +1,69 @@
+import ./samples { example }
+
+fn mistake_in(source: [u8]) -> Text {
+  _ = read(source) catch e { return e.message }
+  "no mistake"
+}
+
+fn mistake_after(before: Str, after: Str) -> Text { mistake_in(example([(before, after)])) }
+
+test "the example is read" {
+  design = read(example())
+  chain = design.groups[0].chains[0]
+  expect design.title == "14 Alder Street"
+  expect (chain.runs[0].count, chain.copies) == (11, 2)
+  expect chain.runs[0].figures.highest_volts.text() == "54.5787"
+  expect chain.submitted.fuse_size == 20
+}
+
+test "an impossible panel is refused" {
+  panel = "panels.SR-400"
+  expect mistake_after("-0.27", "0.27")
+    == "line 18: {panel}.voc_percent_per_c: can't be positive: is its minus sign missing?"
+  expect mistake_after("0.05", "-0.05") == "line 20: {panel}.isc_percent_per_c: can't be negative"
+  expect mistake_after("41.2", "51.2") == "line 13: {panel}: vmp_volts is above voc_volts"
+  expect mistake_after("49.5", "0") == "line 14: {panel}.voc_volts: must be more than 0"
+  expect mistake_after("-0.35", "-35").starts_with(`panel "SR-400": a rating falls to 0 or below`)
+}
+
+test "a number that can't be held exactly is refused, and not rounded" {
+  expect mistake_after("49.5", "49.5000000001").ends_with("at most 9 digits after the point")
+  expect mistake_after("49.5", "1e30").ends_with("is out of range")
+}
+
+test "an impossible site or office is refused" {
+  expect mistake_after("-13", "39") == "line 3: site: lowest_c is above highest_c"
+  expect mistake_after("-13", "-300") == "line 3: site.lowest_c: is below absolute zero"
+  expect mistake_after(": 38", ": 9223372036") == "line 3: site: the panels are too hot to add up"
+  expect mistake_after(": 200", ": 601") == "line 4: office: min_volts is above max_volts"
+  expect mistake_after("1.25", "0.8") == "line 8: office.safety_factors.current: must be at least 1"
+  expect mistake_after("[10,", "[-10,") == "line 9: office.fuse_sizes[0]: must be more than 0"
+}
+
+test "a chain needs whole panels of known models" {
+  panels = "line 28: groups[0].chains[0].panels"
+  expect mistake_after(": 11 ", ": 0 ") == "{panels}.SR-400: must be at least 1"
+  expect mistake_after(": 11 ", ": 1.5 ") == "{panels}.SR-400: must be a whole number"
+  expect mistake_after(`"SR-400": 11`, "") == "{panels}: can't be empty"
+  expect mistake_after(": 11 ", `: 11, "SR-400": 1`) == "{panels}.SR-400: appears twice"
+  expect mistake_after(`"SR-400": 11`, `"SR-40": 11`)
+    == `group "South roof", chain 1: "SR-40" isn't one of the panels`
+}
+
+test "an application with nothing to check is refused" {
+  (start, _) = example().cut_text(`"groups"`)
+  expect mistake_in(start + `"groups": []}`) == "line 23: groups: can't be empty"
+  expect mistake_in(start + `"groups": [{"name": "a", "chains": []}]}`)
+    == "line 23: groups[0].chains: can't be empty"
+}
+
+test "a misspelled or missing name is refused" {
+  expect mistake_after("copies", "copys").starts_with("groups[0].chains[0].copys: line 29")
+  expect mistake_after(`, "panel_heating_c": 30`, "") == "line 3: site.panel_heating_c: is needed"
+}
+
+test "a file that isn't JSON is refused" {
+  expect mistake_after("[10,", "[10") == "must be JSON, but has a syntax error at line 9, column 23"
+  expect mistake_in("") == "line 1: must be JSON, but is empty"
+  expect mistake_in([0xff]) == "the file isn't UTF-8 text"
+}
