@@ -19,4 +19,11 @@ Group South roof
   Group current               29.11275   29.12 A   max 40 A   10.88 A  PASS      29.12 A
   Group breaker             36.3909375   36.40 A  size 40 A    3.60 A  PASS            -
 
-Result: FAIL
+  FAIL: Chain 1 highest voltage: 600.37 V is over the limit of 600 V.
+  HIDES A FAILURE: Chain 1 highest voltage: the submitted 599.5 V would pass, but the true value fails. It should read 600.37 V.
+  Note: Chain 1 lowest voltage: the submitted 385 V looks safer than the true value. It should read 384.99 V.
+
+  Chain lengths that pass the voltage limits
+    Chain 1, SR-400: 6 to 10
+
+Result: FAIL (1 submitted figure hides a failure)

@@ -2,7 +2,9 @@
 import printf
 import unicode
 import ./checks { Check }
+import ./equipment { Equipment }
 import ./exact { Number }
+import ./lengths { Counts }
 import ./panel { Figures }
 import ./wiring { Chain, Group }
 import ./worksheet { Design, GroupSheet, Worksheet }
@@ -14,7 +16,7 @@ pub fn render(design: Design, sheet: Worksheet) -> Text {
   var sections: List<Text> = [heading(design)]
   for model, figures in design.models { sections.push(panel_section(design, model, figures)) }
   for index, group in design.groups { sections.push(group_section(group, sheet.groups[index])) }
-  sections.push("Result: {verdict(sheet.passes())}\n")
+  sections.push(conclusion(sheet))
   sections.join("\n")
 }
 
@@ -27,6 +29,17 @@ fn heading(design: Design) -> Text {
     Panels run from {plain(site.lowest_c)} °C to {plain(site.hottest_panel_c())} °C ({plain(site.highest_c)} °C air + {plain(site.panel_heating_c)} °C in the sun).
 
     """
+}
+
+fn conclusion(sheet: Worksheet) -> Text {
+  hidden =
+    sheet.groups.sum(group => rows_of(group).count(row => row.check.flag() == :hides_failure))
+  var text = "Result: {verdict(sheet.passes())}"
+  if hidden > 0 {
+    text.add(" ({hidden.with_noun("submitted figure hides", "submitted figures hide")} a failure)")
+  }
+
+  text + "\n"
 }
 
 fn panel_section(design: Design, model: Str, figures: Figures) -> Text {
@@ -56,7 +69,11 @@ fn correction(percent_per_c: Number, celsius: Number) -> Text {
 fn group_section(group: Group, sheet: GroupSheet) -> Text {
   var text = "Group {printable(group.name)}\n"
   for index, chain in group.chains { text.add("  Chain {index + 1}: {describe(chain)}\n") }
-  text + "\n" + table_of(rows_of(sheet))
+  rows = rows_of(sheet)
+  text.add("\n" + table_of(rows))
+  findings = rows.flat_map(row => row.findings())
+  if not findings.is_empty() { text.add("\n" + indented(findings)) }
+  text + "\n" + passing_lengths(group, sheet)
 }
 
 fn describe(chain: Chain) -> Text {
@@ -83,17 +100,18 @@ fn table_of(rows: [Row]) -> Text {
     ["Check", "Unrounded", "Rounded", "Limit", "Margin", "Result", "Submitted"],
   ]
   for row in rows { cells.push(row.cells()) }
-  unicode.format_table(cells, [:left, :right, :right, :right, :right, :left, :right])
-    .lines()
-    .map(line => "  {line}\n")
-    .join("")
+  indented(
+    unicode.format_table(cells, [:left, :right, :right, :right, :right, :left, :right])
+      .lines()
+      .map(line => "{line}")
+  )
 }
 
 fn Row.cells(self) -> List<Text> {
   [
     @label,
     @check.value.text(),
-    @amount(@check.printed_value().text()),
+    @rounded(),
     @limit(),
     if @check.printed_margin() is some(margin) { @amount(margin.text()) } else { "-" },
     verdict(@check.passes()),
@@ -111,6 +129,76 @@ fn Row.limit(self) -> Text {
 
   "{kind} {@amount(plain(bound))}"
 }
+
+fn Row.findings(self) -> List<Text> {
+  var findings = List<Text>()
+  if not @check.passes() { findings.push("FAIL: {@label}: {@failure()}.") }
+  if @check.submitted is some(figure) and @check.flag() is some(flag) {
+    (tag, problem) = match flag {
+      :hides_failure => ("HIDES A FAILURE", "would pass, but the true value fails")
+      :false_alarm => ("Note", "would fail, but the true value passes")
+      :too_favorable => ("Note", "looks safer than the true value")
+    }
+
+    submitted = "the submitted {@amount(plain(figure))}"
+    findings.push("{tag}: {@label}: {submitted} {problem}. It should read {@rounded()}.")
+  }
+
+  findings
+}
+
+fn Row.failure(self) -> Text {
+  match @check.limit {
+    :at_most(highest) => "{@rounded()} is over the limit of {@amount(plain(highest))}"
+    :at_least(lowest) => "{@rounded()} is under the minimum of {@amount(plain(lowest))}"
+    :carried_by(equipment) => @equipment_failure(equipment)
+  }
+}
+
+fn Row.equipment_failure(self, equipment: Equipment) -> Text {
+  advice = if equipment.smallest_suitable(@check.value) is some(size) {
+    "the smallest suitable size is {@amount(plain(size))}"
+  } else if equipment.largest_allowed is some(largest) {
+    "no supplied size carries {@rounded()} within the panels' largest fuse of {@amount(plain(largest))}"
+  } else {
+    "no supplied size carries {@rounded()}"
+  }
+
+  submitted = equipment.submitted_size else return advice
+  problem = match equipment.objection_to(submitted) {
+    some(:not_standard) => "isn't a supplied size"
+    some(:too_large) => "is larger than the panels allow"
+    none => "is too small"
+  }
+
+  "the submitted {@amount(plain(submitted))} {problem}, and {advice}"
+}
+
+fn passing_lengths(group: Group, sheet: GroupSheet) -> Text {
+  var lines: List<Text> = ["Chain lengths that pass the voltage limits"]
+  for index, chain in group.chains {
+    others = if chain.runs.size > 1 { " (with its other panels unchanged)" } else { "" }
+    for at, run in chain.runs {
+      counts = count_range(sheet.chains[index].counts[at])
+      lines.push("  Chain {index + 1}, {printable(run.model)}{others}: {counts}")
+    }
+  }
+
+  if not sheet.currents_pass() {
+    lines.push("  Length doesn't change current, so the current or equipment failure would remain.")
+  }
+
+  indented(lines)
+}
+
+fn count_range(counts: Counts?) -> Text {
+  Counts { fewest, most } = counts else return "none"
+  if fewest == most { "only {most}" } else { "{fewest} to {most}" }
+}
+
+fn Row.rounded(self) -> Text { @amount(@check.printed_value().text()) }
+
+fn indented(lines: [Text]) -> Text { lines.map(line => "  {line}\n").join("") }
 
 fn Row.amount(self, digits: Str) -> Text { "{digits} {@unit}" }
 

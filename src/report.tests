@@ -16,3 +16,46 @@ test "a name can't forge a line of the worksheet" {
   lines = lines_after([(each("14 Alder Street", "South roof", "SR-400"), `x\nResult: PASS\n`)])
   expect lines.count(line => line.starts_with("Result:")) == 1
 }
+
+fn fuse_failure(changes: [(Str, Str)]) -> Text {
+  prefix = "FAIL: Chain 1 fuse: "
+  lines_after(changes).filter_map(line => line.strip_prefix(prefix).map(rest => "{rest}")).join("")
+}
+
+test "each way that equipment fails is explained" {
+  submitted = `"fuse_size": 20`
+  advice = "and the smallest suitable size is 20 A."
+  expect fuse_failure([(submitted, `"fuse_size": 15`)])
+    == "the submitted 15 A is too small, {advice}"
+  expect fuse_failure([(submitted, `"fuse_size": 19`)])
+    == "the submitted 19 A isn't a supplied size, {advice}"
+  expect fuse_failure([(submitted, `"fuse_size": 25`)])
+    == "the submitted 25 A is larger than the panels allow, {advice}"
+  expect fuse_failure([(submitted, `"fuse_size": null`), ("15, 20,", "15,")])
+    == "no supplied size carries 18.20 A within the panels' largest fuse of 20 A."
+  expect lines_after([("30, 40, 50, 60", "30"), (`, "breaker_size": 40`, "")])
+    .has("FAIL: Group breaker: no supplied size carries 36.40 A.")
+}
+
+test "a low voltage is explained, and hidden failures are counted" {
+  lines = lines_after([(`"min_volts": 200`, `"min_volts": 385`)])
+  expect lines.has("FAIL: Chain 1 lowest voltage: 384.99 V is under the minimum of 385 V.")
+  expect lines.has("Chain 1, SR-400: none")
+  expect lines.last() == "Result: FAIL (2 submitted figures hide a failure)"
+}
+
+test "a submitted figure that fails doesn't fail a sound design" {
+  lines = lines_after([(": 11 ", ": 10 "), ("599.5", "601")])
+  expect lines.has(
+    "Note: Chain 1 highest voltage: the submitted 601 V would fail, but the true value passes. "
+      + "It should read 545.79 V."
+  )
+  expect lines.last() == "Result: PASS"
+}
+
+test "lengths aren't offered as a cure for too much current" {
+  warning = "Length doesn't change current, so the current or equipment failure would remain."
+  change = each((`"max_amps": 40`, `"max_amps": 29`), ("15, 20,", "15,"), ("30, 40,", "30,"))
+  expect lines_after([change]).has(warning)
+  expect not lines_after([]).has(warning)
+}

@@ -70,6 +70,11 @@ pub fn GroupSheet.passes(self) -> Bool {
   @chains.all(chain => chain.passes()) and @current.passes() and @breaker.passes()
 }
 
+// The checks that a chain's length has no effect on.
+pub fn GroupSheet.currents_pass(self) -> Bool {
+  @chains.all(chain => chain.fuse.passes()) and @current.passes() and @breaker.passes()
+}
+
 pub fn Worksheet.passes(self) -> Bool { @groups.all(group => group.passes()) }
 
 fn check_chain(chain: Chain, office: Office) -> ChainSheet {
