@@ -59,3 +59,12 @@ test "lengths aren't offered as a cure for too much current" {
   expect lines_after([change]).has(warning)
   expect not lines_after([]).has(warning)
 }
+
+// Changes one byte of the example, or cuts it short there.
+test "a damaged application is refused or checked, and never panics" (position: u16, byte: u8?) {
+  var source = example().into_bytes()
+  index = Int(position) % source.size
+  if byte is some(new_byte) { source[index] = new_byte } else { source.truncate(index) }
+  design = application.read(source) catch application.Mistake(_) { return }
+  expect render(design, design.worksheet()).contains("\nResult: ")
+}

@@ -1,0 +1,75 @@
+#!/usr/bin/env python3
+"""Runs the built program on a very large application and on the most extreme numbers.
+
+Python's exact fractions say what the answers should be.
+"""
+import json
+import os
+import subprocess
+from fractions import Fraction
+
+LARGEST = "9223372036.854775807"
+SMALLEST = "0.000000001"
+MOST_PANELS = 2**63 - 1
+
+
+def run(lowest_c, rating, drift, factor, chains):
+    """Returns the exit code and the worksheet's lines. Numbers are quoted to keep every digit."""
+    application = {
+        "site": {"lowest_c": lowest_c, "highest_c": "25", "panel_heating_c": "0"},
+        "office": {
+            "max_volts": LARGEST,
+            "min_volts": "0",
+            "max_amps": LARGEST,
+            "safety_factors": {"current": factor, "equipment": factor},
+            "fuse_sizes": list(range(1, 31)),
+            "breaker_sizes": [LARGEST],
+        },
+        "panels": {
+            "P": {
+                "voc_volts": rating,
+                "vmp_volts": rating,
+                "isc_amps": rating,
+                "max_fuse_amps": LARGEST,
+                "voc_percent_per_c": "-" + drift,
+                "vmp_percent_per_c": "-" + drift,
+                "isc_percent_per_c": drift,
+            }
+        },
+        "groups": [{"name": "roof", "chains": chains}],
+    }
+    with open("application.json", "w") as file:
+        json.dump(application, file)
+    done = subprocess.run([os.environ["PROGRAM"], "application.json"], capture_output=True)
+    assert done.stderr == b"", done.stderr
+    return done.returncode, [line.strip() for line in done.stdout.decode().splitlines()]
+
+
+def row(lines, label):
+    """Returns a row's unrounded value and its margin, which is None if it has none."""
+    [words] = [line[len(label) :].split() for line in lines if line.startswith(label + " ")]
+    return Fraction(words[0]), None if words[3] == "no" else Fraction(words[6])
+
+
+def cold_volts(rating, drift, celsius):
+    return Fraction(rating) * (1 - Fraction(drift) / 100 * (Fraction(celsius) - 25))
+
+
+# The largest numbers don't overflow.
+chain = {"panels": {"P": MOST_PANELS}, "copies": MOST_PANELS}
+code, lines = run("-273.15", LARGEST, LARGEST, LARGEST, [chain])
+volts = MOST_PANELS * cold_volts(LARGEST, LARGEST, "-273.15")
+value, margin = row(lines, "Chain 1 highest voltage")
+assert code == 1 and value == volts
+assert margin <= Fraction(LARGEST) - volts < margin + Fraction("0.01")
+assert row(lines, "Group breaker") == (MOST_PANELS * Fraction(LARGEST) ** 3, None)
+
+# The smallest numbers lose no digit.
+code, lines = run("24.999999999", SMALLEST, SMALLEST, "1.000000001", [{"panels": {"P": 1}}])
+volts = cold_volts(SMALLEST, SMALLEST, "24.999999999")
+assert code == 0 and row(lines, "Chain 1 highest voltage")[0] == volts
+assert f"Chain 1, P: 1 to {Fraction(LARGEST) // volts}" in lines
+
+# Far more chains than any roof has.
+code, lines = run("-10", "10.1", "0.3", "1.25", [{"panels": {"P": 12}}] * 20_000)
+assert code == 0 and row(lines, "Group current")[0] == 20_000 * Fraction("10.1") * Fraction("1.25")
