@@ -42,6 +42,9 @@ pub fn Run.volts_each(self, voltage: Voltage) -> Exact {
 }
 
 pub fn Run.amps(self, current: Current) -> Exact {
+  // Other claims call this, so they wouldn't notice if it picked the wrong figure.
+  claim result == if current is :design { @figures.amps } else { @figures.equipment_amps }
+
   match current {
     :design => @figures.amps
     :equipment => @figures.equipment_amps

@@ -79,6 +79,9 @@ pub fn Worksheet.passes(self) -> Bool { @groups.all(group => group.passes()) }
 
 fn check_chain(chain: Chain, office: Office) -> ChainSheet {
   claim result.passes() == is_sound_chain(chain, office)
+  claim result.highest_volts.submitted == chain.submitted.highest_volts
+    and result.lowest_volts.submitted == chain.submitted.lowest_volts
+    and result.fuse.submitted == chain.submitted.fuse_needed_amps
 
   submitted = chain.submitted
   fuses = Equipment {
@@ -109,6 +112,8 @@ fn check_chain(chain: Chain, office: Office) -> ChainSheet {
 
 fn check_group(group: Group, office: Office) -> GroupSheet {
   claim result.passes() == is_sound_group(group, office)
+  claim result.current.submitted == group.submitted.amps
+    and result.breaker.submitted == group.submitted.breaker_needed_amps
 
   submitted = group.submitted
   breakers = Equipment {
