@@ -24,3 +24,26 @@ SPEC.md is a short brief. These were decided without the owner.
 4. A submitted figure that would pass, where the true value fails, is always flagged.
 5. Every chain length that I'm offered passes the voltage limits, and none that passes is left out.
 6. A chain that passes stays within the voltage limits at every temperature between the extremes.
+
+## Other rules
+- Rounded values and margins have two decimal places. Limits and submitted figures are printed as
+  they were entered, so against a limit of 600.005 V, a value that prints as 600.01 V can pass.
+- A submitted figure gets a note if it looks safer than the true value by any amount, or if it would
+  fail where the true value passes. One that only errs toward caution gets none.
+- With no submitted size, a submitted `…_needed_amps` hides a failure only if some size would carry
+  it and none carries the true current. If the true current just needs a larger size, it gets a note.
+- A fuse or breaker row has no margin if nothing suits, or if the submitted size isn't a supplied
+  one or is above a panel's largest fuse.
+- In a chain of several models, lengths are listed for each model, with the others left as they are.
+- Lengths are listed by voltage alone. If a current, fuse or breaker check fails, the list says that
+  no change of length will cure it.
+- These are refused as mistakes, with no worksheet:
+  - an unknown or repeated name, or a chain's model that isn't among the panels
+  - no groups, a group with no chains or a chain with no panels. An empty list of sizes is accepted,
+    and fails
+  - a positive voltage coefficient, a negative current coefficient, or one that takes a rating to 0
+  - a rating, size, submitted figure or upper limit that isn't above 0, or a safety factor below 1
+  - a negative `min_volts` or `panel_heating_c`, or a temperature below absolute zero
+  - `vmp_volts` above `voc_volts`, `lowest_c` above `highest_c`, or `min_volts` above `max_volts`
+  - a number with more than 9 decimal places, or one beyond about 9 billion (counts go higher)
+- Control characters in a name are printed as U+FFFD.
