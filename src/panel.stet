@@ -142,7 +142,6 @@ pub proof fn currents_are_the_worst_case(
 
   spec hot_amps = rating_at(panel.isc_amps, panel.isc_percent_per_c, site.hottest_panel_c())
   prove rating_at(panel.isc_amps, panel.isc_percent_per_c, celsius) <= hot_amps
-  factor_never_shrinks(hot_amps, factors.current)
   factor_never_shrinks(hot_amps * factors.current.units, factors.equipment)
 }
 

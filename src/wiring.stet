@@ -59,11 +59,7 @@ pub fn Chain.volts(self, voltage: Voltage) -> Exact {
   claim result.value() == series_volts(@runs, voltage)
 
   var total = Exact.of(0)
-  for at, run in @runs {
-    invariant total.value() == series_volts(@runs[..at], voltage)
-
-    total = total.plus(run.volts_each(voltage).times(run.count))
-  }
+  for run in @runs { total = total.plus(run.volts_each(voltage).times(run.count)) }
 
   total
 }
