@@ -13,6 +13,10 @@ pub type Flag =
   | false_alarm    // It fails, and the true value passes.
   | too_favorable  // It looks safer than the true value, but has the same result.
 
+pub spec fn Check.compares(self, value: Int, limit: Limit, submitted: Number?) -> Bool {
+  @value.value() == value and @limit == limit and @submitted == submitted
+}
+
 pub spec fn Limit.is_met_by(self, value: Int) -> Bool {
   match self {
     :at_most(highest) => value <= value_of(highest)

@@ -35,6 +35,9 @@ pub type Voltage = highest | lowest
 pub type Current = design | equipment
 
 pub fn Run.volts_each(self, voltage: Voltage) -> Exact {
+  // Other claims call this, so they wouldn't notice if it picked the wrong figure.
+  claim result == if voltage is :highest { @figures.highest_volts } else { @figures.lowest_volts }
+
   match voltage {
     :highest => @figures.highest_volts
     :lowest => @figures.lowest_volts

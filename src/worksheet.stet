@@ -38,28 +38,60 @@ pub data GroupSheet { chains: List<ChainSheet>, current: Check, breaker: Check }
 
 pub data Worksheet { groups: List<GroupSheet> }
 
-spec fn is_sound_chain(chain: Chain, office: Office) -> Bool {
-  fuses = Equipment {
+spec fn fuses_for(chain: Chain, office: Office) -> Equipment {
+  Equipment {
     sizes: office.fuse_sizes,
     largest_allowed: chain.largest_fuse(),
     submitted_size: chain.submitted.fuse_size,
   }
-
-  series_volts(chain.runs, :highest) <= value_of(office.max_volts)
-    and series_volts(chain.runs, :lowest) >= value_of(office.min_volts)
-    and fuses.can_carry(chain.amps(:equipment).value())
 }
 
-spec fn is_sound_group(group: Group, office: Office) -> Bool {
-  breakers = Equipment {
+spec fn breakers_for(group: Group, office: Office) -> Equipment {
+  Equipment {
     sizes: office.breaker_sizes,
     largest_allowed: none,
     submitted_size: group.submitted.breaker_size,
   }
+}
 
+spec fn is_sound_chain(chain: Chain, office: Office) -> Bool {
+  series_volts(chain.runs, :highest) <= value_of(office.max_volts)
+    and series_volts(chain.runs, :lowest) >= value_of(office.min_volts)
+    and fuses_for(chain, office).can_carry(chain.amps(:equipment).value())
+}
+
+spec fn is_sound_group(group: Group, office: Office) -> Bool {
   group.chains.all(chain => is_sound_chain(chain, office))
     and parallel_amps(group.chains, :design).value() <= value_of(office.max_amps)
-    and breakers.can_carry(parallel_amps(group.chains, :equipment).value())
+    and breakers_for(group, office).can_carry(parallel_amps(group.chains, :equipment).value())
+}
+
+// Each row has this chain's true value, the office's limit and the installer's figure.
+pub spec fn ChainSheet.is_for(self, chain: Chain, office: Office) -> Bool {
+  highest = series_volts(chain.runs, :highest)
+  lowest = series_volts(chain.runs, :lowest)
+  needed = chain.amps(:equipment).value()
+  submitted = chain.submitted
+  @highest_volts.compares(highest, :at_most(office.max_volts), submitted.highest_volts)
+    and @lowest_volts.compares(lowest, :at_least(office.min_volts), submitted.lowest_volts)
+    and @fuse.compares(needed, :carried_by(fuses_for(chain, office)), submitted.fuse_needed_amps)
+}
+
+// The same for a group's own rows, and all of its chains are there, in order.
+pub spec fn GroupSheet.is_for(self, group: Group, office: Office) -> Bool {
+  amps = parallel_amps(group.chains, :design).value()
+  needed = parallel_amps(group.chains, :equipment).value()
+  breakers = breakers_for(group, office)
+  @current.compares(amps, :at_most(office.max_amps), group.submitted.amps)
+    and @breaker.compares(needed, :carried_by(breakers), group.submitted.breaker_needed_amps)
+    and @chains.size == group.chains.size
+    and every at, chain in group.chains { @chains[at].is_for(chain, office) }
+}
+
+// All of the design's groups are there, in order.
+pub spec fn Worksheet.is_for(self, design: Design) -> Bool {
+  @groups.size == design.groups.size
+    and every at, group in design.groups { @groups[at].is_for(group, design.office) }
 }
 
 pub fn ChainSheet.passes(self) -> Bool {
@@ -79,9 +111,7 @@ pub fn Worksheet.passes(self) -> Bool { @groups.all(group => group.passes()) }
 
 fn check_chain(chain: Chain, office: Office) -> ChainSheet {
   claim result.passes() == is_sound_chain(chain, office)
-  claim result.highest_volts.submitted == chain.submitted.highest_volts
-    and result.lowest_volts.submitted == chain.submitted.lowest_volts
-    and result.fuse.submitted == chain.submitted.fuse_needed_amps
+  claim result.is_for(chain, office)
 
   submitted = chain.submitted
   fuses = Equipment {
@@ -112,8 +142,7 @@ fn check_chain(chain: Chain, office: Office) -> ChainSheet {
 
 fn check_group(group: Group, office: Office) -> GroupSheet {
   claim result.passes() == is_sound_group(group, office)
-  claim result.current.submitted == group.submitted.amps
-    and result.breaker.submitted == group.submitted.breaker_needed_amps
+  claim result.is_for(group, office)
 
   submitted = group.submitted
   breakers = Equipment {
@@ -139,6 +168,7 @@ fn check_group(group: Group, office: Office) -> GroupSheet {
 
 pub fn Design.worksheet(self) -> Worksheet {
   claim result.passes() == @groups.all(group => is_sound_group(group, @office))
+  claim result.is_for(self)
 
   Worksheet { groups: @groups.map(group => check_group(group, @office)) }
 }
