@@ -15,18 +15,27 @@ pub spec fn volts_with(chain: Chain, run: Run, count: Int, voltage: Voltage) -> 
   series_volts(chain.runs, voltage) + (count - run.count) * run.volts_each(voltage).value()
 }
 
-// For each run of the chain, how many panels it could have. In a chain of one model, those are the
-// chain's lengths.
-pub fn passing_counts(chain: Chain, min_volts: Number, max_volts: Number) -> List<Counts?> {
-  claim result.size == chain.runs.size
-  claim every at, run in chain.runs {
+// Each run has an entry, which lists all the counts that meet both limits, and no others.
+pub spec fn are_passing_counts(
+  counts: [Counts?],
+  chain: Chain,
+  min_volts: Number,
+  max_volts: Number,
+) -> Bool {
+  counts.size == chain.runs.size and every at, run in chain.runs {
     every count: Int {
-      lists(result[at], count)
+      lists(counts[at], count)
         == (count >= 1
           and volts_with(chain, run, count, :highest) <= value_of(max_volts)
           and volts_with(chain, run, count, :lowest) >= value_of(min_volts))
     }
   }
+}
+
+// For each run of the chain, how many panels it could have. In a chain of one model, those are the
+// chain's lengths.
+pub fn passing_counts(chain: Chain, min_volts: Number, max_volts: Number) -> List<Counts?> {
+  claim are_passing_counts(result, chain, min_volts, max_volts)
 
   room_above = Exact.of(max_volts).minus(chain.volts(:highest))
   room_below = chain.volts(:lowest).minus(Exact.of(min_volts))

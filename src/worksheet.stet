@@ -3,7 +3,7 @@ import json { Json }
 import ./checks { Check }
 import ./equipment { Equipment }
 import ./exact { value_of }
-import ./lengths { Counts }
+import ./lengths { Counts, are_passing_counts }
 import ./panel { Figures, NotNegative, Positive, SafetyFactors, Site }
 import ./wiring { Chain, Current, Group, parallel_amps, series_volts }
 
@@ -66,7 +66,8 @@ spec fn is_sound_group(group: Group, office: Office) -> Bool {
     and breakers_for(group, office).can_carry(parallel_amps(group.chains, :equipment).value())
 }
 
-// Each row has this chain's true value, the office's limit and the installer's figure.
+// Each row has this chain's true value, the office's limit and the installer's figure, and the
+// lengths are the ones that this chain could have.
 pub spec fn ChainSheet.is_for(self, chain: Chain, office: Office) -> Bool {
   highest = series_volts(chain.runs, :highest)
   lowest = series_volts(chain.runs, :lowest)
@@ -75,6 +76,7 @@ pub spec fn ChainSheet.is_for(self, chain: Chain, office: Office) -> Bool {
   @highest_volts.compares(highest, :at_most(office.max_volts), submitted.highest_volts)
     and @lowest_volts.compares(lowest, :at_least(office.min_volts), submitted.lowest_volts)
     and @fuse.compares(needed, :carried_by(fuses_for(chain, office)), submitted.fuse_needed_amps)
+    and are_passing_counts(@counts, chain, office.min_volts, office.max_volts)
 }
 
 // The same for a group's own rows, and all of its chains are there, in order.
