@@ -47,10 +47,13 @@ pub fn read(source: [u8]) -> Design {
     }
   }
 
-  Design { title, site, office, groups: groups.map(entry => entry.group(models)), models }
+  wired = groups.map(entry => entry.group(models))
+  Design(title, site, office, models, wired)
 }
 
 fn GroupEntry.group(self, models: Map<Text, Figures>) -> Group {
+  claim if succeeds { result.is_made_of(models) }
+
   var chains = List<Chain>()
   for index, entry in @chains {
     var runs = List<Run>()

@@ -50,6 +50,11 @@ pub fn Site.hottest_panel_c(self) -> Number {
   @highest_c + @panel_heating_c
 }
 
+// A panel at this site can be at this temperature.
+pub spec fn Site.reaches(self, celsius: Number) -> Bool {
+  @lowest_c <= celsius <= @hottest_panel_c()
+}
+
 // rating × (100 + percent_per_c × (celsius - 25)) %, with 29 decimal places.
 pub spec fn rating_at(rating: Number, percent_per_c: Number, celsius: Number) -> Int {
   rating.units
@@ -67,6 +72,15 @@ pub spec fn Panel.working_volts_at(self, celsius: Number) -> Int {
 
 pub spec fn Panel.amps_at(self, celsius: Number, first: Number, second: Number) -> Int {
   rating_at(@isc_amps, @isc_percent_per_c, celsius) * first.units * second.units
+}
+
+// These are the panel's figures at this site, with these factors.
+pub spec fn Figures.are_for(self, site: Site, factors: SafetyFactors) -> Bool {
+  hottest = site.hottest_panel_c()
+  @highest_volts.value() == @panel.open_volts_at(site.lowest_c)
+    and @lowest_volts.value() == @panel.working_volts_at(hottest)
+    and @amps.value() == @panel.amps_at(hottest, factors.current, 1)
+    and @equipment_amps.value() == @panel.amps_at(hottest, factors.current, factors.equipment)
 }
 
 // Corrects a rating for temperature, and multiplies it by two factors.
@@ -94,13 +108,7 @@ pub fn Panel.figures(self, site: Site, factors: SafetyFactors) -> Figures? {
       and @working_volts_at(hottest) > 0
       and @amps_at(hottest, factors.current, 1) > 0
       and @amps_at(hottest, factors.current, factors.equipment) > 0)
-  claim if result is some(figures) {
-    figures.panel == self
-      and figures.highest_volts.value() == @open_volts_at(site.lowest_c)
-      and figures.lowest_volts.value() == @working_volts_at(hottest)
-      and figures.amps.value() == @amps_at(hottest, factors.current, 1)
-      and figures.equipment_amps.value() == @amps_at(hottest, factors.current, factors.equipment)
-  }
+  claim if result is some(figures) { figures.panel == self and figures.are_for(site, factors) }
 
   hot = site.hottest_panel_c()
   highest_volts = corrected(@voc_volts, @voc_percent_per_c, site.lowest_c)
@@ -114,35 +122,61 @@ pub fn Panel.figures(self, site: Site, factors: SafetyFactors) -> Figures? {
 
 // No weather between the extremes is worse than the figures say.
 pub proof fn voltages_are_the_worst_case(
-  panel: Panel,
+  figures: Figures,
   site: Site,
   factors: SafetyFactors,
   celsius: Number,
 ) {
-  require site.lowest_c <= celsius <= site.hottest_panel_c()
+  require figures.are_for(site, factors), site.reaches(celsius)
 
-  claim if panel.figures(site, factors) is some(figures) {
-    panel.open_volts_at(celsius) <= figures.highest_volts.value()
-      and panel.working_volts_at(celsius) >= figures.lowest_volts.value()
-  }
+  claim figures.panel.open_volts_at(celsius) <= figures.highest_volts.value()
+  claim figures.panel.working_volts_at(celsius) >= figures.lowest_volts.value()
+
+  panel = figures.panel
+  rating_follows_its_coefficient(panel.voc_volts, panel.voc_percent_per_c, site.lowest_c, celsius)
+  rating_follows_its_coefficient(
+    panel.vmp_volts,
+    panel.vmp_percent_per_c,
+    celsius,
+    site.hottest_panel_c(),
+  )
 }
 
 // The same for current, and a safety factor never makes a current smaller.
 pub proof fn currents_are_the_worst_case(
-  panel: Panel,
+  figures: Figures,
   site: Site,
   factors: SafetyFactors,
   celsius: Number,
 ) {
-  require celsius <= site.hottest_panel_c()
+  require figures.are_for(site, factors), celsius <= site.hottest_panel_c()
 
-  claim if panel.figures(site, factors) is some(figures) {
-    panel.amps_at(celsius, 1, 1) <= figures.amps.value() <= figures.equipment_amps.value()
-  }
+  claim figures.panel.amps_at(celsius, 1, 1)
+    <= figures.amps.value()
+    <= figures.equipment_amps.value()
 
-  spec hot_amps = rating_at(panel.isc_amps, panel.isc_percent_per_c, site.hottest_panel_c())
-  prove rating_at(panel.isc_amps, panel.isc_percent_per_c, celsius) <= hot_amps
+  panel = figures.panel
+  hot_amps = rating_at(panel.isc_amps, panel.isc_percent_per_c, site.hottest_panel_c())
+  rating_follows_its_coefficient(
+    panel.isc_amps,
+    panel.isc_percent_per_c,
+    celsius,
+    site.hottest_panel_c(),
+  )
   factor_never_shrinks(hot_amps * factors.current.units, factors.equipment)
+}
+
+proof fn rating_follows_its_coefficient(
+  rating: Positive,
+  percent_per_c: Number,
+  cold: Number,
+  hot: Number,
+) {
+  require cold <= hot
+
+  spec rise = rating_at(rating, percent_per_c, hot) - rating_at(rating, percent_per_c, cold)
+  claim if percent_per_c >= 0 { rise >= 0 }
+  claim if percent_per_c <= 0 { rise <= 0 }
 }
 
 proof fn factor_never_shrinks(amount: Int, factor: SafetyFactor) {

@@ -34,6 +34,15 @@ pub type Voltage = highest | lowest
 // The current that's compared with the office's limit, and the one that equipment has to carry.
 pub type Current = design | equipment
 
+// Each run has the figures of the model that it names.
+pub spec fn Chain.is_made_of(self, models: Map<Text, Figures>) -> Bool {
+  every run in @runs { models.get(run.model) == run.figures }
+}
+
+pub spec fn Group.is_made_of(self, models: Map<Text, Figures>) -> Bool {
+  every chain in @chains { chain.is_made_of(models) }
+}
+
 pub fn Run.volts_each(self, voltage: Voltage) -> Exact {
   // Other claims call this, so they wouldn't notice if it picked the wrong figure.
   claim result == if voltage is :highest { @figures.highest_volts } else { @figures.lowest_volts }
@@ -103,8 +112,8 @@ pub proof fn chain_voltages_are_the_worst_case(
   factors: SafetyFactors,
   celsius: Number,
 ) {
-  require site.lowest_c <= celsius <= site.hottest_panel_c()
-  require every run in runs { run.figures.panel.figures(site, factors) == run.figures }
+  require site.reaches(celsius)
+  require every run in runs { run.figures.are_for(site, factors) }
 
   claim runs.sum(run => run.count * run.figures.panel.open_volts_at(celsius))
     <= series_volts(runs, :highest)
@@ -113,6 +122,6 @@ pub proof fn chain_voltages_are_the_worst_case(
 
   if runs.last() is some(last) {
     chain_voltages_are_the_worst_case(runs[..runs.size - 1], site, factors, celsius)
-    panel.voltages_are_the_worst_case(last.figures.panel, site, factors, celsius)
+    panel.voltages_are_the_worst_case(last.figures, site, factors, celsius)
   }
 }

@@ -17,13 +17,16 @@ pub data Office is Json {
   breaker_sizes: List<Positive>,
 } where min_volts <= max_volts, "min_volts is above max_volts"
 
-pub data Design {
-  title: Text,
-  site: Site,
-  office: Office,
-  models: Map<Text, Figures>,
-  groups: List<Group>,
+pub type Design {
+  pub readonly title: Text,
+  pub readonly site: Site,
+  pub readonly office: Office,
+  pub readonly models: Map<Text, Figures>,
+  pub readonly groups: List<Group>,
 }
+  // Every chain's figures come from this design's own site and factors.
+  claim every _, figures in @models { figures.are_for(@site, @office.safety_factors) }
+  claim every group in @groups { group.is_made_of(@models) }
 
 // `counts` has an entry for each of the chain's runs.
 pub data ChainSheet {
@@ -37,6 +40,19 @@ pub data ChainSheet {
 pub data GroupSheet { chains: List<ChainSheet>, current: Check, breaker: Check }
 
 pub data Worksheet { groups: List<GroupSheet> }
+
+pub fn Design.new(
+  take title: Text,
+  site: Site,
+  take office: Office,
+  take models: Map<Text, Figures>,
+  take groups: List<Group>,
+) -> Design {
+  proved require every _, figures in models { figures.are_for(site, office.safety_factors) }
+  proved require every group in groups { group.is_made_of(models) }
+
+  Design { title, site, office, models, groups }
+}
 
 spec fn fuses_for(chain: Chain, office: Office) -> Equipment {
   Equipment {

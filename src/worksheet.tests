@@ -7,8 +7,9 @@ fn group_of(take run: Run, copies: Count = 1) -> Group {
 
 // The group comes after a sound one, which mustn't hide it.
 fn passes(take group: Group, take office: Office = typical_office) -> Bool {
-  groups: List<Group> = [group_of(steady_run(10, 50, 40)), group]
-  Design { title: "", site: typical_site, office, models: Map(), groups }.worksheet().passes()
+  sound = Run { ..steady_run(10, 50, 40), model: "sound" }
+  models = Map.of([sound, group.chains[0].runs[0]], run => (run.model, run.figures))
+  Design("", typical_site, office, models, [group_of(sound), group]).worksheet().passes()
 }
 
 test "a design that's exactly on its limits passes" {
