@@ -74,6 +74,13 @@ pub spec fn Panel.amps_at(self, celsius: Number, first: Number, second: Number) 
   rating_at(@isc_amps, @isc_percent_per_c, celsius) * first.units * second.units
 }
 
+pub spec fn Panel.is_possible_at(self, site: Site) -> Bool {
+  hottest = site.hottest_panel_c()
+  @open_volts_at(site.lowest_c) > 0
+    and @working_volts_at(hottest) > 0
+    and @amps_at(hottest, 1, 1) > 0
+}
+
 // These are the panel's figures at this site, with these factors.
 pub spec fn Figures.are_for(self, site: Site, factors: SafetyFactors) -> Bool {
   hottest = site.hottest_panel_c()
@@ -102,12 +109,7 @@ fn corrected(
 // Returns none if a rating falls to zero or below, which takes a mistyped coefficient or
 // temperature.
 pub fn Panel.figures(self, site: Site, factors: SafetyFactors) -> Figures? {
-  spec hottest = site.hottest_panel_c()
-  claim (result is not none)
-    == (@open_volts_at(site.lowest_c) > 0
-      and @working_volts_at(hottest) > 0
-      and @amps_at(hottest, factors.current, 1) > 0
-      and @amps_at(hottest, factors.current, factors.equipment) > 0)
+  claim (result is not none) == @is_possible_at(site)
   claim if result is some(figures) { figures.panel == self and figures.are_for(site, factors) }
 
   hot = site.hottest_panel_c()
