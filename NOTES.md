@@ -8,6 +8,9 @@ SPEC.md is a short brief. These were decided without the owner.
   covered. The safety factors are part of the input, and no electrical code is built in.
 - **How hot does a panel get?** Local extremes are air temperatures, and a panel in the sun is
   hotter. The clerk has to give that difference, since assuming 0 would flatter the design.
+- **What if a panel's two voltages cross?** With a mistyped coefficient, its maximum-power voltage
+  can work out above its open-circuit voltage at one extreme, and a chain could then pass while it's
+  outside the limits. No real panel does that, so the application is refused as a mistake.
 - **Which equipment is sized?** A fuse for every chain, even a chain that's alone in its group, and
   a breaker for every group. Wires aren't sized, so nothing caps a breaker but the supplied sizes.
 - **Does a value that's exactly on its limit pass?** Yes, with a margin of 0.00.
@@ -42,6 +45,9 @@ SPEC.md is a short brief. These were decided without the owner.
   - no groups, a group with no chains or a chain with no panels. An empty list of sizes is accepted,
     and fails
   - a positive voltage coefficient, a negative current coefficient, or one that takes a rating to 0
+    at either extreme
+  - coefficients that put a panel's maximum-power voltage above its open-circuit voltage at either
+    extreme
   - a rating, size, submitted figure or upper limit that isn't above 0, or a safety factor below 1
   - a negative `min_volts` or `panel_heating_c`, or a temperature below absolute zero
   - `vmp_volts` above `voc_volts`, `lowest_c` above `highest_c`, or `min_volts` above `max_volts`

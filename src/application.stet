@@ -95,7 +95,8 @@ fn Application.design(take self) -> Design {
   var models = Map<Text, Figures>()
   for model, ratings in panels {
     models[model] = ratings.figures(site, office.safety_factors) else fail Mistake {
-      message: "panel \"{model}\": a rating falls to 0 or below at these temperatures, so check its coefficients",
+      message: "panel \"{model}\": a rating falls to 0 or below at these temperatures, "
+        + "or vmp_volts ends up above voc_volts, so check its coefficients",
     }
   }
 

@@ -23,7 +23,24 @@ test "an impossible panel is refused" {
   expect mistake_after("0.05", "-0.05") == "line 20: {panel}.isc_percent_per_c: can't be negative"
   expect mistake_after("41.2", "51.2") == "line 13: {panel}: vmp_volts is above voc_volts"
   expect mistake_after("49.5", "0") == "line 14: {panel}.voc_volts: must be more than 0"
-  expect mistake_after("-0.35", "-35").starts_with(`panel "SR-400": a rating falls to 0 or below`)
+}
+
+const impossible_panel: Text =
+  `panel "SR-400": a rating falls to 0 or below at these temperatures, `
+    + "or vmp_volts ends up above voc_volts, so check its coefficients"
+
+test "a coefficient that takes a rating to 0 at either extreme is refused" {
+  expect mistake_after("-0.35", "-35") == impossible_panel
+  expect mistake_after("-0.27", "-2.7") == impossible_panel  // when it's hot
+  expect mistake_after("0.05", "5") == impossible_panel      // when it's cold
+}
+
+// When it's coldest, this chain's open-circuit voltage works out at 591.0021 V, which is within the
+// limit of 600 V, and its maximum-power voltage at 606.8348 V.
+test "a panel whose working voltage overtakes its open-circuit voltage is refused" {
+  changes = [("49.5", "45"), ("-0.27", "-0.027"), (": 11 ", ": 13 ")]
+  expect mistake_in(example(changes)) == impossible_panel
+  expect mistake_after("-0.27", "-0.72") == impossible_panel  // when it's hot
 }
 
 test "a number that can't be held exactly is refused, and not rounded" {

@@ -9,12 +9,13 @@ const hundredth = one / 100
 type Tenths = Int where 80 <= it <= 600
 type Drift = Int where 0 <= it <= 60  // in hundredths of a percent for each degree
 type Degrees = Int where 0 <= it <= 45
+type Gap = Int where 0 <= it <= 200  // in tenths of a volt
 type Few = Int where 1 <= it <= 3
 type Several = Int where 1 <= it <= 14
 
 data Model {
   vmp: Tenths,
-  voc_extra: Degrees,
+  voc_extra: Gap,
   isc: Tenths,
   voc_drift: Drift,
   vmp_drift: Drift,
@@ -61,6 +62,14 @@ fn at(tenths: Int, drift: Int, celsius: Int) -> Int {
 fn Model.high(self, climate: Climate) -> Int { at(@vmp + @voc_extra, -@voc_drift, climate.cold()) }
 fn Model.low(self, climate: Climate) -> Int { at(@vmp, -@vmp_drift, climate.hot()) }
 fn Model.amps(self, climate: Climate) -> Int { at(@isc, @isc_drift, climate.hot()) * 125 / 100 }
+
+fn Model.voltages_cross(self, climate: Climate) -> Bool {
+  for celsius in climate.cold()..=climate.hot() {
+    if at(@vmp, -@vmp_drift, celsius) > at(@vmp + @voc_extra, -@voc_drift, celsius) { return true }
+  }
+
+  false
+}
 
 fn decimal(units: Int) -> Text {
   "{if units < 0 { "-" } else { "" }}{units.abs() / one}.{(units.abs() % one).zero_pad(9)}"
@@ -159,7 +168,7 @@ test "the worksheet matches the model" (case: Case) {
     breaker + case.breaker.submitted.units,
   ]
 
-  design = application.read("""
+  source = """
     \{"site": \{"lowest_c": {climate.cold()}, "highest_c": {climate.cold() + climate.span},
       "panel_heating_c": {climate.heating}},
     "office": \{"max_volts": {decimal(max_volts)}, "min_volts": {decimal(min_volts)},
@@ -173,7 +182,13 @@ test "the worksheet matches the model" (case: Case) {
         "fuse_needed_amps": {decimal(said[2])}}},
       \{"panels": \{"A": {a_count + b_count}}}],
       "submitted": \{"amps": {decimal(said[3])}, "breaker_needed_amps": {decimal(said[4])}}}]}
-    """)
+    """
+  if a.voltages_cross(climate) or b.voltages_cross(climate) {
+    expect application.read(source) fails application.Mistake { .. }
+    return
+  }
+
+  design = application.read(source)
   printed =
     report.render(design, design.worksheet()).lines().map(line => line.words().list().join(" "))
 

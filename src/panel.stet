@@ -74,17 +74,20 @@ pub spec fn Panel.amps_at(self, celsius: Number, first: Number, second: Number) 
   rating_at(@isc_amps, @isc_percent_per_c, celsius) * first.units * second.units
 }
 
+// No real panel works above its open-circuit voltage, or has a rating of 0 or below.
+pub spec fn Panel.is_possible_when(self, celsius: Number) -> Bool {
+  0 < @working_volts_at(celsius) <= @open_volts_at(celsius) and @amps_at(celsius, 1, 1) > 0
+}
+
 pub spec fn Panel.is_possible_at(self, site: Site) -> Bool {
-  hottest = site.hottest_panel_c()
-  @open_volts_at(site.lowest_c) > 0
-    and @working_volts_at(hottest) > 0
-    and @amps_at(hottest, 1, 1) > 0
+  @is_possible_when(site.lowest_c) and @is_possible_when(site.hottest_panel_c())
 }
 
 // These are the panel's figures at this site, with these factors.
 pub spec fn Figures.are_for(self, site: Site, factors: SafetyFactors) -> Bool {
   hottest = site.hottest_panel_c()
-  @highest_volts.value() == @panel.open_volts_at(site.lowest_c)
+  @panel.is_possible_at(site)
+    and @highest_volts.value() == @panel.open_volts_at(site.lowest_c)
     and @lowest_volts.value() == @panel.working_volts_at(hottest)
     and @amps.value() == @panel.amps_at(hottest, factors.current, 1)
     and @equipment_amps.value() == @panel.amps_at(hottest, factors.current, factors.equipment)
@@ -106,19 +109,27 @@ fn corrected(
   Exact { units: percent.mul_int(rating.units).mul_int(first.units).mul_int(second.units) }
 }
 
-// Returns none if a rating falls to zero or below, which takes a mistyped coefficient or
-// temperature.
+fn Panel.has_real_ratings(self, celsius: Number) -> Bool {
+  claim result == @is_possible_when(celsius)
+
+  working_volts = corrected(@vmp_volts, @vmp_percent_per_c, celsius)
+  working_volts.is_positive()
+    and working_volts.is_at_most(corrected(@voc_volts, @voc_percent_per_c, celsius))
+    and corrected(@isc_amps, @isc_percent_per_c, celsius).is_positive()
+}
+
+// Returns none if the ratings are impossible at either extreme, which takes a mistyped coefficient
+// or temperature. The figures might then not be the panel's highest and lowest voltages.
 pub fn Panel.figures(self, site: Site, factors: SafetyFactors) -> Figures? {
   claim (result is not none) == @is_possible_at(site)
   claim if result is some(figures) { figures.panel == self and figures.are_for(site, factors) }
 
   hot = site.hottest_panel_c()
+  if not (@has_real_ratings(site.lowest_c) and @has_real_ratings(hot)) { return none }
   highest_volts = corrected(@voc_volts, @voc_percent_per_c, site.lowest_c)
   lowest_volts = corrected(@vmp_volts, @vmp_percent_per_c, hot)
   amps = corrected(@isc_amps, @isc_percent_per_c, hot, factors.current)
   equipment_amps = corrected(@isc_amps, @isc_percent_per_c, hot, factors.current, factors.equipment)
-  if not (highest_volts.is_positive() and lowest_volts.is_positive()) { return none }
-  if not (amps.is_positive() and equipment_amps.is_positive()) { return none }
   Figures { panel: self, highest_volts, lowest_volts, amps, equipment_amps }
 }
 
@@ -133,8 +144,10 @@ pub proof fn voltages_are_the_worst_case(
 
   claim figures.panel.open_volts_at(celsius) <= figures.highest_volts.value()
   claim figures.panel.working_volts_at(celsius) >= figures.lowest_volts.value()
+  claim figures.panel.working_volts_at(celsius) <= figures.panel.open_volts_at(celsius)
 
   panel = figures.panel
+  voltages_never_cross(panel, site, celsius)
   rating_follows_its_coefficient(panel.voc_volts, panel.voc_percent_per_c, site.lowest_c, celsius)
   rating_follows_its_coefficient(
     panel.vmp_volts,
@@ -166,6 +179,18 @@ pub proof fn currents_are_the_worst_case(
     site.hottest_panel_c(),
   )
   factor_never_shrinks(hot_amps * factors.current.units, factors.equipment)
+}
+
+// The gap between the two voltages is a straight line, so it's smallest at one of the extremes.
+proof fn voltages_never_cross(panel: Panel, site: Site, celsius: Number) {
+  require panel.is_possible_at(site), site.reaches(celsius)
+
+  claim panel.working_volts_at(celsius) <= panel.open_volts_at(celsius)
+
+  slope = panel.voc_volts.units * panel.voc_percent_per_c.units
+    - panel.vmp_volts.units * panel.vmp_percent_per_c.units
+  narrowest = if slope >= 0 { site.lowest_c } else { site.hottest_panel_c() }
+  prove slope * (celsius.units - narrowest.units) >= 0
 }
 
 proof fn rating_follows_its_coefficient(

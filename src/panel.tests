@@ -23,3 +23,17 @@ test "a coefficient that wipes out a rating has no figures" {
   panel = Panel { ..typical_panel, vmp_percent_per_c: -35 }
   expect panel.figures(typical_site, typical_factors) is none
 }
+
+test "the two voltages may meet at an extreme, but not cross" {
+  site = Site { lowest_c: -25, highest_c: 25, panel_heating_c: 0 }
+  panel = Panel {
+    ..typical_panel,
+    voc_volts: 50,
+    voc_percent_per_c: 0,
+    vmp_volts: 40,
+    vmp_percent_per_c: -0.5,
+  }
+
+  expect panel.figures(site, typical_factors) is not none
+  expect panel.figures(Site { ..site, lowest_c: -25.000000001 }, typical_factors) is none
+}

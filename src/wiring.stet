@@ -105,6 +105,14 @@ pub fn parallel_amps(chains: [Chain], current: Current) -> Exact {
   total
 }
 
+pub spec fn open_volts_at(runs: [Run], celsius: Number) -> Int {
+  runs.sum(run => run.count * run.figures.panel.open_volts_at(celsius))
+}
+
+pub spec fn working_volts_at(runs: [Run], celsius: Number) -> Int {
+  runs.sum(run => run.count * run.figures.panel.working_volts_at(celsius))
+}
+
 // No weather between the extremes takes a chain outside the voltages that are checked.
 pub proof fn chain_voltages_are_the_worst_case(
   runs: [Run],
@@ -115,10 +123,10 @@ pub proof fn chain_voltages_are_the_worst_case(
   require site.reaches(celsius)
   require every run in runs { run.figures.are_for(site, factors) }
 
-  claim runs.sum(run => run.count * run.figures.panel.open_volts_at(celsius))
+  claim series_volts(runs, :lowest)
+    <= working_volts_at(runs, celsius)
+    <= open_volts_at(runs, celsius)
     <= series_volts(runs, :highest)
-  claim runs.sum(run => run.count * run.figures.panel.working_volts_at(celsius))
-    >= series_volts(runs, :lowest)
 
   if runs.last() is some(last) {
     chain_voltages_are_the_worst_case(runs[..runs.size - 1], site, factors, celsius)

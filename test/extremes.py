@@ -13,10 +13,10 @@ SMALLEST = "0.000000001"
 MOST_PANELS = 2**63 - 1
 
 
-def run(lowest_c, rating, drift, factor, chains):
+def run(lowest_c, rating, drift, factor, chains, amps_drift=None, highest_c="25"):
     """Returns the exit code and the worksheet's lines. Numbers are quoted to keep every digit."""
     application = {
-        "site": {"lowest_c": lowest_c, "highest_c": "25", "panel_heating_c": "0"},
+        "site": {"lowest_c": lowest_c, "highest_c": highest_c, "panel_heating_c": "0"},
         "office": {
             "max_volts": LARGEST,
             "min_volts": "0",
@@ -33,7 +33,7 @@ def run(lowest_c, rating, drift, factor, chains):
                 "max_fuse_amps": LARGEST,
                 "voc_percent_per_c": "-" + drift,
                 "vmp_percent_per_c": "-" + drift,
-                "isc_percent_per_c": drift,
+                "isc_percent_per_c": amps_drift or drift,
             }
         },
         "groups": [{"name": "roof", "chains": chains}],
@@ -41,7 +41,7 @@ def run(lowest_c, rating, drift, factor, chains):
     with open("application.json", "w") as file:
         json.dump(application, file)
     done = subprocess.run([os.environ["PROGRAM"], "application.json"], capture_output=True)
-    assert done.stderr == b"", done.stderr
+    assert (done.stderr != b"") == (done.returncode == 2), done.stderr
     return done.returncode, [line.strip() for line in done.stdout.decode().splitlines()]
 
 
@@ -57,12 +57,18 @@ def cold_volts(rating, drift, celsius):
 
 # The largest numbers don't overflow.
 chain = {"panels": {"P": MOST_PANELS}, "copies": MOST_PANELS}
-code, lines = run("-273.15", LARGEST, LARGEST, LARGEST, [chain])
+code, lines = run("-273.15", LARGEST, LARGEST, LARGEST, [chain], amps_drift="0")
 volts = MOST_PANELS * cold_volts(LARGEST, LARGEST, "-273.15")
 value, margin = row(lines, "Chain 1 highest voltage")
 assert code == 1 and value == volts
 assert margin <= Fraction(LARGEST) - volts < margin + Fraction("0.01")
 assert row(lines, "Group breaker") == (MOST_PANELS * Fraction(LARGEST) ** 3, None)
+
+# Nor does the largest current coefficient, though in the cold it takes the current below 0.
+assert run("-273.15", LARGEST, LARGEST, LARGEST, [chain]) == (2, [])
+code, lines = run("25", LARGEST, "0", LARGEST, [chain], amps_drift=LARGEST, highest_c=LARGEST)
+amps = Fraction(LARGEST) ** 3 * (1 + Fraction(LARGEST) / 100 * (Fraction(LARGEST) - 25))
+assert code == 1 and row(lines, "Group breaker") == (MOST_PANELS * amps, None)
 
 # The smallest numbers lose no digit.
 code, lines = run("24.999999999", SMALLEST, SMALLEST, "1.000000001", [{"panels": {"P": 1}}])
