@@ -169,6 +169,8 @@ pub proof fn currents_are_the_worst_case(
   claim figures.panel.amps_at(celsius, 1, 1)
     <= figures.amps.value()
     <= figures.equipment_amps.value()
+  claim figures.panel.amps_at(celsius, factors.current, factors.equipment)
+    <= figures.equipment_amps.value()
 
   panel = figures.panel
   hot_amps = rating_at(panel.isc_amps, panel.isc_percent_per_c, site.hottest_panel_c())

@@ -1,11 +1,13 @@
 // Which checks a design has to pass, and whether it does.
+part guarantees
+
 import json { Json }
 import ./checks { Check }
 import ./equipment { Equipment }
-import ./exact { value_of }
+import ./exact { Number, value_of }
 import ./lengths { Counts, are_passing_counts }
 import ./panel { Figures, NotNegative, Positive, SafetyFactors, Site }
-import ./wiring { Chain, Current, Group, parallel_amps, series_volts }
+import ./wiring { Chain, Count, Current, Group, Run, parallel_amps, series_volts }
 
 // The voltage limits apply to each chain, and the current limit to each group.
 pub data Office is Json {

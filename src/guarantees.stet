@@ -1,0 +1,102 @@
+// What must never happen to someone who relies on a design's worksheet.
+part of worksheet
+
+spec fn Design.has_chain(self, group_at: Size, chain_at: Size) -> Bool {
+  group_at < @groups.size and chain_at < @groups[group_at].chains.size
+}
+
+pub proof fn voltage_rows_never_mislead(
+  design: Design,
+  group_at: Size,
+  chain_at: Size,
+  celsius: Number,
+) {
+  require design.has_chain(group_at, chain_at), design.site.reaches(celsius)
+
+  spec chain = design.groups[group_at].chains[chain_at]
+  spec rows = design.worksheet().groups[group_at].chains[chain_at]
+  spec open = wiring.open_volts_at(chain.runs, celsius)
+  spec working = wiring.working_volts_at(chain.runs, celsius)
+  spec room_above = value_of(design.office.max_volts) - max(open, working)
+  spec room_below = min(open, working) - value_of(design.office.min_volts)
+
+  // A chain that passes is never outside the limits.
+  claim if rows.highest_volts.passes() { room_above >= 0 }
+  claim if rows.lowest_volts.passes() { room_below >= 0 }
+
+  // It never has less room than its margins say.
+  claim rows.highest_volts.printed_margin() is some(margin) and margin.value() <= room_above
+  claim rows.lowest_volts.printed_margin() is some(margin) and margin.value() <= room_below
+
+  // If it's ever outside a limit, a submitted figure that's within that limit is flagged.
+  claim if room_above < 0
+      and chain.submitted.highest_volts is some(figure)
+      and figure <= design.office.max_volts {
+    rows.highest_volts.flag() == :hides_failure
+  }
+
+  claim if room_below < 0
+      and chain.submitted.lowest_volts is some(figure)
+      and figure >= design.office.min_volts {
+    rows.lowest_volts.flag() == :hides_failure
+  }
+
+  wiring.chain_voltages_are_the_worst_case(
+    chain.runs, design.site, design.office.safety_factors, celsius,
+  )
+}
+
+// A fuse that passes is a supplied size, which carries each panel's current with both factors, and
+// which each panel allows.
+pub proof fn a_passing_fuse_is_safe(
+  design: Design,
+  group_at: Size,
+  chain_at: Size,
+  run: Run,
+  celsius: Number,
+) {
+  require design.has_chain(group_at, chain_at), design.site.reaches(celsius)
+  require design.groups[group_at].chains[chain_at].runs.has(run)
+
+  spec fuse = design.worksheet().groups[group_at].chains[chain_at].fuse
+  spec factors = design.office.safety_factors
+  spec amps = run.figures.panel.amps_at(celsius, factors.current, factors.equipment)
+  claim if fuse.passes() {
+    fuse.limit.bound(fuse.value) is some(size)
+      and design.office.fuse_sizes.any(supplied => supplied == size)
+      and size <= run.figures.panel.max_fuse_amps
+      and fuse.printed_margin() is some(margin)
+      and 0 <= margin.value() <= value_of(size) - amps
+  }
+
+  panel.currents_are_the_worst_case(run.figures, design.site, factors, celsius)
+  prove run.amps(:equipment).value() <= fuse.value.value()
+  prove amps <= fuse.value.value()
+  prove fuse.limit is :carried_by(_)
+}
+
+// A breaker that passes is a supplied size, which carries all of the group's chains at their
+// hottest.
+pub proof fn a_passing_breaker_is_safe(design: Design, group_at: Size) {
+  require group_at < design.groups.size
+
+  spec breaker = design.worksheet().groups[group_at].breaker
+  spec amps = parallel_amps(design.groups[group_at].chains, :equipment).value()
+  claim if breaker.passes() {
+    breaker.limit.bound(breaker.value) is some(size)
+      and design.office.breaker_sizes.any(supplied => supplied == size)
+      and breaker.printed_margin() is some(margin)
+      and 0 <= margin.value() <= value_of(size) - amps
+  }
+}
+
+// If the clerk changes a count and checks the chain again, its voltage rows pass exactly when that
+// count was offered.
+pub proof fn an_offered_length_passes(chain: Chain, office: Office, run_at: Size, count: Count) {
+  require run_at < chain.runs.size
+
+  spec runs = chain.runs.with_item_at(run_at, Run { ..chain.runs[run_at], count })
+  spec again = check_chain(Chain { ..chain, runs }, office)
+  claim lengths.lists(check_chain(chain, office).counts[run_at], count)
+    == (again.highest_volts.passes() and again.lowest_volts.passes())
+}
