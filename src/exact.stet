@@ -81,12 +81,68 @@ pub fn Exact.rounded_up(self) -> Exact {
   @times(-1).rounded_down().times(-1)
 }
 
+// The text is this value in decimal, with its point at this position.
+spec fn spells_with_point(text: [u8], value: Int, point: Int) -> Bool {
+  start = if value < 0 { 1 } else { 0 }
+  if not (start < point < text.size) { return false }
+  fraction = text[point + 1..]
+  digits = text[start..point] + fraction + repeated_byte('0', places - fraction.size)
+  (value >= 0 or text[0] == '-')
+    and text[point] == '.'
+    and 2 <= fraction.size <= places
+    and (every digit in digits { '0' <= digit <= '9' })
+    and value_of_digits(digits, 10) == max(value, -value)
+}
+
+pub spec fn spells(text: [u8], value: Int) -> Bool {
+  any point in 0..text.size { spells_with_point(text, value, point) }
+}
+
 // Writes every digit, with at least two decimal places. It never rounds.
 pub fn Exact.text(self) -> Text {
+  claim spells(result, @value())
+
   sign = if @units.negative { "-" } else { "" }
   digits = @units.magnitude.decimal().pad_start(places + 1, '0')
+  proof padding_keeps_the_value(@units.magnitude.value(), places + 1)
+  prove value_of_digits(digits, 10) == max(@value(), -@value())
+  prove every digit in digits.bytes { '0' <= digit <= '9' }
+  prove @units.negative == (@value() < 0)
   point = digits.size - places
   var end = digits.size
-  while end > point + 2 and digits[end - 1] == '0' { end -= 1 }
-  "{sign}{digits[..point]}.{digits[point..end]}"
+  while end > point + 2 and digits[end - 1] == '0' {
+    invariant point + 2 <= end <= digits.size
+    invariant every at in end..digits.size { digits[at] == '0' }
+
+    end -= 1
+  }
+
+  text = "{sign}{digits[..point]}.{digits[point..end]}"
+  prove digits.bytes[end..] == repeated_byte('0', digits.size - end)
+  prove text.bytes[sign.size..sign.size + point] == digits.bytes[..point]
+  prove text.bytes[sign.size + point + 1..] == digits.bytes[point..end]
+  prove digits.bytes
+    == digits.bytes[..point] + digits.bytes[point..end] + repeated_byte('0', digits.size - end)
+  prove spells_with_point(text, @value(), sign.size + point)
+  text
+}
+
+proof fn padding_keeps_the_value(number: Int, width: Int) {
+  require number >= 0
+
+  claim value_of_digits(decimal(number).pad_start(width, '0'), 10) == number
+
+  decimal_back(number)
+  leading_zeros_add_nothing(width - decimal(number).char_count(), decimal(number))
+}
+
+proof fn leading_zeros_add_nothing(zeros: Int, digits: [u8]) {
+  decreases (digits.size, max(zeros, 0))
+  claim value_of_digits(repeated_byte('0', zeros) + digits, 10) == value_of_digits(digits, 10)
+
+  if digits.size > 0 {
+    leading_zeros_add_nothing(zeros, digits[..digits.size - 1])
+  } else if zeros > 0 {
+    leading_zeros_add_nothing(zeros - 1, digits)
+  }
 }
