@@ -3,7 +3,7 @@ import printf
 import unicode
 import ./checks { Check }
 import ./equipment { Equipment }
-import ./exact { Number }
+import ./exact { Number, spells }
 import ./lengths { Counts }
 import ./panel { Figures }
 import ./wiring { Chain, Group }
@@ -13,6 +13,8 @@ import ./worksheet { Design, GroupSheet, Worksheet }
 data Row { label: Text, unit: Text, check: read Check }
 
 pub fn render(design: Design, sheet: Worksheet) -> Text {
+  proved require sheet.is_for(design)
+
   var sections: List<Text> = [heading(design)]
   for model, figures in design.models { sections.push(panel_section(design, model, figures)) }
   for index, group in design.groups { sections.push(group_section(group, sheet.groups[index])) }
@@ -81,7 +83,22 @@ fn describe(chain: Chain) -> Text {
   if chain.copies == 1 { panels } else { "{panels} ({chain.copies} such chains in parallel)" }
 }
 
+spec fn Row.shows(self, label: [u8], unit: [u8], check: Check) -> Bool {
+  @label == label and @unit == unit and @check == check
+}
+
 fn rows_of(sheet: GroupSheet) -> List<Row> {
+  // Every check has one row, under its own label.
+  claim result.size == 3 * sheet.chains.size + 2
+  claim every at, chain in sheet.chains {
+    result[3 * at].shows("Chain {at + 1} highest voltage", "V", chain.highest_volts)
+      and result[3 * at + 1].shows("Chain {at + 1} lowest voltage", "V", chain.lowest_volts)
+      and result[3 * at + 2].shows("Chain {at + 1} fuse", "A", chain.fuse)
+  }
+
+  claim result[result.size - 2].shows("Group current", "A", sheet.current)
+  claim result[result.size - 1].shows("Group breaker", "A", sheet.breaker)
+
   var rows = List<Row>()
   for index, chain in sheet.chains {
     name = "Chain {index + 1}"
@@ -107,7 +124,24 @@ fn table_of(rows: [Row]) -> Text {
   )
 }
 
+// The cell is this value in decimal, and then the row's unit.
+spec fn Row.writes(self, cell: [u8], value: Int) -> Bool {
+  end = cell.size - @unit.size - 1
+  end >= 0 and spells(cell[..end], value) and cell[end..] == " {@unit}"
+}
+
 fn Row.cells(self) -> List<Text> {
+  claim result.size == 7 and result[0] == @label
+  claim spells(result[1], @check.value.value())
+  claim @writes(result[2], @check.printed_value().value())
+  claim if @check.printed_margin() is some(margin) {
+    @writes(result[4], margin.value())
+  } else {
+    result[4] == "-"
+  }
+
+  claim result[5] == if @check.passes() { "PASS" } else { "FAIL" }
+
   [
     @label,
     @check.value.text(),
@@ -131,6 +165,10 @@ fn Row.limit(self) -> Text {
 }
 
 fn Row.findings(self) -> List<Text> {
+  claim result.any(line => line.starts_with("FAIL: {@label}: ")) == not @check.passes()
+  claim result.any(line => line.starts_with("HIDES A FAILURE: {@label}: "))
+    == (@check.flag() == :hides_failure)
+
   var findings = List<Text>()
   if not @check.passes() { findings.push("FAIL: {@label}: {@failure()}.") }
   if @check.submitted is some(figure) and @check.flag() is some(flag) {
