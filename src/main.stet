@@ -20,6 +20,18 @@ fn complain(exit_code: u8, message: Str) -> u8 {
 }
 
 fn main() -> u8 {
+  // Unless output is lost, it prints this design's worksheet, and exits with its result.
+  claim every application.read(_) returned design {
+    if io.write_stdout never failed {
+      io.printed() == report.render(design, design.worksheet()).bytes
+        and result == if design.is_sound() { 0 } else { 1 }
+    } else {
+      result == 3
+    }
+  }
+
+  claim application.read never failed or (result == 2 and io.write_stdout never called)
+
   options = cli.read<Options>("solar-check") catch e { return cli.report(e) }
   source = io.reader_or_stdin(options.file.path()).read_all() catch e { return complain(2, "{e}") }
   design = application.read(source) catch e { return complain(2, e.message) }

@@ -14,6 +14,7 @@ data Row { label: Text, unit: Text, check: read Check }
 
 pub fn render(design: Design, sheet: Worksheet) -> Text {
   proved require sheet.is_for(design)
+  claim result.ends_with(conclusion(sheet))
 
   var sections: List<Text> = [heading(design)]
   for model, figures in design.models { sections.push(panel_section(design, model, figures)) }
@@ -34,6 +35,8 @@ fn heading(design: Design) -> Text {
 }
 
 fn conclusion(sheet: Worksheet) -> Text {
+  claim result.starts_with(if sheet.passes() { "Result: PASS" } else { "Result: FAIL" })
+
   hidden =
     sheet.groups.sum(group => rows_of(group).count(row => row.check.flag() == :hides_failure))
   var text = "Result: {verdict(sheet.passes())}"

@@ -84,6 +84,8 @@ spec fn is_sound_group(group: Group, office: Office) -> Bool {
     and breakers_for(group, office).can_carry(parallel_amps(group.chains, :equipment).value())
 }
 
+pub spec fn Design.is_sound(self) -> Bool { @groups.all(group => is_sound_group(group, @office)) }
+
 // Each row has this chain's true value, the office's limit and the installer's figure, and the
 // lengths are the ones that this chain could have.
 pub spec fn ChainSheet.is_for(self, chain: Chain, office: Office) -> Bool {
@@ -187,7 +189,7 @@ fn check_group(group: Group, office: Office) -> GroupSheet {
 }
 
 pub fn Design.worksheet(self) -> Worksheet {
-  claim result.passes() == @groups.all(group => is_sound_group(group, @office))
+  claim result.passes() == @is_sound()
   claim result.is_for(self)
 
   Worksheet { groups: @groups.map(group => check_group(group, @office)) }
