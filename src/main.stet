@@ -2,6 +2,8 @@
 //
 // Prints the worksheet for an application. It exits with 0 if the design passes, 1 if it fails,
 // 2 if the application can't be read, and 3 if the worksheet couldn't be written.
+must only panic explicitly
+
 import cli
 import io
 import system

@@ -37,8 +37,13 @@ fn heading(design: Design) -> Text {
 fn conclusion(sheet: Worksheet) -> Text {
   claim result.starts_with(if sheet.passes() { "Result: PASS" } else { "Result: FAIL" })
 
-  hidden =
-    sheet.groups.sum(group => rows_of(group).count(row => row.check.flag() == :hides_failure))
+  var hidden = 0
+  for group in sheet.groups {
+    for row in rows_of(group) {
+      if row.check.flag() == :hides_failure { hidden += 1 }
+    }
+  }
+
   var text = "Result: {verdict(sheet.passes())}"
   if hidden > 0 {
     text.add(" ({hidden.with_noun("submitted figure hides", "submitted figures hide")} a failure)")
@@ -71,7 +76,15 @@ fn correction(percent_per_c: Number, celsius: Number) -> Text {
   "(1 {sign} {plain(percent_per_c).trim_prefix("-")}% × ({plain(celsius)} - 25))"
 }
 
+// The sheet has lengths for each run of each of the group's chains.
+spec fn has_every_length(sheet: GroupSheet, group: Group) -> Bool {
+  sheet.chains.size == group.chains.size
+    and every at, chain in group.chains { sheet.chains[at].counts.size == chain.runs.size }
+}
+
 fn group_section(group: Group, sheet: GroupSheet) -> Text {
+  proved require has_every_length(sheet, group)
+
   var text = "Group {printable(group.name)}\n"
   for index, chain in group.chains { text.add("  Chain {index + 1}: {describe(chain)}\n") }
   rows = rows_of(sheet)
@@ -216,6 +229,8 @@ fn Row.equipment_failure(self, equipment: Equipment) -> Text {
 }
 
 fn passing_lengths(group: Group, sheet: GroupSheet) -> Text {
+  proved require has_every_length(sheet, group)
+
   var lines: List<Text> = ["Chain lengths that pass the voltage limits"]
   for index, chain in group.chains {
     others = if chain.runs.size > 1 { " (with its other panels unchanged)" } else { "" }
