@@ -9,7 +9,8 @@ const hundredth = one / 100
 type Tenths = Int where 80 <= it <= 600
 type Drift = Int where 0 <= it <= 60  // in hundredths of a percent for each degree
 type Degrees = Int where 0 <= it <= 45
-type Gap = Int where 0 <= it <= 200  // in tenths of a volt
+type Gap = Int where 0 <= it <= 200       // in tenths of a volt
+type Factor = Int where 100 <= it <= 160  // in hundredths
 type Few = Int where 1 <= it <= 3
 type Several = Int where 1 <= it <= 14
 
@@ -20,6 +21,7 @@ data Model {
   voc_drift: Drift,
   vmp_drift: Drift,
   isc_drift: Drift,
+  largest_fuse: Nudge,  // from what the stronger model needs
 }
 
 data Climate { below_30: Degrees, span: Degrees, heating: Degrees }
@@ -35,21 +37,38 @@ table Nudge    | units: Int {
   far_above    | 50 * one
 }
 
-// One for each row of the worksheet: the limit or size, and the submitted figure.
-data Nudges { limit: Nudge, submitted: Nudge }
+type Name = a | b
+
+// The office supplies a size near each current, and the installer may say what's needed.
+data Sizing { supplied: Nudge, needed: Nudge? }
+
+data Chain {
+  first: Name,
+  count: Several,
+  others: Few?,  // panels of the other model
+  copies: Few,
+  highest: Nudge?,
+  lowest: Nudge?,
+  fuse: Sizing,
+}
+
+type Chains = List<Chain> where 1 <= it.size <= 3
+data Group { chains: Chains, amps: Nudge?, breaker: Sizing }
+type Groups = List<Group> where 1 <= it.size <= 3
+
+// A limit is put near the value of any one chain or group.
+data Limit { near: u8, nudge: Nudge }
 
 data Case {
   climate: Climate,
   a: Model,
   b: Model,
-  a_count: Several,
-  b_count: Few,
-  copies: Few,
-  highest: Nudges,
-  lowest: Nudges,
-  fuse: Nudges,
-  current: Nudges,
-  breaker: Nudges,
+  current_factor: Factor,
+  equipment_factor: Factor,
+  groups: Groups,
+  highest: Limit,
+  lowest: Limit,
+  current: Limit,
 }
 
 fn Climate.cold(self) -> Int { 30 - @below_30 }
@@ -61,7 +80,7 @@ fn at(tenths: Int, drift: Int, celsius: Int) -> Int {
 
 fn Model.high(self, climate: Climate) -> Int { at(@vmp + @voc_extra, -@voc_drift, climate.cold()) }
 fn Model.low(self, climate: Climate) -> Int { at(@vmp, -@vmp_drift, climate.hot()) }
-fn Model.amps(self, climate: Climate) -> Int { at(@isc, @isc_drift, climate.hot()) * 125 / 100 }
+fn Model.amps(self, climate: Climate) -> Int { at(@isc, @isc_drift, climate.hot()) }
 
 fn Model.voltages_cross(self, climate: Climate) -> Bool {
   for celsius in climate.cold()..=climate.hot() {
@@ -69,6 +88,69 @@ fn Model.voltages_cross(self, climate: Climate) -> Bool {
   }
 
   false
+}
+
+fn Chain.panels(self) -> List<(Name, Int)> {
+  var panels: List<(Name, Int)> = [(@first, @count)]
+  if @others is some(count) {
+    panels.push((if @first is :a { :b } else { :a }, count))
+  }
+
+  panels
+}
+
+fn nudged(value: Int, nudge: Nudge?) -> Int? { value + (try nudge).units }
+fn Limit.among(self, values: [Int]) -> Int { values[Int(@near) % values.size] + @nudge.units }
+
+fn Case.model(self, name: Name) -> Model {
+  if name is :a { @a } else { @b }
+}
+
+fn Case.chains(self) -> List<Chain> { @groups.flat_map(group => group.chains) }
+
+fn Case.high(self, panels: [(Name, Int)]) -> Int {
+  panels.sum(((name, count)) => count * @model(name).high(@climate))
+}
+
+fn Case.low(self, panels: [(Name, Int)]) -> Int {
+  panels.sum(((name, count)) => count * @model(name).low(@climate))
+}
+
+fn Case.panel_amps(self, name: Name) -> Int { @model(name).amps(@climate) * @current_factor / 100 }
+
+fn Case.chain_amps(self, chain: Chain) -> Int {
+  if chain.others is none { @panel_amps(chain.first) } else { @stronger_amps() }
+}
+
+fn Case.stronger_amps(self) -> Int { max(@panel_amps(:a), @panel_amps(:b)) }
+
+fn Case.group_amps(self, group: Group) -> Int {
+  group.chains.sum(chain => chain.copies * @chain_amps(chain))
+}
+
+fn Case.needed(self, amps: Int) -> Int { amps * @equipment_factor / 100 }
+
+fn Case.largest_fuse(self, name: Name) -> Int {
+  @needed(@stronger_amps()) + @model(name).largest_fuse.units
+}
+
+fn Case.max_volts(self) -> Int {
+  @highest.among(@chains().map(chain => @high(chain.panels())))
+}
+
+fn Case.min_volts(self) -> Int {
+  @lowest.among(@chains().map(chain => @low(chain.panels())) + [0]).clamp(0, @max_volts())
+}
+
+fn Case.max_amps(self) -> Int { @current.among(@groups.map(group => @group_amps(group))) }
+
+fn Case.fuses(self) -> List<Int> {
+  near = @chains().map(chain => @needed(@chain_amps(chain)) + chain.fuse.supplied.units)
+  near + [80 * one, 20 * one]
+}
+
+fn Case.breakers(self) -> List<Int> {
+  @groups.map(group => @needed(@group_amps(group)) + group.breaker.supplied.units) + [60 * one]
 }
 
 fn decimal(units: Int) -> Text {
@@ -82,13 +164,62 @@ fn two_places(units: Int) -> Text {
   text[..text.size - 7]
 }
 
-fn Model.json(self) -> Text {
+fn unrounded(units: Int) -> Text {
+  if units % hundredth == 0 { two_places(units) } else { short(units) }
+}
+
+fn Model.json(self, largest_fuse: Int) -> Text {
   """
     \{"voc_volts": {decimal((@vmp + @voc_extra) * one / 10)}, "vmp_volts": {decimal(@vmp * one / 10)},
-    "isc_amps": {decimal(@isc * one / 10)}, "max_fuse_amps": 70,
+    "isc_amps": {decimal(@isc * one / 10)}, "max_fuse_amps": {decimal(largest_fuse)},
     "voc_percent_per_c": {decimal(-@voc_drift * hundredth)},
     "vmp_percent_per_c": {decimal(-@vmp_drift * hundredth)},
     "isc_percent_per_c": {decimal(@isc_drift * hundredth)}}
+    """
+}
+
+fn submitted_json(figures: [(Str, Int?)]) -> Text {
+  var fields = List<Text>()
+  for (name, figure) in figures {
+    if figure is some(units) { fields.push("\"{name}\": {decimal(units)}") }
+  }
+
+  "\"submitted\": \{{fields.join(", ")}}"
+}
+
+fn Case.chain_json(self, chain: Chain) -> Text {
+  panels = chain.panels().map(((name, count)) => "\"{name.name}\": {count}").join(", ")
+  submitted = submitted_json([
+    ("highest_volts", nudged(@high(chain.panels()), chain.highest)),
+    ("lowest_volts", nudged(@low(chain.panels()), chain.lowest)),
+    ("fuse_needed_amps", nudged(@needed(@chain_amps(chain)), chain.fuse.needed)),
+  ])
+  "\{\"panels\": \{{panels}}, \"copies\": {chain.copies}, {submitted}}"
+}
+
+fn Case.group_json(self, name: Str, group: Group) -> Text {
+  chains = group.chains.map(chain => @chain_json(chain)).join(", ")
+  submitted = submitted_json([
+    ("amps", nudged(@group_amps(group), group.amps)),
+    ("breaker_needed_amps", nudged(@needed(@group_amps(group)), group.breaker.needed)),
+  ])
+  "\{\"name\": \"{name}\", \"chains\": [{chains}], {submitted}}"
+}
+
+fn Case.json(self) -> Text {
+  var groups = List<Text>()
+  for index, group in @groups { groups.push(@group_json("roof {index}", group)) }
+  """
+    \{"site": \{"lowest_c": {@climate.cold()}, "highest_c": {@climate.cold() + @climate.span},
+      "panel_heating_c": {@climate.heating}},
+    "office": \{"max_volts": {decimal(@max_volts())}, "min_volts": {decimal(@min_volts())},
+      "max_amps": {decimal(@max_amps())},
+      "safety_factors": \{"current": {decimal(@current_factor * hundredth)},
+        "equipment": {decimal(@equipment_factor * hundredth)}},
+      "fuse_sizes": [{@fuses().map(decimal).join(",")}],
+      "breaker_sizes": [{@breakers().map(decimal).join(",")}]},
+    "panels": \{"a": {@a.json(@largest_fuse(:a))}, "b": {@b.json(@largest_fuse(:b))}},
+    "groups": [{groups.join(", ")}]}
     """
 }
 
@@ -116,9 +247,11 @@ fn Line.hides_failure(self) -> Bool {
   @submitted is some(figure) and @allows(figure) and not @allows(@value)
 }
 
-// The row's words, without its unrounded value.
+fn Line.rounded(self) -> Text {
+  "{two_places(if @kind == "min" { @value } else { @value + hundredth - 1 })} {@unit}"
+}
+
 fn Line.row(self) -> Text {
-  rounded = two_places(if @kind == "min" { @value } else { @value + hundredth - 1 })
   bound = @limits.filter(limit => @kind != "size" or limit >= @value).min()
   comparison = if bound is some(limit) {
     "{@kind} {short(limit)} {@unit} {two_places(@room(@value, limit))} {@unit}"
@@ -127,12 +260,28 @@ fn Line.row(self) -> Text {
   }
 
   submitted = if @submitted is some(figure) { "{short(figure)} {@unit}" } else { "-" }
-  "{rounded} {@unit} {comparison} {if @allows(@value) { "PASS" } else { "FAIL" }} {submitted}"
+  verdict = if @allows(@value) { "PASS" } else { "FAIL" }
+  "{@label} {unrounded(@value)} {@rounded()} {comparison} {verdict} {submitted}"
+}
+
+fn Line.findings(self) -> List<Text> {
+  figure = @submitted else return []
+  said = "{@label}: the submitted {short(figure)} {@unit}"
+  advice = "It should read {@rounded()}."
+  if @hides_failure() {
+    ["HIDES A FAILURE: {said} would pass, but the true value fails. {advice}"]
+  } else if @allows(@value) and not @allows(figure) {
+    ["Note: {said} would fail, but the true value passes. {advice}"]
+  } else if @room(figure, @value) > 0 {
+    ["Note: {said} looks safer than the true value. {advice}"]
+  } else {
+    []
+  }
 }
 
 fn lengths(passes: fn(Int) -> Bool) -> Text {
   var found = List<Int>()
-  for count in 1..1000 {
+  for count in 1..2000 {
     if passes(count) { found.push(count) }
   }
 
@@ -143,85 +292,94 @@ fn lengths(passes: fn(Int) -> Bool) -> Text {
   }
 }
 
-// The group has some chains of both models, and one chain of model A alone.
-test "the worksheet matches the model" (case: Case) {
-  Case { climate, a, b, a_count, b_count, copies, .. } = case
-  (a_high, a_low, b_high, b_low) =
-    (a.high(climate), a.low(climate), b.high(climate), b.low(climate))
-  high = a_count * a_high + b_count * b_high
-  low = a_count * a_low + b_count * b_low
-  chain_amps = max(a.amps(climate), b.amps(climate))
-  amps = copies * chain_amps + a.amps(climate)
-  (fuse, breaker) = (chain_amps * 125 / 100, amps * 125 / 100)
+fn Case.checks(self, group: Group) -> List<Line> {
+  var lines = List<Line>()
+  for index, chain in group.chains {
+    (name, panels) = ("Chain {index + 1}", chain.panels())
+    (high, low, fuse) = (@high(panels), @low(panels), @needed(@chain_amps(chain)))
+    usable = @fuses().filter(size => panels.all(((model, _)) => size <= @largest_fuse(model)))
+    lines += [
+      Line("{name} highest voltage", "V", "max", high, [@max_volts()], nudged(high, chain.highest)),
+      Line("{name} lowest voltage", "V", "min", low, [@min_volts()], nudged(low, chain.lowest)),
+      Line("{name} fuse", "A", "size", fuse, usable, nudged(fuse, chain.fuse.needed)),
+    ]
+  }
 
-  max_volts = high + case.highest.limit.units
-  min_volts = (low - case.lowest.limit.units).clamp(0, max_volts)
-  max_amps = amps + case.current.limit.units
-  fuses: List<Int> = [80 * one, fuse + case.fuse.limit.units, 20 * one]
-  breakers: List<Int> = [breaker + case.breaker.limit.units, 60 * one]
-  usable = fuses.filter(size => size <= 70 * one)
-  said = [
-    high + case.highest.submitted.units,
-    low + case.lowest.submitted.units,
-    fuse + case.fuse.submitted.units,
-    amps + case.current.submitted.units,
-    breaker + case.breaker.submitted.units,
+  amps = @group_amps(group)
+  breaker = @needed(amps)
+  lines += [
+    Line("Group current", "A", "max", amps, [@max_amps()], nudged(amps, group.amps)),
+    Line("Group breaker", "A", "size", breaker, @breakers(), nudged(breaker, group.breaker.needed)),
   ]
+  lines
+}
 
-  source = """
-    \{"site": \{"lowest_c": {climate.cold()}, "highest_c": {climate.cold() + climate.span},
-      "panel_heating_c": {climate.heating}},
-    "office": \{"max_volts": {decimal(max_volts)}, "min_volts": {decimal(min_volts)},
-      "max_amps": {decimal(max_amps)}, "safety_factors": \{"current": 1.25, "equipment": 1.25},
-      "fuse_sizes": [{fuses.map(decimal).join(",")}],
-      "breaker_sizes": [{breakers.map(decimal).join(",")}]},
-    "panels": \{"A": {a.json()}, "B": {b.json()}},
-    "groups": [\{"name": "roof", "chains": [
-      \{"panels": \{"A": {a_count}, "B": {b_count}}, "copies": {copies}, "submitted":
-        \{"highest_volts": {decimal(said[0])}, "lowest_volts": {decimal(said[1])},
-        "fuse_needed_amps": {decimal(said[2])}}},
-      \{"panels": \{"A": {a_count + b_count}}}],
-      "submitted": \{"amps": {decimal(said[3])}, "breaker_needed_amps": {decimal(said[4])}}}]}
-    """
-  if a.voltages_cross(climate) or b.voltages_cross(climate) {
-    expect application.read(source) fails application.Mistake { .. }
+fn Case.length_lines(self, group: Group) -> List<Text> {
+  (min_volts, max_volts) = (@min_volts(), @max_volts())
+  var lines: List<Text> = ["Chain lengths that pass the voltage limits"]
+  for index, chain in group.chains {
+    mixed = if chain.others is none { "" } else { " (with its other panels unchanged)" }
+    for (name, _) in chain.panels() {
+      others = chain.panels().filter(((other, _)) => other != name)
+      (high, low) = (@model(name).high(@climate), @model(name).low(@climate))
+      (others_high, others_low) = (@high(others), @low(others))
+      found =
+        lengths(n => n * high + others_high <= max_volts and n * low + others_low >= min_volts)
+      lines.push("Chain {index + 1}, {name.name}{mixed}: {found}")
+    }
+  }
+
+  lines
+}
+
+fn Case.group_lines(self, group: Group) -> List<Text> {
+  var lines = List<Text>()
+  for index, chain in group.chains {
+    panels = chain.panels().map(((name, count)) => "{count} × {name.name}").join(" + ")
+    copies = if chain.copies > 1 { " ({chain.copies} such chains in parallel)" } else { "" }
+    lines.push("Chain {index + 1}: {panels}{copies}")
+  }
+
+  checks = @checks(group)
+  lines.push("Check Unrounded Rounded Limit Margin Result Submitted")
+  lines += checks.map(line => line.row())
+  lines += checks.flat_map(line => line.findings())
+  lines += @length_lines(group)
+  if checks.any(line => line.unit == "A" and not line.allows(line.value)) {
+    lines.push("Length doesn't change current, so the current or equipment failure would remain.")
+  }
+
+  lines
+}
+
+fn Case.result_line(self) -> Text {
+  checks = @groups.flat_map(group => @checks(group))
+  if checks.all(line => line.allows(line.value)) { return "Result: PASS" }
+  match checks.count(line => line.hides_failure()) {
+    0 => "Result: FAIL"
+    1 => "Result: FAIL (1 submitted figure hides a failure)"
+    hidden => "Result: FAIL ({hidden} submitted figures hide a failure)"
+  }
+}
+
+test "the worksheet matches the model" (case: Case) {
+  if case.a.voltages_cross(case.climate) or case.b.voltages_cross(case.climate) {
+    expect application.read(case.json()) fails application.Mistake { .. }
     return
   }
 
-  design = application.read(source)
-  printed =
-    report.render(design, design.worksheet()).lines().map(line => line.words().list().join(" "))
-
-  expected = [
-    Line("Chain 1 highest voltage", "V", "max", high, [max_volts], said[0]),
-    Line("Chain 1 lowest voltage", "V", "min", low, [min_volts], said[1]),
-    Line("Chain 1 fuse", "A", "size", fuse, usable, said[2]),
-    Line("Chain 2 highest voltage", "V", "max", (a_count + b_count) * a_high, [max_volts]),
-    Line("Chain 2 lowest voltage", "V", "min", (a_count + b_count) * a_low, [min_volts]),
-    Line("Chain 2 fuse", "A", "size", a.amps(climate) * 125 / 100, usable),
-    Line("Group current", "A", "max", amps, [max_amps], said[3]),
-    Line("Group breaker", "A", "size", breaker, breakers, said[4]),
-  ]
-
-  for line in expected {
-    [row] = printed.filter_map(text => text.strip_prefix("{line.label} ")) else panic("one row")
-    (unrounded, rest) = row.cut(' ')
-    expect unrounded.without_trailing_zeros() == short(line.value)
-    expect rest == line.row()
-    expect printed.any(text => text.starts_with("HIDES A FAILURE: {line.label}:"))
-      == line.hides_failure()
+  var expected = List<Text>()
+  for index, group in case.groups {
+    expected.push("Group roof {index}")
+    expected += case.group_lines(group)
   }
 
-  mixed = "(with its other panels unchanged)"
-  of_a = lengths(
-    n => n * a_high + b_count * b_high <= max_volts and n * a_low + b_count * b_low >= min_volts
-  )
-  of_b = lengths(
-    n => a_count * a_high + n * b_high <= max_volts and a_count * a_low + n * b_low >= min_volts
-  )
-  alone = lengths(n => n * a_high <= max_volts and n * a_low >= min_volts)
-  expect printed.has("Chain 1, A {mixed}: {of_a}")
-  expect printed.has("Chain 1, B {mixed}: {of_b}")
-  expect printed.has("Chain 2, A: {alone}")
-  expect printed.has("Result: PASS") == expected.all(line => line.allows(line.value))
+  expected.push(case.result_line())
+  design = application.read(case.json())
+  printed = report.render(design, design.worksheet())
+    .lines()
+    .map(line => line.words().list().join(" "))
+    .filter(line => not line.is_empty() and not line.starts_with("FAIL: "))
+  start = printed.find("Group roof 0") else panic("there's a first group")
+  expect printed[start..].join("\n") == expected.join("\n")
 }
