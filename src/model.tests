@@ -39,8 +39,11 @@ table Nudge    | units: Int {
 
 type Name = a | b
 
-// The office supplies a size near each current, and the installer may say what's needed.
-data Sizing { supplied: Nudge, needed: Nudge? }
+// The installer names one of the supplied sizes, or a size of their own.
+type Choice = supplied(u8) | own(Nudge)
+
+// The office supplies a size near each current. The installer may say what's needed, and choose.
+data Sizing { supplied: Nudge, needed: Nudge?, choice: Choice? }
 
 data Chain {
   first: Name,
@@ -101,6 +104,13 @@ fn Chain.panels(self) -> List<(Name, Int)> {
 
 fn nudged(value: Int, nudge: Nudge?) -> Int? { value + (try nudge).units }
 fn Limit.among(self, values: [Int]) -> Int { values[Int(@near) % values.size] + @nudge.units }
+
+fn Sizing.chosen(self, needed: Int, sizes: [Int]) -> Int? {
+  match try @choice {
+    :supplied(index) => sizes[Int(index) % sizes.size]
+    :own(nudge) => needed + nudge.units
+  }
+}
 
 fn Case.model(self, name: Name) -> Model {
   if name is :a { @a } else { @b }
@@ -193,6 +203,7 @@ fn Case.chain_json(self, chain: Chain) -> Text {
     ("highest_volts", nudged(@high(chain.panels()), chain.highest)),
     ("lowest_volts", nudged(@low(chain.panels()), chain.lowest)),
     ("fuse_needed_amps", nudged(@needed(@chain_amps(chain)), chain.fuse.needed)),
+    ("fuse_size", chain.fuse.chosen(@needed(@chain_amps(chain)), @fuses())),
   ])
   "\{\"panels\": \{{panels}}, \"copies\": {chain.copies}, {submitted}}"
 }
@@ -202,6 +213,7 @@ fn Case.group_json(self, name: Str, group: Group) -> Text {
   submitted = submitted_json([
     ("amps", nudged(@group_amps(group), group.amps)),
     ("breaker_needed_amps", nudged(@needed(@group_amps(group)), group.breaker.needed)),
+    ("breaker_size", group.breaker.chosen(@needed(@group_amps(group)), @breakers())),
   ])
   "\{\"name\": \"{name}\", \"chains\": [{chains}], {submitted}}"
 }
@@ -223,40 +235,51 @@ fn Case.json(self) -> Text {
     """
 }
 
-// A value, with the limits that could apply to it. An upper limit is the smallest one it fits.
-data Line { label: Text, unit: Text, kind: Text, value: Int, limits: List<Int>, submitted: Int? }
+data Sizes { supplied: List<Int>, largest: Int?, chosen: Int? }
+type Bound = maximum(Int) | minimum(Int) | size(Sizes)
 
-fn Line.new(
-  label: Str,
-  unit: Str,
-  kind: Str,
-  value: Int,
-  limits: [Int],
-  submitted: Int? = none,
-) -> Line {
-  Line { label, unit, kind, value, limits, submitted }
+// One row of the worksheet.
+data Line { label: Text, unit: Text, value: Int, bound: Bound, submitted: Int? }
+
+fn Line.new(label: Str, unit: Str, value: Int, take bound: Bound, submitted: Nudge?) -> Line {
+  Line { label, unit, value, bound, submitted: nudged(value, submitted) }
+}
+
+fn Sizes.suitable(self, amps: Int) -> List<Int> {
+  @supplied.filter(size => amps <= size <= (@largest else size))
 }
 
 fn Line.room(self, value: Int, limit: Int) -> Int {
-  if @kind == "min" { value - limit } else { limit - value }
+  if @bound is :minimum(_) { value - limit } else { limit - value }
 }
 
-fn Line.allows(self, value: Int) -> Bool { @limits.any(limit => @room(value, limit) >= 0) }
+fn Line.allows(self, value: Int) -> Bool {
+  match @bound {
+    :maximum(limit) => value <= limit
+    :minimum(limit) => value >= limit
+    :size(sizes) => sizes.suitable(value).any(size => sizes.chosen is none or sizes.chosen == size)
+  }
+}
 
 fn Line.hides_failure(self) -> Bool {
   @submitted is some(figure) and @allows(figure) and not @allows(@value)
 }
 
 fn Line.rounded(self) -> Text {
-  "{two_places(if @kind == "min" { @value } else { @value + hundredth - 1 })} {@unit}"
+  "{two_places(if @bound is :minimum(_) { @value } else { @value + hundredth - 1 })} {@unit}"
+}
+
+fn Line.against(self, kind: Str, limit: Int?) -> Text {
+  units = limit else return "no size -"
+  "{kind} {short(units)} {@unit} {two_places(@room(@value, units))} {@unit}"
 }
 
 fn Line.row(self) -> Text {
-  bound = @limits.filter(limit => @kind != "size" or limit >= @value).min()
-  comparison = if bound is some(limit) {
-    "{@kind} {short(limit)} {@unit} {two_places(@room(@value, limit))} {@unit}"
-  } else {
-    "no size -"
+  comparison = match @bound {
+    :maximum(limit) => @against("max", limit)
+    :minimum(limit) => @against("min", limit)
+    :size(sizes) if sizes.chosen is none => @against("size", sizes.suitable(@value).min())
+    :size(sizes) => @against("size", sizes.suitable(0).filter(size => sizes.chosen == size).min())
   }
 
   submitted = if @submitted is some(figure) { "{short(figure)} {@unit}" } else { "-" }
@@ -264,7 +287,38 @@ fn Line.row(self) -> Text {
   "{@label} {unrounded(@value)} {@rounded()} {comparison} {verdict} {submitted}"
 }
 
-fn Line.findings(self) -> List<Text> {
+fn Line.size_failure(self, sizes: Sizes) -> Text {
+  cap = sizes.largest.map(size => " within the panels' largest fuse of {short(size)} A") else ""
+  advice = if sizes.suitable(@value).min() is some(size) {
+    "the smallest suitable size is {short(size)} A"
+  } else {
+    "no supplied size carries {@rounded()}{cap}"
+  }
+
+  chosen = sizes.chosen else return advice
+  problem = if sizes.largest is some(largest) and chosen > largest {
+    "is larger than the panels allow"
+  } else if sizes.supplied.has(chosen) {
+    "is too small"
+  } else {
+    "isn't a supplied size"
+  }
+
+  "the submitted {short(chosen)} A {problem}, and {advice}"
+}
+
+fn Line.failures(self) -> List<Text> {
+  if @allows(@value) { return [] }
+  reason = match @bound {
+    :maximum(limit) => "{@rounded()} is over the limit of {short(limit)} {@unit}"
+    :minimum(limit) => "{@rounded()} is under the minimum of {short(limit)} {@unit}"
+    :size(sizes) => @size_failure(sizes)
+  }
+
+  ["FAIL: {@label}: {reason}."]
+}
+
+fn Line.flags(self) -> List<Text> {
   figure = @submitted else return []
   said = "{@label}: the submitted {short(figure)} {@unit}"
   advice = "It should read {@rounded()}."
@@ -296,22 +350,54 @@ fn Case.checks(self, group: Group) -> List<Line> {
   var lines = List<Line>()
   for index, chain in group.chains {
     (name, panels) = ("Chain {index + 1}", chain.panels())
-    (high, low, fuse) = (@high(panels), @low(panels), @needed(@chain_amps(chain)))
-    usable = @fuses().filter(size => panels.all(((model, _)) => size <= @largest_fuse(model)))
+    fuse = @needed(@chain_amps(chain))
+    largest = panels.map(((model, _)) => @largest_fuse(model)).min()
+    fuses = Sizes { supplied: @fuses(), largest, chosen: chain.fuse.chosen(fuse, @fuses()) }
     lines += [
-      Line("{name} highest voltage", "V", "max", high, [@max_volts()], nudged(high, chain.highest)),
-      Line("{name} lowest voltage", "V", "min", low, [@min_volts()], nudged(low, chain.lowest)),
-      Line("{name} fuse", "A", "size", fuse, usable, nudged(fuse, chain.fuse.needed)),
+      Line("{name} highest voltage", "V", @high(panels), :maximum(@max_volts()), chain.highest),
+      Line("{name} lowest voltage", "V", @low(panels), :minimum(@min_volts()), chain.lowest),
+      Line("{name} fuse", "A", fuse, :size(fuses), chain.fuse.needed),
     ]
   }
 
   amps = @group_amps(group)
-  breaker = @needed(amps)
+  chosen = group.breaker.chosen(@needed(amps), @breakers())
+  breakers = Sizes { supplied: @breakers(), largest: none, chosen }
   lines += [
-    Line("Group current", "A", "max", amps, [@max_amps()], nudged(amps, group.amps)),
-    Line("Group breaker", "A", "size", breaker, @breakers(), nudged(breaker, group.breaker.needed)),
+    Line("Group current", "A", amps, :maximum(@max_amps()), group.amps),
+    Line("Group breaker", "A", @needed(amps), :size(breakers), group.breaker.needed),
   ]
   lines
+}
+
+fn Case.heading_lines(self) -> List<Text> {
+  parts = "{@climate.cold() + @climate.span} °C air + {@climate.heating} °C in the sun"
+  [
+    "Solar worksheet",
+    "Results come from unrounded values. Rounded values and margins lean toward caution.",
+    "Panels run from {@climate.cold()} °C to {@climate.hot()} °C ({parts}).",
+  ]
+}
+
+fn formula(tenths: Int, unit: Str, drift: Int, celsius: Int) -> Text {
+  change = "{if drift < 0 { "-" } else { "+" }} {short(drift.abs() * hundredth)}%"
+  "{short(tenths * one / 10)} {unit} × (1 {change} × ({celsius} - 25))"
+}
+
+fn Case.panel_lines(self, name: Name) -> List<Text> {
+  (model, amps) = (@model(name), @panel_amps(name))
+  highest = formula(model.vmp + model.voc_extra, "V", -model.voc_drift, @climate.cold())
+  lowest = formula(model.vmp, "V", -model.vmp_drift, @climate.hot())
+  current = formula(model.isc, "A", model.isc_drift, @climate.hot())
+  (first, second) = (short(@current_factor * hundredth), short(@equipment_factor * hundredth))
+  [
+    "Panel {name.name}",
+    "Highest voltage {highest} = {unrounded(model.high(@climate))} V",
+    "Lowest voltage {lowest} = {unrounded(model.low(@climate))} V",
+    "Current {current} × {first} = {unrounded(amps)} A",
+    "For equipment {unrounded(amps)} A × {second} = {unrounded(@needed(amps))} A",
+    "Largest fuse {short(@largest_fuse(name))} A",
+  ]
 }
 
 fn Case.length_lines(self, group: Group) -> List<Text> {
@@ -343,7 +429,7 @@ fn Case.group_lines(self, group: Group) -> List<Text> {
   checks = @checks(group)
   lines.push("Check Unrounded Rounded Limit Margin Result Submitted")
   lines += checks.map(line => line.row())
-  lines += checks.flat_map(line => line.findings())
+  lines += checks.flat_map(line => line.failures() + line.flags())
   lines += @length_lines(group)
   if checks.any(line => line.unit == "A" and not line.allows(line.value)) {
     lines.push("Length doesn't change current, so the current or equipment failure would remain.")
@@ -368,7 +454,7 @@ test "the worksheet matches the model" (case: Case) {
     return
   }
 
-  var expected = List<Text>()
+  var expected = case.heading_lines() + case.panel_lines(:a) + case.panel_lines(:b)
   for index, group in case.groups {
     expected.push("Group roof {index}")
     expected += case.group_lines(group)
@@ -379,7 +465,6 @@ test "the worksheet matches the model" (case: Case) {
   printed = report.render(design, design.worksheet())
     .lines()
     .map(line => line.words().list().join(" "))
-    .filter(line => not line.is_empty() and not line.starts_with("FAIL: "))
-  start = printed.find("Group roof 0") else panic("there's a first group")
-  expect printed[start..].join("\n") == expected.join("\n")
+    .filter(line => not line.is_empty())
+  expect printed.join("\n") == expected.join("\n")
 }
