@@ -40,8 +40,11 @@ SPEC.md is a short brief. These were decided without the owner.
 - In a chain of several models, lengths are listed for each model, with the others left as they are.
 - Lengths are listed by voltage alone. If a current, fuse or breaker check fails, the list says that
   no change of length will cure it.
+- A group's name is only a label. Groups may share one, and each is checked and printed by itself, in
+  the file's order.
 - These are refused as mistakes, with no worksheet:
-  - an unknown or repeated name, or a chain's model that isn't among the panels
+  - an unknown field, or a key that's repeated within one JSON object, be it a field or a model
+  - a chain's model that isn't among the panels
   - no groups, a group with no chains or a chain with no panels. An empty list of sizes is accepted,
     and fails
   - a positive voltage coefficient, a negative current coefficient, or one that takes a rating to 0

@@ -79,6 +79,15 @@ test "a misspelled or missing name is refused" {
   expect mistake_after(`, "panel_heating_c": 30`, "") == "line 3: site.panel_heating_c: is needed"
 }
 
+test "a key that's repeated in one object is refused" {
+  expect mistake_after(`"copies": 2`, `"copies": 2, "copies": 1`)
+    == "line 29: groups[0].chains[0].copies: appears twice"
+  twin = `"SR-400": {"voc_volts": 9, "vmp_volts": 8, "isc_amps": 1, "max_fuse_amps": 20, `
+    + `"voc_percent_per_c": 0, "vmp_percent_per_c": 0, "isc_percent_per_c": 0}`
+  expect mistake_after(`"SR-400": {`, twin + `, "SR-400": {`)
+    == "line 13: panels.SR-400: appears twice"
+}
+
 test "a file that isn't JSON is refused" {
   expect mistake_after("[10,", "[10") == "must be JSON, but has a syntax error at line 9, column 23"
   expect mistake_in("") == "line 1: must be JSON, but is empty"

@@ -23,6 +23,24 @@ test "a design that passes exits with 0" with scenarios {
   })
 }
 
+test "groups with the same name are checked separately" with scenarios {
+  sound = `{ "name": "South roof", "chains": [{ "panels": { "SR-400": 10 } }] }`
+  with_tool(() => {
+    run = run_command("-", input: example([(`"groups": [`, `"groups": [` + sound + ",")]))
+    lines = run.stdout.lines().map(line => line.words().list().join(" "))
+    starts = ["Group South", "Chain 1 highest", "Group current"]
+    expect run.exit_code == 1
+    expect lines.filter(line => starts.any(start => line.starts_with(start))).join("\n") == """
+      Group South roof
+      Chain 1 highest voltage 545.787 545.79 V max 600 V 54.21 V PASS -
+      Group current 14.556375 14.56 A max 40 A 25.44 A PASS -
+      Group South roof
+      Chain 1 highest voltage 600.3657 600.37 V max 600 V -0.37 V FAIL 599.5 V
+      Group current 29.11275 29.12 A max 40 A 10.88 A PASS 29.12 A
+      """
+  })
+}
+
 test "an application that can't be read exits with 2, and prints no worksheet" with scenarios {
   with_tool(() => {
     expect run_command("x")
