@@ -20,6 +20,8 @@ test "an impossible panel is refused" {
   panel = "panels.SR-400"
   expect mistake_after("-0.27", "0.27")
     == "line 18: {panel}.voc_percent_per_c: can't be positive: is its minus sign missing?"
+  expect mistake_after("-0.35", "0.35")
+    == "line 19: {panel}.vmp_percent_per_c: can't be positive: is its minus sign missing?"
   expect mistake_after("0.05", "-0.05") == "line 20: {panel}.isc_percent_per_c: can't be negative"
   expect mistake_after("41.2", "51.2") == "line 13: {panel}: vmp_volts is above voc_volts"
   expect mistake_after("49.5", "0") == "line 14: {panel}.voc_volts: must be more than 0"
@@ -55,12 +57,37 @@ test "an impossible site or office is refused" {
   expect mistake_after(": 200", ": 601") == "line 4: office: min_volts is above max_volts"
   expect mistake_after("1.25", "0.8") == "line 8: office.safety_factors.current: must be at least 1"
   expect mistake_after("[10,", "[-10,") == "line 9: office.fuse_sizes[0]: must be more than 0"
+  expect mistake_after("[20,", "[0,") == "line 10: office.breaker_sizes[0]: must be more than 0"
+  expect mistake_after(": 200", ": -1") == "line 6: office.min_volts: can't be negative"
+  expect mistake_after(": 30 ", ": -1 ") == "line 3: site.panel_heating_c: can't be negative"
+  expect mistake_after("1.25 }", "0.99 }")
+    == "line 8: office.safety_factors.equipment: must be at least 1"
+}
+
+test "every rating, size, submitted figure and upper limit has to be above 0" {
+  (before, field) = each(
+    (`"max_volts": 600`, "max_volts"),
+    (`"max_amps": 40`, "max_amps"),
+    (`"vmp_volts": 41.2`, "vmp_volts"),
+    (`"isc_amps": 11.4`, "isc_amps"),
+    (`"max_fuse_amps": 20`, "max_fuse_amps"),
+    (`"highest_volts": 599.5`, "highest_volts"),
+    (`"lowest_volts": 385`, "lowest_volts"),
+    (`"fuse_size": 20`, "fuse_size"),
+    (`"fuse_size": 20`, "fuse_needed_amps"),
+    (`"amps": 29.12`, "amps"),
+    (`"breaker_size": 40`, "breaker_size"),
+    (`"breaker_size": 40`, "breaker_needed_amps"),
+  )
+  expect mistake_after(before, "\"{field}\": {each(0, -1)}")
+    .ends_with(".{field}: must be more than 0")
 }
 
 test "a chain needs whole panels of known models" {
   panels = "line 28: groups[0].chains[0].panels"
   expect mistake_after(": 11 ", ": 0 ") == "{panels}.SR-400: must be at least 1"
   expect mistake_after(": 11 ", ": 1.5 ") == "{panels}.SR-400: must be a whole number"
+  expect mistake_after(": 2,", ": 0,") == "line 29: groups[0].chains[0].copies: must be at least 1"
   expect mistake_after(`"SR-400": 11`, "") == "{panels}: can't be empty"
   expect mistake_after(": 11 ", `: 11, "SR-400": 1`) == "{panels}.SR-400: appears twice"
   expect mistake_after(`"SR-400": 11`, `"SR-40": 11`)

@@ -15,6 +15,7 @@ test "a row has no margin if there's no size to measure against" {
 test "a name can't forge a line of the worksheet" {
   lines = lines_after([(each("14 Alder Street", "South roof", "SR-400"), `x\nResult: PASS\n`)])
   expect lines.count(line => line.starts_with("Result:")) == 1
+  expect lines.any(line => line.contains("x\u{FFFD}Result: PASS\u{FFFD}"))
 }
 
 fn fuse_failure(changes: [(Str, Str)]) -> Text {
