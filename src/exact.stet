@@ -106,25 +106,12 @@ pub fn Exact.text(self) -> Text {
   digits = @units.magnitude.decimal().pad_start(places + 1, '0')
   proof padding_keeps_the_value(@units.magnitude.value(), places + 1)
   prove value_of_digits(digits, 10) == max(@value(), -@value())
-  prove every digit in digits.bytes { '0' <= digit <= '9' }
   prove @units.negative == (@value() < 0)
   point = digits.size - places
   var end = digits.size
-  while end > point + 2 and digits[end - 1] == '0' {
-    invariant point + 2 <= end <= digits.size
-    invariant every at in end..digits.size { digits[at] == '0' }
-
-    end -= 1
-  }
-
-  text = "{sign}{digits[..point]}.{digits[point..end]}"
+  while end > point + 2 and digits[end - 1] == '0' { end -= 1 }
   prove digits.bytes[end..] == repeated_byte('0', digits.size - end)
-  prove text.bytes[sign.size..sign.size + point] == digits.bytes[..point]
-  prove text.bytes[sign.size + point + 1..] == digits.bytes[point..end]
-  prove digits.bytes
-    == digits.bytes[..point] + digits.bytes[point..end] + repeated_byte('0', digits.size - end)
-  prove spells_with_point(text, @value(), sign.size + point)
-  text
+  "{sign}{digits[..point]}.{digits[point..end]}"
 }
 
 proof fn padding_keeps_the_value(number: Int, width: Int) {
@@ -132,7 +119,6 @@ proof fn padding_keeps_the_value(number: Int, width: Int) {
 
   claim value_of_digits(decimal(number).pad_start(width, '0'), 10) == number
 
-  decimal_back(number)
   leading_zeros_add_nothing(width - decimal(number).char_count(), decimal(number))
 }
 

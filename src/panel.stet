@@ -148,6 +148,8 @@ pub proof fn voltages_are_the_worst_case(
 
   panel = figures.panel
   voltages_never_cross(panel, site, celsius)
+
+  // Both voltages fall as a panel warms.
   rating_follows_its_coefficient(panel.voc_volts, panel.voc_percent_per_c, site.lowest_c, celsius)
   rating_follows_its_coefficient(
     panel.vmp_volts,
