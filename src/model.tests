@@ -55,9 +55,8 @@ data Chain {
   fuse: Sizing,
 }
 
-type Chains = List<Chain> where 1 <= it.size <= 3
-data Group { chains: Chains, amps: Nudge?, breaker: Sizing }
-type Groups = List<Group> where 1 <= it.size <= 3
+// Generated lists are short when they're nested, so the number of chains or groups is drawn itself.
+data Group { drawn: [Chain; 3], chain_count: Few, amps: Nudge?, breaker: Sizing }
 
 // A limit is put near the value of any one chain or group.
 data Limit { near: u8, nudge: Nudge }
@@ -68,7 +67,8 @@ data Case {
   b: Model,
   current_factor: Factor,
   equipment_factor: Factor,
-  groups: Groups,
+  drawn: [Group; 3],
+  group_count: Few,
   highest: Limit,
   lowest: Limit,
   current: Limit,
@@ -116,7 +116,9 @@ fn Case.model(self, name: Name) -> Model {
   if name is :a { @a } else { @b }
 }
 
-fn Case.chains(self) -> List<Chain> { @groups.flat_map(group => group.chains) }
+fn Group.chains(self) -> [Chain] { @drawn[..@chain_count] }
+fn Case.groups(self) -> [Group] { @drawn[..@group_count] }
+fn Case.chains(self) -> List<Chain> { @groups().flat_map(group => group.chains()) }
 
 fn Case.high(self, panels: [(Name, Int)]) -> Int {
   panels.sum(((name, count)) => count * @model(name).high(@climate))
@@ -135,7 +137,7 @@ fn Case.chain_amps(self, chain: Chain) -> Int {
 fn Case.stronger_amps(self) -> Int { max(@panel_amps(:a), @panel_amps(:b)) }
 
 fn Case.group_amps(self, group: Group) -> Int {
-  group.chains.sum(chain => chain.copies * @chain_amps(chain))
+  group.chains().sum(chain => chain.copies * @chain_amps(chain))
 }
 
 fn Case.needed(self, amps: Int) -> Int { amps * @equipment_factor / 100 }
@@ -152,7 +154,7 @@ fn Case.min_volts(self) -> Int {
   @lowest.among(@chains().map(chain => @low(chain.panels())) + [0]).clamp(0, @max_volts())
 }
 
-fn Case.max_amps(self) -> Int { @current.among(@groups.map(group => @group_amps(group))) }
+fn Case.max_amps(self) -> Int { @current.among(@groups().map(group => @group_amps(group))) }
 
 fn Case.fuses(self) -> List<Int> {
   near = @chains().map(chain => @needed(@chain_amps(chain)) + chain.fuse.supplied.units)
@@ -160,7 +162,7 @@ fn Case.fuses(self) -> List<Int> {
 }
 
 fn Case.breakers(self) -> List<Int> {
-  @groups.map(group => @needed(@group_amps(group)) + group.breaker.supplied.units) + [60 * one]
+  @groups().map(group => @needed(@group_amps(group)) + group.breaker.supplied.units) + [60 * one]
 }
 
 fn decimal(units: Int) -> Text {
@@ -209,7 +211,7 @@ fn Case.chain_json(self, chain: Chain) -> Text {
 }
 
 fn Case.group_json(self, name: Str, group: Group) -> Text {
-  chains = group.chains.map(chain => @chain_json(chain)).join(", ")
+  chains = group.chains().map(chain => @chain_json(chain)).join(", ")
   submitted = submitted_json([
     ("amps", nudged(@group_amps(group), group.amps)),
     ("breaker_needed_amps", nudged(@needed(@group_amps(group)), group.breaker.needed)),
@@ -220,7 +222,7 @@ fn Case.group_json(self, name: Str, group: Group) -> Text {
 
 fn Case.json(self) -> Text {
   var groups = List<Text>()
-  for index, group in @groups { groups.push(@group_json("roof {index}", group)) }
+  for index, group in @groups() { groups.push(@group_json("roof {index}", group)) }
   """
     \{"site": \{"lowest_c": {@climate.cold()}, "highest_c": {@climate.cold() + @climate.span},
       "panel_heating_c": {@climate.heating}},
@@ -348,7 +350,7 @@ fn lengths(passes: fn(Int) -> Bool) -> Text {
 
 fn Case.checks(self, group: Group) -> List<Line> {
   var lines = List<Line>()
-  for index, chain in group.chains {
+  for index, chain in group.chains() {
     (name, panels) = ("Chain {index + 1}", chain.panels())
     fuse = @needed(@chain_amps(chain))
     largest = panels.map(((model, _)) => @largest_fuse(model)).min()
@@ -403,7 +405,7 @@ fn Case.panel_lines(self, name: Name) -> List<Text> {
 fn Case.length_lines(self, group: Group) -> List<Text> {
   (min_volts, max_volts) = (@min_volts(), @max_volts())
   var lines: List<Text> = ["Chain lengths that pass the voltage limits"]
-  for index, chain in group.chains {
+  for index, chain in group.chains() {
     mixed = if chain.others is none { "" } else { " (with its other panels unchanged)" }
     for (name, _) in chain.panels() {
       others = chain.panels().filter(((other, _)) => other != name)
@@ -420,7 +422,7 @@ fn Case.length_lines(self, group: Group) -> List<Text> {
 
 fn Case.group_lines(self, group: Group) -> List<Text> {
   var lines = List<Text>()
-  for index, chain in group.chains {
+  for index, chain in group.chains() {
     panels = chain.panels().map(((name, count)) => "{count} × {name.name}").join(" + ")
     copies = if chain.copies > 1 { " ({chain.copies} such chains in parallel)" } else { "" }
     lines.push("Chain {index + 1}: {panels}{copies}")
@@ -439,7 +441,7 @@ fn Case.group_lines(self, group: Group) -> List<Text> {
 }
 
 fn Case.result_line(self) -> Text {
-  checks = @groups.flat_map(group => @checks(group))
+  checks = @groups().flat_map(group => @checks(group))
   if checks.all(line => line.allows(line.value)) { return "Result: PASS" }
   match checks.count(line => line.hides_failure()) {
     0 => "Result: FAIL"
@@ -455,7 +457,7 @@ test "the worksheet matches the model" (case: Case) {
   }
 
   var expected = case.heading_lines() + case.panel_lines(:a) + case.panel_lines(:b)
-  for index, group in case.groups {
+  for index, group in case.groups() {
     expected.push("Group roof {index}")
     expected += case.group_lines(group)
   }
