@@ -14,13 +14,28 @@ data Row { label: Text, unit: Text, check: read Check }
 
 pub fn render(design: Design, sheet: Worksheet) -> Text {
   proved require sheet.is_for(design)
+  claim every at, group in design.groups { result.contains(group_section(group, sheet.groups[at])) }
   claim result.ends_with(conclusion(sheet))
 
   var sections: List<Text> = [heading(design)]
   for model, figures in design.models { sections.push(panel_section(design, model, figures)) }
-  for index, group in design.groups { sections.push(group_section(group, sheet.groups[index])) }
+  for index, group in design.groups {
+    invariant every at in 0..index {
+      sections.has(group_section(design.groups[at], sheet.groups[at]))
+    }
+
+    sections.push(group_section(group, sheet.groups[index]))
+  }
+
   sections.push(conclusion(sheet))
+  proof joining_keeps_every_part(sections, "\n")
   sections.join("\n")
+}
+
+proof fn joining_keeps_every_part(parts: [Text], separator: Str) {
+  claim every text in parts { parts.join(separator).contains(text) }
+
+  if parts.size > 1 { joining_keeps_every_part(parts[..parts.size - 1], separator) }
 }
 
 fn heading(design: Design) -> Text {
@@ -84,13 +99,24 @@ spec fn has_every_length(sheet: GroupSheet, group: Group) -> Bool {
 
 fn group_section(group: Group, sheet: GroupSheet) -> Text {
   proved require has_every_length(sheet, group)
+  claim result.contains(table_of(rows_of(sheet)))
+  claim every row in rows_of(sheet) {
+    every line in row.findings() { result.contains(line) }
+  }
 
   var text = "Group {printable(group.name)}\n"
   for index, chain in group.chains { text.add("  Chain {index + 1}: {describe(chain)}\n") }
   rows = rows_of(sheet)
   text.add("\n" + table_of(rows))
+  prove text.contains(table_of(rows))
   findings = rows.flat_map(row => row.findings())
   if not findings.is_empty() { text.add("\n" + indented(findings)) }
+  prove text.contains(table_of(rows))
+  prove every line in findings { text.contains(line) }
+  prove every row in rows {
+    every line in row.findings() { findings.has(line) }
+  }
+
   text + "\n" + passing_lengths(group, sheet)
 }
 
@@ -254,7 +280,11 @@ fn count_range(counts: Counts?) -> Text {
 
 fn Row.rounded(self) -> Text { @amount(@check.printed_value().text()) }
 
-fn indented(lines: [Text]) -> Text { lines.map(line => "  {line}\n").join("") }
+fn indented(lines: [Text]) -> Text {
+  claim every line in lines { result.contains(line) }
+
+  lines.map(line => "  {line}\n").join("")
+}
 
 fn Row.amount(self, digits: Str) -> Text { "{digits} {@unit}" }
 
