@@ -62,12 +62,14 @@ pub fn Check.passes(self) -> Bool {
 pub fn Check.printed_value(self) -> Exact {
   // It's on the worse side of the true value, by less than a hundredth.
   claim 0 <= @limit.room(@value.value(), result.value()) < value_of(0.01)
+  claim result.value() % value_of(0.01) == 0
 
   if @limit is :at_least(_) { @value.rounded_down() } else { @value.rounded_up() }
 }
 
 pub fn Check.printed_margin(self) -> Exact? {
   claim (result is none) == (@limit.bound(@value) is none)
+  claim if result is some(margin) { margin.value() % value_of(0.01) == 0 }
 
   // It's never larger than the true margin, and is less than a hundredth short of it.
   claim if result is some(margin) and @limit.bound(@value) is some(bound) {

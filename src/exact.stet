@@ -69,6 +69,7 @@ pub fn Exact.whole_steps(self, step: Exact) -> big.Integer {
 pub fn Exact.rounded_down(self) -> Exact {
   claim result.value() <= @value() < result.value() + value_of(0.01)
   claim (result.value() >= 0) == (@value() >= 0)
+  claim result.value() % value_of(0.01) == 0
 
   division = @units.div_rem_floor(Exact.of(0.01).units) else panic("a hundredth isn't zero")
   Exact { units: @units.sub(division.remainder) }
@@ -77,6 +78,7 @@ pub fn Exact.rounded_down(self) -> Exact {
 // Rounds to hundredths, toward plus infinity.
 pub fn Exact.rounded_up(self) -> Exact {
   claim result.value() - value_of(0.01) < @value() <= result.value()
+  claim result.value() % value_of(0.01) == 0
 
   @times(-1).rounded_down().times(-1)
 }

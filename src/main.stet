@@ -34,6 +34,12 @@ fn main() -> u8 {
 
   claim application.read never failed or (result == 2 and io.write_stdout never called)
 
+  // Apart from --help, it never exits with 0 unless it has checked what the file holds.
+  claim if result == 0 and cli.report never called { application.read returned _ }
+  claim before application.read(checked) {
+    any io.Reader.read_all(_, _) returned contents { checked == contents }
+  }
+
   options = cli.read<Options>("solar-check") catch e { return cli.report(e) }
   source = io.reader_or_stdin(options.file.path()).read_all() catch e { return complain(2, "{e}") }
   design = application.read(source) catch e { return complain(2, e.message) }
