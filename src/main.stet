@@ -34,8 +34,8 @@ fn main() -> u8 {
 
   claim application.read never failed or (result == 2 and io.write_stdout never called)
 
-  // Apart from --help, it never exits with 0 unless it has checked what the file holds.
-  claim if result == 0 and cli.report never called { application.read returned _ }
+  // Apart from --help, it exits with 2 unless it has checked what the file holds.
+  claim if result != 2 and cli.report never called { application.read returned _ }
   claim before application.read(checked) {
     any io.Reader.read_all(_, _) returned contents { checked == contents }
   }
