@@ -120,17 +120,4 @@ proof fn padding_keeps_the_value(number: Int, width: Int) {
   require number >= 0
 
   claim value_of_digits(decimal(number).pad_start(width, '0'), 10) == number
-
-  leading_zeros_add_nothing(width - decimal(number).char_count(), decimal(number))
-}
-
-proof fn leading_zeros_add_nothing(zeros: Int, digits: [u8]) {
-  decreases (digits.size, max(zeros, 0))
-  claim value_of_digits(repeated_byte('0', zeros) + digits, 10) == value_of_digits(digits, 10)
-
-  if digits.size > 0 {
-    leading_zeros_add_nothing(zeros, digits[..digits.size - 1])
-  } else if zeros > 0 {
-    leading_zeros_add_nothing(zeros - 1, digits)
-  }
 }

@@ -149,8 +149,10 @@ pub proof fn voltages_are_the_worst_case(
   panel = figures.panel
   voltages_never_cross(panel, site, celsius)
 
-  // Both voltages fall as a panel warms.
+  // A voltage falls as a panel warms, so it's highest when coldest.
   rating_follows_its_coefficient(panel.voc_volts, panel.voc_percent_per_c, site.lowest_c, celsius)
+
+  // And it's lowest when hottest.
   rating_follows_its_coefficient(
     panel.vmp_volts,
     panel.vmp_percent_per_c,

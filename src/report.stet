@@ -222,6 +222,9 @@ fn Row.findings(self) -> List<Text> {
 
     submitted = "the submitted {@amount(plain(figure))}"
     findings.push("{tag}: {@label}: {submitted} {problem}. It should read {@rounded()}.")
+
+    // A flag can't be taken for a failure, since their first letters differ.
+    prove findings[findings.size - 1][0] != 'F'
   }
 
   findings
