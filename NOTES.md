@@ -26,7 +26,9 @@ SPEC.md is a short brief. These were decided without the owner.
    fuse is never larger than a panel allows. Having no suitable size is a failure.
 4. A submitted figure that would pass, where the true value fails, is always flagged.
 5. Every chain length that I'm offered passes the voltage limits, and none that passes is left out.
-6. A chain that passes stays within the voltage limits at every temperature between the extremes.
+6. A chain that passes stays within the voltage limits at every temperature between the extremes,
+   both open-circuit and at maximum power.
+7. Every group and chain that I entered is on the worksheet, in order, with its own numbers.
 
 ## Other rules
 - Rounded values and margins have two decimal places. Limits and submitted figures are printed as
