@@ -1,7 +1,7 @@
 // The worksheet as text. Nothing here rounds or decides: it prints what the checks give it.
 import printf
 import unicode
-import ./checks { Check }
+import ./checks { Check, Flag }
 import ./equipment { Equipment }
 import ./exact { Number, spells }
 import ./lengths { Counts }
@@ -214,20 +214,24 @@ fn Row.findings(self) -> List<Text> {
   var findings = List<Text>()
   if not @check.passes() { findings.push("FAIL: {@label}: {@failure()}.") }
   if @check.submitted is some(figure) and @check.flag() is some(flag) {
-    (tag, problem) = match flag {
-      :hides_failure => ("HIDES A FAILURE", "would pass, but the true value fails")
-      :false_alarm => ("Note", "would fail, but the true value passes")
-      :too_favorable => ("Note", "looks safer than the true value")
-    }
-
-    submitted = "the submitted {@amount(plain(figure))}"
-    findings.push("{tag}: {@label}: {submitted} {problem}. It should read {@rounded()}.")
-
-    // A flag can't be taken for a failure, since their first letters differ.
-    prove findings[findings.size - 1][0] != 'F'
+    findings.push(@flag_line(flag, figure))
   }
 
   findings
+}
+
+fn Row.flag_line(self, flag: Flag, figure: Number) -> Text {
+  claim not result.starts_with("FAIL: {@label}: ")
+  claim result.starts_with("HIDES A FAILURE: {@label}: ") == (flag == :hides_failure)
+
+  (tag, problem) = match flag {
+    :hides_failure => ("HIDES A FAILURE", "would pass, but the true value fails")
+    :false_alarm => ("Note", "would fail, but the true value passes")
+    :too_favorable => ("Note", "looks safer than the true value")
+  }
+
+  submitted = "the submitted {@amount(plain(figure))}"
+  "{tag}: {@label}: {submitted} {problem}. It should read {@rounded()}."
 }
 
 fn Row.failure(self) -> Text {
