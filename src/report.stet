@@ -111,7 +111,6 @@ fn group_section(group: Group, sheet: GroupSheet) -> Text {
   prove text.contains(table_of(rows))
   findings = rows.flat_map(row => row.findings())
   if not findings.is_empty() { text.add("\n" + indented(findings)) }
-  prove text.contains(table_of(rows))
   prove every line in findings { text.contains(line) }
   prove every row in rows {
     every line in row.findings() { findings.has(line) }
