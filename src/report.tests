@@ -45,6 +45,24 @@ test "a low voltage is explained, and hidden failures are counted" {
   expect lines.last() == "Result: FAIL (2 submitted figures hide a failure)"
 }
 
+// The installer's 32 A × 1.25 is just what a 40 A breaker carries. The true current is 32.001 A.
+test "a submitted current that hides the breaker's failure is flagged" {
+  lines = lines_after([
+    (": 11 ", ": 10 "),
+    ("11.4", "12.531"),
+    (`"max_fuse_amps": 20`, `"max_fuse_amps": 25`),
+    (`"fuse_size": 20`, `"fuse_size": 25`),
+    ("29.12", "32"),
+  ])
+  expect lines.has("Group current 32.00104125 32.01 A max 40 A 7.99 A PASS 32 A")
+  expect lines.has("Group breaker 40.0013015625 40.01 A size 40 A -0.01 A FAIL -")
+  expect lines.last() == "Result: FAIL (1 submitted figure hides a failure)"
+  expect lines.has(
+    "HIDES A FAILURE: Group current: the submitted 32 A would pass the breaker check, "
+      + "but the true value fails it. It should read 32.01 A."
+  )
+}
+
 test "a submitted figure that fails doesn't fail a sound design" {
   lines = lines_after([(": 11 ", ": 10 "), ("599.5", "601")])
   expect lines.has(
