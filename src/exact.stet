@@ -19,6 +19,11 @@ pub spec fn value_of(number: Number) -> Int {
   number.units * billion * billion * billion * billion * 100
 }
 
+// The product of two Numbers, in the units of an Exact.
+pub spec fn product_of(first: Number, second: Number) -> Int {
+  first.units * second.units * billion * billion * billion * 100
+}
+
 pub fn Exact.of(number: Number) -> Exact {
   claim result.value() == value_of(number)
 

@@ -100,3 +100,33 @@ pub proof fn an_offered_length_passes(chain: Chain, office: Office, run_at: Size
   claim lengths.lists(check_chain(chain, office).counts[run_at], count)
     == (again.highest_volts.passes() and again.lowest_volts.passes())
 }
+
+spec fn on_paper(submitted: Number?, otherwise: Int) -> Int {
+  if submitted is some(figure) { value_of(figure) } else { otherwise }
+}
+
+spec fn chain_passes_on_paper(chain: Chain, office: Office) -> Bool {
+  submitted = chain.submitted
+  highest = on_paper(submitted.highest_volts, series_volts(chain.runs, :highest))
+  lowest = on_paper(submitted.lowest_volts, series_volts(chain.runs, :lowest))
+  needed = on_paper(submitted.fuse_needed_amps, chain.amps(:equipment).value())
+  highest <= value_of(office.max_volts)
+    and lowest >= value_of(office.min_volts)
+    and fuses_for(chain, office).can_carry(needed)
+}
+
+// The group passes for someone who trusts the installer's figures, and works out the rest from
+// them.
+pub spec fn passes_on_paper(group: Group, office: Office) -> Bool {
+  submitted = group.submitted
+  amps = on_paper(submitted.amps, parallel_amps(group.chains, :design).value())
+  worked_out = if submitted.amps is some(figure) {
+    product_of(figure, office.safety_factors.equipment)
+  } else {
+    parallel_amps(group.chains, :equipment).value()
+  }
+
+  group.chains.all(chain => chain_passes_on_paper(chain, office))
+    and amps <= value_of(office.max_amps)
+    and breakers_for(group, office).can_carry(on_paper(submitted.breaker_needed_amps, worked_out))
+}

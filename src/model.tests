@@ -241,7 +241,14 @@ data Sizes { supplied: List<Int>, largest: Int?, chosen: Int? }
 type Bound = maximum(Int) | minimum(Int) | size(Sizes)
 
 // One row of the worksheet.
-data Line { label: Text, unit: Text, value: Int, bound: Bound, submitted: Int? }
+data Line {
+  label: Text,
+  unit: Text,
+  value: Int,
+  bound: Bound,
+  submitted: Int?,
+  flatters_breaker: Bool = false,  // The breaker fails, and would pass on the submitted figure.
+}
 
 fn Line.new(label: Str, unit: Str, value: Int, take bound: Bound, submitted: Nudge?) -> Line {
   Line { label, unit, value, bound, submitted: nudged(value, submitted) }
@@ -326,6 +333,8 @@ fn Line.flags(self) -> List<Text> {
   advice = "It should read {@rounded()}."
   if @hides_failure() {
     ["HIDES A FAILURE: {said} would pass, but the true value fails. {advice}"]
+  } else if @flatters_breaker {
+    ["HIDES A FAILURE: {said} would pass the breaker check, but the true value fails it. {advice}"]
   } else if @allows(@value) and not @allows(figure) {
     ["Note: {said} would fail, but the true value passes. {advice}"]
   } else if @room(figure, @value) > 0 {
@@ -365,11 +374,14 @@ fn Case.checks(self, group: Group) -> List<Line> {
   amps = @group_amps(group)
   chosen = group.breaker.chosen(@needed(amps), @breakers())
   breakers = Sizes { supplied: @breakers(), largest: none, chosen }
-  lines += [
-    Line("Group current", "A", amps, :maximum(@max_amps()), group.amps),
-    Line("Group breaker", "A", @needed(amps), :size(breakers), group.breaker.needed),
-  ]
-  lines
+  var current = Line("Group current", "A", amps, :maximum(@max_amps()), group.amps)
+  breaker = Line("Group breaker", "A", @needed(amps), :size(breakers), group.breaker.needed)
+
+  // A size is a whole number of units, so rounding the product up doesn't change what carries it.
+  current.flatters_breaker = current.submitted is some(figure)
+    and breaker.allows((figure * @equipment_factor).ceil_div(100))
+    and not breaker.allows(breaker.value)
+  lines + [current, breaker]
 }
 
 fn Case.heading_lines(self) -> List<Text> {
@@ -443,7 +455,7 @@ fn Case.group_lines(self, group: Group) -> List<Text> {
 fn Case.result_line(self) -> Text {
   checks = @groups().flat_map(group => @checks(group))
   if checks.all(line => line.allows(line.value)) { return "Result: PASS" }
-  match checks.count(line => line.hides_failure()) {
+  match checks.count(line => line.hides_failure() or line.flatters_breaker) {
     0 => "Result: FAIL"
     1 => "Result: FAIL (1 submitted figure hides a failure)"
     hidden => "Result: FAIL ({hidden} submitted figures hide a failure)"

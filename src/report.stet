@@ -7,7 +7,7 @@ import ./exact { Number, spells }
 import ./lengths { Counts }
 import ./panel { Figures }
 import ./wiring { Chain, Group }
-import ./worksheet { Design, GroupSheet, Worksheet }
+import ./worksheet { Design, GroupSheet, Office, Worksheet, passes_on_paper }
 
 // A check, with the words that it's printed with.
 data Row { label: Text, unit: Text, check: read Check }
@@ -217,6 +217,19 @@ fn Row.findings(self) -> List<Text> {
   }
 
   findings
+}
+
+spec fn Row.warns(self) -> Bool {
+  @findings().any(line => line.starts_with("HIDES A FAILURE: {@label}: "))
+}
+
+// A group that passes only on the installer's figures never goes without a warning.
+pub proof fn passing_only_on_paper_is_flagged(group: Group, office: Office, sheet: GroupSheet) {
+  require sheet.is_for(group, office)
+
+  claim if passes_on_paper(group, office) and not sheet.passes() {
+    rows_of(sheet).any(row => row.warns())
+  }
 }
 
 fn Row.flag_line(self, flag: Flag, figure: Number) -> Text {

@@ -4,7 +4,7 @@ part guarantees
 import json { Json }
 import ./checks { Check }
 import ./equipment { Equipment }
-import ./exact { Number, value_of }
+import ./exact { Number, product_of, value_of }
 import ./lengths { Counts, are_passing_counts }
 import ./panel { Figures, NotNegative, Positive, SafetyFactors, Site }
 import ./wiring { Chain, Count, Current, Group, Run, parallel_amps, series_volts }
