@@ -24,7 +24,8 @@ SPEC.md is a short brief. These were decided without the owner.
    looks safer than it is.
 3. Equipment is chosen only from the supplied sizes. It's never too small for the current, and a
    fuse is never larger than a panel allows. Having no suitable size is a failure.
-4. A submitted figure that would pass, where the true value fails, is always flagged.
+4. A submitted figure that would pass, where the true value fails, is always flagged. That includes
+   a group's current that makes its breaker look large enough.
 5. Every chain length that I'm offered passes the voltage limits, and none that passes is left out.
 6. A chain that passes stays within the voltage limits at every temperature between the extremes,
    both open-circuit and at maximum power.

@@ -9,9 +9,12 @@ pub data Check { value: Exact, limit: Limit, submitted: Number? }
 
 // What's wrong with a submitted figure.
 pub type Flag =
-  | hides_failure  // It passes, and the true value fails.
-  | false_alarm    // It fails, and the true value passes.
-  | too_favorable  // It looks safer than the true value, but has the same result.
+  | hides_failure          // It passes, and the true value fails.
+  | hides_breaker_failure  // The breaker passes if it's sized from this figure, and really fails.
+  | false_alarm            // It fails, and the true value passes.
+  | too_favorable          // It looks safer than the true value, but has the same result.
+
+pub fn is_hiding(flag: Flag?) -> Bool { flag == :hides_failure or flag == :hides_breaker_failure }
 
 pub spec fn Check.compares(self, value: Int, limit: Limit, submitted: Number?) -> Bool {
   @value.value() == value and @limit == limit and @submitted == submitted
@@ -47,7 +50,7 @@ pub fn Limit.bound(self, value: Exact) -> Number? {
 
 fn Limit.margin(self, value: Exact) -> Exact? { @distance(value, Exact.of(try @bound(value))) }
 
-fn Limit.allows(self, value: Exact) -> Bool {
+pub fn Limit.allows(self, value: Exact) -> Bool {
   claim result == @is_met_by(value.value())
 
   @margin(value) is some(margin) and Exact.of(0).is_at_most(margin)
@@ -82,10 +85,19 @@ pub fn Check.printed_margin(self) -> Exact? {
   (try @limit.margin(@value)).rounded_down()
 }
 
+// The check fails, and would pass if this were its value.
+pub spec fn Check.is_hidden_by(self, figure: Int) -> Bool {
+  @limit.is_met_by(figure) and not @limit.is_met_by(@value.value())
+}
+
+pub spec fn Check.hides_its_failure(self) -> Bool {
+  @submitted is some(figure) and @is_hidden_by(value_of(figure))
+}
+
 pub fn Check.flag(self) -> Flag? {
   spec passes = @limit.is_met_by(@value.value())
-  claim (result == :hides_failure)
-    == (@submitted is some(figure) and @limit.is_met_by(value_of(figure)) and not passes)
+  claim (result == :hides_failure) == @hides_its_failure()
+  claim result != :hides_breaker_failure
   claim (result == :false_alarm)
     == (@submitted is some(figure) and not @limit.is_met_by(value_of(figure)) and passes)
 

@@ -31,6 +31,13 @@ pub fn Exact.of(number: Number) -> Exact {
   Exact { units: units.mul_int(billion * billion).mul_int(billion * billion).mul_int(100) }
 }
 
+pub fn Exact.product(first: Number, second: Number) -> Exact {
+  claim result.value() == product_of(first, second)
+
+  units = big.Integer.from_int(first.units).mul_int(second.units)
+  Exact { units: units.mul_int(billion * billion).mul_int(billion * 100) }
+}
+
 pub fn Exact.plus(self, other: Exact) -> Exact {
   claim result.value() == @value() + other.value()
 

@@ -117,7 +117,7 @@ spec fn chain_passes_on_paper(chain: Chain, office: Office) -> Bool {
 
 // The group passes for someone who trusts the installer's figures, and works out the rest from
 // them.
-pub spec fn passes_on_paper(group: Group, office: Office) -> Bool {
+spec fn passes_on_paper(group: Group, office: Office) -> Bool {
   submitted = group.submitted
   amps = on_paper(submitted.amps, parallel_amps(group.chains, :design).value())
   worked_out = if submitted.amps is some(figure) {
@@ -129,4 +129,26 @@ pub spec fn passes_on_paper(group: Group, office: Office) -> Bool {
   group.chains.all(chain => chain_passes_on_paper(chain, office))
     and amps <= value_of(office.max_amps)
     and breakers_for(group, office).can_carry(on_paper(submitted.breaker_needed_amps, worked_out))
+}
+
+pub spec fn passes_only_on_paper(group: Group, office: Office) -> Bool {
+  passes_on_paper(group, office) and not is_sound_group(group, office)
+}
+
+pub spec fn ChainSheet.hides_a_failure(self) -> Bool {
+  @highest_volts.hides_its_failure()
+    or @lowest_volts.hides_its_failure()
+    or @fuse.hides_its_failure()
+}
+
+pub proof fn some_figure_hides_the_failure(group: Group, office: Office, sheet: GroupSheet) {
+  require sheet.is_for(group, office), passes_only_on_paper(group, office)
+
+  claim sheet.current_hides_a_failure()
+    or sheet.breaker.hides_its_failure()
+    or sheet.chains.any(chain => chain.hides_a_failure())
+
+  if group.chains.find_where(chain => not is_sound_chain(chain, office)) is some(at) {
+    prove sheet.chains[at].hides_a_failure()
+  }
 }

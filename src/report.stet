@@ -1,16 +1,20 @@
 // The worksheet as text. Nothing here rounds or decides: it prints what the checks give it.
 import printf
 import unicode
-import ./checks { Check, Flag }
+import ./checks { Check, Flag, is_hiding }
 import ./equipment { Equipment }
 import ./exact { Number, spells }
 import ./lengths { Counts }
 import ./panel { Figures }
 import ./wiring { Chain, Group }
-import ./worksheet { Design, GroupSheet, Office, Worksheet, passes_on_paper }
+import ./worksheet { Design, GroupSheet, Office, Worksheet, passes_only_on_paper }
 
-// A check, with the words that it's printed with.
-data Row { label: Text, unit: Text, check: read Check }
+// A check, with the words that it's printed with, and what's wrong with its submitted figure.
+data Row { label: Text, unit: Text, check: read Check, flag: Flag? }
+
+fn Row.new(take label: Text, take unit: Text, check: Check) -> Row {
+  Row { label, unit, check, flag: check.flag() }
+}
 
 pub fn render(design: Design, sheet: Worksheet) -> Text {
   proved require sheet.is_for(design)
@@ -55,7 +59,7 @@ fn conclusion(sheet: Worksheet) -> Text {
   var hidden = 0
   for group in sheet.groups {
     for row in rows_of(group) {
-      if row.check.flag() == :hides_failure { hidden += 1 }
+      if is_hiding(row.flag) { hidden += 1 }
     }
   }
 
@@ -139,17 +143,25 @@ fn rows_of(sheet: GroupSheet) -> List<Row> {
 
   claim result[result.size - 2].shows("Group current", "A", sheet.current)
   claim result[result.size - 1].shows("Group breaker", "A", sheet.breaker)
+  claim every at, row in result {
+    is_hiding(row.flag)
+      == if at == result.size - 2 {
+        sheet.current_hides_a_failure()
+      } else {
+        row.check.hides_its_failure()
+      }
+  }
 
   var rows = List<Row>()
   for index, chain in sheet.chains {
     name = "Chain {index + 1}"
-    rows.push(Row { label: "{name} highest voltage", unit: "V", check: chain.highest_volts })
-    rows.push(Row { label: "{name} lowest voltage", unit: "V", check: chain.lowest_volts })
-    rows.push(Row { label: "{name} fuse", unit: "A", check: chain.fuse })
+    rows.push(Row("{name} highest voltage", "V", chain.highest_volts))
+    rows.push(Row("{name} lowest voltage", "V", chain.lowest_volts))
+    rows.push(Row("{name} fuse", "A", chain.fuse))
   }
 
-  rows.push(Row { label: "Group current", unit: "A", check: sheet.current })
-  rows.push(Row { label: "Group breaker", unit: "A", check: sheet.breaker })
+  rows.push(Row { ..Row("Group current", "A", sheet.current), flag: sheet.current_flag() })
+  rows.push(Row("Group breaker", "A", sheet.breaker))
   rows
 }
 
@@ -208,11 +220,11 @@ fn Row.limit(self) -> Text {
 fn Row.findings(self) -> List<Text> {
   claim result.any(line => line.starts_with("FAIL: {@label}: ")) == not @check.passes()
   claim result.any(line => line.starts_with("HIDES A FAILURE: {@label}: "))
-    == (@check.flag() == :hides_failure)
+    == (@check.submitted is not none and is_hiding(@flag))
 
   var findings = List<Text>()
   if not @check.passes() { findings.push("FAIL: {@label}: {@failure()}.") }
-  if @check.submitted is some(figure) and @check.flag() is some(flag) {
+  if @check.submitted is some(figure) and @flag is some(flag) {
     findings.push(@flag_line(flag, figure))
   }
 
@@ -225,19 +237,32 @@ spec fn Row.warns(self) -> Bool {
 
 // A group that passes only on the installer's figures never goes without a warning.
 pub proof fn passing_only_on_paper_is_flagged(group: Group, office: Office, sheet: GroupSheet) {
-  require sheet.is_for(group, office)
+  require sheet.is_for(group, office), passes_only_on_paper(group, office)
+  require every row in rows_of(sheet) { row.findings() returns _ }  // Memory doesn't run out.
 
-  claim if passes_on_paper(group, office) and not sheet.passes() {
-    rows_of(sheet).any(row => row.warns())
+  claim rows_of(sheet).any(row => row.warns())
+
+  worksheet.some_figure_hides_the_failure(group, office, sheet)
+  rows = rows_of(sheet)
+  prove every row in rows {
+    row.warns() == (row.check.submitted is not none and is_hiding(row.flag))
+  }
+
+  if sheet.chains.find_where(chain => chain.hides_a_failure()) is some(at) {
+    prove rows[3 * at].warns() or rows[3 * at + 1].warns() or rows[3 * at + 2].warns()
+  } else {
+    prove rows[rows.size - 2].warns() or rows[rows.size - 1].warns()
   }
 }
 
 fn Row.flag_line(self, flag: Flag, figure: Number) -> Text {
   claim not result.starts_with("FAIL: {@label}: ")
-  claim result.starts_with("HIDES A FAILURE: {@label}: ") == (flag == :hides_failure)
+  claim result.starts_with("HIDES A FAILURE: {@label}: ") == is_hiding(flag)
 
   (tag, problem) = match flag {
     :hides_failure => ("HIDES A FAILURE", "would pass, but the true value fails")
+    :hides_breaker_failure =>
+      ("HIDES A FAILURE", "would pass the breaker check, but the true value fails it")
     :false_alarm => ("Note", "would fail, but the true value passes")
     :too_favorable => ("Note", "looks safer than the true value")
   }

@@ -2,9 +2,9 @@
 part guarantees
 
 import json { Json }
-import ./checks { Check }
+import ./checks { Check, Flag, is_hiding }
 import ./equipment { Equipment }
-import ./exact { Number, product_of, value_of }
+import ./exact { Exact, Number, product_of, value_of }
 import ./lengths { Counts, are_passing_counts }
 import ./panel { Figures, NotNegative, Positive, SafetyFactors, Site }
 import ./wiring { Chain, Count, Current, Group, Run, parallel_amps, series_volts }
@@ -38,8 +38,12 @@ pub data ChainSheet {
   counts: List<Counts?>,
 }
 
-// `chains` is in the order of the group's.
-pub data GroupSheet { chains: List<ChainSheet>, current: Check, breaker: Check }
+pub data GroupSheet {
+  chains: List<ChainSheet>,  // in the order of the group's
+  current: Check,
+  breaker: Check,
+  equipment_factor: Number,  // The breaker has to carry the current times this.
+}
 
 pub data Worksheet { groups: List<GroupSheet> }
 
@@ -106,6 +110,7 @@ pub spec fn GroupSheet.is_for(self, group: Group, office: Office) -> Bool {
   breakers = breakers_for(group, office)
   @current.compares(amps, :at_most(office.max_amps), group.submitted.amps)
     and @breaker.compares(needed, :carried_by(breakers), group.submitted.breaker_needed_amps)
+    and @equipment_factor == office.safety_factors.equipment
     and @chains.size == group.chains.size
     and every at, chain in group.chains { @chains[at].is_for(chain, office) }
 }
@@ -127,6 +132,23 @@ pub fn GroupSheet.passes(self) -> Bool {
 // The checks that a chain's length has no effect on.
 pub fn GroupSheet.currents_pass(self) -> Bool {
   @chains.all(chain => chain.fuse.passes()) and @current.passes() and @breaker.passes()
+}
+
+// The breaker is sized from the current, so a submitted current can hide a failure in either row.
+pub spec fn GroupSheet.current_hides_a_failure(self) -> Bool {
+  @current.hides_its_failure()
+    or (@current.submitted is some(figure)
+      and @breaker.is_hidden_by(product_of(figure, @equipment_factor)))
+}
+
+pub fn GroupSheet.current_flag(self) -> Flag? {
+  claim is_hiding(result) == @current_hides_a_failure()
+  claim if not is_hiding(result) { result == @current.flag() }
+
+  flag = @current.flag()
+  if is_hiding(flag) or @breaker.passes() { return flag }
+  needed = Exact.product(try @current.submitted, @equipment_factor)
+  if @breaker.limit.allows(needed) { :hides_breaker_failure } else { flag }
 }
 
 pub fn Worksheet.passes(self) -> Bool { @groups.all(group => group.passes()) }
@@ -185,6 +207,7 @@ fn check_group(group: Group, office: Office) -> GroupSheet {
       limit: :carried_by(breakers),
       submitted: submitted.breaker_needed_amps,
     },
+    equipment_factor: office.safety_factors.equipment,
   }
 }
 
