@@ -72,6 +72,22 @@ test "a submitted figure that fails doesn't fail a sound design" {
   expect lines.last() == "Result: PASS"
 }
 
+// The true values are 545.787 V, 349.994 V and 18.19546875 A, which all pass. Their roundings
+// don't.
+test "a correction doesn't fail where the true value passes" {
+  lines = lines_after([
+    (": 11 ", ": 10 "),
+    (`"max_volts": 600`, `"max_volts": 545.788`),
+    (`"min_volts": 200`, `"min_volts": 349.992`),
+    ("15, 20,", "15, 18.196,"),
+    ("599.5", "545.79"),
+    (`"fuse_size": 20`, `"fuse_needed_amps": 18`),
+  ])
+  expect lines.last() == "Result: PASS"
+  expect lines.filter_map(line => line.cut_text("It should read ").1.map(advice => "{advice}"))
+    == ["545.788 V.", "349.992 V.", "18.196 A."]
+}
+
 test "lengths aren't offered as a cure for too much current" {
   warning = "Length doesn't change current, so the current or equipment failure would remain."
   change = each((`"max_amps": 40`, `"max_amps": 29`), ("15, 20,", "15,"), ("30, 40,", "30,"))
