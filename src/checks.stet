@@ -70,6 +70,15 @@ pub fn Check.printed_value(self) -> Exact {
   if @limit is :at_least(_) { @value.rounded_down() } else { @value.rounded_up() }
 }
 
+// What the clerk is told to put in place of a flagged figure.
+pub fn Check.corrected_figure(self) -> Exact {
+  // It neither hides a failure nor makes one, and is on the worse side by less than a hundredth.
+  claim @limit.is_met_by(result.value()) == @limit.is_met_by(@value.value())
+  claim 0 <= @limit.room(@value.value(), result.value()) < value_of(0.01)
+
+  @printed_value()
+}
+
 pub fn Check.printed_margin(self) -> Exact? {
   claim (result is none) == (@limit.bound(@value) is none)
   claim if result is some(margin) { margin.value() % value_of(0.01) == 0 }

@@ -268,7 +268,8 @@ fn Row.flag_line(self, flag: Flag, figure: Number) -> Text {
   }
 
   submitted = "the submitted {@amount(plain(figure))}"
-  "{tag}: {@label}: {submitted} {problem}. It should read {@rounded()}."
+  corrected = @amount(@check.corrected_figure().text())
+  "{tag}: {@label}: {submitted} {problem}. It should read {corrected}."
 }
 
 fn Row.failure(self) -> Text {
