@@ -36,6 +36,8 @@ SPEC.md is a short brief. These were decided without the owner.
   they were entered, so against a limit of 600.005 V, a value that prints as 600.01 V can pass.
 - A submitted figure gets a note if it looks safer than the true value by any amount, or if it would
   fail where the true value passes. One that only errs toward caution gets none.
+- A flag says that the figure should read the rounded value. If that would fail its row where the true
+  value passes, it gives the row's limit or size instead, such as 600.005 V.
 - With no submitted size, a submitted `…_needed_amps` hides a failure only if some size would carry
   it and none carries the true current. If the true current just needs a larger size, it gets a note.
 - A fuse or breaker row has no margin if nothing suits, or if the submitted size isn't a supplied

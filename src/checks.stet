@@ -76,7 +76,14 @@ pub fn Check.corrected_figure(self) -> Exact {
   claim @limit.is_met_by(result.value()) == @limit.is_met_by(@value.value())
   claim 0 <= @limit.room(@value.value(), result.value()) < value_of(0.01)
 
-  @printed_value()
+  rounded = @printed_value()
+
+  // A limit with more than two decimal places can lie between the value and its rounding.
+  if @passes() and not @limit.allows(rounded) and @limit.bound(@value) is some(bound) {
+    return Exact.of(bound)
+  }
+
+  rounded
 }
 
 pub fn Check.printed_margin(self) -> Exact? {

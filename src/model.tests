@@ -327,10 +327,27 @@ fn Line.failures(self) -> List<Text> {
   ["FAIL: {@label}: {reason}."]
 }
 
+// The rounded value, or the limit if rounding would cross it.
+fn Line.correction(self) -> Text {
+  rounded = if @bound is :minimum(_) {
+    @value - @value % hundredth
+  } else {
+    @value.round_up(hundredth)
+  }
+
+  if @allows(rounded) == @allows(@value) { return @rounded() }
+  limit = match @bound {
+    :maximum(limit) | :minimum(limit) => limit
+    :size(sizes) => sizes.chosen else sizes.suitable(@value).min() else panic("the value passes")
+  }
+
+  "{unrounded(limit)} {@unit}"
+}
+
 fn Line.flags(self) -> List<Text> {
   figure = @submitted else return []
   said = "{@label}: the submitted {short(figure)} {@unit}"
-  advice = "It should read {@rounded()}."
+  advice = "It should read {@correction()}."
   if @hides_failure() {
     ["HIDES A FAILURE: {said} would pass, but the true value fails. {advice}"]
   } else if @flatters_breaker {
