@@ -106,6 +106,12 @@ test "a misspelled or missing name is refused" {
   expect mistake_after(`, "panel_heating_c": 30`, "") == "line 3: site.panel_heating_c: is needed"
 }
 
+test "a nearly right name is refused with its line, once" {
+  expect mistake_after("fuse_size\"", "fuse_sise\"")
+    == "groups[0].chains[0].submitted.fuse_sise: line 30: "
+      + "fuse_sise isn't allowed here. Did you mean fuse_size?"
+}
+
 test "a key that's repeated in one object is refused" {
   expect mistake_after(`"copies": 2`, `"copies": 2, "copies": 1`)
     == "line 29: groups[0].chains[0].copies: appears twice"
