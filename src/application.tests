@@ -112,6 +112,15 @@ test "a nearly right name is refused with its line, once" {
       + "fuse_sise isn't allowed here. Did you mean fuse_size?"
 }
 
+test "whichever byte is dropped, a mistake in the JSON gives its line exactly once" {
+  var source = example().into_bytes()
+  _ = source.remove(each(0..source.size))
+  _ = decode(source) catch e {
+    expect e.message.count("line ") == 1
+    return
+  }
+}
+
 test "a key that's repeated in one object is refused" {
   expect mistake_after(`"copies": 2`, `"copies": 2, "copies": 1`)
     == "line 29: groups[0].chains[0].copies: appears twice"
