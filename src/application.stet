@@ -130,8 +130,8 @@ fn mistake_at(error: json.Error, text: Str) -> Mistake {
   reason = "{error.reason}"
   var message = ""
 
-  // Some reasons already give their line and column.
-  if error.offset is some(offset) and not reason.contains("column") {
+  // Some reasons already give their line.
+  if error.offset is some(offset) and not reason.contains("line ") {
     message.add("line {scan.position(text, offset).line}: ")
   }
 
