@@ -3,6 +3,14 @@
 ## Open questions
 SPEC.md is a short brief. These were decided without the owner.
 
+- **Should a number that looks like the wrong unit be refused?** It's taken as entered. The failing
+  example passes if -0.27 %/°C is entered as the fraction -0.0027, or if -13 °C is entered as 9 (°F).
+  Refusing those needs plausible ranges from the owner.
+- **Should a rounded figure that leads to too small a fuse or breaker fail, if no size is submitted?**
+  It doesn't. A submitted need of 15 A, for a true 15.003 A, gets a note, and the design passes with
+  the 20 A size that's chosen for it. An installer who goes by their own figure would fit 15 A.
+- **Should parallel chains have to match?** They needn't. A chain of 6 panels passes beside one of 10,
+  and each chain's lengths are listed without regard to the others.
 - **Which formulas does the office use?** Each rating is corrected in a straight line from 25 °C by
   its own coefficient, in percent per °C. Offices that use a table of correction factors aren't
   covered. The safety factors are part of the input, and no electrical code is built in.
@@ -12,7 +20,14 @@ SPEC.md is a short brief. These were decided without the owner.
   can work out above its open-circuit voltage at one extreme, and a chain could then pass while it's
   outside the limits. No real panel does that, so the application is refused as a mistake.
 - **Which equipment is sized?** A fuse for every chain, even a chain that's alone in its group, and
-  a breaker for every group. Wires aren't sized, so nothing caps a breaker but the supplied sizes.
+  a breaker for every group. Wires aren't sized, so nothing caps a breaker but the supplied sizes,
+  and a 60 A breaker passes where `max_amps` is 40.
+- **Should a mixed chain's lengths include leaving a model out?** They start at 1. If a chain would
+  pass only without one of its models, that model's line says "none", and not 0.
+- **Does the office work out one submitted figure from another?** Only the breaker's need is taken to
+  come from the group's current, and only to find hidden failures. So chains' `fuse_needed_amps` that
+  add up to too small a breaker just get notes, though the breaker still fails. And a corrected
+  current is rounded up even where that, times the factor, is over a breaker that just passes.
 - **Does a value that's exactly on its limit pass?** Yes, with a margin of 0.00.
 - **Does a wrong submitted figure fail a sound design?** No, it's only pointed out. But a submitted
   fuse or breaker size is part of the design, so an unsuitable one fails.
