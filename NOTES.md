@@ -1,36 +1,7 @@
 # Notes
 
 ## Open questions
-SPEC.md is a short brief. These were decided without the owner.
-
-- **Should a number that looks like the wrong unit be refused?** It's taken as entered. The failing
-  example passes if -0.27 %/°C is entered as the fraction -0.0027, or if -13 °C is entered as 9 (°F).
-  Refusing those needs plausible ranges from the owner.
-- **Should a rounded figure that leads to too small a fuse or breaker fail, if no size is submitted?**
-  It doesn't. A submitted need of 15 A, for a true 15.003 A, gets a note, and the design passes with
-  the 20 A size that's chosen for it. An installer who goes by their own figure would fit 15 A.
-- **Should parallel chains have to match?** They needn't. A chain of 6 panels passes beside one of 10,
-  and each chain's lengths are listed without regard to the others.
-- **Which formulas does the office use?** Each rating is corrected in a straight line from 25 °C by
-  its own coefficient, in percent per °C. Offices that use a table of correction factors aren't
-  covered. The safety factors are part of the input, and no electrical code is built in.
-- **How hot does a panel get?** Local extremes are air temperatures, and a panel in the sun is
-  hotter. The clerk has to give that difference, since assuming 0 would flatter the design.
-- **What if a panel's two voltages cross?** With a mistyped coefficient, its maximum-power voltage
-  can work out above its open-circuit voltage at one extreme, and a chain could then pass while it's
-  outside the limits. No real panel does that, so the application is refused as a mistake.
-- **Which equipment is sized?** A fuse for every chain, even a chain that's alone in its group, and
-  a breaker for every group. Wires aren't sized, so nothing caps a breaker but the supplied sizes,
-  and a 60 A breaker passes where `max_amps` is 40.
-- **Should a mixed chain's lengths include leaving a model out?** They start at 1. If a chain would
-  pass only without one of its models, that model's line says "none", and not 0.
-- **Does the office work out one submitted figure from another?** Only the breaker's need is taken to
-  come from the group's current, and only to find hidden failures. So chains' `fuse_needed_amps` that
-  add up to too small a breaker just get notes, though the breaker still fails. And a corrected
-  current is rounded up even where that, times the factor, is over a breaker that just passes.
-- **Does a value that's exactly on its limit pass?** Yes, with a margin of 0.00.
-- **Does a wrong submitted figure fail a sound design?** No, it's only pointed out. But a submitted
-  fuse or breaker size is part of the design, so an unsuitable one fails.
+None.
 
 ## Rules that must always hold
 1. Pass or fail is decided from unrounded values. A design that's over a limit by any amount fails,
@@ -45,8 +16,35 @@ SPEC.md is a short brief. These were decided without the owner.
 6. A chain that passes stays within the voltage limits at every temperature between the extremes,
    both open-circuit and at maximum power.
 7. Every group and chain that I entered is on the worksheet, in order, with its own numbers.
+8. A number in one of the ranges that README.md refuses as a wrong unit never gets a worksheet, even
+   on a panel that no chain uses. No number is ever converted.
+9. Where no size is submitted, a submitted need or group current that would choose too small a size
+   for its own fuse or breaker always gets `NEEDS A LARGER SIZE` or `HIDES A FAILURE`.
+10. `NEEDS A LARGER SIZE` never changes a row, a chosen size, pass or fail, or the exit code.
 
 ## Other rules
+The owner has settled these:
+
+- Each rating is corrected in a straight line from 25 °C by its own coefficient, and never from a
+  table. The safety factors are part of the input, and no electrical code is built in.
+- The clerk has to say how much hotter than the air a panel gets. Assuming 0 would flatter the design.
+- A panel whose maximum-power voltage works out above its open-circuit voltage, at either extreme, is
+  refused as a mistake. A chain of them could pass while it's outside the limits.
+- Every chain has a fuse, even one that's alone in its group, and every group has a breaker. Wires
+  aren't sized, so only the supplied sizes cap a breaker, and 60 A passes where `max_amps` is 40.
+- Parallel chains needn't match. A chain of 6 panels passes beside one of 10, and each chain's
+  lengths are listed without regard to the others.
+- Lengths start at 1. If a mixed chain would pass only without one of its models, that model's line
+  says "none", and not 0.
+- Only the breaker's need is worked out from another submitted figure, the group's current. Chains'
+  `fuse_needed_amps` aren't added up to judge the breaker. A corrected current is rounded up even
+  where that, times the factor, is over a breaker that just passes.
+- A value that's exactly on its limit passes, with a margin of 0.00.
+- A wrong submitted figure is only pointed out, and doesn't fail a sound design. But a submitted fuse
+  or breaker size is part of the design, so an unsuitable one fails.
+
+And in detail:
+
 - Rounded values and margins have two decimal places. Limits and submitted figures are printed as
   they were entered, so against a limit of 600.005 V, a value that prints as 600.01 V can pass.
 - A submitted figure gets a note if it looks safer than the true value by any amount, or if it would
@@ -54,7 +52,12 @@ SPEC.md is a short brief. These were decided without the owner.
 - A flag says that the figure should read the rounded value. If that would fail its row where the true
   value passes, it gives the row's limit or size instead, such as 600.005 V.
 - With no submitted size, a submitted `…_needed_amps` hides a failure only if some size would carry
-  it and none carries the true current. If the true current just needs a larger size, it gets a note.
+  it and none carries the true current. If the true current just needs a larger size than the figure
+  would choose, it gets `NEEDS A LARGER SIZE` in place of its note.
+- So does a group's `amps` that, times the equipment factor, would choose too small a breaker. It's
+  the breaker's row that has to pass, and not the current's. The breaker's need may be submitted too.
+- A figure gets one line at most, and `HIDES A FAILURE` wins. The last line counts the hidden
+  failures, and then the figures that lead to too small a size. It leaves out a count of 0.
 - A fuse or breaker row has no margin if nothing suits, or if the submitted size isn't a supplied
   one or is above a panel's largest fuse.
 - In a chain of several models, lengths are listed for each model, with the others left as they are.
@@ -69,8 +72,6 @@ SPEC.md is a short brief. These were decided without the owner.
     and fails
   - a positive voltage coefficient, a negative current coefficient, or one that takes a rating to 0
     at either extreme
-  - coefficients that put a panel's maximum-power voltage above its open-circuit voltage at either
-    extreme
   - a rating, size, submitted figure or upper limit that isn't above 0, or a safety factor below 1
   - a negative `min_volts` or `panel_heating_c`, or a temperature below absolute zero
   - `vmp_volts` above `voc_volts`, `lowest_c` above `highest_c`, or `min_volts` above `max_volts`
