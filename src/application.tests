@@ -1,3 +1,4 @@
+import ./exact
 import ./samples { example }
 
 fn mistake_in(source: [u8]) -> Text {
@@ -27,6 +28,38 @@ test "an impossible panel is refused" {
   expect mistake_after("49.5", "0") == "line 14: {panel}.voc_volts: must be more than 0"
 }
 
+test "a voltage coefficient that looks like a fraction is refused" {
+  number = each("-0.0027", "-0.027", "-0.049999999", "-0.000000001", "-27e-4", `"-0.0027"`)
+  advice = "must be in percent per °C (-0.05 or below, or 0): is it a fraction?"
+  expect mistake_after("-0.27", number) == "line 18: panels.SR-400.voc_percent_per_c: {advice}"
+  expect mistake_after("-0.35", number) == "line 19: panels.SR-400.vmp_percent_per_c: {advice}"
+}
+
+test "a current coefficient that looks like a fraction is refused" {
+  expect mistake_after("0.05", each("0.0005", "0.001999999", "0.000000001"))
+    == "line 20: panels.SR-400.isc_percent_per_c: "
+      + "must be in percent per °C (0.002 or above, or 0): is it a fraction?"
+}
+
+test "a highest temperature that looks like °F is refused" {
+  expect mistake_after("38,", each("100,", "60.000000001,", "9223372036,"))
+    == "line 3: site.highest_c: must be in °C (60 or below): is it in °F?"
+}
+
+test "the ends of the refused ranges are accepted as they were entered" {
+  voltage: exact.Number = each(-0.05, 0)
+  current: exact.Number = each(0.002, 0)
+  design = read(example([
+    ("0.05", "{current}"),
+    ("-0.27", "{voltage}"),
+    ("-0.35", "{voltage}"),
+    ("38,", "60,"),
+  ]))
+  panel = design.groups[0].chains[0].runs[0].figures.panel
+  expect panel.voc_percent_per_c == voltage and panel.vmp_percent_per_c == voltage
+  expect panel.isc_percent_per_c == current and design.site.highest_c == 60
+}
+
 const impossible_panel: Text =
   `panel "SR-400": a rating falls to 0 or below at these temperatures, `
     + "or vmp_volts ends up above voc_volts, so check its coefficients"
@@ -37,10 +70,10 @@ test "a coefficient that takes a rating to 0 at either extreme is refused" {
   expect mistake_after("0.05", "5") == impossible_panel      // when it's cold
 }
 
-// When it's coldest, this chain's open-circuit voltage works out at 591.0021 V, which is within the
+// When it's coldest, this chain's open-circuit voltage works out at 596.115 V, which is within the
 // limit of 600 V, and its maximum-power voltage at 606.8348 V.
 test "a panel whose working voltage overtakes its open-circuit voltage is refused" {
-  changes = [("49.5", "45"), ("-0.27", "-0.027"), (": 11 ", ": 13 ")]
+  changes = [("49.5", "45"), ("-0.27", "-0.05"), (": 11 ", ": 13 ")]
   expect mistake_in(example(changes)) == impossible_panel
   expect mistake_after("-0.27", "-0.72") == impossible_panel  // when it's hot
 }
@@ -53,7 +86,7 @@ test "a number that can't be held exactly is refused, and not rounded" {
 test "an impossible site or office is refused" {
   expect mistake_after("-13", "39") == "line 3: site: lowest_c is above highest_c"
   expect mistake_after("-13", "-300") == "line 3: site.lowest_c: is below absolute zero"
-  expect mistake_after(": 38", ": 9223372036") == "line 3: site: the panels are too hot to add up"
+  expect mistake_after(": 30 ", ": 9223372036 ") == "line 3: site: the panels are too hot to add up"
   expect mistake_after(": 200", ": 601") == "line 4: office: min_volts is above max_volts"
   expect mistake_after("1.25", "0.8") == "line 8: office.safety_factors.current: must be at least 1"
   expect mistake_after("[10,", "[-10,") == "line 9: office.fuse_sizes[0]: must be more than 0"

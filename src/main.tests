@@ -51,6 +51,23 @@ test "an application that can't be read exits with 2, and prints no worksheet" w
   })
 }
 
+test "a wrong unit exits with 2, and prints no worksheet" with scenarios {
+  unused = `"Spare": {"voc_volts": 49.5, "vmp_volts": 41.2, "isc_amps": 11.4, "max_fuse_amps": 20, `
+    + `"voc_percent_per_c": -0.27, "vmp_percent_per_c": -0.35, "isc_percent_per_c": 0.0005}`
+  (input, complaint) = each(
+    (example([("-0.27", "-0.0027")]), "SR-400.voc_percent_per_c: must be in percent per °C"),
+    (
+      example([(`"SR-400": {`, unused + `, "SR-400": {`)]),
+      "Spare.isc_percent_per_c: must be in percent per °C",
+    ),
+    (example([("-13", "9"), (": 38,", ": 100,")]), "site.highest_c: must be in °C"),
+  )
+  with_tool(() => {
+    run = run_command("-", input: input)
+    expect run.exit_code == 2 and run.stdout == "" and run.stderr.contains(complaint)
+  })
+}
+
 test "a worksheet that can't be written exits with 3" with scenarios {
   with_tool(() => {
     process = start_command("alder.json")

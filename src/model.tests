@@ -85,6 +85,10 @@ fn Model.high(self, climate: Climate) -> Int { at(@vmp + @voc_extra, -@voc_drift
 fn Model.low(self, climate: Climate) -> Int { at(@vmp, -@vmp_drift, climate.hot()) }
 fn Model.amps(self, climate: Climate) -> Int { at(@isc, @isc_drift, climate.hot()) }
 
+// No whole number of hundredths is among the current coefficients that are refused.
+fn Model.has_wrong_unit(self) -> Bool { 0 < @voc_drift < 5 or 0 < @vmp_drift < 5 }
+fn Climate.has_wrong_unit(self) -> Bool { @cold() + @span > 60 }
+
 fn Model.voltages_cross(self, climate: Climate) -> Bool {
   for celsius in climate.cold()..=climate.hot() {
     if at(@vmp, -@vmp_drift, celsius) > at(@vmp + @voc_extra, -@voc_drift, celsius) { return true }
@@ -114,6 +118,11 @@ fn Sizing.chosen(self, needed: Int, sizes: [Int]) -> Int? {
 
 fn Case.model(self, name: Name) -> Model {
   if name is :a { @a } else { @b }
+}
+
+fn Case.is_refused(self) -> Bool {
+  @climate.has_wrong_unit()
+    or [@a, @b].any(model => model.has_wrong_unit() or model.voltages_cross(@climate))
 }
 
 fn Group.chains(self) -> [Chain] { @drawn[..@chain_count] }
@@ -480,7 +489,7 @@ fn Case.result_line(self) -> Text {
 }
 
 test "the worksheet matches the model" (case: Case) {
-  if case.a.voltages_cross(case.climate) or case.b.voltages_cross(case.climate) {
+  if case.is_refused() {
     expect application.read(case.json()) fails application.Mistake { .. }
     return
   }

@@ -6,9 +6,18 @@ import ./exact { Exact, Number }
 pub type Positive = Number where it > 0, "must be more than 0"
 pub type NotNegative = Number where it >= 0, "can't be negative"
 
-// A dropped minus sign would make a cold panel's voltage look lower than it is.
-pub type VoltageCoefficient = Number where it <= 0, "can't be positive: is its minus sign missing?"
+// A dropped minus sign would make a cold panel's voltage look lower than it is, and so would a
+// fraction in place of a percentage. A coefficient of 0 means no correction.
+pub type VoltageCoefficient = Number
+  where it <= 0, "can't be positive: is its minus sign missing?",
+    it <= -0.05 or it == 0, "must be in percent per °C (-0.05 or below, or 0): is it a fraction?"
+
+pub type CurrentCoefficient = NotNegative
+  where it >= 0.002 or it == 0,
+    "must be in percent per °C (0.002 or above, or 0): is it a fraction?"
+
 pub type Celsius = Number where it >= -273.15, "is below absolute zero"
+pub type HighestCelsius = Celsius where it <= 60, "must be in °C (60 or below): is it in °F?"
 pub type SafetyFactor = Number where it >= 1, "must be at least 1"
 
 // A datasheet's ratings, which are for a panel at 25 °C.
@@ -19,11 +28,11 @@ pub data Panel is Json {
   max_fuse_amps: Positive,
   voc_percent_per_c: VoltageCoefficient,
   vmp_percent_per_c: VoltageCoefficient,
-  isc_percent_per_c: NotNegative,
+  isc_percent_per_c: CurrentCoefficient,
 } where vmp_volts <= voc_volts, "vmp_volts is above voc_volts"
 
 // The air's extremes, and how much hotter than the air a panel gets in the sun.
-pub data Site is Json { lowest_c: Celsius, highest_c: Celsius, panel_heating_c: NotNegative }
+pub data Site is Json { lowest_c: Celsius, highest_c: HighestCelsius, panel_heating_c: NotNegative }
   where lowest_c <= highest_c, "lowest_c is above highest_c",
     highest_c.units <= Int.max_value() - panel_heating_c.units, "the panels are too hot to add up"
 

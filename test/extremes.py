@@ -9,14 +9,15 @@ import subprocess
 from fractions import Fraction
 
 LARGEST = "9223372036.854775807"
+MOST_HEATING = "9223372011.854775807"  # It takes a panel from 25 °C to LARGEST.
 SMALLEST = "0.000000001"
 MOST_PANELS = 2**63 - 1
 
 
-def run(lowest_c, rating, drift, factor, chains, amps_drift=None, highest_c="25"):
+def run(lowest_c, rating, drift, factor, chains, amps_drift=None, heating_c="0"):
     """Returns the exit code and the worksheet's lines. Numbers are quoted to keep every digit."""
     application = {
-        "site": {"lowest_c": lowest_c, "highest_c": highest_c, "panel_heating_c": "0"},
+        "site": {"lowest_c": lowest_c, "highest_c": "25", "panel_heating_c": heating_c},
         "office": {
             "max_volts": LARGEST,
             "min_volts": "0",
@@ -66,13 +67,15 @@ assert row(lines, "Group breaker") == (MOST_PANELS * Fraction(LARGEST) ** 3, Non
 
 # Nor does the largest current coefficient, though in the cold it takes the current below 0.
 assert run("-273.15", LARGEST, LARGEST, LARGEST, [chain]) == (2, [])
-code, lines = run("25", LARGEST, "0", LARGEST, [chain], amps_drift=LARGEST, highest_c=LARGEST)
+code, lines = run("25", LARGEST, "0", LARGEST, [chain], amps_drift=LARGEST, heating_c=MOST_HEATING)
 amps = Fraction(LARGEST) ** 3 * (1 + Fraction(LARGEST) / 100 * (Fraction(LARGEST) - 25))
 assert code == 1 and row(lines, "Group breaker") == (MOST_PANELS * amps, None)
 
-# The smallest numbers lose no digit.
-code, lines = run("24.999999999", SMALLEST, SMALLEST, "1.000000001", [{"panels": {"P": 1}}])
-volts = cold_volts(SMALLEST, SMALLEST, "24.999999999")
+# The smallest numbers lose no digit, though coefficients that small are refused as a wrong unit.
+chain = {"panels": {"P": 1}}
+assert run("24.999999999", SMALLEST, SMALLEST, "1.000000001", [chain]) == (2, [])
+code, lines = run("24.999999999", SMALLEST, "0.050000001", "1.000000001", [chain], "0.002000001")
+volts = cold_volts(SMALLEST, "0.050000001", "24.999999999")
 assert code == 0 and row(lines, "Chain 1 highest voltage")[0] == volts
 assert f"Chain 1, P: 1 to {Fraction(LARGEST) // volts}" in lines
 
