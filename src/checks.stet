@@ -1,5 +1,5 @@
 // One line of the worksheet: a value against its limit, and how that's rounded for printing.
-import ./equipment { Equipment }
+import ./equipment { Equipment, Shortfall }
 import ./exact { Exact, Number, value_of }
 
 pub type Limit = at_most(Number) | at_least(Number) | carried_by(Equipment)
@@ -9,10 +9,11 @@ pub data Check { value: Exact, limit: Limit, submitted: Number? }
 
 // What's wrong with a submitted figure.
 pub type Flag =
-  | hides_failure          // It passes, and the true value fails.
+  | hides_failure  // It passes, and the true value fails.
   | hides_breaker_failure  // The breaker passes if it's sized from this figure, and really fails.
-  | false_alarm            // It fails, and the true value passes.
-  | too_favorable          // It looks safer than the true value, but has the same result.
+  | needs_larger_size(Shortfall)  // Equipment that's sized from this figure is too small.
+  | false_alarm  // It fails, and the true value passes.
+  | too_favorable  // It looks safer than the true value, but has the same result.
 
 pub fn is_hiding(flag: Flag?) -> Bool { flag == :hides_failure or flag == :hides_breaker_failure }
 
@@ -110,6 +111,12 @@ pub spec fn Check.hides_its_failure(self) -> Bool {
   @submitted is some(figure) and @is_hidden_by(value_of(figure))
 }
 
+// How the size that this figure would choose falls short. It's none if the check isn't of a size.
+pub fn Check.shortfall(self, figure: Exact) -> Shortfall? {
+  :carried_by(equipment) = @limit else return none
+  equipment.shortfall(figure, @value)
+}
+
 pub fn Check.flag(self) -> Flag? {
   spec passes = @limit.is_met_by(@value.value())
   claim (result == :hides_failure) == @hides_its_failure()
@@ -123,6 +130,7 @@ pub fn Check.flag(self) -> Flag? {
   }
 
   submitted = Exact.of(try @submitted)
+  if @shortfall(submitted) is some(shortfall) { return :needs_larger_size(shortfall) }
   match (@limit.allows(submitted), @passes()) {
     (true, false) => :hides_failure
     (false, true) => :false_alarm

@@ -8,7 +8,7 @@ fn summary(check: Check) -> Text {
 }
 
 fn fuses(submitted_size: Number?) -> Limit {
-  :carried_by(Equipment { sizes: [15, 20], largest_allowed: none, submitted_size })
+  :carried_by(Equipment { kind: :fuse, sizes: [15, 20], largest_allowed: none, submitted_size })
 }
 
 test "values and margins are rounded toward caution" {

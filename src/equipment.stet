@@ -2,8 +2,19 @@
 import ./exact { Exact, Number, value_of }
 import ./panel { Positive }
 
+pub type Kind = fuse | breaker
+
 // The sizes may be in any order. `submitted_size` is the one that the installer means to fit.
-pub data Equipment { sizes: List<Positive>, largest_allowed: Number?, submitted_size: Number? }
+pub data Equipment {
+  kind: Kind,
+  sizes: List<Positive>,
+  largest_allowed: Number?,
+  submitted_size: Number?,
+}
+
+// The installer's figure would choose `leads_to`, which is smaller than what the true current
+// `needs`.
+pub data Shortfall { kind: Kind, leads_to: Number, needs: Number }
 
 // Why a size can't be used, whatever the current is.
 pub type Objection = not_standard | too_large
@@ -68,4 +79,12 @@ pub fn Equipment.size_in_use(self, needed: Exact) -> Number? {
 
   submitted = @submitted_size else return @smallest_suitable(needed)
   if @objection_to(submitted) is none { submitted } else { none }
+}
+
+// An installer who names no size will choose one by their own figure for the current.
+pub fn Equipment.shortfall(self, figure: Exact, needed: Exact) -> Shortfall? {
+  if @submitted_size is not none { return none }
+  leads_to = try @smallest_suitable(figure)
+  needs = try @smallest_suitable(needed)
+  if leads_to < needs { Shortfall { kind: @kind, leads_to, needs } } else { none }
 }

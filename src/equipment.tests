@@ -1,4 +1,9 @@
-const fuses = Equipment { sizes: [25, 15, 20, 15], largest_allowed: 20, submitted_size: none }
+const fuses = Equipment {
+  kind: :fuse,
+  sizes: [25, 15, 20, 15],
+  largest_allowed: 20,
+  submitted_size: none,
+}
 
 test "the smallest size that carries the current is chosen, from an unsorted list" {
   expect fuses.size_in_use(Exact.of(1)) == 15
@@ -18,4 +23,19 @@ test "a submitted size is used even if it's too small, but not if it isn't permi
   expect Equipment { ..fuses, submitted_size: 25 }.size_in_use(Exact.of(16)) is none
   expect fuses.objection_to(17) == :not_standard
   expect fuses.objection_to(25) == :too_large
+}
+
+test "a figure falls short only if it would choose a smaller size" {
+  needed = Exact.of(15.000000002)
+  expect fuses.shortfall(Exact.of(each(1, 15)), needed)
+    == Shortfall { kind: :fuse, leads_to: 15, needs: 20 }
+  expect fuses.shortfall(Exact.of(each(15.000000001, 20, 21)), needed) is none
+  expect fuses.shortfall(Exact.of(each(1, 15, 16)), Exact.of(15)) is none
+}
+
+test "nothing falls short if a size is submitted, or if none suits" {
+  expect Equipment { ..fuses, submitted_size: each(15, 20) }.shortfall(Exact.of(15), Exact.of(16))
+    is none
+  expect Equipment { ..fuses, sizes: [] }.shortfall(Exact.of(15), Exact.of(16)) is none
+  expect fuses.shortfall(Exact.of(15), Exact.of(21)) is none
 }

@@ -257,6 +257,7 @@ data Line {
   bound: Bound,
   submitted: Int?,
   flatters_breaker: Bool = false,  // The breaker fails, and would pass on the submitted figure.
+  undersizing: Text? = none,       // How the size that the submitted figure leads to is too small.
 }
 
 fn Line.new(label: Str, unit: Str, value: Int, take bound: Bound, submitted: Nudge?) -> Line {
@@ -265,6 +266,13 @@ fn Line.new(label: Str, unit: Str, value: Int, take bound: Bound, submitted: Nud
 
 fn Sizes.suitable(self, amps: Int) -> List<Int> {
   @supplied.filter(size => amps <= size <= (@largest else size))
+}
+
+fn Sizes.undersizing(self, kind: Str, on_paper: Int?, amps: Int) -> Text? {
+  fitted = try @suitable(try on_paper).min()
+  right = try @suitable(amps).min()
+  if @chosen is not none or fitted >= amps { return none }
+  "leads to {kind} size {short(fitted)} A, but the true value needs {short(right)} A"
 }
 
 fn Line.room(self, value: Int, limit: Int) -> Int {
@@ -361,6 +369,8 @@ fn Line.flags(self) -> List<Text> {
     ["HIDES A FAILURE: {said} would pass, but the true value fails. {advice}"]
   } else if @flatters_breaker {
     ["HIDES A FAILURE: {said} would pass the breaker check, but the true value fails it. {advice}"]
+  } else if @undersizing is some(problem) {
+    ["NEEDS A LARGER SIZE: {said} {problem}. {advice}"]
   } else if @allows(@value) and not @allows(figure) {
     ["Note: {said} would fail, but the true value passes. {advice}"]
   } else if @room(figure, @value) > 0 {
@@ -390,10 +400,12 @@ fn Case.checks(self, group: Group) -> List<Line> {
     fuse = @needed(@chain_amps(chain))
     largest = panels.map(((model, _)) => @largest_fuse(model)).min()
     fuses = Sizes { supplied: @fuses(), largest, chosen: chain.fuse.chosen(fuse, @fuses()) }
+    var fuse_line = Line("{name} fuse", "A", fuse, :size(fuses), chain.fuse.needed)
+    fuse_line.undersizing = fuses.undersizing("fuse", fuse_line.submitted, fuse)
     lines += [
       Line("{name} highest voltage", "V", @high(panels), :maximum(@max_volts()), chain.highest),
       Line("{name} lowest voltage", "V", @low(panels), :minimum(@min_volts()), chain.lowest),
-      Line("{name} fuse", "A", fuse, :size(fuses), chain.fuse.needed),
+      fuse_line,
     ]
   }
 
@@ -401,7 +413,8 @@ fn Case.checks(self, group: Group) -> List<Line> {
   chosen = group.breaker.chosen(@needed(amps), @breakers())
   breakers = Sizes { supplied: @breakers(), largest: none, chosen }
   var current = Line("Group current", "A", amps, :maximum(@max_amps()), group.amps)
-  breaker = Line("Group breaker", "A", @needed(amps), :size(breakers), group.breaker.needed)
+  var breaker = Line("Group breaker", "A", @needed(amps), :size(breakers), group.breaker.needed)
+  breaker.undersizing = breakers.undersizing("breaker", breaker.submitted, breaker.value)
 
   // A size is a whole number of units, so rounding the product up doesn't change what carries it.
   current.flatters_breaker = current.submitted is some(figure)

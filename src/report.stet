@@ -2,7 +2,7 @@
 import printf
 import unicode
 import ./checks { Check, Flag, is_hiding }
-import ./equipment { Equipment }
+import ./equipment { Equipment, Shortfall }
 import ./exact { Number, spells }
 import ./lengths { Counts }
 import ./panel { Figures }
@@ -257,6 +257,7 @@ fn Row.flag_line(self, flag: Flag, figure: Number) -> Text {
     :hides_failure => ("HIDES A FAILURE", "would pass, but the true value fails")
     :hides_breaker_failure =>
       ("HIDES A FAILURE", "would pass the breaker check, but the true value fails it")
+    :needs_larger_size(shortfall) => ("NEEDS A LARGER SIZE", @explain(shortfall))
     :false_alarm => ("Note", "would fail, but the true value passes")
     :too_favorable => ("Note", "looks safer than the true value")
   }
@@ -264,6 +265,11 @@ fn Row.flag_line(self, flag: Flag, figure: Number) -> Text {
   submitted = "the submitted {@amount(plain(figure))}"
   corrected = @amount(@check.corrected_figure().text())
   "{tag}: {@label}: {submitted} {problem}. It should read {corrected}."
+}
+
+fn Row.explain(self, shortfall: Shortfall) -> Text {
+  "leads to {shortfall.kind.name} size {@amount(plain(shortfall.leads_to))}, "
+    + "but the true value needs {@amount(plain(shortfall.needs))}"
 }
 
 fn Row.failure(self) -> Text {

@@ -63,6 +63,52 @@ test "a submitted current that hides the breaker's failure is flagged" {
   )
 }
 
+// The example with weaker panels, and these submitted figures. Its fuse has to carry 15.003 A, its
+// current is 24.005 A and its breaker has to carry 30.007 A.
+fn just_over_a_size(chain: Str, group: Str, changes: [(Str, Str)] = []) -> List<Text> {
+  lines_after(
+    [
+      (": 11 ", ": 10 "),
+      ("11.4", "9.4"),
+      (`"highest_volts": 599.5, "lowest_volts": 385, "fuse_size": 20`, chain),
+      (`"amps": 29.12, "breaker_size": 40`, group),
+    ] + changes
+  )
+}
+
+fn flags_in(lines: [Text]) -> List<Text> { lines.filter(line => line.contains("It should read")) }
+
+const fuse_warning: Text =
+  "NEEDS A LARGER SIZE: Chain 1 fuse: the submitted 15 A leads to fuse size 15 A, "
+    + "but the true value needs 20 A. It should read 15.01 A."
+
+const breaker_warning: Text =
+  "NEEDS A LARGER SIZE: Group breaker: the submitted 30 A leads to breaker size 30 A, "
+    + "but the true value needs 40 A. It should read 30.01 A."
+
+test "a need that leads to too small a size gets a warning, and a harmless rounding gets a note" {
+  lines = just_over_a_size(`"fuse_needed_amps": 15`, `"breaker_needed_amps": 30.001`)
+  expect lines.has("Chain 1 fuse 15.00328125 15.01 A size 20 A 4.99 A PASS 15 A")
+  expect flags_in(lines) == [
+    fuse_warning,
+    "Note: Group breaker: the submitted 30.001 A looks safer than the true value. "
+      + "It should read 30.01 A.",
+  ]
+  expect flags_in(just_over_a_size("", `"breaker_needed_amps": 30`)) == [breaker_warning]
+}
+
+test "a figure only gets a note if a suitable size is submitted with it" {
+  lines =
+    just_over_a_size(`"fuse_needed_amps": 15, "fuse_size": 20`, `"amps": 24, "breaker_size": 40`)
+  expect flags_in(lines) == [
+    "Note: Chain 1 fuse: the submitted 15 A looks safer than the true value. "
+      + "It should read 15.01 A.",
+    "Note: Group current: the submitted 24 A looks safer than the true value. "
+      + "It should read 24.01 A.",
+  ]
+  expect lines.last() == "Result: PASS"
+}
+
 test "a submitted figure that fails doesn't fail a sound design" {
   lines = lines_after([(": 11 ", ": 10 "), ("599.5", "601")])
   expect lines.has(

@@ -62,6 +62,7 @@ pub fn Design.new(
 
 spec fn fuses_for(chain: Chain, office: Office) -> Equipment {
   Equipment {
+    kind: :fuse,
     sizes: office.fuse_sizes,
     largest_allowed: chain.largest_fuse(),
     submitted_size: chain.submitted.fuse_size,
@@ -70,6 +71,7 @@ spec fn fuses_for(chain: Chain, office: Office) -> Equipment {
 
 spec fn breakers_for(group: Group, office: Office) -> Equipment {
   Equipment {
+    kind: :breaker,
     sizes: office.breaker_sizes,
     largest_allowed: none,
     submitted_size: group.submitted.breaker_size,
@@ -159,6 +161,7 @@ fn check_chain(chain: Chain, office: Office) -> ChainSheet {
 
   submitted = chain.submitted
   fuses = Equipment {
+    kind: :fuse,
     sizes: office.fuse_sizes,
     largest_allowed: chain.largest_fuse(),
     submitted_size: submitted.fuse_size,
@@ -190,6 +193,7 @@ fn check_group(group: Group, office: Office) -> GroupSheet {
 
   submitted = group.submitted
   breakers = Equipment {
+    kind: :breaker,
     sizes: office.breaker_sizes,
     largest_allowed: none,
     submitted_size: submitted.breaker_size,
