@@ -417,9 +417,10 @@ fn Case.checks(self, group: Group) -> List<Line> {
   breaker.undersizing = breakers.undersizing("breaker", breaker.submitted, breaker.value)
 
   // A size is a whole number of units, so rounding the product up doesn't change what carries it.
-  current.flatters_breaker = current.submitted is some(figure)
-    and breaker.allows((figure * @equipment_factor).ceil_div(100))
-    and not breaker.allows(breaker.value)
+  worked_out = current.submitted.map(figure => (figure * @equipment_factor).ceil_div(100))
+  current.flatters_breaker =
+    worked_out is some(need) and breaker.allows(need) and not breaker.allows(breaker.value)
+  current.undersizing = breakers.undersizing("breaker", worked_out, breaker.value)
   lines + [current, breaker]
 }
 

@@ -82,6 +82,10 @@ const fuse_warning: Text =
   "NEEDS A LARGER SIZE: Chain 1 fuse: the submitted 15 A leads to fuse size 15 A, "
     + "but the true value needs 20 A. It should read 15.01 A."
 
+const current_warning: Text =
+  "NEEDS A LARGER SIZE: Group current: the submitted 24 A leads to breaker size 30 A, "
+    + "but the true value needs 40 A. It should read 24.01 A."
+
 const breaker_warning: Text =
   "NEEDS A LARGER SIZE: Group breaker: the submitted 30 A leads to breaker size 30 A, "
     + "but the true value needs 40 A. It should read 30.01 A."
@@ -95,6 +99,38 @@ test "a need that leads to too small a size gets a warning, and a harmless round
       + "It should read 30.01 A.",
   ]
   expect flags_in(just_over_a_size("", `"breaker_needed_amps": 30`)) == [breaker_warning]
+}
+
+test "a current that leads to too small a breaker gets a warning, whatever need is submitted" {
+  need = each("null", "30.01")
+  expect flags_in(just_over_a_size("", `"amps": 24, "breaker_needed_amps": ` + need))
+    == [current_warning]
+  expect flags_in(just_over_a_size("", `"amps": 24, "breaker_needed_amps": 30`))
+    == [current_warning, breaker_warning]
+}
+
+test "a current gets that warning even if its own row fails" {
+  lines = just_over_a_size("", `"amps": 24`, [(`"max_amps": 40`, `"max_amps": 23`)])
+  expect lines.has("FAIL: Group current: 24.01 A is over the limit of 23 A.")
+  expect flags_in(lines) == [current_warning]
+}
+
+// Times 1.25, this is 30.00000000125 A, which is just too much for the smaller size.
+test "a submitted current isn't rounded on its way to a size" {
+  lines = just_over_a_size("", `"amps": 24.000000001`, [("30, 40,", "30.000000001, 40,")])
+  expect flags_in(lines) == [
+    "Note: Group current: the submitted 24.000000001 A looks safer than the true value. "
+      + "It should read 24.01 A.",
+  ]
+}
+
+test "a figure that hides a failure gets no second line" {
+  lines = just_over_a_size("", `"amps": 24`, [(`"max_amps": 40`, `"max_amps": 24`)])
+  expect flags_in(lines) == [
+    "HIDES A FAILURE: Group current: the submitted 24 A would pass, but the true value fails. "
+      + "It should read 24.01 A.",
+  ]
+  expect lines.last() == "Result: FAIL (1 submitted figure hides a failure)"
 }
 
 test "a figure only gets a note if a suitable size is submitted with it" {

@@ -145,12 +145,19 @@ pub spec fn GroupSheet.current_hides_a_failure(self) -> Bool {
 
 pub fn GroupSheet.current_flag(self) -> Flag? {
   claim is_hiding(result) == @current_hides_a_failure()
-  claim if not is_hiding(result) { result == @current.flag() }
+  claim if not is_hiding(result) and result is not some(:needs_larger_size(_)) {
+    result == @current.flag()
+  }
 
   flag = @current.flag()
-  if is_hiding(flag) or @breaker.passes() { return flag }
+  if is_hiding(flag) { return flag }
   needed = Exact.product(try @current.submitted, @equipment_factor)
-  if @breaker.limit.allows(needed) { :hides_breaker_failure } else { flag }
+  if @breaker.shortfall(needed) is some(shortfall) { return :needs_larger_size(shortfall) }
+  if @breaker.limit.allows(needed) and not @breaker.passes() {
+    :hides_breaker_failure
+  } else {
+    flag
+  }
 }
 
 pub fn Worksheet.passes(self) -> Bool { @groups.all(group => group.passes()) }
