@@ -23,6 +23,15 @@ test "a design that passes exits with 0" with scenarios {
   })
 }
 
+test "a figure that leads to too small a size doesn't change the exit code" with scenarios {
+  input = example([(": 11 ", ": 10 "), (`"fuse_size": 20`, `"fuse_needed_amps": 15`)])
+  with_tool(() => {
+    run = run_command("-", input: input)
+    expect run.exit_code == 0
+    expect run.stdout.ends_with("Result: PASS (1 submitted figure leads to too small a size)\n")
+  })
+}
+
 test "groups with the same name are checked separately" with scenarios {
   sound = `{ "name": "South roof", "chains": [{ "panels": { "SR-400": 10 } }] }`
   with_tool(() => {

@@ -494,11 +494,24 @@ fn Case.group_lines(self, group: Group) -> List<Text> {
 
 fn Case.result_line(self) -> Text {
   checks = @groups().flat_map(group => @checks(group))
-  if checks.all(line => line.allows(line.value)) { return "Result: PASS" }
-  match checks.count(line => line.hides_failure() or line.flatters_breaker) {
-    0 => "Result: FAIL"
-    1 => "Result: FAIL (1 submitted figure hides a failure)"
-    hidden => "Result: FAIL ({hidden} submitted figures hide a failure)"
+  verdict = if checks.all(line => line.allows(line.value)) { "PASS" } else { "FAIL" }
+  flags = checks.flat_map(line => line.flags())
+  hidden = match checks.count(line => line.hides_failure() or line.flatters_breaker) {
+    0 => ""
+    1 => "1 submitted figure hides a failure"
+    count => "{count} submitted figures hide a failure"
+  }
+
+  too_small = match flags.count(flag => flag.starts_with("NEEDS A LARGER SIZE")) {
+    0 => ""
+    1 => "1 submitted figure leads to too small a size"
+    count => "{count} submitted figures lead to too small a size"
+  }
+
+  match (hidden.is_empty(), too_small.is_empty()) {
+    (true, true) => "Result: {verdict}"
+    (false, false) => "Result: {verdict} ({hidden}; {too_small})"
+    else => "Result: {verdict} ({hidden}{too_small})"
   }
 }
 

@@ -56,19 +56,24 @@ fn heading(design: Design) -> Text {
 fn conclusion(sheet: Worksheet) -> Text {
   claim result.starts_with(if sheet.passes() { "Result: PASS" } else { "Result: FAIL" })
 
-  var hidden = 0
-  for group in sheet.groups {
-    for row in rows_of(group) {
-      if is_hiding(row.flag) { hidden += 1 }
-    }
-  }
+  flags = sheet.groups.flat_map(group => rows_of(group).filter_map(row => row.flag))
+  "Result: {verdict(sheet.passes())}{warning_counts(flags)}\n"
+}
 
-  var text = "Result: {verdict(sheet.passes())}"
+fn warning_counts(flags: [Flag]) -> Text {
+  hidden = flags.count(flag => is_hiding(flag))
+  too_small = flags.count(flag => flag is :needs_larger_size(_))
+  var counts = List<Text>()
   if hidden > 0 {
-    text.add(" ({hidden.with_noun("submitted figure hides", "submitted figures hide")} a failure)")
+    counts.push("{hidden.with_noun("submitted figure hides", "submitted figures hide")} a failure")
   }
 
-  text + "\n"
+  if too_small > 0 {
+    figures_lead = too_small.with_noun("submitted figure leads", "submitted figures lead")
+    counts.push("{figures_lead} to too small a size")
+  }
+
+  if counts.is_empty() { "" } else { " ({counts.join("; ")})" }
 }
 
 fn panel_section(design: Design, model: Str, figures: Figures) -> Text {

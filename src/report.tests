@@ -133,6 +133,15 @@ test "a figure that hides a failure gets no second line" {
   expect lines.last() == "Result: FAIL (1 submitted figure hides a failure)"
 }
 
+test "figures that lead to too small a size are counted, after any hidden failures" {
+  expect just_over_a_size(`"fuse_needed_amps": 15`, `"breaker_needed_amps": 30.001`).last()
+    == "Result: PASS (1 submitted figure leads to too small a size)"
+  group = `"amps": 24, "breaker_needed_amps": 30`
+  expect just_over_a_size(`"highest_volts": 599.5`, group, [(": 10 ", ": 11 ")]).last()
+    == "Result: FAIL (1 submitted figure hides a failure; "
+      + "2 submitted figures lead to too small a size)"
+}
+
 test "a figure only gets a note if a suitable size is submitted with it" {
   lines =
     just_over_a_size(`"fuse_needed_amps": 15, "fuse_size": 20`, `"amps": 24, "breaker_size": 40`)
