@@ -85,10 +85,6 @@ fn Model.high(self, climate: Climate) -> Int { at(@vmp + @voc_extra, -@voc_drift
 fn Model.low(self, climate: Climate) -> Int { at(@vmp, -@vmp_drift, climate.hot()) }
 fn Model.amps(self, climate: Climate) -> Int { at(@isc, @isc_drift, climate.hot()) }
 
-// No whole number of hundredths is among the current coefficients that are refused.
-fn Model.has_wrong_unit(self) -> Bool { 0 < @voc_drift < 5 or 0 < @vmp_drift < 5 }
-fn Climate.has_wrong_unit(self) -> Bool { @cold() + @span > 60 }
-
 fn Model.voltages_cross(self, climate: Climate) -> Bool {
   for celsius in climate.cold()..=climate.hot() {
     if at(@vmp, -@vmp_drift, celsius) > at(@vmp + @voc_extra, -@voc_drift, celsius) { return true }
@@ -120,9 +116,17 @@ fn Case.model(self, name: Name) -> Model {
   if name is :a { @a } else { @b }
 }
 
-fn Case.is_refused(self) -> Bool {
-  @climate.has_wrong_unit()
-    or [@a, @b].any(model => model.has_wrong_unit() or model.voltages_cross(@climate))
+// Moves each number that looks like a wrong unit to the end of its refused range. No whole number
+// of hundredths is among the current coefficients that are refused.
+fn Case.with_plausible_units(take self) -> Case {
+  @climate.span = min(@climate.span, 60 - @climate.cold())
+  Case { ..self, a: @a.with_plausible_units(), b: @b.with_plausible_units() }
+}
+
+fn Model.with_plausible_units(take self) -> Model {
+  if 0 < @voc_drift < 5 { @voc_drift = 5 }
+  if 0 < @vmp_drift < 5 { @vmp_drift = 5 }
+  self
 }
 
 fn Group.chains(self) -> [Chain] { @drawn[..@chain_count] }
@@ -515,8 +519,13 @@ fn Case.result_line(self) -> Text {
   }
 }
 
-test "the worksheet matches the model" (case: Case) {
-  if case.is_refused() {
+test "the worksheet matches the model" (drawn: Case) {
+  case = drawn.with_plausible_units()
+  if case != drawn {
+    expect application.read(drawn.json()) fails application.Mistake { .. }
+  }
+
+  if case.a.voltages_cross(case.climate) or case.b.voltages_cross(case.climate) {
     expect application.read(case.json()) fails application.Mistake { .. }
     return
   }
