@@ -17,6 +17,8 @@ pub type Flag =
 
 pub fn is_hiding(flag: Flag?) -> Bool { flag == :hides_failure or flag == :hides_breaker_failure }
 
+pub fn is_undersizing(flag: Flag?) -> Bool { flag is some(:needs_larger_size(_)) }
+
 pub spec fn Check.compares(self, value: Int, limit: Limit, submitted: Number?) -> Bool {
   @value.value() == value and @limit == limit and @submitted == submitted
 }
@@ -111,8 +113,21 @@ pub spec fn Check.hides_its_failure(self) -> Bool {
   @submitted is some(figure) and @is_hidden_by(value_of(figure))
 }
 
+// The check passes, but this figure would choose too small a size for it.
+pub spec fn Check.is_undersized_by(self, figure: Int) -> Bool {
+  @limit is :carried_by(equipment)
+    and equipment.can_carry(@value.value())
+    and equipment.is_undersized_by(figure, @value.value())
+}
+
+pub spec fn Check.undersizes_its_equipment(self) -> Bool {
+  @submitted is some(figure) and @is_undersized_by(value_of(figure))
+}
+
 // How the size that this figure would choose falls short. It's none if the check isn't of a size.
 pub fn Check.shortfall(self, figure: Exact) -> Shortfall? {
+  claim (result is not none) == @is_undersized_by(figure.value())
+
   :carried_by(equipment) = @limit else return none
   equipment.shortfall(figure, @value)
 }
@@ -121,6 +136,7 @@ pub fn Check.flag(self) -> Flag? {
   spec passes = @limit.is_met_by(@value.value())
   claim (result == :hides_failure) == @hides_its_failure()
   claim result != :hides_breaker_failure
+  claim is_undersizing(result) == @undersizes_its_equipment()
   claim (result == :false_alarm)
     == (@submitted is some(figure) and not @limit.is_met_by(value_of(figure)) and passes)
 

@@ -81,8 +81,19 @@ pub fn Equipment.size_in_use(self, needed: Exact) -> Number? {
   if @objection_to(submitted) is none { submitted } else { none }
 }
 
+// The installer named no size, and one that suits their figure is too small for the true current.
+pub spec fn Equipment.is_undersized_by(self, figure: Int, needed: Int) -> Bool {
+  @submitted_size is none and @sizes.any(size => @suits(size, figure) and value_of(size) < needed)
+}
+
 // An installer who names no size will choose one by their own figure for the current.
 pub fn Equipment.shortfall(self, figure: Exact, needed: Exact) -> Shortfall? {
+  claim (result is not none)
+    == (@can_carry(needed.value()) and @is_undersized_by(figure.value(), needed.value()))
+  claim if result is some(Shortfall { kind, leads_to, needs }) {
+    kind == @kind and @smallest_suitable(figure) == leads_to and @size_in_use(needed) == needs
+  }
+
   if @submitted_size is not none { return none }
   leads_to = try @smallest_suitable(figure)
   needs = try @smallest_suitable(needed)

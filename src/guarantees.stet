@@ -149,6 +149,13 @@ pub proof fn some_figure_hides_the_failure(group: Group, office: Office, sheet: 
     or sheet.chains.any(chain => chain.hides_a_failure())
 
   if group.chains.find_where(chain => not is_sound_chain(chain, office)) is some(at) {
-    prove sheet.chains[at].hides_a_failure()
+    some_figure_hides_the_chains_failure(group.chains[at], office, sheet.chains[at])
   }
+}
+
+proof fn some_figure_hides_the_chains_failure(chain: Chain, office: Office, sheet: ChainSheet) {
+  require sheet.is_for(chain, office)
+  require chain_passes_on_paper(chain, office), not is_sound_chain(chain, office)
+
+  claim sheet.hides_a_failure()
 }

@@ -1,7 +1,7 @@
 // The worksheet as text. Nothing here rounds or decides: it prints what the checks give it.
 import printf
 import unicode
-import ./checks { Check, Flag, is_hiding }
+import ./checks { Check, Flag, is_hiding, is_undersizing }
 import ./equipment { Equipment, Shortfall }
 import ./exact { Number, spells }
 import ./lengths { Counts }
@@ -62,7 +62,7 @@ fn conclusion(sheet: Worksheet) -> Text {
 
 fn warning_counts(flags: [Flag]) -> Text {
   hidden = flags.count(flag => is_hiding(flag))
-  too_small = flags.count(flag => flag is :needs_larger_size(_))
+  too_small = flags.count(flag => is_undersizing(flag))
   var counts = List<Text>()
   if hidden > 0 {
     counts.push("{hidden.with_noun("submitted figure hides", "submitted figures hide")} a failure")
@@ -157,6 +157,15 @@ fn rows_of(sheet: GroupSheet) -> List<Row> {
       }
   }
 
+  claim every at, row in result {
+    is_undersizing(row.flag)
+      == if at == result.size - 2 {
+        sheet.current_only_undersizes()
+      } else {
+        row.check.undersizes_its_equipment()
+      }
+  }
+
   var rows = List<Row>()
   for index, chain in sheet.chains {
     name = "Chain {index + 1}"
@@ -226,6 +235,11 @@ fn Row.findings(self) -> List<Text> {
   claim result.any(line => line.starts_with("FAIL: {@label}: ")) == not @check.passes()
   claim result.any(line => line.starts_with("HIDES A FAILURE: {@label}: "))
     == (@check.submitted is not none and is_hiding(@flag))
+  claim result.any(line => line.starts_with("NEEDS A LARGER SIZE: {@label}: "))
+    == (@check.submitted is not none and is_undersizing(@flag))
+
+  // Apart from the FAIL line, there's one at most.
+  claim result.size <= if @check.passes() { 1 } else { 2 }
 
   var findings = List<Text>()
   if not @check.passes() { findings.push("FAIL: {@label}: {@failure()}.") }
@@ -257,6 +271,7 @@ pub proof fn passing_only_on_paper_is_flagged(group: Group, office: Office, shee
 fn Row.flag_line(self, flag: Flag, figure: Number) -> Text {
   claim not result.starts_with("FAIL: {@label}: ")
   claim result.starts_with("HIDES A FAILURE: {@label}: ") == is_hiding(flag)
+  claim result.starts_with("NEEDS A LARGER SIZE: {@label}: ") == is_undersizing(flag)
 
   (tag, problem) = match flag {
     :hides_failure => ("HIDES A FAILURE", "would pass, but the true value fails")

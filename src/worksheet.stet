@@ -2,7 +2,7 @@
 part guarantees
 
 import json { Json }
-import ./checks { Check, Flag, is_hiding }
+import ./checks { Check, Flag, is_hiding, is_undersizing }
 import ./equipment { Equipment }
 import ./exact { Exact, Number, product_of, value_of }
 import ./lengths { Counts, are_passing_counts }
@@ -143,11 +143,18 @@ pub spec fn GroupSheet.current_hides_a_failure(self) -> Bool {
       and @breaker.is_hidden_by(product_of(figure, @equipment_factor)))
 }
 
+// The submitted current would choose too small a size, but hides no failure.
+pub spec fn GroupSheet.current_only_undersizes(self) -> Bool {
+  figure = @current.submitted else return false
+  not @current_hides_a_failure()
+    and (@current.undersizes_its_equipment()
+      or @breaker.is_undersized_by(product_of(figure, @equipment_factor)))
+}
+
 pub fn GroupSheet.current_flag(self) -> Flag? {
   claim is_hiding(result) == @current_hides_a_failure()
-  claim if not is_hiding(result) and result is not some(:needs_larger_size(_)) {
-    result == @current.flag()
-  }
+  claim is_undersizing(result) == @current_only_undersizes()
+  claim if not is_hiding(result) and not is_undersizing(result) { result == @current.flag() }
 
   flag = @current.flag()
   if is_hiding(flag) { return flag }
