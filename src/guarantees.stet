@@ -159,3 +159,41 @@ proof fn some_figure_hides_the_chains_failure(chain: Chain, office: Office, shee
 
   claim sheet.hides_a_failure()
 }
+
+// The installer named no size, so they may fit this one, which doesn't carry the true current.
+pub spec fn could_fit_too_small_a_fuse(chain: Chain, office: Office, size: Number) -> Bool {
+  chain.submitted.fuse_size is none
+    and office.fuse_sizes.any(supplied => supplied == size)
+    and size <= chain.largest_fuse()
+    and value_of(size) < chain.amps(:equipment).value()
+}
+
+pub spec fn could_fit_too_small_a_breaker(group: Group, office: Office, size: Number) -> Bool {
+  group.submitted.breaker_size is none
+    and office.breaker_sizes.any(supplied => supplied == size)
+    and value_of(size) < parallel_amps(group.chains, :equipment).value()
+}
+
+pub proof fn a_figure_for_too_small_a_breaker_misleads(
+  group: Group,
+  office: Office,
+  sheet: GroupSheet,
+  size: Number,
+  figure: Int,
+) {
+  require sheet.is_for(group, office), could_fit_too_small_a_breaker(group, office, size)
+
+  claim if figure <= value_of(size) {
+    sheet.breaker.is_hidden_by(figure) or sheet.breaker.is_undersized_by(figure)
+  }
+}
+
+// Only a Design has a worksheet. This covers all of its models, even those that no chain uses.
+pub proof fn no_design_has_a_refused_number(design: Design) {
+  claim design.site.highest_c <= 60
+  claim every _, figures in design.models {
+    not (-0.05 < figures.panel.voc_percent_per_c < 0)
+      and not (-0.05 < figures.panel.vmp_percent_per_c < 0)
+      and not (0 < figures.panel.isc_percent_per_c < 0.002)
+  }
+}

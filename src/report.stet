@@ -3,7 +3,7 @@ import printf
 import unicode
 import ./checks { Check, Flag, is_hiding, is_undersizing }
 import ./equipment { Equipment, Shortfall }
-import ./exact { Number, spells }
+import ./exact { Number, product_of, spells, value_of }
 import ./lengths { Counts }
 import ./panel { Figures }
 import ./wiring { Chain, Group }
@@ -266,6 +266,62 @@ pub proof fn passing_only_on_paper_is_flagged(group: Group, office: Office, shee
   if sheet.chains.find_where(chain => chain.hides_a_failure()) is some(at) {
     prove rows[3 * at].warns() or rows[3 * at + 1].warns() or rows[3 * at + 2].warns()
   }
+}
+
+spec fn Row.warns_of_its_size(self) -> Bool {
+  @warns() or @findings().any(line => line.starts_with("NEEDS A LARGER SIZE: {@label}: "))
+}
+
+// An installer who goes by their own figure never fits too small a fuse without a warning.
+pub proof fn too_small_a_fuse_is_flagged(
+  group: Group,
+  office: Office,
+  sheet: GroupSheet,
+  at: Size,
+  size: Number,
+) {
+  require sheet.is_for(group, office), at < group.chains.size
+  require worksheet.could_fit_too_small_a_fuse(group.chains[at], office, size)
+  require group.chains[at].submitted.fuse_needed_amps is some(figure) and figure <= size
+  require every row in rows_of(sheet) { row.findings() returns _ }  // Memory doesn't run out.
+
+  claim rows_of(sheet)[3 * at + 2].warns_of_its_size()
+}
+
+// Nor too small a breaker, whether they go by their figure for its need or for the current.
+pub proof fn too_small_a_breaker_is_flagged(
+  group: Group,
+  office: Office,
+  sheet: GroupSheet,
+  size: Number,
+) {
+  require sheet.is_for(group, office), worksheet.could_fit_too_small_a_breaker(group, office, size)
+  require every row in rows_of(sheet) { row.findings() returns _ }  // Memory doesn't run out.
+
+  spec rows = rows_of(sheet)
+  claim if group.submitted.breaker_needed_amps is some(figure) and figure <= size {
+    rows[rows.size - 1].warns_of_its_size()
+  }
+
+  claim if group.submitted.amps is some(figure)
+      and product_of(figure, office.safety_factors.equipment) <= value_of(size) {
+    rows[rows.size - 2].warns_of_its_size()
+  }
+
+  if group.submitted.amps is some(figure) {
+    worksheet.a_figure_for_too_small_a_breaker_misleads(
+      group,
+      office,
+      sheet,
+      size,
+      product_of(figure, sheet.equipment_factor),
+    )
+  }
+}
+
+// No flag changes a cell of its row, such as the chosen size or the result.
+pub proof fn a_flag_never_changes_its_row(row: Row, flag: Flag?) {
+  claim Row { ..row, flag }.cells() == row.cells()
 }
 
 fn Row.flag_line(self, flag: Flag, figure: Number) -> Text {
