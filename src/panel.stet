@@ -186,14 +186,12 @@ pub proof fn currents_are_the_worst_case(
     <= figures.equipment_amps.value()
 
   panel = figures.panel
-  hot_amps = rating_at(panel.isc_amps, panel.isc_percent_per_c, site.hottest_panel_c())
   rating_follows_its_coefficient(
     panel.isc_amps,
     panel.isc_percent_per_c,
     celsius,
     site.hottest_panel_c(),
   )
-  factor_never_shrinks(hot_amps * factors.current.units, factors.equipment)
 }
 
 // The gap between the two voltages is a straight line, so it's smallest at one of the extremes.
@@ -219,12 +217,4 @@ proof fn rating_follows_its_coefficient(
   spec rise = rating_at(rating, percent_per_c, hot) - rating_at(rating, percent_per_c, cold)
   claim if percent_per_c >= 0 { rise >= 0 }
   claim if percent_per_c <= 0 { rise <= 0 }
-}
-
-proof fn factor_never_shrinks(amount: Int, factor: SafetyFactor) {
-  claim if amount > 0 {
-    amount * factor.units >= amount * one.units
-  } else {
-    amount * factor.units <= 0
-  }
 }
