@@ -82,3 +82,9 @@ assert f"Chain 1, P: 1 to {Fraction(LARGEST) // volts}" in lines
 # Far more chains than any roof has.
 code, lines = run("-10", "10.1", "0.3", "1.25", [{"panels": {"P": 12}}] * 20_000)
 assert code == 0 and row(lines, "Group current")[0] == 20_000 * Fraction("10.1") * Fraction("1.25")
+
+# Each of them can have a warning.
+chain = {"panels": {"P": 12}, "submitted": {"fuse_needed_amps": 15}}
+code, lines = run("-10", "10.1", "0.3", "1.25", [chain] * 20_000)
+assert code == 0 and sum(line.startswith("NEEDS A LARGER SIZE") for line in lines) == 20_000
+assert lines[-1] == "Result: PASS (20,000 submitted figures lead to too small a size)"
