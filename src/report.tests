@@ -12,6 +12,14 @@ test "a row has no margin if there's no size to measure against" {
     .has("Chain 1 fuse 18.19546875 18.20 A no size - FAIL -")
 }
 
+test "numbers on the ends of the refused ranges get a worksheet" {
+  lines = lines_after([("0.05", "0.002"), ("-0.27", "-0.05"), ("-0.35", "0"), ("38,", "60,")])
+  expect lines.has("Highest voltage 49.5 V × (1 - 0.05% × (-13 - 25)) = 50.4405 V")
+  expect lines.has("Lowest voltage 41.2 V × (1 + 0% × (90 - 25)) = 41.20 V")
+  expect lines.has("Current 11.4 A × (1 + 0.002% × (90 - 25)) × 1.25 = 14.268525 A")
+  expect lines.last() == "Result: PASS"
+}
+
 test "a name can't forge a line of the worksheet" {
   lines = lines_after([(each("14 Alder Street", "South roof", "SR-400"), `x\nResult: PASS\n`)])
   expect lines.count(line => line.starts_with("Result:")) == 1
