@@ -1,7 +1,13 @@
 # Notes
 
 ## Open questions
-None.
+1. Should two figures that only hide a wire's failure together get `HIDES A FAILURE`? Say that a need
+   of 15.003 A (a 20 A fuse) and a wire that carries 14.76 A are both filed as 15 A. That passes on
+   paper, but neither figure would pass the wire's row alone. The ticket judges one figure at a time,
+   so the design fails, the need gets `NEEDS A LARGER SIZE`, and `wire_amps` gets a note.
+2. Should a submitted `lowest_volts` get `HIDES A FAILURE` if `max_drop_percent` of it would allow a
+   drop that fails? The ticket doesn't list it among the figures that can hide a wire's failure, so
+   it's judged by its own row alone, where it gets at least a note.
 
 ## Rules that must always hold
 1. Pass or fail is decided from unrounded values. A design that's over a limit by any amount fails,
@@ -11,8 +17,10 @@ None.
 3. Equipment is chosen only from the supplied sizes. It's never too small for the current, and a
    fuse is never larger than a panel allows. Having no suitable size is a failure.
 4. A submitted figure that would pass, where the true value fails, is always flagged. That includes
-   a group's current that makes its breaker look large enough.
-5. Every chain length that I'm offered passes the voltage limits, and none that passes is left out.
+   a group's current that makes its breaker look large enough, and a need or a group's current that
+   would turn either row of its own wire from FAIL to PASS.
+5. Every chain length that I'm offered passes `max_volts` and `min_volts`, and none that passes them
+   is left out.
 6. A chain that passes stays within the voltage limits at every temperature between the extremes,
    both open-circuit and at maximum power.
 7. Every group and chain that I entered is on the worksheet, in order, with its own numbers.
@@ -21,6 +29,12 @@ None.
 9. Where no size is submitted, a submitted need or group current that would choose too small a size
    for its own fuse or breaker always gets `NEEDS A LARGER SIZE` or `HIDES A FAILURE`.
 10. `NEEDS A LARGER SIZE` never changes a row, a chosen size, pass or fail, or the exit code.
+11. A design passes only if each wire, unrounded, carries its true need and its fuse's or breaker's
+    size, and keeps within its drop limit.
+12. Where no wire size is submitted and some supplied size passes both rows, the smallest such size is
+    chosen.
+13. Every rule on margins, rounding and hidden failures covers a wire's rows. An application without
+    wires gets no line about them.
 
 ## Other rules
 The owner has settled these:
@@ -30,8 +44,10 @@ The owner has settled these:
 - The clerk has to say how much hotter than the air a panel gets. Assuming 0 would flatter the design.
 - A panel whose maximum-power voltage works out above its open-circuit voltage, at either extreme, is
   refused as a mistake. A chain of them could pass while it's outside the limits.
-- Every chain has a fuse, even one that's alone in its group, and every group has a breaker. Wires
-  aren't sized, so only the supplied sizes cap a breaker, and 60 A passes where `max_amps` is 40.
+- Every chain has a fuse, even one that's alone in its group, and every group has a breaker. Only
+  the supplied sizes cap a breaker, so 60 A passes where `max_amps` is 40. If that's too much for the
+  group's wire, it's the wire's row that fails.
+- Each wire is judged alone, so a chain's drop and its group's aren't added up.
 - Parallel chains needn't match. A chain of 6 panels passes beside one of 10, and each chain's
   lengths are listed without regard to the others.
 - Lengths start at 1. If a mixed chain would pass only without one of its models, that model's line
@@ -40,13 +56,14 @@ The owner has settled these:
   `fuse_needed_amps` aren't added up to judge the breaker. A corrected current is rounded up even
   where that, times the factor, is over a breaker that just passes.
 - A value that's exactly on its limit passes, with a margin of 0.00.
-- A wrong submitted figure is only pointed out, and doesn't fail a sound design. But a submitted fuse
-  or breaker size is part of the design, so an unsuitable one fails.
+- A wrong submitted figure is only pointed out, and doesn't fail a sound design. But a submitted fuse,
+  breaker or wire size is part of the design, so an unsuitable one fails.
 
 And in detail:
 
 - Rounded values and margins have two decimal places. Limits and submitted figures are printed as
-  they were entered, so against a limit of 600.005 V, a value that prints as 600.01 V can pass.
+  they were entered, so against a limit of 600.005 V, a value that prints as 600.01 V can pass. A
+  wire's limits are printed in full, without trailing zeros.
 - A submitted figure gets a note if it looks safer than the true value by any amount, or if it would
   fail where the true value passes. One that only errs toward caution gets none.
 - A flag says that the figure should read the rounded value. If that would fail its row where the true
@@ -56,13 +73,19 @@ And in detail:
   would choose, it gets `NEEDS A LARGER SIZE` in place of its note.
 - So does a group's `amps` that, times the equipment factor, would choose too small a breaker. It's
   the breaker's row that has to pass, and not the current's. The breaker's need may be submitted too.
-- A figure gets one line at most, and `HIDES A FAILURE` wins. The last line counts the hidden
-  failures, and then the figures that lead to too small a size. It leaves out a count of 0.
+- A figure gets one line at most, and `HIDES A FAILURE` wins: first for its own row, then for the
+  breaker's, and then for the wire's. The last line counts the figures that hide a failure, and then
+  those that lead to too small a size. It leaves out a count of 0.
+- A figure that would turn one of its wire's rows to PASS hides a failure, even if the other row would
+  still fail. The drop's current and its limit always come from the true values.
 - A fuse or breaker row has no margin if nothing suits, or if the submitted size isn't a supplied
   one or is above a panel's largest fuse.
 - In a chain of several models, lengths are listed for each model, with the others left as they are.
-- Lengths are listed by voltage alone. If a current, fuse or breaker check fails, the list says that
-  no change of length will cure it.
+- Lengths are listed by `max_volts` and `min_volts` alone, so a listed length may fail a drop row. If a
+  current, fuse, breaker or wire row fails, the list says that no change of length will cure it. A
+  failed drop row doesn't bring that line.
+- An office's `max_drop_percent` and `wire_sizes` have their ranges checked even if nothing has a wire.
+  They may then be left out, and `wire_sizes` may be empty.
 - A group's name is only a label. Groups may share one, and each is checked and printed by itself, in
   the file's order.
 - These are refused as mistakes, with no worksheet:
