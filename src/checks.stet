@@ -2,7 +2,7 @@
 import ./equipment { Equipment, Shortfall }
 import ./exact { Exact, Number, value_of }
 
-pub type Limit = at_most(Number) | at_least(Number) | carried_by(Equipment)
+pub type Limit = at_most(Exact) | at_least(Exact) | carried_by(Equipment)
 
 // `submitted` is the installer's figure for the same value.
 pub data Check { value: Exact, limit: Limit, submitted: Number? }
@@ -19,14 +19,22 @@ pub fn is_hiding(flag: Flag?) -> Bool { flag == :hides_failure or flag == :hides
 
 pub fn is_undersizing(flag: Flag?) -> Bool { flag is some(:needs_larger_size(_)) }
 
-pub spec fn Check.compares(self, value: Int, limit: Limit, submitted: Number?) -> Bool {
-  @value.value() == value and @limit == limit and @submitted == submitted
+pub spec fn Check.compares(self, value: Int, submitted: Number?) -> Bool {
+  @value.value() == value and @submitted == submitted
+}
+
+pub spec fn Limit.is_maximum(self, value: Int) -> Bool {
+  self is :at_most(highest) and highest.value() == value
+}
+
+pub spec fn Limit.is_minimum(self, value: Int) -> Bool {
+  self is :at_least(lowest) and lowest.value() == value
 }
 
 pub spec fn Limit.is_met_by(self, value: Int) -> Bool {
   match self {
-    :at_most(highest) => value <= value_of(highest)
-    :at_least(lowest) => value >= value_of(lowest)
+    :at_most(highest) => value <= highest.value()
+    :at_least(lowest) => value >= lowest.value()
     :carried_by(equipment) => equipment.can_carry(value)
   }
 }
@@ -41,17 +49,23 @@ fn Limit.distance(self, value: Exact, bound: Exact) -> Exact {
 }
 
 // The number that a value is compared with. It's none if there's no equipment that could be used.
-pub fn Limit.bound(self, value: Exact) -> Number? {
+pub fn Limit.bound(self, value: Exact) -> Exact? {
   claim if self is :at_most(number) | :at_least(number) { result == number }
-  claim if self is :carried_by(equipment) { result == equipment.size_in_use(value) }
+  claim if self is :carried_by(equipment) {
+    if equipment.size_in_use(value) is some(size) {
+      result is some(bound) and bound.value() == value_of(size)
+    } else {
+      result is none
+    }
+  }
 
   match self {
     :at_most(number) | :at_least(number) => number
-    :carried_by(equipment) => equipment.size_in_use(value)
+    :carried_by(equipment) => Exact.of(try equipment.size_in_use(value))
   }
 }
 
-fn Limit.margin(self, value: Exact) -> Exact? { @distance(value, Exact.of(try @bound(value))) }
+fn Limit.margin(self, value: Exact) -> Exact? { @distance(value, try @bound(value)) }
 
 pub fn Limit.allows(self, value: Exact) -> Bool {
   claim result == @is_met_by(value.value())
@@ -83,7 +97,7 @@ pub fn Check.corrected_figure(self) -> Exact {
 
   // A limit with more than two decimal places can lie between the value and its rounding.
   if @passes() and not @limit.allows(rounded) and @limit.bound(@value) is some(bound) {
-    return Exact.of(bound)
+    return bound
   }
 
   rounded
@@ -95,7 +109,7 @@ pub fn Check.printed_margin(self) -> Exact? {
 
   // It's never larger than the true margin, and is less than a hundredth short of it.
   claim if result is some(margin) and @limit.bound(@value) is some(bound) {
-    margin.value() <= @limit.room(@value.value(), value_of(bound)) < margin.value() + value_of(0.01)
+    margin.value() <= @limit.room(@value.value(), bound.value()) < margin.value() + value_of(0.01)
   }
 
   // Nobody sees a failure with room to spare, or a pass with a negative margin.

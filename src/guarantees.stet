@@ -63,10 +63,10 @@ pub proof fn a_passing_fuse_is_safe(
   spec amps = run.figures.panel.amps_at(celsius, factors.current, factors.equipment)
   claim if fuse.passes() {
     fuse.limit.bound(fuse.value) is some(size)
-      and design.office.fuse_sizes.any(supplied => supplied == size)
-      and size <= run.figures.panel.max_fuse_amps
+      and design.office.fuse_sizes.any(supplied => value_of(supplied) == size.value())
+      and size.value() <= value_of(run.figures.panel.max_fuse_amps)
       and fuse.printed_margin() is some(margin)
-      and 0 <= margin.value() <= value_of(size) - amps
+      and 0 <= margin.value() <= size.value() - amps
   }
 
   panel.currents_are_the_worst_case(run.figures, design.site, factors, celsius)
@@ -84,9 +84,9 @@ pub proof fn a_passing_breaker_is_safe(design: Design, group_at: Size) {
   spec amps = parallel_amps(design.groups[group_at].chains, :equipment).value()
   claim if breaker.passes() {
     breaker.limit.bound(breaker.value) is some(size)
-      and design.office.breaker_sizes.any(supplied => supplied == size)
+      and design.office.breaker_sizes.any(supplied => value_of(supplied) == size.value())
       and breaker.printed_margin() is some(margin)
-      and 0 <= margin.value() <= value_of(size) - amps
+      and 0 <= margin.value() <= size.value() - amps
   }
 }
 

@@ -3,7 +3,7 @@ import printf
 import unicode
 import ./checks { Check, Flag, is_hiding, is_undersizing }
 import ./equipment { Equipment, Shortfall }
-import ./exact { Number, product_of, spells, value_of }
+import ./exact { Exact, Number, product_of, spells, value_of }
 import ./lengths { Counts }
 import ./panel { Figures }
 import ./wiring { Chain, Group }
@@ -228,7 +228,7 @@ fn Row.limit(self) -> Text {
     :carried_by(_) => "size"
   }
 
-  "{kind} {@amount(plain(bound))}"
+  "{kind} {@amount(in_full(bound))}"
 }
 
 fn Row.findings(self) -> List<Text> {
@@ -350,8 +350,8 @@ fn Row.explain(self, shortfall: Shortfall) -> Text {
 
 fn Row.failure(self) -> Text {
   match @check.limit {
-    :at_most(highest) => "{@rounded()} is over the limit of {@amount(plain(highest))}"
-    :at_least(lowest) => "{@rounded()} is under the minimum of {@amount(plain(lowest))}"
+    :at_most(highest) => "{@rounded()} is over the limit of {@amount(in_full(highest))}"
+    :at_least(lowest) => "{@rounded()} is under the minimum of {@amount(in_full(lowest))}"
     :carried_by(equipment) => @equipment_failure(equipment)
   }
 }
@@ -414,6 +414,8 @@ fn verdict(passes: Bool) -> Text {
 }
 
 fn plain(number: Number) -> Text { number.text().without_trailing_zeros() }
+
+fn in_full(limit: Exact) -> Text { limit.text().without_trailing_zeros() }
 
 // A name with a line break in it could otherwise forge a line of the worksheet.
 fn printable(name: Str) -> Text { printf.replace_control_chars(name) }

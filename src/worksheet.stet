@@ -99,9 +99,12 @@ pub spec fn ChainSheet.is_for(self, chain: Chain, office: Office) -> Bool {
   lowest = series_volts(chain.runs, :lowest)
   needed = chain.amps(:equipment).value()
   submitted = chain.submitted
-  @highest_volts.compares(highest, :at_most(office.max_volts), submitted.highest_volts)
-    and @lowest_volts.compares(lowest, :at_least(office.min_volts), submitted.lowest_volts)
-    and @fuse.compares(needed, :carried_by(fuses_for(chain, office)), submitted.fuse_needed_amps)
+  @highest_volts.compares(highest, submitted.highest_volts)
+    and @highest_volts.limit.is_maximum(value_of(office.max_volts))
+    and @lowest_volts.compares(lowest, submitted.lowest_volts)
+    and @lowest_volts.limit.is_minimum(value_of(office.min_volts))
+    and @fuse.compares(needed, submitted.fuse_needed_amps)
+    and @fuse.limit == :carried_by(fuses_for(chain, office))
     and are_passing_counts(@counts, chain, office.min_volts, office.max_volts)
 }
 
@@ -109,9 +112,10 @@ pub spec fn ChainSheet.is_for(self, chain: Chain, office: Office) -> Bool {
 pub spec fn GroupSheet.is_for(self, group: Group, office: Office) -> Bool {
   amps = parallel_amps(group.chains, :design).value()
   needed = parallel_amps(group.chains, :equipment).value()
-  breakers = breakers_for(group, office)
-  @current.compares(amps, :at_most(office.max_amps), group.submitted.amps)
-    and @breaker.compares(needed, :carried_by(breakers), group.submitted.breaker_needed_amps)
+  @current.compares(amps, group.submitted.amps)
+    and @current.limit.is_maximum(value_of(office.max_amps))
+    and @breaker.compares(needed, group.submitted.breaker_needed_amps)
+    and @breaker.limit == :carried_by(breakers_for(group, office))
     and @equipment_factor == office.safety_factors.equipment
     and @chains.size == group.chains.size
     and every at, chain in group.chains { @chains[at].is_for(chain, office) }
@@ -184,12 +188,12 @@ fn check_chain(chain: Chain, office: Office) -> ChainSheet {
   ChainSheet {
     highest_volts: Check {
       value: chain.volts(:highest),
-      limit: :at_most(office.max_volts),
+      limit: :at_most(Exact.of(office.max_volts)),
       submitted: submitted.highest_volts,
     },
     lowest_volts: Check {
       value: chain.volts(:lowest),
-      limit: :at_least(office.min_volts),
+      limit: :at_least(Exact.of(office.min_volts)),
       submitted: submitted.lowest_volts,
     },
     fuse: Check {
@@ -217,7 +221,7 @@ fn check_group(group: Group, office: Office) -> GroupSheet {
     chains: group.chains.map(chain => check_chain(chain, office)),
     current: Check {
       value: parallel_amps(group.chains, :design),
-      limit: :at_most(office.max_amps),
+      limit: :at_most(Exact.of(office.max_amps)),
       submitted: submitted.amps,
     },
     breaker: Check {
