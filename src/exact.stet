@@ -4,10 +4,11 @@ import big
 // A number as the clerk enters it.
 pub type Number = Decimal(9)
 
-// The longest product has five Numbers in it, and one is a percentage: 5 × 9 + 2 places.
-const places = 47
+// The longest product is a wire's drop. It has five Numbers in it, of which one is a percentage and
+// one is per thousand: 5 × 9 + 2 + 3 places.
+const places = 50
 
-// A computed voltage or current, in units of 10^-47.
+// A computed voltage or current, in units of 10^-50.
 pub data Exact { units: big.Integer }
 
 const billion = 1_000_000_000
@@ -16,26 +17,34 @@ pub spec fn Exact.value(self) -> Int { @units.value() }
 
 // A Number in the units of an Exact.
 pub spec fn value_of(number: Number) -> Int {
-  number.units * billion * billion * billion * billion * 100
+  number.units * billion * billion * billion * billion * 100_000
 }
 
 // The product of two Numbers, in the units of an Exact.
 pub spec fn product_of(first: Number, second: Number) -> Int {
-  first.units * second.units * billion * billion * billion * 100
+  first.units * second.units * billion * billion * billion * 100_000
+}
+
+// Its last 21 places are zeros, so thousandths_of loses no digit of it.
+pub spec fn has_spare_places(value: Int) -> Bool { value % (1000 * billion * billion) == 0 }
+
+// value × first × second / 1000.
+pub spec fn thousandths_of(value: Int, first: Number, second: Number) -> Int {
+  value / (1000 * billion * billion) * first.units * second.units
 }
 
 pub fn Exact.of(number: Number) -> Exact {
   claim result.value() == value_of(number)
 
   units = big.Integer.from_int(number.units)
-  Exact { units: units.mul_int(billion * billion).mul_int(billion * billion).mul_int(100) }
+  Exact { units: units.mul_int(billion * billion).mul_int(billion * billion).mul_int(100_000) }
 }
 
 pub fn Exact.product(first: Number, second: Number) -> Exact {
   claim result.value() == product_of(first, second)
 
   units = big.Integer.from_int(first.units).mul_int(second.units)
-  Exact { units: units.mul_int(billion * billion).mul_int(billion * 100) }
+  Exact { units: units.mul_int(billion * billion).mul_int(billion * 100_000) }
 }
 
 pub fn Exact.plus(self, other: Exact) -> Exact {
@@ -54,6 +63,17 @@ pub fn Exact.times(self, count: Int) -> Exact {
   claim result.value() == @value() * count
 
   Exact { units: @units.mul_int(count) }
+}
+
+pub fn Exact.thousandths(self, first: Number, second: Number) -> Exact {
+  proved require has_spare_places(@value())
+  claim result.value() == thousandths_of(@value(), first, second)
+
+  // Nothing is rounded.
+  claim result.value() * 1000 * billion * billion == @value() * first.units * second.units
+
+  scale = Exact { units: big.Integer.from_int(billion * billion).mul_int(1000) }
+  Exact { units: @whole_steps(scale).mul_int(first.units).mul_int(second.units) }
 }
 
 pub fn Exact.is_at_most(self, other: Exact) -> Bool {

@@ -4,7 +4,7 @@ test "text has every digit, and at least two places" {
   expect Exact.of(-0.5).text() == "-0.50"
   expect Exact.of(0.000000001).text() == "0.000000001"
   expect Exact.of(9_000_000_000).times(Int.max_value()).text() == "83010348331692982263000000000.00"
-  expect Exact { units: big.Integer.from_int(-1) }.text() == "-0.{"0".repeat(46)}1"
+  expect Exact { units: big.Integer.from_int(-1) }.text() == "-0.{"0".repeat(49)}1"
 }
 
 test "text reads back as the same number" (number: Number) {
@@ -25,4 +25,10 @@ test "rounding agrees with the standard library's" (number: Number) {
   }
 
   if number.round(2, :ceiling) is some(up) { expect Exact.of(number).rounded_up() == Exact.of(up) }
+}
+
+test "thousandths keep every digit" {
+  expect Exact.of(11.6451).thousandths(20, 4.07).text() == "0.94791114"
+  smallest = Exact { units: big.Integer.from_int(billion * billion).mul_int(1000) }
+  expect smallest.thousandths(0.000000001, 0.000000003).text() == "0.{"0".repeat(49)}3"
 }

@@ -1,7 +1,7 @@
 // One panel's ratings, and what they become at the site's temperature extremes.
 import big
 import json { Json }
-import ./exact { Exact, Number }
+import ./exact { Exact, Number, has_spare_places }
 
 pub type Positive = Number where it > 0, "must be more than 0"
 pub type NotNegative = Number where it >= 0, "can't be negative"
@@ -44,11 +44,13 @@ pub type Figures {
   pub readonly panel: Panel,
   pub readonly highest_volts: Exact,
   pub readonly lowest_volts: Exact,
+  pub readonly bare_amps: Exact,  // without either safety factor
   pub readonly amps: Exact,
   pub readonly equipment_amps: Exact,
 }
   claim @highest_volts.value() > 0 and @lowest_volts.value() > 0
-  claim @amps.value() > 0 and @equipment_amps.value() > 0
+  claim @bare_amps.value() > 0 and @amps.value() > 0 and @equipment_amps.value() > 0
+  claim has_spare_places(@lowest_volts.value()) and has_spare_places(@bare_amps.value())
 
 const rated_c: Number = 25
 const one: Number = 1
@@ -72,15 +74,15 @@ pub spec fn rating_at(rating: Number, percent_per_c: Number, celsius: Number) ->
 
 // These three are in the units of an Exact.
 pub spec fn Panel.open_volts_at(self, celsius: Number) -> Int {
-  rating_at(@voc_volts, @voc_percent_per_c, celsius) * 1_000_000_000 * 1_000_000_000
+  rating_at(@voc_volts, @voc_percent_per_c, celsius) * 1_000_000_000 * 1_000_000_000 * 1000
 }
 
 pub spec fn Panel.working_volts_at(self, celsius: Number) -> Int {
-  rating_at(@vmp_volts, @vmp_percent_per_c, celsius) * 1_000_000_000 * 1_000_000_000
+  rating_at(@vmp_volts, @vmp_percent_per_c, celsius) * 1_000_000_000 * 1_000_000_000 * 1000
 }
 
 pub spec fn Panel.amps_at(self, celsius: Number, first: Number, second: Number) -> Int {
-  rating_at(@isc_amps, @isc_percent_per_c, celsius) * first.units * second.units
+  rating_at(@isc_amps, @isc_percent_per_c, celsius) * first.units * second.units * 1000
 }
 
 // No real panel works above its open-circuit voltage, or has a rating of 0 or below.
@@ -98,6 +100,7 @@ pub spec fn Figures.are_for(self, site: Site, factors: SafetyFactors) -> Bool {
   @panel.is_possible_at(site)
     and @highest_volts.value() == @panel.open_volts_at(site.lowest_c)
     and @lowest_volts.value() == @panel.working_volts_at(hottest)
+    and @bare_amps.value() == @panel.amps_at(hottest, 1, 1)
     and @amps.value() == @panel.amps_at(hottest, factors.current, 1)
     and @equipment_amps.value() == @panel.amps_at(hottest, factors.current, factors.equipment)
 }
@@ -110,12 +113,15 @@ fn corrected(
   first: Number = one,
   second: Number = one,
 ) -> Exact {
-  claim result.value() == rating_at(rating, percent_per_c, celsius) * first.units * second.units
+  claim result.value()
+    == rating_at(rating, percent_per_c, celsius) * first.units * second.units * 1000
 
   degrees = big.Integer.from_int(celsius.units).sub_int(rated_c.units)
   hundred = big.Integer.from_int(100).mul_int(one.units * one.units)
   percent = hundred.add(degrees.mul_int(percent_per_c.units))
-  Exact { units: percent.mul_int(rating.units).mul_int(first.units).mul_int(second.units) }
+  Exact {
+    units: percent.mul_int(rating.units).mul_int(first.units).mul_int(second.units).mul_int(1000),
+  }
 }
 
 fn Panel.has_real_ratings(self, celsius: Number) -> Bool {
@@ -137,9 +143,10 @@ pub fn Panel.figures(self, site: Site, factors: SafetyFactors) -> Figures? {
   if not (@has_real_ratings(site.lowest_c) and @has_real_ratings(hot)) { return none }
   highest_volts = corrected(@voc_volts, @voc_percent_per_c, site.lowest_c)
   lowest_volts = corrected(@vmp_volts, @vmp_percent_per_c, hot)
+  bare_amps = corrected(@isc_amps, @isc_percent_per_c, hot)
   amps = corrected(@isc_amps, @isc_percent_per_c, hot, factors.current)
   equipment_amps = corrected(@isc_amps, @isc_percent_per_c, hot, factors.current, factors.equipment)
-  Figures { panel: self, highest_volts, lowest_volts, amps, equipment_amps }
+  Figures { panel: self, highest_volts, lowest_volts, bare_amps, amps, equipment_amps }
 }
 
 // No weather between the extremes is worse than the figures say.

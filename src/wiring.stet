@@ -1,6 +1,6 @@
 // Voltages add along a chain of panels, and currents add across a group's parallel chains.
 import json { Json }
-import ./exact { Exact, Number }
+import ./exact { Exact, Number, has_spare_places }
 import ./panel { Figures, Positive, SafetyFactors, Site }
 
 pub type Count = Int where it >= 1, "must be at least 1"
@@ -31,8 +31,9 @@ pub data Group { name: Text, chains: List<Chain>, submitted: SubmittedGroup = Su
 // What's measured at the two ends of a chain.
 pub type Voltage = highest | lowest
 
-// The current that's compared with the office's limit, and the one that equipment has to carry.
-pub type Current = design | equipment
+// The current without either safety factor, the one that's compared with the office's limit, and
+// the one that equipment has to carry.
+pub type Current = bare | design | equipment
 
 // Each run has the figures of the model that it names.
 pub spec fn Chain.is_made_of(self, models: Map<Text, Figures>) -> Bool {
@@ -55,9 +56,12 @@ pub fn Run.volts_each(self, voltage: Voltage) -> Exact {
 
 pub fn Run.amps(self, current: Current) -> Exact {
   // Other claims call this, so they wouldn't notice if it picked the wrong figure.
-  claim result == if current is :design { @figures.amps } else { @figures.equipment_amps }
+  claim if current is :bare { result == @figures.bare_amps }
+  claim if current is :design { result == @figures.amps }
+  claim if current is :equipment { result == @figures.equipment_amps }
 
   match current {
+    :bare => @figures.bare_amps
     :design => @figures.amps
     :equipment => @figures.equipment_amps
   }
@@ -69,6 +73,7 @@ pub spec fn series_volts(runs: [Run], voltage: Voltage) -> Int {
 
 pub fn Chain.volts(self, voltage: Voltage) -> Exact {
   claim result.value() == series_volts(@runs, voltage)
+  claim if voltage is :lowest { has_spare_places(result.value()) }
 
   var total = Exact.of(0)
   for run in @runs { total = total.plus(run.volts_each(voltage).times(run.count)) }
@@ -99,6 +104,7 @@ pub fn Chain.largest_fuse(self) -> Number {
 
 pub fn parallel_amps(chains: [Chain], current: Current) -> Exact {
   claim result.value() == chains.sum(chain => chain.copies * chain.amps(current).value())
+  claim if current is :bare { has_spare_places(result.value()) }
 
   var total = Exact.of(0)
   for chain in chains { total = total.plus(chain.amps(current).times(chain.copies)) }

@@ -12,6 +12,7 @@ test "voltages add along a chain" {
 }
 
 test "a mixed chain has the highest current and the lowest fuse rating of its panels" {
+  expect mixed_chain().amps(:bare).text() == "12.00"
   expect mixed_chain().amps(:design).text() == "15.00"
   expect mixed_chain().amps(:equipment).text() == "18.75"
   expect mixed_chain().largest_fuse() == 15
@@ -19,6 +20,7 @@ test "a mixed chain has the highest current and the lowest fuse rating of its pa
 
 test "currents add across parallel chains" {
   chains = [mixed_chain(), Chain { runs: [steady_run(5, 40, 30, isc_amps: 10)], copies: 1 }]
+  expect parallel_amps(chains, :bare).text() == "34.00"
   expect parallel_amps(chains, :design).text() == "42.50"
   expect parallel_amps(chains, :equipment).text() == "53.125"
 }
