@@ -1,5 +1,6 @@
 // Values that several modules' tests start from.
 import ./panel { Panel, Positive, SafetyFactors, Site }
+import ./wires { NamedSize, Route, Wire, WireSize }
 import ./wiring { Count, Run }
 import ./worksheet { Office }
 
@@ -45,6 +46,19 @@ pub fn steady_run(
 
   figures = panel.figures(typical_site, typical_factors) else panic("its ratings are positive")
   Run { model: "steady", figures, count }
+}
+
+// A wire that keeps all of its rating, and may drop 2%.
+pub fn typical_wire(length_m: Positive, submitted: Str? = none) -> Wire {
+  var sizes = Map<Text, WireSize>()
+  sizes["8 AWG"] = WireSize { amps: 55, ohms_per_km: 2.55 }
+  sizes["12 AWG"] = WireSize { amps: 30, ohms_per_km: 6.5 }
+  sizes["6 AWG"] = WireSize { amps: 75, ohms_per_km: 1.61 }
+  sizes["10 AWG"] = WireSize { amps: 40, ohms_per_km: 4.07 }
+  submitted_size =
+    submitted.map(name => NamedSize { name, size: sizes.get(name) else panic("no such size") })
+  route = Route { length_m, heat_factor: 1, bundle_factor: 1 }
+  Wire { route, sizes: Frozen.of(sizes), max_drop_percent: 2, submitted_size }
 }
 
 const example_bytes: [u8] = embed "../examples/alder-street.json"

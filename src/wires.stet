@@ -1,0 +1,137 @@
+// Choosing a wire from the office's sizes, by what it has to carry and how much voltage it drops.
+import json { Json }
+import ./exact { Exact, Number, has_spare_places, thousandths_of, value_of }
+import ./panel { Positive }
+
+pub type WireFactor = Positive where it <= 1, "can't be more than 1"
+pub type Percent = Positive where it <= 100, "can't be more than 100"
+
+pub data WireSize is Json { amps: Positive, ohms_per_km: Positive }
+pub data NamedSize { name: Text, size: WireSize }
+
+// The office's sizes, which every wire shares.
+pub type WireSizes = Frozen<Map<Text, WireSize>>
+
+// How far a wire goes, one way, and how much of its rating heat and bundling leave it.
+pub data Route is Json { length_m: Positive, heat_factor: WireFactor, bundle_factor: WireFactor }
+
+// `submitted_size` is the one that the installer means to fit.
+pub data Wire {
+  route: Route,
+  sizes: WireSizes,
+  max_drop_percent: Percent,
+  submitted_size: NamedSize?,
+} where sizes.size > 0
+
+// A wire at work in a chain or a group.
+pub type Circuit {
+  pub readonly wire: Wire,
+  pub readonly bare_amps: Exact,
+  pub readonly lowest_volts: Exact,
+  pub readonly max_drop: Exact,
+}
+  claim has_spare_places(@bare_amps.value())
+  claim @max_drop.value() == @wire.max_drop_at(@lowest_volts.value())
+
+// What's asked of a wire, in the units of an Exact. It has to carry `minimum`.
+pub spec data Demand { minimum: Int, bare_amps: Int, lowest_volts: Int }
+
+// The size's amps times both factors, in the units of an Exact.
+pub spec fn Route.capacity_of(self, size: WireSize) -> Int {
+  1000 * thousandths_of(value_of(size.amps), @heat_factor, @bundle_factor)
+}
+
+// The current goes there and back.
+pub spec fn Route.drop_of(self, size: WireSize, bare_amps: Int) -> Int {
+  2 * thousandths_of(bare_amps, @length_m, size.ohms_per_km)
+}
+
+// One percent is ten thousandths.
+pub spec fn Wire.max_drop_at(self, lowest_volts: Int) -> Int {
+  thousandths_of(lowest_volts, @max_drop_percent, 10)
+}
+
+pub fn Circuit.new(take wire: Wire, take bare_amps: Exact, take lowest_volts: Exact) -> Circuit {
+  proved require has_spare_places(bare_amps.value()), has_spare_places(lowest_volts.value())
+
+  max_drop = lowest_volts.thousandths(wire.max_drop_percent, 10)
+  Circuit { wire, bare_amps, lowest_volts, max_drop }
+}
+
+pub fn Circuit.capacity(self, size: WireSize) -> Exact {
+  claim result.value() == @wire.route.capacity_of(size)
+
+  Exact.of(size.amps).thousandths(@wire.route.heat_factor, @wire.route.bundle_factor).times(1000)
+}
+
+pub fn Circuit.drop(self, size: WireSize) -> Exact {
+  claim result.value() == @wire.route.drop_of(size, @bare_amps.value())
+
+  @bare_amps.thousandths(@wire.route.length_m, size.ohms_per_km).times(2)
+}
+
+pub spec fn Circuit.demand(self, minimum: Int) -> Demand {
+  Demand { minimum, bare_amps: @bare_amps.value(), lowest_volts: @lowest_volts.value() }
+}
+
+// This size passes both rows.
+pub spec fn Wire.suits(self, size: WireSize, demand: Demand) -> Bool {
+  @route.capacity_of(size) >= demand.minimum
+    and @route.drop_of(size, demand.bare_amps) <= @max_drop_at(demand.lowest_volts)
+}
+
+fn WireSize.is_smaller_than(self, other: WireSize) -> Bool {
+  @amps < other.amps or (@amps == other.amps and @ohms_per_km < other.ohms_per_km)
+}
+
+fn WireSize.is_larger_than(self, other: WireSize) -> Bool {
+  @amps > other.amps or (@amps == other.amps and @ohms_per_km < other.ohms_per_km)
+}
+
+pub spec fn Wire.supplies(self, named: NamedSize) -> Bool { @sizes.get(named.name) == named.size }
+
+// A tie goes to the lower resistance, and then to the first entered.
+fn Circuit.smallest_suitable(self, minimum: Exact) -> NamedSize? {
+  spec demand = @demand(minimum.value())
+  claim if result is some(chosen) { @wire.supplies(chosen) and @wire.suits(chosen.size, demand) }
+
+  claim every _, size in @wire.sizes {
+    if @wire.suits(size, demand) {
+      result is some(chosen)
+        and chosen.size.amps <= size.amps
+        and if chosen.size.amps == size.amps { chosen.size.ohms_per_km <= size.ohms_per_km }
+    }
+  }
+
+  var smallest: NamedSize? = none
+  for name, size in @wire.sizes {
+    if smallest is some(best) and not size.is_smaller_than(best.size) { continue }
+    if minimum.is_at_most(@capacity(size)) and @drop(size).is_at_most(@max_drop) {
+      smallest = NamedSize { name, size }
+    }
+  }
+
+  smallest
+}
+
+// Ties go the same way here.
+pub fn Wire.largest(self) -> NamedSize {
+  claim @supplies(result)
+  claim every _, size in @sizes {
+    result.size.amps >= size.amps
+      and if result.size.amps == size.amps { result.size.ohms_per_km <= size.ohms_per_km }
+  }
+
+  var largest: NamedSize? = none
+  for name, size in @sizes {
+    if largest is some(best) and not size.is_larger_than(best.size) { continue }
+    largest = NamedSize { name, size }
+  }
+
+  largest else panic("a wire has sizes")
+}
+
+// The size whose rows are shown.
+pub fn Circuit.size_in_use(self, minimum: Exact) -> NamedSize {
+  @wire.submitted_size else @smallest_suitable(minimum) else @wire.largest()
+}
