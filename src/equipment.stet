@@ -99,3 +99,17 @@ pub fn Equipment.shortfall(self, figure: Exact, needed: Exact) -> Shortfall? {
   needs = try @smallest_suitable(needed)
   if leads_to < needs { Shortfall { kind: @kind, leads_to, needs } } else { none }
 }
+
+pub spec fn Equipment.wire_minimum_for(self, needed: Int) -> Int {
+  fitted = @submitted_size else @sizes.filter(size => @suits(size, needed)).min()
+  if fitted is some(size) { max(needed, value_of(size)) } else { needed }
+}
+
+// What a wire that this protects has to carry. A submitted size counts even if it isn't permitted,
+// since it's what the installer would fit.
+pub fn Equipment.wire_minimum(self, needed: Exact) -> Exact {
+  claim result.value() == @wire_minimum_for(needed.value())
+
+  size = Exact.of(@submitted_size else @smallest_suitable(needed) else return needed)
+  if size.is_at_most(needed) { needed } else { size }
+}

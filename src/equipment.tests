@@ -39,3 +39,18 @@ test "nothing falls short if a size is submitted, or if none suits" {
   expect Equipment { ..fuses, sizes: [] }.shortfall(Exact.of(15), Exact.of(16)) is none
   expect fuses.shortfall(Exact.of(15), Exact.of(21)) is none
 }
+
+fn wire_minimum_with(submitted_size: Number?, needed: Number) -> Text {
+  Equipment { ..fuses, submitted_size }.wire_minimum(Exact.of(needed)).text()
+}
+
+test "a wire has to carry the chosen size, or the need if nothing suits" {
+  expect wire_minimum_with(none, 15.001) == "20.00"
+  expect wire_minimum_with(none, 20.001) == "20.001"
+}
+
+test "a wire has to carry both the need and a submitted size, even one that's unsuitable" {
+  expect wire_minimum_with(15, 16) == "16.00"
+  expect wire_minimum_with(17, 16) == "17.00"
+  expect wire_minimum_with(25, 16) == "25.00"
+}

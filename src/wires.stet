@@ -80,6 +80,15 @@ pub spec fn Wire.suits(self, size: WireSize, demand: Demand) -> Bool {
     and @route.drop_of(size, demand.bare_amps) <= @max_drop_at(demand.lowest_volts)
 }
 
+// The installer's size suits, or if they named none, some supplied size does.
+pub spec fn Wire.can_meet(self, demand: Demand) -> Bool {
+  if @submitted_size is some(named) {
+    @suits(named.size, demand)
+  } else {
+    any _, size in @sizes { @suits(size, demand) }
+  }
+}
+
 fn WireSize.is_smaller_than(self, other: WireSize) -> Bool {
   @amps < other.amps or (@amps == other.amps and @ohms_per_km < other.ohms_per_km)
 }
@@ -90,18 +99,33 @@ fn WireSize.is_larger_than(self, other: WireSize) -> Bool {
 
 pub spec fn Wire.supplies(self, named: NamedSize) -> Bool { @sizes.get(named.name) == named.size }
 
-// A tie goes to the lower resistance, and then to the first entered.
-fn Circuit.smallest_suitable(self, minimum: Exact) -> NamedSize? {
-  spec demand = @demand(minimum.value())
-  claim if result is some(chosen) { @wire.supplies(chosen) and @wire.suits(chosen.size, demand) }
-
-  claim every _, size in @wire.sizes {
-    if @wire.suits(size, demand) {
-      result is some(chosen)
-        and chosen.size.amps <= size.amps
+spec fn Wire.is_smallest_suitable(self, chosen: NamedSize, demand: Demand) -> Bool {
+  @supplies(chosen) and @suits(chosen.size, demand) and every _, size in @sizes {
+    if @suits(size, demand) {
+      chosen.size.amps <= size.amps
         and if chosen.size.amps == size.amps { chosen.size.ohms_per_km <= size.ohms_per_km }
     }
   }
+}
+
+spec fn Wire.is_largest(self, chosen: NamedSize) -> Bool {
+  @supplies(chosen) and every _, size in @sizes {
+    chosen.size.amps >= size.amps
+      and if chosen.size.amps == size.amps { chosen.size.ohms_per_km <= size.ohms_per_km }
+  }
+}
+
+// This is the size whose rows are shown.
+pub spec fn Wire.uses(self, chosen: NamedSize, demand: Demand) -> Bool {
+  if @submitted_size is some(named) { return chosen == named }
+  if @can_meet(demand) { @is_smallest_suitable(chosen, demand) } else { @is_largest(chosen) }
+}
+
+// A tie goes to the lower resistance, and then to the first entered.
+fn Circuit.smallest_suitable(self, minimum: Exact) -> NamedSize? {
+  spec demand = @demand(minimum.value())
+  claim (result is not none) == any _, size in @wire.sizes { @wire.suits(size, demand) }
+  claim if result is some(chosen) { @wire.is_smallest_suitable(chosen, demand) }
 
   var smallest: NamedSize? = none
   for name, size in @wire.sizes {
@@ -115,12 +139,8 @@ fn Circuit.smallest_suitable(self, minimum: Exact) -> NamedSize? {
 }
 
 // Ties go the same way here.
-pub fn Wire.largest(self) -> NamedSize {
-  claim @supplies(result)
-  claim every _, size in @sizes {
-    result.size.amps >= size.amps
-      and if result.size.amps == size.amps { result.size.ohms_per_km <= size.ohms_per_km }
-  }
+fn Wire.largest(self) -> NamedSize {
+  claim @is_largest(result)
 
   var largest: NamedSize? = none
   for name, size in @sizes {
@@ -131,7 +151,8 @@ pub fn Wire.largest(self) -> NamedSize {
   largest else panic("a wire has sizes")
 }
 
-// The size whose rows are shown.
 pub fn Circuit.size_in_use(self, minimum: Exact) -> NamedSize {
+  claim @wire.uses(result, @demand(minimum.value()))
+
   @wire.submitted_size else @smallest_suitable(minimum) else @wire.largest()
 }

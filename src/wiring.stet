@@ -2,6 +2,7 @@
 import json { Json }
 import ./exact { Exact, Number, has_spare_places }
 import ./panel { Figures, Positive, SafetyFactors, Site }
+import ./wires { Wire }
 
 pub type Count = Int where it >= 1, "must be at least 1"
 
@@ -14,19 +15,32 @@ pub data SubmittedChain is Json {
   lowest_volts: Positive? = none,
   fuse_needed_amps: Positive? = none,
   fuse_size: Positive? = none,
+  wire_amps: Positive? = none,
+  drop_volts: Positive? = none,
 }
 
 pub data SubmittedGroup is Json {
   amps: Positive? = none,
   breaker_needed_amps: Positive? = none,
   breaker_size: Positive? = none,
+  wire_amps: Positive? = none,
+  drop_volts: Positive? = none,
 }
 
-// `copies` is how many chains like this one the group has.
-pub data Chain { runs: List<Run>, copies: Count, submitted: SubmittedChain = SubmittedChain {} }
-  where runs.size > 0
+// `copies` is how many chains like this one the group has. Each has its own wire.
+pub data Chain {
+  runs: List<Run>,
+  copies: Count,
+  submitted: SubmittedChain = SubmittedChain {},
+  wire: Wire? = none,
+} where runs.size > 0
 
-pub data Group { name: Text, chains: List<Chain>, submitted: SubmittedGroup = SubmittedGroup {} }
+pub data Group {
+  name: Text,
+  chains: List<Chain>,
+  submitted: SubmittedGroup = SubmittedGroup {},
+  wire: Wire? = none,
+} where chains.size > 0
 
 // What's measured at the two ends of a chain.
 pub type Voltage = highest | lowest
@@ -79,6 +93,20 @@ pub fn Chain.volts(self, voltage: Voltage) -> Exact {
   for run in @runs { total = total.plus(run.volts_each(voltage).times(run.count)) }
 
   total
+}
+
+pub fn Group.lowest_volts(self) -> Exact {
+  claim every chain in @chains { result.value() <= series_volts(chain.runs, :lowest) }
+  claim any chain in @chains { result.value() == series_volts(chain.runs, :lowest) }
+  claim has_spare_places(result.value())
+
+  var lowest = @chains[0].volts(:lowest)
+  for chain in @chains {
+    volts = chain.volts(:lowest)
+    if volts.is_at_most(lowest) { lowest = volts }
+  }
+
+  lowest
 }
 
 // A weaker panel can be bypassed, so the cautious current is that of the strongest.

@@ -7,6 +7,8 @@ import ./equipment { Equipment }
 import ./exact { Exact, Number, product_of, value_of }
 import ./lengths { Counts, are_passing_counts }
 import ./panel { Figures, NotNegative, Positive, SafetyFactors, Site }
+import ./wire_sheet { WireSheet }
+import ./wires { Circuit, Demand, Wire }
 import ./wiring { Chain, Count, Current, Group, Run, parallel_amps, series_volts }
 
 // The voltage limits apply to each chain, and the current limit to each group.
@@ -35,6 +37,7 @@ pub data ChainSheet {
   highest_volts: Check,
   lowest_volts: Check,
   fuse: Check,
+  wire: WireSheet?,
   counts: List<Counts?>,
 }
 
@@ -42,6 +45,7 @@ pub data GroupSheet {
   chains: List<ChainSheet>,  // in the order of the group's
   current: Check,
   breaker: Check,
+  wire: WireSheet?,
   equipment_factor: Number,  // The breaker has to carry the current times this.
 }
 
@@ -78,19 +82,66 @@ spec fn breakers_for(group: Group, office: Office) -> Equipment {
   }
 }
 
+// What's asked of the chain's wire, if its fuse has this need.
+spec fn chain_demand(chain: Chain, office: Office, needed: Int) -> Demand {
+  Demand {
+    minimum: fuses_for(chain, office).wire_minimum_for(needed),
+    bare_amps: chain.amps(:bare).value(),
+    lowest_volts: series_volts(chain.runs, :lowest),
+  }
+}
+
+spec fn group_demand(group: Group, office: Office, needed: Int) -> Demand {
+  Demand {
+    minimum: breakers_for(group, office).wire_minimum_for(needed),
+    bare_amps: parallel_amps(group.chains, :bare).value(),
+    lowest_volts: group.lowest_volts().value(),
+  }
+}
+
+spec fn is_sound_wire(wire: Wire?, demand: Demand) -> Bool { wire?.can_meet(demand) else true }
+
 spec fn is_sound_chain(chain: Chain, office: Office) -> Bool {
   series_volts(chain.runs, :highest) <= value_of(office.max_volts)
     and series_volts(chain.runs, :lowest) >= value_of(office.min_volts)
     and fuses_for(chain, office).can_carry(chain.amps(:equipment).value())
+    and is_sound_wire(chain.wire, chain_demand(chain, office, chain.amps(:equipment).value()))
 }
 
 spec fn is_sound_group(group: Group, office: Office) -> Bool {
+  needed = parallel_amps(group.chains, :equipment).value()
   group.chains.all(chain => is_sound_chain(chain, office))
     and parallel_amps(group.chains, :design).value() <= value_of(office.max_amps)
-    and breakers_for(group, office).can_carry(parallel_amps(group.chains, :equipment).value())
+    and breakers_for(group, office).can_carry(needed)
+    and is_sound_wire(group.wire, group_demand(group, office, needed))
 }
 
 pub spec fn Design.is_sound(self) -> Bool { @groups.all(group => is_sound_group(group, @office)) }
+
+// The rows are those of this chain's wire, with its own fuse, current, voltage and figures.
+spec fn is_chains_wire(sheet: WireSheet?, chain: Chain, office: Office) -> Bool {
+  rows = sheet else return chain.wire is none
+  chain.wire is some(wire)
+    and identical(rows.circuit.wire, wire)
+    and rows.circuit.bare_amps.value() == chain.amps(:bare).value()
+    and rows.circuit.lowest_volts.value() == series_volts(chain.runs, :lowest)
+    and rows.equipment == fuses_for(chain, office)
+    and rows.needed.value() == chain.amps(:equipment).value()
+    and rows.amps.submitted == chain.submitted.wire_amps
+    and rows.drop.submitted == chain.submitted.drop_volts
+}
+
+spec fn is_groups_wire(sheet: WireSheet?, group: Group, office: Office) -> Bool {
+  rows = sheet else return group.wire is none
+  group.wire is some(wire)
+    and identical(rows.circuit.wire, wire)
+    and rows.circuit.bare_amps.value() == parallel_amps(group.chains, :bare).value()
+    and rows.circuit.lowest_volts.value() == group.lowest_volts().value()
+    and rows.equipment == breakers_for(group, office)
+    and rows.needed.value() == parallel_amps(group.chains, :equipment).value()
+    and rows.amps.submitted == group.submitted.wire_amps
+    and rows.drop.submitted == group.submitted.drop_volts
+}
 
 // Each row has this chain's true value, the office's limit and the installer's figure, and the
 // lengths are the ones that this chain could have.
@@ -105,6 +156,7 @@ pub spec fn ChainSheet.is_for(self, chain: Chain, office: Office) -> Bool {
     and @lowest_volts.limit.is_minimum(value_of(office.min_volts))
     and @fuse.compares(needed, submitted.fuse_needed_amps)
     and @fuse.limit == :carried_by(fuses_for(chain, office))
+    and is_chains_wire(@wire, chain, office)
     and are_passing_counts(@counts, chain, office.min_volts, office.max_volts)
 }
 
@@ -116,6 +168,7 @@ pub spec fn GroupSheet.is_for(self, group: Group, office: Office) -> Bool {
     and @current.limit.is_maximum(value_of(office.max_amps))
     and @breaker.compares(needed, group.submitted.breaker_needed_amps)
     and @breaker.limit == :carried_by(breakers_for(group, office))
+    and is_groups_wire(@wire, group, office)
     and @equipment_factor == office.safety_factors.equipment
     and @chains.size == group.chains.size
     and every at, chain in group.chains { @chains[at].is_for(chain, office) }
@@ -128,16 +181,25 @@ pub spec fn Worksheet.is_for(self, design: Design) -> Bool {
 }
 
 pub fn ChainSheet.passes(self) -> Bool {
-  @highest_volts.passes() and @lowest_volts.passes() and @fuse.passes()
+  @highest_volts.passes()
+    and @lowest_volts.passes()
+    and @fuse.passes()
+    and (@wire?.passes() else true)
 }
 
 pub fn GroupSheet.passes(self) -> Bool {
-  @chains.all(chain => chain.passes()) and @current.passes() and @breaker.passes()
+  @chains.all(chain => chain.passes())
+    and @current.passes()
+    and @breaker.passes()
+    and (@wire?.passes() else true)
 }
 
 // The checks that a chain's length has no effect on.
 pub fn GroupSheet.currents_pass(self) -> Bool {
-  @chains.all(chain => chain.fuse.passes()) and @current.passes() and @breaker.passes()
+  @chains.all(chain => chain.fuse.passes() and (chain.wire?.amps.passes() else true))
+    and @current.passes()
+    and @breaker.passes()
+    and (@wire?.amps.passes() else true)
 }
 
 // The breaker is sized from the current, so a submitted current can hide a failure in either row.
@@ -201,6 +263,15 @@ fn check_chain(chain: Chain, office: Office) -> ChainSheet {
       limit: :carried_by(fuses),
       submitted: submitted.fuse_needed_amps,
     },
+    wire: chain.wire.map(
+      wire => WireSheet(
+        Circuit(wire, chain.amps(:bare), chain.volts(:lowest)),
+        fuses,
+        chain.amps(:equipment),
+        submitted.wire_amps,
+        submitted.drop_volts,
+      )
+    ),
     counts: lengths.passing_counts(chain, office.min_volts, office.max_volts),
   }
 }
@@ -229,6 +300,15 @@ fn check_group(group: Group, office: Office) -> GroupSheet {
       limit: :carried_by(breakers),
       submitted: submitted.breaker_needed_amps,
     },
+    wire: group.wire.map(
+      wire => WireSheet(
+        Circuit(wire, parallel_amps(group.chains, :bare), group.lowest_volts()),
+        breakers,
+        parallel_amps(group.chains, :equipment),
+        submitted.wire_amps,
+        submitted.drop_volts,
+      )
+    ),
     equipment_factor: office.safety_factors.equipment,
   }
 }

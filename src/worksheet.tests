@@ -1,4 +1,4 @@
-import ./samples { steady_run, typical_office, typical_site }
+import ./samples { steady_run, typical_office, typical_site, typical_wire }
 import ./wiring { Count, Run, SubmittedChain, SubmittedGroup }
 
 fn group_of(take run: Run, copies: Count = 1) -> Group {
@@ -37,4 +37,28 @@ test "a submitted size can fail a design, but a submitted figure can't" {
   expect not passes(Group { ..group, submitted: SubmittedGroup { breaker_size: 50 } })
   group.chains[0].submitted.fuse_size = 15
   expect not passes(group)
+}
+
+test "a wire has to carry its breaker's size" {
+  group = Group { ..group_of(steady_run(10, 50, 40)), wire: typical_wire(1, "10 AWG") }
+  expect passes(Group { ..group, submitted: SubmittedGroup { breaker_size: 40 } })
+  expect not passes(Group { ..group, submitted: SubmittedGroup { breaker_size: 60 } })
+}
+
+// 2% of 325 V is 6.5 V, which is what 10 A drops in 50 m of 12 AWG.
+test "each copy of a chain has its own wire, and the group's carries them all" {
+  excess: Number = each(0, 0.000000001)
+  var group = group_of(steady_run(10, 50, 32.5), copies: 2)
+  office = Office { ..typical_office, breaker_sizes: [32] }
+  var wire = typical_wire(25 + excess, "12 AWG")
+  if edit wire.submitted_size is some(named) { named.size.amps = 32 }
+  expect passes(Group { ..group, wire }, office) == (excess == 0)
+  group.chains[0].wire = typical_wire(50 + excess, "12 AWG")
+  expect passes(group) == (excess == 0)
+}
+
+test "a group's drop is measured against its lowest chain" {
+  chains = [8, 6, 10].map(count => Chain { runs: [steady_run(count, 50, 40)], copies: 1 })
+  sheet = check_group(Group { name: "roof", chains, wire: typical_wire(1) }, typical_office)
+  expect sheet.wire?.drop.limit == :at_most(Exact.of(4.8))
 }
