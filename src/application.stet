@@ -2,6 +2,7 @@
 import json { Json }
 import scan
 import ./panel { Figures, Panel, Site }
+import ./wires { NamedSize, Route, Wire }
 import ./wiring { Chain, Count, Group, Run, SubmittedChain, SubmittedGroup }
 import ./worksheet { Design, Office }
 
@@ -24,30 +25,52 @@ data Application is Json {
 data GroupEntry is Json {
   name: Text,
   chains: ChainEntries,
+  wire: Route? = none,
   submitted: SubmittedGroup = SubmittedGroup {},
-}
+} where submitted.wire_size is none or wire is not none, "wire_size needs a wire"
 
 data ChainEntry is Json {
   panels: PanelCounts,
   copies: Count = 1,
+  wire: Route? = none,
   submitted: SubmittedChain = SubmittedChain {},
+} where submitted.wire_size is none or wire is not none, "wire_size needs a wire"
+
+// The wire has the route that was entered, the office's sizes and limit, and the size that was
+// named.
+spec fn is_wire_for(wire: Wire?, route: Route?, size_name: Text?, office: Office) -> Bool {
+  made = wire else return route is none
+  made.route == route
+    and identical(made.sizes, office.wire_sizes)
+    and made.max_drop_percent == office.max_drop_percent
+    and made.submitted_size?.name == size_name
+    and if made.submitted_size is some(named) { made.supplies(named) }
+}
+
+spec fn can_check_wire(route: Route?, size_name: Text?, office: Office) -> Bool {
+  if route is none { return true }
+  office.max_drop_percent is not none
+    and office.wire_sizes.size > 0
+    and if size_name is some(name) { office.wire_sizes.has(name) }
 }
 
 // The chain has the entry's models and counts, in order.
-spec fn ChainEntry.describes(self, chain: Chain) -> Bool {
+spec fn ChainEntry.describes(self, chain: Chain, office: Office) -> Bool {
   chain.copies == @copies
     and chain.submitted == @submitted
+    and is_wire_for(chain.wire, @wire, @submitted.wire_size, office)
     and chain.runs.size == @panels.size
     and every at, entry in @panels.entry_list() {
       chain.runs[at].model == entry.key and chain.runs[at].count == entry.value
     }
 }
 
-spec fn GroupEntry.describes(self, group: Group) -> Bool {
+spec fn GroupEntry.describes(self, group: Group, office: Office) -> Bool {
   group.name == @name
     and group.submitted == @submitted
+    and is_wire_for(group.wire, @wire, @submitted.wire_size, office)
     and group.chains.size == @chains.size
-    and every at, entry in @chains { entry.describes(group.chains[at]) }
+    and every at, entry in @chains { entry.describes(group.chains[at], office) }
 }
 
 // Nothing that the clerk entered is lost, changed or moved, and nothing is added.
@@ -57,7 +80,7 @@ spec fn Application.describes(self, design: Design) -> Bool {
     and design.office == @office
     and (every model: Text { design.models.get(model)?.panel == @panels.get(model) })
     and design.groups.size == @groups.size
-    and every at, entry in @groups { entry.describes(design.groups[at]) }
+    and every at, entry in @groups { entry.describes(design.groups[at], @office) }
 }
 
 spec fn GroupEntry.uses_only<T>(self, models: Map<Text, T>) -> Bool {
@@ -66,10 +89,16 @@ spec fn GroupEntry.uses_only<T>(self, models: Map<Text, T>) -> Bool {
   }
 }
 
-// It has no impossible panel, and no chain with an unknown model.
+spec fn GroupEntry.can_check_wires(self, office: Office) -> Bool {
+  can_check_wire(@wire, @submitted.wire_size, office) and every entry in @chains {
+    can_check_wire(entry.wire, entry.submitted.wire_size, office)
+  }
+}
+
+// It has no impossible panel, no chain with an unknown model, and no wire that can't be checked.
 spec fn Application.is_acceptable(self) -> Bool {
   (every _, panel in @panels { panel.is_possible_at(@site) })
-    and every entry in @groups { entry.uses_only(@panels) }
+    and every entry in @groups { entry.uses_only(@panels) and entry.can_check_wires(@office) }
 }
 
 pub fn read(source: [u8]) -> Design {
@@ -101,13 +130,13 @@ fn Application.design(take self) -> Design {
   }
 
   prove every model: Text { models.has(model) == panels.has(model) }
-  wired = groups.map(entry => entry.group(models))
+  wired = groups.map(entry => entry.group(models, office))
   Design(title, site, office, models, wired)
 }
 
-fn GroupEntry.group(self, models: Map<Text, Figures>) -> Group {
-  claim if succeeds { @describes(result) and result.is_made_of(models) }
-  claim succeeds == @uses_only(models)
+fn GroupEntry.group(self, models: Map<Text, Figures>, office: Office) -> Group {
+  claim if succeeds { @describes(result, office) and result.is_made_of(models) }
+  claim succeeds == (@uses_only(models) and @can_check_wires(office))
 
   var chains = List<Chain>()
   for index, entry in @chains {
@@ -120,10 +149,42 @@ fn GroupEntry.group(self, models: Map<Text, Figures>) -> Group {
       runs.push(Run { model, figures, count })
     }
 
-    chains.push(Chain { runs, copies: entry.copies, submitted: entry.submitted })
+    wire = wire_for(entry.wire, entry.submitted.wire_size, office) catch e {
+      fail Mistake { message: "group \"{@name}\", chain {index + 1}: {e.message}" }
+    }
+
+    chains.push(Chain { runs, copies: entry.copies, submitted: entry.submitted, wire })
   }
 
-  Group { name: @name, chains, submitted: @submitted }
+  wire = wire_for(@wire, @submitted.wire_size, office) catch e {
+    fail Mistake { message: "group \"{@name}\": {e.message}" }
+  }
+
+  Group { name: @name, chains, submitted: @submitted, wire }
+}
+
+fn wire_for(entered: Route?, size_name: Text?, office: Office) -> Wire? {
+  claim if succeeds { is_wire_for(result, entered, size_name, office) }
+  claim succeeds == can_check_wire(entered, size_name, office)
+
+  route = try entered
+  max_drop_percent = office.max_drop_percent
+    else fail Mistake { message: "a wire needs the office's max_drop_percent" }
+
+  sizes = office.wire_sizes
+  if sizes.size == 0 {
+    fail Mistake { message: "a wire needs at least one size in the office's wire_sizes" }
+  }
+
+  var submitted_size: NamedSize? = none
+  if size_name is some(name) {
+    size = sizes.get(name)
+      else fail Mistake { message: "the wire_size \"{name}\" isn't one of the wire_sizes" }
+
+    submitted_size = NamedSize { name, size }
+  }
+
+  Wire { route, sizes, max_drop_percent, submitted_size }
 }
 
 fn mistake_at(error: json.Error, text: Str) -> Mistake {

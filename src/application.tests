@@ -1,5 +1,5 @@
 import ./exact
-import ./samples { example }
+import ./samples { example, wire_sizes_json, wired_example }
 
 fn mistake_in(source: [u8]) -> Text {
   _ = read(source) catch e { return e.message }
@@ -167,4 +167,108 @@ test "a file that isn't JSON is refused" {
   expect mistake_after("[10,", "[10") == "must be JSON, but has a syntax error at line 9, column 23"
   expect mistake_in("") == "line 1: must be JSON, but is empty"
   expect mistake_in([0xff]) == "the file isn't UTF-8 text"
+}
+
+const wire_json: Text = `"wire": {"length_m": 20, "heat_factor": 0.82, "bundle_factor": 0.8}`
+
+type Owner = chain | group
+
+// An application whose one chain or group has these fields.
+fn with_fields(owner: Owner, fields: Str, changes: [(Str, Str)] = []) -> Text {
+  rest = match owner {
+    :chain => ", {fields}}]}"
+    :group => "}], {fields}}"
+  }
+
+  wired_example(`{"name": "Roof", "chains": [{"panels": {"SR-400": 10}` + rest, changes)
+}
+
+fn wire_mistake_after(before: Str, after: Str) -> Text {
+  mistake_in(with_fields(:chain, wire_json, [(before, after)]))
+}
+
+test "a wire is read with the size that's submitted for it" {
+  owner = each(Owner.all)
+  design = read(with_fields(owner, wire_json + `, "submitted": {"wire_size": "12 AWG"}`))
+  group = design.groups[0]
+  wires = [group.chains[0].wire, group.wire]
+  expect wires[1 - Int(owner)] is none
+  expect wires[Int(owner)]?.route == Route { length_m: 20, heat_factor: 0.82, bundle_factor: 0.8 }
+  expect wires[Int(owner)]?.submitted_size?.size.ohms_per_km == 6.5
+}
+
+test "every number for a wire has to be above 0" {
+  (field, number) = each(
+    ("length_m", "20"),
+    ("heat_factor", "0.82"),
+    ("bundle_factor", "0.8"),
+    ("max_drop_percent", "2"),
+    ("amps", "55"),
+    ("ohms_per_km", "6.5"),
+    ("wire_amps", "19"),
+    ("drop_volts", "3"),
+  )
+  submitted = `, "submitted": {"wire_size": "12 AWG", "wire_amps": 19, "drop_volts": 3}`
+  (before, after) = ("\"{field}\": {number}", "\"{field}\": {each(0, -1)}")
+  expect mistake_in(with_fields(each(Owner.all), wire_json + submitted, [(before, after)]))
+    .ends_with(".{field}: must be more than 0")
+}
+
+test "a wire's factors go up to 1, and the percentage to 100" {
+  excess = each("82", "1.000000001")
+  wire = "line 23: groups[0].chains[0].wire"
+  expect wire_mistake_after("0.82", excess) == "{wire}.heat_factor: can't be more than 1"
+  expect wire_mistake_after("0.8}", "{excess}}") == "{wire}.bundle_factor: can't be more than 1"
+  expect wire_mistake_after(": 2,", ": 100.000000001,")
+    == "line 10: office.max_drop_percent: can't be more than 100"
+  ends = [("0.82", "1"), ("0.8}", "1}"), (": 2,", ": 100,")]
+  expect mistake_in(with_fields(:chain, wire_json, ends)) == "no mistake"
+}
+
+test "a wire or a size with a missing part is refused" {
+  (part, field) = each(
+    (`"length_m": 20,`, "length_m"),
+    (`"heat_factor": 0.82,`, "heat_factor"),
+    (`, "bundle_factor": 0.8`, "bundle_factor"),
+    (`"amps": 55,`, "amps"),
+    (`, "ohms_per_km": 6.5`, "ohms_per_km"),
+  )
+  expect wire_mistake_after(part, "").ends_with(".{field}: is needed")
+}
+
+test "the office needs a drop limit and a size, but only if there's a wire" {
+  sizes = `, "wire_sizes": ` + wire_sizes_json
+  no_sizes = "at least one size in the office's wire_sizes"
+  cases: List<(Str, Str, Str)> = [
+    (`"max_drop_percent": 2,`, "", "the office's max_drop_percent"),
+    (sizes, "", no_sizes),
+    (wire_sizes_json, `{}`, no_sizes),
+  ]
+  for (before, after, missing) in cases {
+    expect wire_mistake_after(before, after) == "group \"Roof\", chain 1: a wire needs {missing}"
+    expect mistake_in(with_fields(:group, wire_json, [(before, after)]))
+      == "group \"Roof\": a wire needs {missing}"
+    expect mistake_in(with_fields(:group, `"wire": null`, [(before, after)])) == "no mistake"
+  }
+}
+
+test "a submitted wire size needs a wire, and a wire's figures need a size" {
+  owner = each(Owner.all)
+  expect mistake_in(with_fields(owner, `"submitted": {"wire_size": "12 AWG"}`))
+    .ends_with("[0]: wire_size needs a wire")
+  field = each("wire_amps", "drop_volts")
+  expect mistake_in(with_fields(owner, "{wire_json}, \"submitted\": \{\"{field}\": 20}"))
+    .ends_with("[0].submitted: {field} needs a wire_size")
+}
+
+test "an unknown wire size is refused by name" {
+  fields = wire_json + `, "submitted": {"wire_size": "12 awg"}`
+  expect mistake_in(with_fields(each(Owner.all), fields))
+    .ends_with(`: the wire_size "12 awg" isn't one of the wire_sizes`)
+}
+
+test "a wire size that's listed twice, or has an unknown field, is refused" {
+  expect wire_mistake_after("8 AWG", "6 AWG").ends_with("appears twice")
+  expect wire_mistake_after(`"amps": 55`, `"amps": 55, "color": 1`)
+    .starts_with("office.wire_sizes.8 AWG.color: line 10")
 }

@@ -17,13 +17,15 @@ pub const typical_panel = Panel {
 pub const typical_site = Site { lowest_c: -12, highest_c: 38, panel_heating_c: 30 }
 pub const typical_factors = SafetyFactors { current: 1.25, equipment: 1.25 }
 
-pub const typical_office = Office {
-  max_volts: 600,
-  min_volts: 200,
-  max_amps: 40,
-  safety_factors: typical_factors,
-  fuse_sizes: [15, 20, 25],
-  breaker_sizes: [20, 30, 40, 60],
+pub fn typical_office() -> Office {
+  Office {
+    max_volts: 600,
+    min_volts: 200,
+    max_amps: 40,
+    safety_factors: typical_factors,
+    fuse_sizes: [15, 20, 25],
+    breaker_sizes: [20, 30, 40, 60],
+  }
 }
 
 // Panels whose ratings don't change with temperature, so that sums are easy to do by hand.
@@ -64,12 +66,25 @@ pub fn typical_wire(length_m: Positive, submitted: Str? = none) -> Wire {
 const example_bytes: [u8] = embed "../examples/alder-street.json"
 
 // The README's example, with each piece of text replaced by another.
-pub fn example(changes: [(Str, Str)] = []) -> Text {
-  var text = example_bytes.utf8_lossy()
+pub fn example(changes: [(Str, Str)] = []) -> Text { changed(example_bytes.utf8_lossy(), changes) }
+
+fn changed(take text: Text, changes: [(Str, Str)]) -> Text {
   for (before, after) in changes {
     if not text.contains(before) { panic("the example doesn't have the text to replace") }
     text = text.replace(before, after)
   }
 
   text
+}
+
+pub const wire_sizes_json: Text =
+  `{"8 AWG": {"amps": 55, "ohms_per_km": 2.55}, "12 AWG": {"amps": 30, "ohms_per_km": 6.5}, `
+    + `"6 AWG": {"amps": 75, "ohms_per_km": 1.61}, "10 AWG": {"amps": 40, "ohms_per_km": 4.07}}`
+
+// The example with these groups, and an office that has wire sizes and allows a drop of 2%.
+pub fn wired_example(groups: Str, changes: [(Str, Str)] = []) -> Text {
+  office = `60], "max_drop_percent": 2, "wire_sizes": ` + wire_sizes_json
+  whole = example([("60]", office)])
+  (start, _) = whole.cut_text(`"groups"`)
+  changed(start + `"groups": [` + groups + "]}", changes)
 }

@@ -15,17 +15,23 @@ pub data SubmittedChain is Json {
   lowest_volts: Positive? = none,
   fuse_needed_amps: Positive? = none,
   fuse_size: Positive? = none,
+  wire_size: Text? = none,
   wire_amps: Positive? = none,
   drop_volts: Positive? = none,
 }
+  where wire_amps is none or wire_size is not none, "wire_amps needs a wire_size",
+    drop_volts is none or wire_size is not none, "drop_volts needs a wire_size"
 
 pub data SubmittedGroup is Json {
   amps: Positive? = none,
   breaker_needed_amps: Positive? = none,
   breaker_size: Positive? = none,
+  wire_size: Text? = none,
   wire_amps: Positive? = none,
   drop_volts: Positive? = none,
 }
+  where wire_amps is none or wire_size is not none, "wire_amps needs a wire_size",
+    drop_volts is none or wire_size is not none, "drop_volts needs a wire_size"
 
 // `copies` is how many chains like this one the group has. Each has its own wire.
 pub data Chain {

@@ -8,7 +8,7 @@ import ./exact { Exact, Number, product_of, value_of }
 import ./lengths { Counts, are_passing_counts }
 import ./panel { Figures, NotNegative, Positive, SafetyFactors, Site }
 import ./wire_sheet { WireSheet }
-import ./wires { Circuit, Demand, Wire }
+import ./wires { Circuit, Demand, Percent, Wire, WireSizes }
 import ./wiring { Chain, Count, Current, Group, Run, parallel_amps, series_volts }
 
 // The voltage limits apply to each chain, and the current limit to each group.
@@ -19,6 +19,8 @@ pub data Office is Json {
   safety_factors: SafetyFactors,
   fuse_sizes: List<Positive>,
   breaker_sizes: List<Positive>,
+  max_drop_percent: Percent? = none,
+  wire_sizes: WireSizes = Frozen.of(Map()),
 } where min_volts <= max_volts, "min_volts is above max_volts"
 
 pub type Design {

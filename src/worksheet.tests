@@ -6,7 +6,7 @@ fn group_of(take run: Run, copies: Count = 1) -> Group {
 }
 
 // The group comes after a sound one, which mustn't hide it.
-fn passes(take group: Group, take office: Office = typical_office) -> Bool {
+fn passes(take group: Group, take office: Office = typical_office()) -> Bool {
   sound = Run { ..steady_run(10, 50, 40), model: "sound" }
   models = Map.of([sound, group.chains[0].runs[0]], run => (run.model, run.figures))
   Design("", typical_site, office, models, [group_of(sound), group]).worksheet().passes()
@@ -24,7 +24,7 @@ test "a design that's just past any one limit fails" {
 
 test "having no suitable fuse or breaker is a failure" {
   expect not passes(group_of(steady_run(10, 50, 40, max_fuse_amps: 19)))
-  office = Office { ..typical_office, breaker_sizes: [20, 30] }
+  office = Office { ..typical_office(), breaker_sizes: [20, 30] }
   expect passes(group_of(steady_run(10, 50, 40)), office)
   expect not passes(group_of(steady_run(10, 50, 40), copies: 2), office)
 }
@@ -49,7 +49,7 @@ test "a wire has to carry its breaker's size" {
 test "each copy of a chain has its own wire, and the group's carries them all" {
   excess: Number = each(0, 0.000000001)
   var group = group_of(steady_run(10, 50, 32.5), copies: 2)
-  office = Office { ..typical_office, breaker_sizes: [32] }
+  office = Office { ..typical_office(), breaker_sizes: [32] }
   var wire = typical_wire(25 + excess, "12 AWG")
   if edit wire.submitted_size is some(named) { named.size.amps = 32 }
   expect passes(Group { ..group, wire }, office) == (excess == 0)
@@ -59,6 +59,6 @@ test "each copy of a chain has its own wire, and the group's carries them all" {
 
 test "a group's drop is measured against its lowest chain" {
   chains = [8, 6, 10].map(count => Chain { runs: [steady_run(count, 50, 40)], copies: 1 })
-  sheet = check_group(Group { name: "roof", chains, wire: typical_wire(1) }, typical_office)
+  sheet = check_group(Group { name: "roof", chains, wire: typical_wire(1) }, typical_office())
   expect sheet.wire?.drop.limit == :at_most(Exact.of(4.8))
 }
