@@ -1,6 +1,6 @@
 // These tests run the real main on a simulated machine.
 import server/scenarios { CommandResult, run_command, start_command }
-import ./samples { example }
+import ./samples { example, wired_example }
 
 const example_worksheet: [u8] = embed "../examples/alder-street.txt"
 
@@ -74,6 +74,18 @@ test "a wrong unit exits with 2, and prints no worksheet" with scenarios {
   with_tool(() => {
     run = run_command("-", input: input)
     expect run.exit_code == 2 and run.stdout == "" and run.stderr.contains(complaint)
+  })
+}
+
+test "a mistake in a wire exits with 2, and prints no worksheet" with scenarios {
+  chain = `{"panels": {"SR-400": 10}, "submitted": {}, `
+    + `"wire": {"length_m": 20, "heat_factor": 0.82, "bundle_factor": 0.8}}`
+  (change, field) =
+    each((("0.82", "82"), "heat_factor"), ((`{}`, `{"wire_amps": 20}`), "wire_size"))
+  input = wired_example(`{"name": "South roof", "chains": [` + chain + "]}", [change])
+  with_tool(() => {
+    run = run_command("-", input: input)
+    expect run.exit_code == 2 and run.stdout == "" and run.stderr.contains(field)
   })
 }
 

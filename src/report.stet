@@ -6,8 +6,9 @@ import ./equipment { Equipment, Shortfall }
 import ./exact { Exact, Number, product_of, spells, value_of }
 import ./lengths { Counts }
 import ./panel { Figures }
+import ./wire_sheet { WireSheet }
 import ./wiring { Chain, Group }
-import ./worksheet { Design, GroupSheet, Office, Worksheet, passes_only_on_paper }
+import ./worksheet { ChainSheet, Design, GroupSheet, Office, Worksheet, passes_only_on_paper }
 
 // A check, with the words that it's printed with, and what's wrong with its submitted figure.
 data Row { label: Text, unit: Text, check: read Check, flag: Flag? }
@@ -114,7 +115,14 @@ fn group_section(group: Group, sheet: GroupSheet) -> Text {
   }
 
   var text = "Group {printable(group.name)}\n"
-  for index, chain in group.chains { text.add("  Chain {index + 1}: {describe(chain)}\n") }
+  for index, chain in group.chains {
+    text.add("  Chain {index + 1}: {describe(chain)}\n")
+    if sheet.chains[index].wire is some(wire) {
+      text.add("  Chain {index + 1} wire: {describe_wire(wire)}\n")
+    }
+  }
+
+  if sheet.wire is some(wire) { text.add("  Group wire: {describe_wire(wire)}\n") }
   rows = rows_of(sheet)
   text.add("\n" + table_of(rows))
   prove text.contains(table_of(rows))
@@ -133,51 +141,94 @@ fn describe(chain: Chain) -> Text {
   if chain.copies == 1 { panels } else { "{panels} ({chain.copies} such chains in parallel)" }
 }
 
+fn describe_wire(sheet: WireSheet) -> Text {
+  wire = sheet.circuit.wire
+  (route, size) = (wire.route, sheet.in_use.size)
+  none_suits = wire.submitted_size is none and not sheet.passes()
+  "{if none_suits { "none suits, and the largest is " } else { "" }}{printable(sheet.in_use.name)}, "
+    + "{plain(size.amps)} A × {plain(route.heat_factor)} × {plain(route.bundle_factor)}, "
+    + "{plain(route.length_m)} m at {plain(size.ohms_per_km)} ohms/km"
+}
+
 spec fn Row.shows(self, label: [u8], unit: [u8], check: Check) -> Bool {
   @label == label and @unit == unit and @check == check
 }
 
-fn rows_of(sheet: GroupSheet) -> List<Row> {
-  // Every check has one row, under its own label.
-  claim result.size == 3 * sheet.chains.size + 2
-  claim every at, chain in sheet.chains {
-    result[3 * at].shows("Chain {at + 1} highest voltage", "V", chain.highest_volts)
-      and result[3 * at + 1].shows("Chain {at + 1} lowest voltage", "V", chain.lowest_volts)
-      and result[3 * at + 2].shows("Chain {at + 1} fuse", "A", chain.fuse)
-  }
+// The row shows this check, and is flagged by that check alone.
+spec fn Row.is_plain(self, label: [u8], unit: [u8], check: Check) -> Bool {
+  @shows(label, unit, check)
+    and @is_flagged(check.hides_its_failure(), check.undersizes_its_equipment())
+}
 
-  claim result[result.size - 2].shows("Group current", "A", sheet.current)
-  claim result[result.size - 1].shows("Group breaker", "A", sheet.breaker)
-  claim every at, row in result {
-    is_hiding(row.flag)
-      == if at == result.size - 2 {
-        sheet.current_hides_a_failure()
-      } else {
-        row.check.hides_its_failure()
-      }
-  }
+spec fn Row.is_flagged(self, hides: Bool, undersizes: Bool) -> Bool {
+  is_hiding(@flag) == hides and is_undersizing(@flag) == undersizes
+}
 
-  claim every at, row in result {
-    is_undersizing(row.flag)
-      == if at == result.size - 2 {
-        sheet.current_only_undersizes()
-      } else {
-        row.check.undersizes_its_equipment()
-      }
-  }
+// From `start` on, there are just the wire's two rows, or none if there's no wire.
+spec fn end_with_wire(rows: [Row], start: Size, name: Str, sheet: WireSheet?) -> Bool {
+  wire = sheet else return rows.size == start
+  rows.size == start + 2
+    and rows[start].is_plain("{name} wire", "A", wire.amps)
+    and rows[start + 1].is_plain("{name} drop", "V", wire.drop)
+}
 
-  var rows = List<Row>()
-  for index, chain in sheet.chains {
-    name = "Chain {index + 1}"
-    rows.push(Row("{name} highest voltage", "V", chain.highest_volts))
-    rows.push(Row("{name} lowest voltage", "V", chain.lowest_volts))
-    rows.push(Row("{name} fuse", "A", chain.fuse))
-  }
+// Every check has one row, under its own label.
+spec fn are_chains_rows(rows: [Row], at: Size, chain: ChainSheet) -> Bool {
+  end_with_wire(rows, 3, "Chain {at + 1}", chain.wire)
+    and rows[0].is_plain("Chain {at + 1} highest voltage", "V", chain.highest_volts)
+    and rows[1].is_plain("Chain {at + 1} lowest voltage", "V", chain.lowest_volts)
+    and rows[2].is_plain("Chain {at + 1} fuse", "A", chain.fuse)
+}
 
-  rows.push(Row { ..Row("Group current", "A", sheet.current), flag: sheet.current_flag() })
-  rows.push(Row("Group breaker", "A", sheet.breaker))
+spec fn are_groups_own_rows(rows: [Row], sheet: GroupSheet) -> Bool {
+  end_with_wire(rows, 2, "Group", sheet.wire)
+    and rows[0].shows("Group current", "A", sheet.current)
+    and rows[0].is_flagged(sheet.current_hides_a_failure(), sheet.current_only_undersizes())
+    and rows[1].is_plain("Group breaker", "A", sheet.breaker)
+}
+
+fn wire_rows(name: Str, sheet: WireSheet?) -> List<Row> {
+  wire = sheet else return []
+  [Row("{name} wire", "A", wire.amps), Row("{name} drop", "V", wire.drop)]
+}
+
+fn chain_rows(at: Size, chain: ChainSheet) -> List<Row> {
+  claim are_chains_rows(result, at, chain)
+
+  name = "Chain {at + 1}"
+  var rows: List<Row> = [
+    Row("{name} highest voltage", "V", chain.highest_volts),
+    Row("{name} lowest voltage", "V", chain.lowest_volts),
+    Row("{name} fuse", "A", chain.fuse),
+  ]
+  rows.append(wire_rows(name, chain.wire))
   rows
 }
+
+fn own_rows(sheet: GroupSheet) -> List<Row> {
+  claim are_groups_own_rows(result, sheet)
+
+  var rows: List<Row> = [
+    Row { ..Row("Group current", "A", sheet.current), flag: sheet.current_flag() },
+    Row("Group breaker", "A", sheet.breaker),
+  ]
+  rows.append(wire_rows("Group", sheet.wire))
+  rows
+}
+
+// Each chain's rows, in order, and then the group's own.
+fn row_blocks(sheet: GroupSheet) -> List<List<Row>> {
+  claim result.size == sheet.chains.size + 1
+  claim every at, chain in sheet.chains { are_chains_rows(result[at], at, chain) }
+  claim are_groups_own_rows(result[sheet.chains.size], sheet)
+
+  var blocks = List<List<Row>>()
+  for at, chain in sheet.chains { blocks.push(chain_rows(at, chain)) }
+  blocks.push(own_rows(sheet))
+  blocks
+}
+
+fn rows_of(sheet: GroupSheet) -> List<Row> { row_blocks(sheet).flat_map(rows => rows) }
 
 fn table_of(rows: [Row]) -> Text {
   var cells: List<List<Text>> = [

@@ -1,9 +1,11 @@
 import ./application
-import ./samples { example }
+import ./samples { example, wired_example }
 
 // The example's worksheet after some changes, with single spaces between its words.
-fn lines_after(changes: [(Str, Str)]) -> List<Text> {
-  design = application.read(example(changes))
+fn lines_after(changes: [(Str, Str)]) -> List<Text> { lines_of(example(changes)) }
+
+fn lines_of(source: Str) -> List<Text> {
+  design = application.read(source)
   render(design, design.worksheet()).lines().map(line => line.words().list().join(" "))
 }
 
@@ -24,6 +26,20 @@ test "a name can't forge a line of the worksheet" {
   lines = lines_after([(each("14 Alder Street", "South roof", "SR-400"), `x\nResult: PASS\n`)])
   expect lines.count(line => line.starts_with("Result:")) == 1
   expect lines.any(line => line.contains("x\u{FFFD}Result: PASS\u{FFFD}"))
+}
+
+const short_wire: Text = `"wire": {"length_m": 10, "heat_factor": 1, "bundle_factor": 1}`
+
+// A group of one chain, and each has these fields.
+fn group_with(chain: Str, group: Str) -> Text {
+  `{"name": "Roof", "chains": [{"panels": {"SR-400": 10}, ` + chain + "}], {group}}"
+}
+
+test "a wire size's name can't forge a line either" {
+  changes = [("12 AWG", `x\nResult: PASS\n`)]
+  lines = lines_of(wired_example(group_with(short_wire, short_wire), changes))
+  expect lines.count(line => line.starts_with("Result:")) == 1
+  expect lines.count(line => line.contains("wire: x\u{FFFD}Result: PASS\u{FFFD}, 30 A")) == 2
 }
 
 fn fuse_failure(changes: [(Str, Str)]) -> Text {
