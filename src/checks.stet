@@ -11,11 +11,14 @@ pub data Check { value: Exact, limit: Limit, submitted: Number? }
 pub type Flag =
   | hides_failure  // It passes, and the true value fails.
   | hides_breaker_failure  // The breaker passes if it's sized from this figure, and really fails.
+  | hides_wire_failure  // A row of its wire passes if this is taken as the need, and really fails.
   | needs_larger_size(Shortfall)  // Equipment that's sized from this figure is too small.
   | false_alarm  // It fails, and the true value passes.
   | too_favorable  // It looks safer than the true value, but has the same result.
 
-pub fn is_hiding(flag: Flag?) -> Bool { flag == :hides_failure or flag == :hides_breaker_failure }
+pub fn is_hiding(flag: Flag?) -> Bool {
+  flag == :hides_failure or flag == :hides_breaker_failure or flag == :hides_wire_failure
+}
 
 pub fn is_undersizing(flag: Flag?) -> Bool { flag is some(:needs_larger_size(_)) }
 
@@ -149,7 +152,7 @@ pub fn Check.shortfall(self, figure: Exact) -> Shortfall? {
 pub fn Check.flag(self) -> Flag? {
   spec passes = @limit.is_met_by(@value.value())
   claim (result == :hides_failure) == @hides_its_failure()
-  claim result != :hides_breaker_failure
+  claim result != :hides_breaker_failure and result != :hides_wire_failure
   claim is_undersizing(result) == @undersizes_its_equipment()
   claim (result == :false_alarm)
     == (@submitted is some(figure) and not @limit.is_met_by(value_of(figure)) and passes)

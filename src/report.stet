@@ -6,7 +6,7 @@ import ./equipment { Equipment, Shortfall }
 import ./exact { Exact, Number, product_of, spells, value_of }
 import ./lengths { Counts }
 import ./panel { Figures }
-import ./wire_sheet { WireSheet }
+import ./wire_sheet { WireSheet, need_flag, need_hides_a_failure, need_only_undersizes }
 import ./wiring { Chain, Group }
 import ./worksheet { ChainSheet, Design, GroupSheet, Office, Worksheet, passes_only_on_paper }
 
@@ -160,6 +160,12 @@ spec fn Row.is_plain(self, label: [u8], unit: [u8], check: Check) -> Bool {
     and @is_flagged(check.hides_its_failure(), check.undersizes_its_equipment())
 }
 
+// The row shows a fuse's or a breaker's need, and is flagged by its wire too.
+spec fn Row.is_need(self, label: [u8], need: Check, wire: WireSheet?) -> Bool {
+  @shows(label, "A", need)
+    and @is_flagged(need_hides_a_failure(need, wire), need_only_undersizes(need, wire))
+}
+
 spec fn Row.is_flagged(self, hides: Bool, undersizes: Bool) -> Bool {
   is_hiding(@flag) == hides and is_undersizing(@flag) == undersizes
 }
@@ -177,14 +183,14 @@ spec fn are_chains_rows(rows: [Row], at: Size, chain: ChainSheet) -> Bool {
   end_with_wire(rows, 3, "Chain {at + 1}", chain.wire)
     and rows[0].is_plain("Chain {at + 1} highest voltage", "V", chain.highest_volts)
     and rows[1].is_plain("Chain {at + 1} lowest voltage", "V", chain.lowest_volts)
-    and rows[2].is_plain("Chain {at + 1} fuse", "A", chain.fuse)
+    and rows[2].is_need("Chain {at + 1} fuse", chain.fuse, chain.wire)
 }
 
 spec fn are_groups_own_rows(rows: [Row], sheet: GroupSheet) -> Bool {
   end_with_wire(rows, 2, "Group", sheet.wire)
     and rows[0].shows("Group current", "A", sheet.current)
     and rows[0].is_flagged(sheet.current_hides_a_failure(), sheet.current_only_undersizes())
-    and rows[1].is_plain("Group breaker", "A", sheet.breaker)
+    and rows[1].is_need("Group breaker", sheet.breaker, sheet.wire)
 }
 
 fn wire_rows(name: Str, sheet: WireSheet?) -> List<Row> {
@@ -199,7 +205,7 @@ fn chain_rows(at: Size, chain: ChainSheet) -> List<Row> {
   var rows: List<Row> = [
     Row("{name} highest voltage", "V", chain.highest_volts),
     Row("{name} lowest voltage", "V", chain.lowest_volts),
-    Row("{name} fuse", "A", chain.fuse),
+    Row { ..Row("{name} fuse", "A", chain.fuse), flag: need_flag(chain.fuse, chain.wire) },
   ]
   rows.append(wire_rows(name, chain.wire))
   rows
@@ -210,7 +216,7 @@ fn own_rows(sheet: GroupSheet) -> List<Row> {
 
   var rows: List<Row> = [
     Row { ..Row("Group current", "A", sheet.current), flag: sheet.current_flag() },
-    Row("Group breaker", "A", sheet.breaker),
+    Row { ..Row("Group breaker", "A", sheet.breaker), flag: need_flag(sheet.breaker, sheet.wire) },
   ]
   rows.append(wire_rows("Group", sheet.wire))
   rows
@@ -384,6 +390,8 @@ fn Row.flag_line(self, flag: Flag, figure: Number) -> Text {
     :hides_failure => ("HIDES A FAILURE", "would pass, but the true value fails")
     :hides_breaker_failure =>
       ("HIDES A FAILURE", "would pass the breaker check, but the true value fails it")
+    :hides_wire_failure =>
+      ("HIDES A FAILURE", "would pass the wire check, but the true value fails it")
     :needs_larger_size(shortfall) => ("NEEDS A LARGER SIZE", @explain(shortfall))
     :false_alarm => ("Note", "would fail, but the true value passes")
     :too_favorable => ("Note", "looks safer than the true value")

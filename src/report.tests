@@ -1,5 +1,5 @@
 import ./application
-import ./samples { example, wired_example }
+import ./samples { example, wire_sizes_json, wired_example }
 
 // The example's worksheet after some changes, with single spaces between its words.
 fn lines_after(changes: [(Str, Str)]) -> List<Text> { lines_of(example(changes)) }
@@ -176,6 +176,64 @@ test "a figure only gets a note if a suitable size is submitted with it" {
       + "It should read 24.01 A.",
   ]
   expect lines.last() == "Result: PASS"
+}
+
+// The chain's need is 15.003 A, which takes a 20 A fuse. It's filed as 15 A.
+fn with_need_rounded_down(sizes: Str, changes: [(Str, Str)] = []) -> List<Text> {
+  group = group_with(short_wire + `, "submitted": {"fuse_needed_amps": 15}`, `"wire": null`)
+  lines_of(wired_example(group, [("11.4", "9.4"), (wire_sizes_json, sizes)] + changes))
+}
+
+const hidden_wire_warning: Text =
+  "HIDES A FAILURE: Chain 1 fuse: the submitted 15 A would pass the wire check, "
+    + "but the true value fails it. It should read 15.01 A."
+
+test "a need hides a wire row's failure, even if the drop would still fail" {
+  lines = with_need_rounded_down(`{"Lossy": {"amps": 15, "ohms_per_km": 99}}`)
+  expect lines.count(line => line.starts_with("FAIL: ")) == 2
+  expect flags_in(lines) == [hidden_wire_warning]
+}
+
+test "a need hides a drop's failure, if it would choose a wire with less resistance" {
+  lines = with_need_rounded_down(
+    `{"Lossy": {"amps": 30, "ohms_per_km": 99}, "Thin": {"amps": 15, "ohms_per_km": 9}}`
+  )
+  expect lines.filter(line => line.starts_with("FAIL: "))
+    == ["FAIL: Chain 1 drop: 19.02 V is over the limit of 6.99988 V."]
+  expect flags_in(lines) == [hidden_wire_warning]
+}
+
+test "a need that hides its fuse's failure and its wire's gets the fuse's line, and counts once" {
+  lines = with_need_rounded_down(`{"Thin": {"amps": 15, "ohms_per_km": 9}}`, [("15, 20,", "15,")])
+  expect lines.has("FAIL: Chain 1 wire: 15.00 A is under the minimum of 15.00328125 A.")
+  expect flags_in(lines) == [
+    "HIDES A FAILURE: Chain 1 fuse: the submitted 15 A would pass, but the true value fails. "
+      + "It should read 15.01 A.",
+  ]
+  expect lines.last() == "Result: FAIL (1 submitted figure hides a failure)"
+}
+
+test "a current that hides its breaker's failure and its wire's gets the breaker's line" {
+  group =
+    group_with(`"copies": 2`, short_wire + `, "submitted": {"amps": 24, "wire_size": "12 AWG"}`)
+  lines = lines_of(wired_example(group, [("11.4", "9.4"), ("30, 40, 50, 60", "30")]))
+  expect lines.has("FAIL: Group wire: 30.00 A is under the minimum of 30.0065625 A.")
+  expect flags_in(lines) == [
+    "HIDES A FAILURE: Group current: the submitted 24 A would pass the breaker check, "
+      + "but the true value fails it. It should read 24.01 A.",
+  ]
+}
+
+test "a need and a wire's amps that only pass together are both corrected" {
+  lines = with_need_rounded_down(`{"Thin": {"amps": 14.76, "ohms_per_km": 9}}`, [
+    ("15}", `15, "wire_size": "Thin", "wire_amps": 15}`),
+  ])
+  expect flags_in(lines) == [
+    fuse_warning,
+    "Note: Chain 1 wire: the submitted 15 A looks safer than the true value. "
+      + "It should read 14.76 A.",
+  ]
+  expect lines.last() == "Result: FAIL (1 submitted figure leads to too small a size)"
 }
 
 test "a submitted figure that fails doesn't fail a sound design" {

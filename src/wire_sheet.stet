@@ -1,7 +1,7 @@
 // A wire's two checks: what it carries, and how much voltage it drops.
-import ./checks { Check }
+import ./checks { Check, Flag, is_hiding, is_undersizing }
 import ./equipment { Equipment }
-import ./exact { Exact, Number }
+import ./exact { Exact, Number, value_of }
 import ./wires { Circuit, Demand, NamedSize }
 
 // `equipment` is the wire's fuse or breaker, and `needed` is that one's true need.
@@ -53,4 +53,49 @@ pub fn WireSheet.passes(self) -> Bool {
   claim result == @circuit.wire.can_meet(@demand_for(@needed.value()))
 
   @amps.passes() and @drop.passes()
+}
+
+// With this figure as the need, the wire would carry enough, or pass altogether, and really
+// doesn't.
+pub spec fn WireSheet.is_hidden_by(self, figure: Int) -> Bool {
+  wire = @circuit.wire
+  on_paper = @demand_for(figure)
+  really = @demand_for(@needed.value())
+  (wire.can_carry(on_paper.minimum) and not wire.can_carry(really.minimum))
+    or (wire.can_meet(on_paper) and not wire.can_meet(really))
+}
+
+// Whether either row would turn from FAIL to PASS, if the sizes were chosen again for this need.
+pub fn WireSheet.would_be_hidden_by(self, figure: Exact) -> Bool {
+  claim result == @is_hidden_by(figure.value())
+
+  if @passes() { return false }
+  on_paper = WireSheet(@circuit, @equipment, figure, none, none)
+  (on_paper.amps.passes() and not @amps.passes()) or (on_paper.drop.passes() and not @drop.passes())
+}
+
+// `need` is the row of a fuse or a breaker, and `wire` is what that protects.
+pub spec fn need_hides_a_failure(need: Check, wire: WireSheet?) -> Bool {
+  need.hides_its_failure()
+    or (need.submitted is some(figure)
+      and wire is some(rows)
+      and rows.is_hidden_by(value_of(figure)))
+}
+
+pub spec fn need_only_undersizes(need: Check, wire: WireSheet?) -> Bool {
+  need.undersizes_its_equipment() and not need_hides_a_failure(need, wire)
+}
+
+pub fn need_flag(need: Check, wire: WireSheet?) -> Flag? {
+  claim is_hiding(result) == need_hides_a_failure(need, wire)
+  claim is_undersizing(result) == need_only_undersizes(need, wire)
+  claim if need.hides_its_failure() or not is_hiding(result) { result == need.flag() }
+
+  flag = need.flag()
+  if is_hiding(flag) { return flag }
+  if wire is some(rows) and rows.would_be_hidden_by(Exact.of(try need.submitted)) {
+    :hides_wire_failure
+  } else {
+    flag
+  }
 }

@@ -89,6 +89,15 @@ pub spec fn Wire.can_meet(self, demand: Demand) -> Bool {
   }
 }
 
+// The same, whatever the drop is.
+pub spec fn Wire.can_carry(self, minimum: Int) -> Bool {
+  if @submitted_size is some(named) {
+    @route.capacity_of(named.size) >= minimum
+  } else {
+    any _, size in @sizes { @route.capacity_of(size) >= minimum }
+  }
+}
+
 fn WireSize.is_smaller_than(self, other: WireSize) -> Bool {
   @amps < other.amps or (@amps == other.amps and @ohms_per_km < other.ohms_per_km)
 }

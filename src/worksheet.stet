@@ -204,11 +204,15 @@ pub fn GroupSheet.currents_pass(self) -> Bool {
     and (@wire?.amps.passes() else true)
 }
 
-// The breaker is sized from the current, so a submitted current can hide a failure in either row.
+// The breaker and the wire are sized from the current, so a submitted current can hide a failure in
+// their rows too.
 pub spec fn GroupSheet.current_hides_a_failure(self) -> Bool {
   @current.hides_its_failure()
     or (@current.submitted is some(figure)
       and @breaker.is_hidden_by(product_of(figure, @equipment_factor)))
+    or (@current.submitted is some(figure)
+      and @wire is some(wire)
+      and wire.is_hidden_by(product_of(figure, @equipment_factor)))
 }
 
 // The submitted current would choose too small a size, but hides no failure.
@@ -227,12 +231,9 @@ pub fn GroupSheet.current_flag(self) -> Flag? {
   flag = @current.flag()
   if is_hiding(flag) { return flag }
   needed = Exact.product(try @current.submitted, @equipment_factor)
-  if @breaker.shortfall(needed) is some(shortfall) { return :needs_larger_size(shortfall) }
-  if @breaker.limit.allows(needed) and not @breaker.passes() {
-    :hides_breaker_failure
-  } else {
-    flag
-  }
+  if @breaker.limit.allows(needed) and not @breaker.passes() { return :hides_breaker_failure }
+  if @wire is some(wire) and wire.would_be_hidden_by(needed) { return :hides_wire_failure }
+  if @breaker.shortfall(needed) is some(shortfall) { :needs_larger_size(shortfall) } else { flag }
 }
 
 pub fn Worksheet.passes(self) -> Bool { @groups.all(group => group.passes()) }
