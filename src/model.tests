@@ -45,6 +45,26 @@ type Choice = supplied(u8) | own(Nudge)
 // The office supplies a size near each current. The installer may say what's needed, and choose.
 data Sizing { supplied: Nudge, needed: Nudge?, choice: Choice? }
 
+table Derating | tenths: Int {
+  whole        | 10
+  most         | 8
+  half         | 5
+}
+
+// The installer names one of the supplied wires, and may give its figures.
+data NamedWire { index: u8, amps: Nudge?, drop: Nudge? }
+
+// For each wire, the office supplies a size that carries about its need, or about its minimum.
+data Wiring {
+  meters: Several,
+  heat: Derating,
+  bundle: Derating,
+  is_near_need: Bool,
+  supplied: Nudge,
+  resistance: Few,
+  named: NamedWire?,
+}
+
 data Chain {
   first: Name,
   count: Several,
@@ -53,10 +73,11 @@ data Chain {
   highest: Nudge?,
   lowest: Nudge?,
   fuse: Sizing,
+  wiring: Wiring?,
 }
 
 // Generated lists are short when they're nested, so the number of chains or groups is drawn itself.
-data Group { drawn: [Chain; 3], chain_count: Few, amps: Nudge?, breaker: Sizing }
+data Group { drawn: [Chain; 3], chain_count: Few, amps: Nudge?, breaker: Sizing, wiring: Wiring? }
 
 // A limit is put near the value of any one chain or group.
 data Limit { near: u8, nudge: Nudge }
@@ -72,6 +93,8 @@ data Case {
   highest: Limit,
   lowest: Limit,
   current: Limit,
+  drop: Limit,
+  has_wires: Bool,
 }
 
 fn Climate.cold(self) -> Int { 30 - @below_30 }
@@ -178,6 +201,102 @@ fn Case.breakers(self) -> List<Int> {
   @groups().map(group => @needed(@group_amps(group)) + group.breaker.supplied.units) + [60 * one]
 }
 
+data Gauge { name: Text, amps: Int, tenths_of_ohms: Int }
+
+// A wire, with its fuse or breaker, its current without factors and its lowest voltage.
+data Feed { wiring: Wiring, sizes: Sizes, need: Int, amps: Int, volts: Int }
+
+// The office's wires, and its largest drop in hundredths of a percent.
+data Stock { gauges: List<Gauge>, percent: Int }
+
+fn Case.fuses_for(self, chain: Chain) -> Sizes {
+  largest = chain.panels().map(((model, _)) => @largest_fuse(model)).min()
+  chosen = chain.fuse.chosen(@needed(@chain_amps(chain)), @fuses())
+  Sizes { supplied: @fuses(), largest, chosen }
+}
+
+fn Case.breakers_for(self, group: Group) -> Sizes {
+  chosen = group.breaker.chosen(@needed(@group_amps(group)), @breakers())
+  Sizes { supplied: @breakers(), largest: none, chosen }
+}
+
+fn Case.bare_amps(self, chain: Chain) -> Int {
+  chain.panels().map(((name, _)) => @model(name).amps(@climate)).max() else panic("it has panels")
+}
+
+fn Case.chain_feed(self, chain: Chain) -> Feed? {
+  if not @has_wires { return none }
+  Feed {
+    wiring: try chain.wiring,
+    sizes: @fuses_for(chain),
+    need: @needed(@chain_amps(chain)),
+    amps: @bare_amps(chain),
+    volts: @low(chain.panels()),
+  }
+}
+
+fn Case.group_feed(self, group: Group) -> Feed? {
+  if not @has_wires { return none }
+  Feed {
+    wiring: try group.wiring,
+    sizes: @breakers_for(group),
+    need: @needed(@group_amps(group)),
+    amps: group.chains().sum(chain => chain.copies * @bare_amps(chain)),
+    volts: try group.chains().map(chain => @low(chain.panels())).min(),
+  }
+}
+
+fn Feed.minimum(self, need: Int) -> Int {
+  max(need, @sizes.chosen else @sizes.suitable(need).min() else need)
+}
+
+// The numbers that are drawn have few enough places for these three to divide exactly.
+fn Feed.carried(self, gauge: Gauge) -> Int {
+  gauge.amps * @wiring.heat.tenths * @wiring.bundle.tenths / 100
+}
+
+fn Feed.drop(self, gauge: Gauge) -> Int {
+  2 * @wiring.meters * gauge.tenths_of_ohms * @amps / 10_000
+}
+
+fn Feed.max_drop(self, stock: Stock) -> Int { @volts * stock.percent / 10_000 }
+
+fn Feed.supplied_gauge(self, name: Str) -> Gauge {
+  carried = (if @wiring.is_near_need { @need } else { @minimum(@need) }) + @wiring.supplied.units
+  factors = @wiring.heat.tenths * @wiring.bundle.tenths
+  hundreds = if @wiring.supplied.units < 0 { carried / factors } else { carried.ceil_div(factors) }
+  Gauge { name, amps: 100 * hundreds, tenths_of_ohms: 23 * @wiring.resistance }
+}
+
+fn Case.stock(self) -> Stock {
+  feeds = @chains().filter_map(chain => @chain_feed(chain))
+    + @groups().filter_map(group => @group_feed(group))
+  var gauges: List<Gauge> = [Gauge { name: "spare", amps: 20 * one, tenths_of_ohms: 46 }]
+  for index, feed in feeds { gauges.push(feed.supplied_gauge("size {index}")) }
+  if feeds.is_empty() { return Stock { gauges, percent: 200 } }
+  percents =
+    feeds.flat_map(feed => gauges.map(gauge => (feed.drop(gauge) * 10_000).ceil_div(feed.volts)))
+  percent = @drop.among(percents.map(hundredths => hundredths * hundredth)) / hundredth
+  Stock { gauges, percent: percent.clamp(1, 10_000) }
+}
+
+fn Feed.named(self, stock: Stock) -> Gauge? {
+  stock.gauges[Int((try @wiring.named).index) % stock.gauges.size]
+}
+
+fn Feed.suitable(self, stock: Stock, need: Int) -> List<Gauge> {
+  stock.gauges.filter(
+    gauge => @carried(gauge) >= @minimum(need) and @drop(gauge) <= @max_drop(stock)
+  )
+}
+
+// Sorting is stable, so the first entered wins a tie.
+fn Feed.gauge(self, stock: Stock, need: Int) -> Gauge {
+  ranked = @suitable(stock, need).sorted_by(gauge => (gauge.amps, gauge.tenths_of_ohms))
+    + stock.gauges.sorted_by(gauge => (-gauge.amps, gauge.tenths_of_ohms))
+  @named(stock) else ranked[0]
+}
+
 fn decimal(units: Int) -> Text {
   "{if units < 0 { "-" } else { "" }}{units.abs() / one}.{(units.abs() % one).zero_pad(9)}"
 }
@@ -203,18 +322,40 @@ fn Model.json(self, largest_fuse: Int) -> Text {
     """
 }
 
-fn submitted_json(figures: [(Str, Int?)]) -> Text {
+fn Stock.json(self) -> Text {
+  sizes = @gauges.map(gauge => {
+    ohms = decimal(gauge.tenths_of_ohms * one / 10)
+    "\"{gauge.name}\": \{\"amps\": {decimal(gauge.amps)}, \"ohms_per_km\": {ohms}}"
+  })
+
+  "\"max_drop_percent\": {decimal(@percent * hundredth)}, \"wire_sizes\": \{{sizes.join(", ")}},"
+}
+
+fn Derating.factor(self) -> Text { short(@tenths * one / 10) }
+
+fn Wiring.json(self) -> Text {
+  factors = "\"heat_factor\": {@heat.factor()}, \"bundle_factor\": {@bundle.factor()}"
+  "\{\"length_m\": {@meters}, {factors}}"
+}
+
+fn Case.wire_and_submitted_json(self, wire: Feed?, take figures: List<(Str, Int?)>) -> Text {
   var fields = List<Text>()
+  if wire is some(feed) and feed.named(@stock()) is some(gauge) {
+    fields.push("\"wire_size\": \"{gauge.name}\"")
+    lines = feed.lines("", @stock(), feed.need)
+    figures += [("wire_amps", lines[0].submitted), ("drop_volts", lines[1].submitted)]
+  }
+
   for (name, figure) in figures {
     if figure is some(units) { fields.push("\"{name}\": {decimal(units)}") }
   }
 
-  "\"submitted\": \{{fields.join(", ")}}"
+  "\"wire\": {wire?.wiring.json() else "null"}, \"submitted\": \{{fields.join(", ")}}"
 }
 
 fn Case.chain_json(self, chain: Chain) -> Text {
   panels = chain.panels().map(((name, count)) => "\"{name.name}\": {count}").join(", ")
-  submitted = submitted_json([
+  submitted = @wire_and_submitted_json(@chain_feed(chain), [
     ("highest_volts", nudged(@high(chain.panels()), chain.highest)),
     ("lowest_volts", nudged(@low(chain.panels()), chain.lowest)),
     ("fuse_needed_amps", nudged(@needed(@chain_amps(chain)), chain.fuse.needed)),
@@ -225,7 +366,7 @@ fn Case.chain_json(self, chain: Chain) -> Text {
 
 fn Case.group_json(self, name: Str, group: Group) -> Text {
   chains = group.chains().map(chain => @chain_json(chain)).join(", ")
-  submitted = submitted_json([
+  submitted = @wire_and_submitted_json(@group_feed(group), [
     ("amps", nudged(@group_amps(group), group.amps)),
     ("breaker_needed_amps", nudged(@needed(@group_amps(group)), group.breaker.needed)),
     ("breaker_size", group.breaker.chosen(@needed(@group_amps(group)), @breakers())),
@@ -243,6 +384,7 @@ fn Case.json(self) -> Text {
       "max_amps": {decimal(@max_amps())},
       "safety_factors": \{"current": {decimal(@current_factor * hundredth)},
         "equipment": {decimal(@equipment_factor * hundredth)}},
+      {if @has_wires { @stock().json() } else { "" }}
       "fuse_sizes": [{@fuses().map(decimal).join(",")}],
       "breaker_sizes": [{@breakers().map(decimal).join(",")}]},
     "panels": \{"a": {@a.json(@largest_fuse(:a))}, "b": {@b.json(@largest_fuse(:b))}},
@@ -261,6 +403,7 @@ data Line {
   bound: Bound,
   submitted: Int?,
   flatters_breaker: Bool = false,  // The breaker fails, and would pass on the submitted figure.
+  flatters_wire: Bool = false,     // The same for either of the wire's rows.
   undersizing: Text? = none,       // How the size that the submitted figure leads to is too small.
 }
 
@@ -373,6 +516,8 @@ fn Line.flags(self) -> List<Text> {
     ["HIDES A FAILURE: {said} would pass, but the true value fails. {advice}"]
   } else if @flatters_breaker {
     ["HIDES A FAILURE: {said} would pass the breaker check, but the true value fails it. {advice}"]
+  } else if @flatters_wire {
+    ["HIDES A FAILURE: {said} would pass the wire check, but the true value fails it. {advice}"]
   } else if @undersizing is some(problem) {
     ["NEEDS A LARGER SIZE: {said} {problem}. {advice}"]
   } else if @allows(@value) and not @allows(figure) {
@@ -397,25 +542,52 @@ fn lengths(passes: fn(Int) -> Bool) -> Text {
   }
 }
 
+fn Feed.lines(self, name: Str, stock: Stock, need: Int) -> List<Line> {
+  gauge = @gauge(stock, need)
+  wire = Line("{name} wire", "A", @carried(gauge), :minimum(@minimum(need)), @wiring.named?.amps)
+  var drop = Line("{name} drop", "V", @drop(gauge), :maximum(@max_drop(stock)), @wiring.named?.drop)
+
+  // A drop can be smaller than a nudge, and a submitted figure has to be above 0.
+  drop.submitted = drop.submitted.map(figure => max(figure, 1))
+  [wire, drop]
+}
+
+fn Feed.is_flattered_by(self, stock: Stock, figure: Int?) -> Bool {
+  on_paper = @lines("", stock, figure else return false).map(line => line.allows(line.value))
+  really = @lines("", stock, @need).map(line => line.allows(line.value))
+  [0, 1].any(row => on_paper[row] and not really[row])
+}
+
+fn Feed.description(self, stock: Stock) -> Text {
+  gauge = @gauge(stock, @need)
+  is_last_resort = @wiring.named is none and @suitable(stock, @need).is_empty()
+  [
+    if is_last_resort { "none suits, and the largest is {gauge.name}" } else { gauge.name },
+    "{short(gauge.amps)} A × {@wiring.heat.factor()} × {@wiring.bundle.factor()}",
+    "{@wiring.meters} m at {short(gauge.tenths_of_ohms * one / 10)} ohms/km",
+  ].join(", ")
+}
+
 fn Case.checks(self, group: Group) -> List<Line> {
+  stock = @stock()
   var lines = List<Line>()
   for index, chain in group.chains() {
     (name, panels) = ("Chain {index + 1}", chain.panels())
     fuse = @needed(@chain_amps(chain))
-    largest = panels.map(((model, _)) => @largest_fuse(model)).min()
-    fuses = Sizes { supplied: @fuses(), largest, chosen: chain.fuse.chosen(fuse, @fuses()) }
+    (fuses, feed) = (@fuses_for(chain), @chain_feed(chain))
     var fuse_line = Line("{name} fuse", "A", fuse, :size(fuses), chain.fuse.needed)
     fuse_line.undersizing = fuses.undersizing("fuse", fuse_line.submitted, fuse)
+    fuse_line.flatters_wire = feed?.is_flattered_by(stock, fuse_line.submitted) else false
     lines += [
       Line("{name} highest voltage", "V", @high(panels), :maximum(@max_volts()), chain.highest),
       Line("{name} lowest voltage", "V", @low(panels), :minimum(@min_volts()), chain.lowest),
       fuse_line,
     ]
+    if feed is some(wire) { lines += wire.lines(name, stock, fuse) }
   }
 
   amps = @group_amps(group)
-  chosen = group.breaker.chosen(@needed(amps), @breakers())
-  breakers = Sizes { supplied: @breakers(), largest: none, chosen }
+  breakers = @breakers_for(group)
   var current = Line("Group current", "A", amps, :maximum(@max_amps()), group.amps)
   var breaker = Line("Group breaker", "A", @needed(amps), :size(breakers), group.breaker.needed)
   breaker.undersizing = breakers.undersizing("breaker", breaker.submitted, breaker.value)
@@ -425,7 +597,10 @@ fn Case.checks(self, group: Group) -> List<Line> {
   current.flatters_breaker =
     worked_out is some(need) and breaker.allows(need) and not breaker.allows(breaker.value)
   current.undersizing = breakers.undersizing("breaker", worked_out, breaker.value)
-  lines + [current, breaker]
+  feed = @group_feed(group) else return lines + [current, breaker]
+  current.flatters_wire = feed.is_flattered_by(stock, worked_out)
+  breaker.flatters_wire = feed.is_flattered_by(stock, breaker.submitted)
+  lines + [current, breaker] + feed.lines("Group", stock, feed.need)
 }
 
 fn Case.heading_lines(self) -> List<Text> {
@@ -482,8 +657,12 @@ fn Case.group_lines(self, group: Group) -> List<Text> {
     panels = chain.panels().map(((name, count)) => "{count} × {name.name}").join(" + ")
     copies = if chain.copies > 1 { " ({chain.copies} such chains in parallel)" } else { "" }
     lines.push("Chain {index + 1}: {panels}{copies}")
+    if @chain_feed(chain) is some(feed) {
+      lines.push("Chain {index + 1} wire: {feed.description(@stock())}")
+    }
   }
 
+  if @group_feed(group) is some(feed) { lines.push("Group wire: {feed.description(@stock())}") }
   checks = @checks(group)
   lines.push("Check Unrounded Rounded Limit Margin Result Submitted")
   lines += checks.map(line => line.row())
@@ -500,7 +679,9 @@ fn Case.result_line(self) -> Text {
   checks = @groups().flat_map(group => @checks(group))
   verdict = if checks.all(line => line.allows(line.value)) { "PASS" } else { "FAIL" }
   flags = checks.flat_map(line => line.flags())
-  hidden = match checks.count(line => line.hides_failure() or line.flatters_breaker) {
+  hidden = match checks.count(
+    line => line.hides_failure() or line.flatters_breaker or line.flatters_wire
+  ) {
     0 => ""
     1 => "1 submitted figure hides a failure"
     count => "{count} submitted figures hide a failure"
@@ -519,7 +700,8 @@ fn Case.result_line(self) -> Text {
   }
 }
 
-test "the worksheet matches the model" (drawn: Case) {
+test "the worksheet matches the model" (generated: Case) {
+  drawn = Case { ..generated, has_wires: each(false, true) }
   case = drawn.with_plausible_units()
   if case != drawn {
     expect application.read(drawn.json()) fails application.Mistake { .. }
