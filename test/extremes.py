@@ -14,7 +14,9 @@ SMALLEST = "0.000000001"
 MOST_PANELS = 2**63 - 1
 
 
-def run(lowest_c, rating, drift, factor, chains, amps_drift=None, heating_c="0"):
+def run(
+    lowest_c, rating, drift, factor, chains, amps_drift=None, heating_c="0", office={}, group={}
+):
     """Returns the exit code and the worksheet's lines. Numbers are quoted to keep every digit."""
     application = {
         "site": {"lowest_c": lowest_c, "highest_c": "25", "panel_heating_c": heating_c},
@@ -25,6 +27,7 @@ def run(lowest_c, rating, drift, factor, chains, amps_drift=None, heating_c="0")
             "safety_factors": {"current": factor, "equipment": factor},
             "fuse_sizes": list(range(1, 31)),
             "breaker_sizes": [LARGEST],
+            **office,
         },
         "panels": {
             "P": {
@@ -37,7 +40,7 @@ def run(lowest_c, rating, drift, factor, chains, amps_drift=None, heating_c="0")
                 "isc_percent_per_c": amps_drift or drift,
             }
         },
-        "groups": [{"name": "roof", "chains": chains}],
+        "groups": [{"name": "roof", "chains": chains, **group}],
     }
     with open("application.json", "w") as file:
         json.dump(application, file)
@@ -88,3 +91,38 @@ chain = {"panels": {"P": 12}, "submitted": {"fuse_needed_amps": 15}}
 code, lines = run("-10", "10.1", "0.3", "1.25", [chain] * 20_000)
 assert code == 0 and sum(line.startswith("NEEDS A LARGER SIZE") for line in lines) == 20_000
 assert lines[-1] == "Result: PASS (20,000 submitted figures lead to too small a size)"
+
+# A wire's figures and limits keep every digit too. The smallest drop has 50 decimal places.
+ALMOST_ONE = "0.999999999"
+for number, count in [(SMALLEST, 1), (LARGEST, MOST_PANELS)]:
+    wire = {"wire": {"length_m": number, "heat_factor": SMALLEST, "bundle_factor": ALMOST_ONE}}
+    size = {"amps": number, "ohms_per_km": number}
+    office = {"max_drop_percent": ALMOST_ONE, "wire_sizes": {"W": size}}
+    chain = {"panels": {"P": count}, "copies": count, **wire}
+    code, lines = run(
+        "25", number, "0.050000001", "1.25", [chain], "0.002000001", SMALLEST, office, wire
+    )
+    amps = Fraction(number) * (1 + Fraction("0.002000001") / 100 * Fraction(SMALLEST))
+    volts = count * cold_volts(number, "0.050000001", "25.000000001")
+    assert code == 1
+    for name, copies in [("Chain 1", 1), ("Group", count)]:
+        carried = Fraction(number) * Fraction(SMALLEST) * Fraction(ALMOST_ONE)
+        drop = 2 * Fraction(number) ** 2 / 1000 * amps * copies
+        limit = volts * Fraction(ALMOST_ONE) / 100
+        value, margin = row(lines, name + " drop")
+        assert row(lines, name + " wire")[0] == carried and value == drop
+        assert margin <= limit - drop < margin + Fraction("0.01")
+        [line] = [line for line in lines if line.startswith(name + " drop")]
+        assert Fraction(line.split(" max ")[1].split()[0]) == limit
+
+# Each of 20,000 chains can hide its wire's failure, which takes two searches of the sizes.
+sizes = {f"W{n}": {"amps": f"15.{n:02}", "ohms_per_km": 5} for n in range(30)}
+chain = {
+    "panels": {"P": 12},
+    "wire": {"length_m": 10, "heat_factor": 1, "bundle_factor": 1},
+    "submitted": {"fuse_needed_amps": 15},
+}
+office = {"max_drop_percent": 2, "wire_sizes": sizes}
+code, lines = run("-10", "10.1", "0.3", "1.25", [chain] * 20_000, office=office)
+assert code == 1 and sum("would pass the wire check" in line for line in lines) == 20_000
+assert lines[-1] == "Result: FAIL (20,000 submitted figures hide a failure)"
