@@ -161,7 +161,7 @@ spec fn Row.is_plain(self, label: [u8], unit: [u8], check: Check) -> Bool {
 }
 
 // The row shows a fuse's or a breaker's need, and is flagged by its wire too.
-spec fn Row.is_need(self, label: [u8], need: Check, wire: WireSheet?) -> Bool {
+spec fn Row.is_need(self, label: [u8], need: Check, wire: Box<WireSheet>?) -> Bool {
   @shows(label, "A", need)
     and @is_flagged(need_hides_a_failure(need, wire), need_only_undersizes(need, wire))
 }
@@ -171,7 +171,7 @@ spec fn Row.is_flagged(self, hides: Bool, undersizes: Bool) -> Bool {
 }
 
 // From `start` on, there are just the wire's two rows, or none if there's no wire.
-spec fn end_with_wire(rows: [Row], start: Size, name: Str, sheet: WireSheet?) -> Bool {
+spec fn end_with_wire(rows: [Row], start: Size, name: Str, sheet: Box<WireSheet>?) -> Bool {
   wire = sheet else return rows.size == start
   rows.size == start + 2
     and rows[start].is_plain("{name} wire", "A", wire.amps)
@@ -193,7 +193,7 @@ spec fn are_groups_own_rows(rows: [Row], sheet: GroupSheet) -> Bool {
     and rows[1].is_need("Group breaker", sheet.breaker, sheet.wire)
 }
 
-fn wire_rows(name: Str, sheet: WireSheet?) -> List<Row> {
+fn wire_rows(name: Str, sheet: Box<WireSheet>?) -> List<Row> {
   wire = sheet else return []
   [Row("{name} wire", "A", wire.amps), Row("{name} drop", "V", wire.drop)]
 }

@@ -75,18 +75,18 @@ pub fn WireSheet.would_be_hidden_by(self, figure: Exact) -> Bool {
 }
 
 // `need` is the row of a fuse or a breaker, and `wire` is what that protects.
-pub spec fn need_hides_a_failure(need: Check, wire: WireSheet?) -> Bool {
+pub spec fn need_hides_a_failure(need: Check, wire: Box<WireSheet>?) -> Bool {
   need.hides_its_failure()
     or (need.submitted is some(figure)
       and wire is some(rows)
       and rows.is_hidden_by(value_of(figure)))
 }
 
-pub spec fn need_only_undersizes(need: Check, wire: WireSheet?) -> Bool {
+pub spec fn need_only_undersizes(need: Check, wire: Box<WireSheet>?) -> Bool {
   need.undersizes_its_equipment() and not need_hides_a_failure(need, wire)
 }
 
-pub fn need_flag(need: Check, wire: WireSheet?) -> Flag? {
+pub fn need_flag(need: Check, wire: Box<WireSheet>?) -> Flag? {
   claim is_hiding(result) == need_hides_a_failure(need, wire)
   claim is_undersizing(result) == need_only_undersizes(need, wire)
   claim if need.hides_its_failure() or not is_hiding(result) { result == need.flag() }

@@ -34,12 +34,13 @@ pub type Design {
   claim every _, figures in @models { figures.are_for(@site, @office.safety_factors) }
   claim every group in @groups { group.is_made_of(@models) }
 
-// `counts` has an entry for each of the chain's runs.
+// `counts` has an entry for each of the chain's runs. The wire is boxed so that a sheet without one
+// stays small.
 pub data ChainSheet {
   highest_volts: Check,
   lowest_volts: Check,
   fuse: Check,
-  wire: WireSheet?,
+  wire: Box<WireSheet>?,
   counts: List<Counts?>,
 }
 
@@ -47,7 +48,7 @@ pub data GroupSheet {
   chains: List<ChainSheet>,  // in the order of the group's
   current: Check,
   breaker: Check,
-  wire: WireSheet?,
+  wire: Box<WireSheet>?,
   equipment_factor: Number,  // The breaker has to carry the current times this.
 }
 
@@ -121,7 +122,7 @@ spec fn is_sound_group(group: Group, office: Office) -> Bool {
 pub spec fn Design.is_sound(self) -> Bool { @groups.all(group => is_sound_group(group, @office)) }
 
 // The rows are those of this chain's wire, with its own fuse, current, voltage and figures.
-spec fn is_chains_wire(sheet: WireSheet?, chain: Chain, office: Office) -> Bool {
+spec fn is_chains_wire(sheet: Box<WireSheet>?, chain: Chain, office: Office) -> Bool {
   rows = sheet else return chain.wire is none
   chain.wire is some(wire)
     and identical(rows.circuit.wire, wire)
@@ -133,7 +134,7 @@ spec fn is_chains_wire(sheet: WireSheet?, chain: Chain, office: Office) -> Bool 
     and rows.drop.submitted == chain.submitted.drop_volts
 }
 
-spec fn is_groups_wire(sheet: WireSheet?, group: Group, office: Office) -> Bool {
+spec fn is_groups_wire(sheet: Box<WireSheet>?, group: Group, office: Office) -> Bool {
   rows = sheet else return group.wire is none
   group.wire is some(wire)
     and identical(rows.circuit.wire, wire)
@@ -267,12 +268,14 @@ fn check_chain(chain: Chain, office: Office) -> ChainSheet {
       submitted: submitted.fuse_needed_amps,
     },
     wire: chain.wire.map(
-      wire => WireSheet(
-        Circuit(wire, chain.amps(:bare), chain.volts(:lowest)),
-        fuses,
-        chain.amps(:equipment),
-        submitted.wire_amps,
-        submitted.drop_volts,
+      wire => Box.of(
+        WireSheet(
+          Circuit(wire, chain.amps(:bare), chain.volts(:lowest)),
+          fuses,
+          chain.amps(:equipment),
+          submitted.wire_amps,
+          submitted.drop_volts,
+        )
       )
     ),
     counts: lengths.passing_counts(chain, office.min_volts, office.max_volts),
@@ -304,12 +307,14 @@ fn check_group(group: Group, office: Office) -> GroupSheet {
       submitted: submitted.breaker_needed_amps,
     },
     wire: group.wire.map(
-      wire => WireSheet(
-        Circuit(wire, parallel_amps(group.chains, :bare), group.lowest_volts()),
-        breakers,
-        parallel_amps(group.chains, :equipment),
-        submitted.wire_amps,
-        submitted.drop_volts,
+      wire => Box.of(
+        WireSheet(
+          Circuit(wire, parallel_amps(group.chains, :bare), group.lowest_volts()),
+          breakers,
+          parallel_amps(group.chains, :equipment),
+          submitted.wire_amps,
+          submitted.drop_volts,
+        )
       )
     ),
     equipment_factor: office.safety_factors.equipment,
