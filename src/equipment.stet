@@ -101,6 +101,7 @@ pub fn Equipment.shortfall(self, figure: Exact, needed: Exact) -> Shortfall? {
 }
 
 pub spec fn Equipment.wire_minimum_for(self, needed: Int) -> Int {
+  opaque
   fitted = @submitted_size else @sizes.filter(size => @suits(size, needed)).min()
   if fitted is some(size) { max(needed, value_of(size)) } else { needed }
 }

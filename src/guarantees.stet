@@ -72,7 +72,9 @@ pub proof fn a_passing_fuse_is_safe(
   panel.currents_are_the_worst_case(run.figures, design.site, factors, celsius)
   prove run.amps(:equipment).value() <= fuse.value.value()
   prove amps <= fuse.value.value()
-  prove fuse.limit is :carried_by(_)
+  chain = design.groups[group_at].chains[chain_at]
+  prove fuse.limit == :carried_by(fuses_for(chain, design.office))
+  prove chain.largest_fuse() <= run.figures.panel.max_fuse_amps
 }
 
 // A breaker that passes is a supplied size, which carries all of the group's chains at their
@@ -99,10 +101,33 @@ pub proof fn an_offered_length_passes(chain: Chain, office: Office, run_at: Size
   spec again = check_chain(Chain { ..chain, runs }, office)
   claim lengths.lists(check_chain(chain, office).counts[run_at], count)
     == (again.highest_volts.passes() and again.lowest_volts.passes())
+
+  prove series_volts(runs, :highest)
+    == lengths.volts_with(chain, chain.runs[run_at], count, :highest)
+  prove series_volts(runs, :lowest) == lengths.volts_with(chain, chain.runs[run_at], count, :lowest)
+  prove again.highest_volts.passes() == (series_volts(runs, :highest) <= value_of(office.max_volts))
+  prove again.lowest_volts.passes() == (series_volts(runs, :lowest) >= value_of(office.min_volts))
 }
 
 spec fn on_paper(submitted: Number?, otherwise: Int) -> Int {
   if submitted is some(figure) { value_of(figure) } else { otherwise }
+}
+
+// The first row compares two figures, and trusts one of them at a time: the wire's amps or the
+// need.
+spec fn wire_passes_on_paper(
+  entered: Wire?,
+  amps: Number?,
+  drop: Number?,
+  really: Demand,
+  as_filed: Demand,
+) -> Bool {
+  wire = entered else return true
+  named = wire.submitted_size else return wire.can_meet(as_filed)
+  capacity = wire.route.capacity_of(named.size)
+  (on_paper(amps, capacity) >= really.minimum or capacity >= as_filed.minimum)
+    and on_paper(drop, wire.route.drop_of(named.size, really.bare_amps))
+      <= wire.max_drop_at(really.lowest_volts)
 }
 
 spec fn chain_passes_on_paper(chain: Chain, office: Office) -> Bool {
@@ -113,6 +138,23 @@ spec fn chain_passes_on_paper(chain: Chain, office: Office) -> Bool {
   highest <= value_of(office.max_volts)
     and lowest >= value_of(office.min_volts)
     and fuses_for(chain, office).can_carry(needed)
+    and wire_passes_on_paper(
+      chain.wire,
+      submitted.wire_amps,
+      submitted.drop_volts,
+      chain_demand(chain, office, chain.amps(:equipment).value()),
+      chain_demand(chain, office, needed),
+    )
+}
+
+spec fn breaker_need_on_paper(group: Group, office: Office) -> Int {
+  worked_out = if group.submitted.amps is some(figure) {
+    product_of(figure, office.safety_factors.equipment)
+  } else {
+    parallel_amps(group.chains, :equipment).value()
+  }
+
+  on_paper(group.submitted.breaker_needed_amps, worked_out)
 }
 
 // The group passes for someone who trusts the installer's figures, and works out the rest from
@@ -120,36 +162,46 @@ spec fn chain_passes_on_paper(chain: Chain, office: Office) -> Bool {
 spec fn passes_on_paper(group: Group, office: Office) -> Bool {
   submitted = group.submitted
   amps = on_paper(submitted.amps, parallel_amps(group.chains, :design).value())
-  worked_out = if submitted.amps is some(figure) {
-    product_of(figure, office.safety_factors.equipment)
-  } else {
-    parallel_amps(group.chains, :equipment).value()
-  }
-
+  needed = breaker_need_on_paper(group, office)
   group.chains.all(chain => chain_passes_on_paper(chain, office))
     and amps <= value_of(office.max_amps)
-    and breakers_for(group, office).can_carry(on_paper(submitted.breaker_needed_amps, worked_out))
+    and breakers_for(group, office).can_carry(needed)
+    and wire_passes_on_paper(
+      group.wire,
+      submitted.wire_amps,
+      submitted.drop_volts,
+      group_demand(group, office, parallel_amps(group.chains, :equipment).value()),
+      group_demand(group, office, needed),
+    )
 }
 
 pub spec fn passes_only_on_paper(group: Group, office: Office) -> Bool {
   passes_on_paper(group, office) and not is_sound_group(group, office)
 }
 
+spec fn wire_hides_a_failure(sheet: Box<WireSheet>?) -> Bool {
+  sheet is some(wire) and (wire.amps.hides_its_failure() or wire.drop.hides_its_failure())
+}
+
 pub spec fn ChainSheet.hides_a_failure(self) -> Bool {
   @highest_volts.hides_its_failure()
     or @lowest_volts.hides_its_failure()
-    or @fuse.hides_its_failure()
+    or wire_sheet.need_hides_a_failure(@fuse, @wire)
+    or wire_hides_a_failure(@wire)
 }
 
 pub proof fn some_figure_hides_the_failure(group: Group, office: Office, sheet: GroupSheet) {
   require sheet.is_for(group, office), passes_only_on_paper(group, office)
 
   claim sheet.current_hides_a_failure()
-    or sheet.breaker.hides_its_failure()
+    or wire_sheet.need_hides_a_failure(sheet.breaker, sheet.wire)
+    or wire_hides_a_failure(sheet.wire)
     or sheet.chains.any(chain => chain.hides_a_failure())
 
   if group.chains.find_where(chain => not is_sound_chain(chain, office)) is some(at) {
     some_figure_hides_the_chains_failure(group.chains[at], office, sheet.chains[at])
+  } else if sheet.wire is some(wire) {
+    some_figure_hides_the_wires_failure(wire.value, breaker_need_on_paper(group, office))
   }
 }
 
@@ -158,6 +210,28 @@ proof fn some_figure_hides_the_chains_failure(chain: Chain, office: Office, shee
   require chain_passes_on_paper(chain, office), not is_sound_chain(chain, office)
 
   claim sheet.hides_a_failure()
+
+  if sheet.wire is some(wire) {
+    needed = on_paper(chain.submitted.fuse_needed_amps, wire.needed.value())
+    some_figure_hides_the_wires_failure(wire.value, needed)
+  }
+}
+
+proof fn some_figure_hides_the_wires_failure(sheet: WireSheet, needed: Int) {
+  spec really = sheet.demand_for(sheet.needed.value())
+
+  require wire_passes_on_paper(
+    sheet.circuit.wire,
+    sheet.amps.submitted,
+    sheet.drop.submitted,
+    really,
+    sheet.demand_for(needed),
+  )
+
+  claim sheet.circuit.wire.can_meet(really)
+    or sheet.amps.hides_its_failure()
+    or sheet.drop.hides_its_failure()
+    or (needed != sheet.needed.value() and sheet.is_hidden_by(needed))
 }
 
 // The installer named no size, so they may fit this one, which doesn't carry the true current.

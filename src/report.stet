@@ -234,7 +234,15 @@ fn row_blocks(sheet: GroupSheet) -> List<List<Row>> {
   blocks
 }
 
-fn rows_of(sheet: GroupSheet) -> List<Row> { row_blocks(sheet).flat_map(rows => rows) }
+fn rows_of(sheet: GroupSheet) -> List<Row> {
+  claim every rows in row_blocks(sheet) {
+    every row in rows { result.any(each => identical(each, row)) }
+  }
+
+  claim result.size == row_blocks(sheet).sum(rows => rows.size)
+
+  row_blocks(sheet).flat_map(rows => rows)
+}
 
 fn table_of(rows: [Row]) -> Text {
   var cells: List<List<Text>> = [
@@ -319,10 +327,8 @@ pub proof fn passing_only_on_paper_is_flagged(group: Group, office: Office, shee
   claim rows_of(sheet).any(row => row.warns())
 
   worksheet.some_figure_hides_the_failure(group, office, sheet)
-  rows = rows_of(sheet)
-  if sheet.chains.find_where(chain => chain.hides_a_failure()) is some(at) {
-    prove rows[3 * at].warns() or rows[3 * at + 1].warns() or rows[3 * at + 2].warns()
-  }
+  at = sheet.chains.find_where(chain => chain.hides_a_failure()) else sheet.chains.size
+  prove row_blocks(sheet)[at].any(row => is_hiding(row.flag) and row.check.submitted is not none)
 }
 
 spec fn Row.warns_of_its_size(self) -> Bool {
@@ -342,7 +348,7 @@ pub proof fn too_small_a_fuse_is_flagged(
   require group.chains[at].submitted.fuse_needed_amps is some(figure) and figure <= size
   require every row in rows_of(sheet) { row.findings() returns _ }  // Memory doesn't run out.
 
-  claim rows_of(sheet)[3 * at + 2].warns_of_its_size()
+  claim row_blocks(sheet)[at][2].warns_of_its_size()
 }
 
 // Nor too small a breaker, whether they go by their figure for its need or for the current.
@@ -355,14 +361,14 @@ pub proof fn too_small_a_breaker_is_flagged(
   require sheet.is_for(group, office), worksheet.could_fit_too_small_a_breaker(group, office, size)
   require every row in rows_of(sheet) { row.findings() returns _ }  // Memory doesn't run out.
 
-  spec rows = rows_of(sheet)
+  spec rows = row_blocks(sheet)[sheet.chains.size]
   claim if group.submitted.breaker_needed_amps is some(figure) and figure <= size {
-    rows[rows.size - 1].warns_of_its_size()
+    rows[1].warns_of_its_size()
   }
 
   claim if group.submitted.amps is some(figure)
       and product_of(figure, office.safety_factors.equipment) <= value_of(size) {
-    rows[rows.size - 2].warns_of_its_size()
+    rows[0].warns_of_its_size()
   }
 
   if group.submitted.amps is some(figure) {

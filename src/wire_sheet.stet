@@ -20,6 +20,12 @@ pub type WireSheet {
   claim @drop.value.value() == @circuit.wire.route.drop_of(@in_use.size, @circuit.bare_amps.value())
   claim @drop.limit.is_maximum(@circuit.max_drop.value())
 
+  // No other size would do better.
+  claim @amps.limit.is_met_by(@amps.value.value())
+    == @circuit.wire.can_carry(@equipment.wire_minimum_for(@needed.value()))
+  claim (@amps.limit.is_met_by(@amps.value.value()) and @drop.limit.is_met_by(@drop.value.value()))
+    == @circuit.wire.can_meet(@demand_for(@needed.value()))
+
 pub spec fn WireSheet.demand_for(self, needed: Int) -> Demand {
   @circuit.demand(@equipment.wire_minimum_for(needed))
 }
@@ -31,8 +37,13 @@ pub fn WireSheet.new(
   submitted_amps: Number?,
   submitted_drop: Number?,
 ) -> WireSheet {
+  claim identical(result.circuit, old circuit)
+  claim result.equipment == old equipment and result.needed == old needed
+  claim result.amps.submitted == submitted_amps and result.drop.submitted == submitted_drop
+
   minimum = equipment.wire_minimum(needed)
   in_use = circuit.size_in_use(minimum)
+  proof wires.the_size_in_use_decides(circuit.wire, in_use, circuit.demand(minimum.value()))
   size = in_use.size
   amps = Check {
     value: circuit.capacity(size),

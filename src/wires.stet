@@ -38,16 +38,19 @@ pub spec data Demand { minimum: Int, bare_amps: Int, lowest_volts: Int }
 
 // The size's amps times both factors, in the units of an Exact.
 pub spec fn Route.capacity_of(self, size: WireSize) -> Int {
+  opaque
   1000 * thousandths_of(value_of(size.amps), @heat_factor, @bundle_factor)
 }
 
 // The current goes there and back.
 pub spec fn Route.drop_of(self, size: WireSize, bare_amps: Int) -> Int {
+  opaque
   2 * thousandths_of(bare_amps, @length_m, size.ohms_per_km)
 }
 
 // One percent is ten thousandths.
 pub spec fn Wire.max_drop_at(self, lowest_volts: Int) -> Int {
+  opaque
   thousandths_of(lowest_volts, @max_drop_percent, 10)
 }
 
@@ -126,6 +129,7 @@ spec fn Wire.is_largest(self, chosen: NamedSize) -> Bool {
 
 // This is the size whose rows are shown.
 pub spec fn Wire.uses(self, chosen: NamedSize, demand: Demand) -> Bool {
+  opaque
   if @submitted_size is some(named) { return chosen == named }
   if @can_meet(demand) { @is_smallest_suitable(chosen, demand) } else { @is_largest(chosen) }
 }
@@ -153,6 +157,11 @@ fn Wire.largest(self) -> NamedSize {
 
   var largest: NamedSize? = none
   for name, size in @sizes {
+    invariant if largest is some(best) { @supplies(best) } else { _rest.size() == @sizes.size }
+    invariant every done, other in @sizes {
+      _rest.has(done) or (largest is some(best) and not other.is_larger_than(best.size))
+    }
+
     if largest is some(best) and not size.is_larger_than(best.size) { continue }
     largest = NamedSize { name, size }
   }
@@ -164,4 +173,24 @@ pub fn Circuit.size_in_use(self, minimum: Exact) -> NamedSize {
   claim @wire.uses(result, @demand(minimum.value()))
 
   @wire.submitted_size else @smallest_suitable(minimum) else @wire.largest()
+}
+
+// If some size would pass a wire's first row, or both rows, then the size in use does.
+pub proof fn the_size_in_use_decides(wire: Wire, chosen: NamedSize, demand: Demand) {
+  require wire.uses(chosen, demand)
+
+  claim wire.suits(chosen.size, demand) == wire.can_meet(demand)
+  claim (wire.route.capacity_of(chosen.size) >= demand.minimum) == wire.can_carry(demand.minimum)
+
+  prove every _, size in wire.sizes {
+    if size.amps <= chosen.size.amps {
+      wire.route.capacity_of(size) <= wire.route.capacity_of(chosen.size)
+    }
+  } by {
+    more_amps_carry_more(wire.route, size, chosen.size)
+  }
+}
+
+proof fn more_amps_carry_more(route: Route, small: WireSize, large: WireSize) {
+  claim if small.amps <= large.amps { route.capacity_of(small) <= route.capacity_of(large) }
 }

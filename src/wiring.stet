@@ -101,13 +101,23 @@ pub fn Chain.volts(self, voltage: Voltage) -> Exact {
   total
 }
 
+pub spec fn lowest_volts_among(chains: [Chain]) -> Int {
+  claim every chain in chains { result <= series_volts(chain.runs, :lowest) }
+  claim chains.is_empty() or any chain in chains { result == series_volts(chain.runs, :lowest) }
+
+  last = chains.last() else return 0
+  volts = series_volts(last.runs, :lowest)
+  if chains.size == 1 { volts } else { min(volts, lowest_volts_among(chains[..chains.size - 1])) }
+}
+
 pub fn Group.lowest_volts(self) -> Exact {
-  claim every chain in @chains { result.value() <= series_volts(chain.runs, :lowest) }
-  claim any chain in @chains { result.value() == series_volts(chain.runs, :lowest) }
+  claim result.value() == lowest_volts_among(@chains)
   claim has_spare_places(result.value())
 
   var lowest = @chains[0].volts(:lowest)
-  for chain in @chains {
+  for at, chain in @chains {
+    invariant lowest.value() == lowest_volts_among(@chains[..max(at, 1)])
+
     volts = chain.volts(:lowest)
     if volts.is_at_most(lowest) { lowest = volts }
   }

@@ -98,7 +98,7 @@ spec fn group_demand(group: Group, office: Office, needed: Int) -> Demand {
   Demand {
     minimum: breakers_for(group, office).wire_minimum_for(needed),
     bare_amps: parallel_amps(group.chains, :bare).value(),
-    lowest_volts: group.lowest_volts().value(),
+    lowest_volts: wiring.lowest_volts_among(group.chains),
   }
 }
 
@@ -112,6 +112,7 @@ spec fn is_sound_chain(chain: Chain, office: Office) -> Bool {
 }
 
 spec fn is_sound_group(group: Group, office: Office) -> Bool {
+  opaque
   needed = parallel_amps(group.chains, :equipment).value()
   group.chains.all(chain => is_sound_chain(chain, office))
     and parallel_amps(group.chains, :design).value() <= value_of(office.max_amps)
@@ -122,25 +123,25 @@ spec fn is_sound_group(group: Group, office: Office) -> Bool {
 pub spec fn Design.is_sound(self) -> Bool { @groups.all(group => is_sound_group(group, @office)) }
 
 // The rows are those of this chain's wire, with its own fuse, current, voltage and figures.
-spec fn is_chains_wire(sheet: Box<WireSheet>?, chain: Chain, office: Office) -> Bool {
+spec fn is_chains_wire(sheet: Box<WireSheet>?, chain: Chain, fuses: Equipment) -> Bool {
   rows = sheet else return chain.wire is none
   chain.wire is some(wire)
     and identical(rows.circuit.wire, wire)
     and rows.circuit.bare_amps.value() == chain.amps(:bare).value()
     and rows.circuit.lowest_volts.value() == series_volts(chain.runs, :lowest)
-    and rows.equipment == fuses_for(chain, office)
+    and rows.equipment == fuses
     and rows.needed.value() == chain.amps(:equipment).value()
     and rows.amps.submitted == chain.submitted.wire_amps
     and rows.drop.submitted == chain.submitted.drop_volts
 }
 
-spec fn is_groups_wire(sheet: Box<WireSheet>?, group: Group, office: Office) -> Bool {
+spec fn is_groups_wire(sheet: Box<WireSheet>?, group: Group, breakers: Equipment) -> Bool {
   rows = sheet else return group.wire is none
   group.wire is some(wire)
     and identical(rows.circuit.wire, wire)
     and rows.circuit.bare_amps.value() == parallel_amps(group.chains, :bare).value()
-    and rows.circuit.lowest_volts.value() == group.lowest_volts().value()
-    and rows.equipment == breakers_for(group, office)
+    and rows.circuit.lowest_volts.value() == wiring.lowest_volts_among(group.chains)
+    and rows.equipment == breakers
     and rows.needed.value() == parallel_amps(group.chains, :equipment).value()
     and rows.amps.submitted == group.submitted.wire_amps
     and rows.drop.submitted == group.submitted.drop_volts
@@ -159,19 +160,20 @@ pub spec fn ChainSheet.is_for(self, chain: Chain, office: Office) -> Bool {
     and @lowest_volts.limit.is_minimum(value_of(office.min_volts))
     and @fuse.compares(needed, submitted.fuse_needed_amps)
     and @fuse.limit == :carried_by(fuses_for(chain, office))
-    and is_chains_wire(@wire, chain, office)
+    and is_chains_wire(@wire, chain, fuses_for(chain, office))
     and are_passing_counts(@counts, chain, office.min_volts, office.max_volts)
 }
 
 // The same for a group's own rows, and all of its chains are there, in order.
 pub spec fn GroupSheet.is_for(self, group: Group, office: Office) -> Bool {
+  opaque
   amps = parallel_amps(group.chains, :design).value()
   needed = parallel_amps(group.chains, :equipment).value()
   @current.compares(amps, group.submitted.amps)
     and @current.limit.is_maximum(value_of(office.max_amps))
     and @breaker.compares(needed, group.submitted.breaker_needed_amps)
     and @breaker.limit == :carried_by(breakers_for(group, office))
-    and is_groups_wire(@wire, group, office)
+    and is_groups_wire(@wire, group, breakers_for(group, office))
     and @equipment_factor == office.safety_factors.equipment
     and @chains.size == group.chains.size
     and every at, chain in group.chains { @chains[at].is_for(chain, office) }
@@ -239,6 +241,24 @@ pub fn GroupSheet.current_flag(self) -> Flag? {
 
 pub fn Worksheet.passes(self) -> Bool { @groups.all(group => group.passes()) }
 
+fn check_chain_wire(chain: Chain, fuses: Equipment) -> Box<WireSheet>? {
+  claim is_chains_wire(result, chain, fuses)
+
+  circuit = Circuit(try chain.wire, chain.amps(:bare), chain.volts(:lowest))
+  needed = chain.amps(:equipment)
+  submitted = chain.submitted
+  Box.of(WireSheet(circuit, fuses, needed, submitted.wire_amps, submitted.drop_volts))
+}
+
+fn check_group_wire(group: Group, breakers: Equipment) -> Box<WireSheet>? {
+  claim is_groups_wire(result, group, breakers)
+
+  circuit = Circuit(try group.wire, parallel_amps(group.chains, :bare), group.lowest_volts())
+  needed = parallel_amps(group.chains, :equipment)
+  submitted = group.submitted
+  Box.of(WireSheet(circuit, breakers, needed, submitted.wire_amps, submitted.drop_volts))
+}
+
 fn check_chain(chain: Chain, office: Office) -> ChainSheet {
   claim result.passes() == is_sound_chain(chain, office)
   claim result.is_for(chain, office)
@@ -267,17 +287,7 @@ fn check_chain(chain: Chain, office: Office) -> ChainSheet {
       limit: :carried_by(fuses),
       submitted: submitted.fuse_needed_amps,
     },
-    wire: chain.wire.map(
-      wire => Box.of(
-        WireSheet(
-          Circuit(wire, chain.amps(:bare), chain.volts(:lowest)),
-          fuses,
-          chain.amps(:equipment),
-          submitted.wire_amps,
-          submitted.drop_volts,
-        )
-      )
-    ),
+    wire: check_chain_wire(chain, fuses),
     counts: lengths.passing_counts(chain, office.min_volts, office.max_volts),
   }
 }
@@ -306,17 +316,7 @@ fn check_group(group: Group, office: Office) -> GroupSheet {
       limit: :carried_by(breakers),
       submitted: submitted.breaker_needed_amps,
     },
-    wire: group.wire.map(
-      wire => Box.of(
-        WireSheet(
-          Circuit(wire, parallel_amps(group.chains, :bare), group.lowest_volts()),
-          breakers,
-          parallel_amps(group.chains, :equipment),
-          submitted.wire_amps,
-          submitted.drop_volts,
-        )
-      )
-    ),
+    wire: check_group_wire(group, breakers),
     equipment_factor: office.safety_factors.equipment,
   }
 }
