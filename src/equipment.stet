@@ -114,3 +114,9 @@ pub fn Equipment.wire_minimum(self, needed: Exact) -> Exact {
   size = Exact.of(@submitted_size else @smallest_suitable(needed) else return needed)
   if size.is_at_most(needed) { needed } else { size }
 }
+
+pub proof fn more_need_never_lowers_the_minimum(equipment: Equipment, less: Int, more: Int) {
+  claim if less <= more {
+    equipment.wire_minimum_for(less) <= equipment.wire_minimum_for(more)
+  }
+}

@@ -239,7 +239,8 @@ fn rows_of(sheet: GroupSheet) -> List<Row> {
     every row in rows { result.any(each => identical(each, row)) }
   }
 
-  claim result.size == row_blocks(sheet).sum(rows => rows.size)
+  // They keep their order, and there are no others.
+  claim identical(result, row_blocks(sheet).flat_map(rows => rows))
 
   row_blocks(sheet).flat_map(rows => rows)
 }

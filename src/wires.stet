@@ -30,7 +30,7 @@ pub type Circuit {
   pub readonly lowest_volts: Exact,
   pub readonly max_drop: Exact,
 }
-  claim has_spare_places(@bare_amps.value())
+  claim has_spare_places(@bare_amps.value()) and has_spare_places(@lowest_volts.value())
   claim @max_drop.value() == @wire.max_drop_at(@lowest_volts.value())
 
 // What's asked of a wire, in the units of an Exact. It has to carry `minimum`.

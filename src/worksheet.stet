@@ -1,5 +1,5 @@
 // Which checks a design has to pass, and whether it does.
-part guarantees
+part guarantees, wire_guarantees
 
 import json { Json }
 import ./checks { Check, Flag, is_hiding, is_undersizing }
@@ -8,7 +8,7 @@ import ./exact { Exact, Number, product_of, value_of }
 import ./lengths { Counts, are_passing_counts }
 import ./panel { Figures, NotNegative, Positive, SafetyFactors, Site }
 import ./wire_sheet { WireSheet }
-import ./wires { Circuit, Demand, Percent, Wire, WireSizes }
+import ./wires { Circuit, Demand, Percent, Wire, WireSize, WireSizes }
 import ./wiring { Chain, Count, Current, Group, Run, parallel_amps, series_volts }
 
 // The voltage limits apply to each chain, and the current limit to each group.
