@@ -200,8 +200,31 @@ pub proof fn some_figure_hides_the_failure(group: Group, office: Office, sheet: 
 
   if group.chains.find_where(chain => not is_sound_chain(chain, office)) is some(at) {
     some_figure_hides_the_chains_failure(group.chains[at], office, sheet.chains[at])
+  } else {
+    some_figure_hides_the_groups_own_failure(group, office, sheet)
+  }
+}
+
+proof fn some_figure_hides_the_groups_own_failure(group: Group, office: Office, sheet: GroupSheet) {
+  require sheet.is_for(group, office), passes_only_on_paper(group, office)
+  require group.chains.all(chain => is_sound_chain(chain, office))
+
+  claim sheet.current_hides_a_failure()
+    or wire_sheet.need_hides_a_failure(sheet.breaker, sheet.wire)
+    or wire_hides_a_failure(sheet.wire)
+
+  prove is_groups_wire(sheet.wire, group, breakers_for(group, office))
+
+  if not sheet.current.limit.is_met_by(sheet.current.value.value()) {
+    prove sheet.current.hides_its_failure()
+  } else if not sheet.breaker.limit.is_met_by(sheet.breaker.value.value()) {
+    prove sheet.current_hides_a_failure() or sheet.breaker.hides_its_failure()
   } else if sheet.wire is some(wire) {
-    some_figure_hides_the_wires_failure(wire.value, breaker_need_on_paper(group, office))
+    needed = breaker_need_on_paper(group, office)
+    prove wire.demand_for(needed) == group_demand(group, office, needed)
+    prove wire.demand_for(wire.needed.value()) == group_demand(group, office, wire.needed.value())
+    prove not wire.circuit.wire.can_meet(wire.demand_for(wire.needed.value()))
+    some_figure_hides_the_wires_failure(wire.value, needed)
   }
 }
 

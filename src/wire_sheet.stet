@@ -82,7 +82,28 @@ pub fn WireSheet.would_be_hidden_by(self, figure: Exact) -> Bool {
 
   if @passes() { return false }
   on_paper = WireSheet(@circuit, @equipment, figure, none, none)
+  proof the_rows_say_what_is_hidden(self, on_paper)
   (on_paper.amps.passes() and not @amps.passes()) or (on_paper.drop.passes() and not @drop.passes())
+}
+
+spec fn turns_to_pass(really: Check, on_paper: Check) -> Bool {
+  on_paper.limit.is_met_by(on_paper.value.value())
+    and not really.limit.is_met_by(really.value.value())
+}
+
+proof fn the_rows_say_what_is_hidden(really: WireSheet, on_paper: WireSheet) {
+  require identical(on_paper.circuit, really.circuit), on_paper.equipment == really.equipment
+
+  claim really.is_hidden_by(on_paper.needed.value())
+    == (turns_to_pass(really.amps, on_paper.amps) or turns_to_pass(really.drop, on_paper.drop))
+
+  wire = really.circuit.wire
+  as_filed = really.demand_for(on_paper.needed.value())
+  demand = really.demand_for(really.needed.value())
+  prove on_paper.demand_for(on_paper.needed.value()) == as_filed
+  if not wire.can_meet(demand) and not wire.can_meet(as_filed) {
+    wires.every_failure_shows_one_size(wire, really.in_use, demand, on_paper.in_use, as_filed)
+  }
 }
 
 // `need` is the row of a fuse or a breaker, and `wire` is what that protects.

@@ -191,6 +191,20 @@ pub proof fn the_size_in_use_decides(wire: Wire, chosen: NamedSize, demand: Dema
   }
 }
 
+// It's the submitted size, or else the largest.
+pub proof fn every_failure_shows_one_size(
+  wire: Wire,
+  first: NamedSize,
+  first_demand: Demand,
+  second: NamedSize,
+  second_demand: Demand,
+) {
+  require wire.uses(first, first_demand), not wire.can_meet(first_demand)
+  require wire.uses(second, second_demand), not wire.can_meet(second_demand)
+
+  claim first.size == second.size
+}
+
 proof fn more_amps_carry_more(route: Route, small: WireSize, large: WireSize) {
   claim if small.amps <= large.amps { route.capacity_of(small) <= route.capacity_of(large) }
 }
