@@ -216,13 +216,14 @@ proof fn some_figure_hides_the_groups_own_failure(group: Group, office: Office, 
   prove is_groups_wire(sheet.wire, group, breakers_for(group, office))
 
   if not sheet.current.limit.is_met_by(sheet.current.value.value()) {
+    // Only its own figure can make the current pass.
     prove sheet.current.hides_its_failure()
   } else if not sheet.breaker.limit.is_met_by(sheet.breaker.value.value()) {
+    // The breaker's need was submitted, or worked out from the current.
     prove sheet.current_hides_a_failure() or sheet.breaker.hides_its_failure()
   } else if sheet.wire is some(wire) {
     needed = breaker_need_on_paper(group, office)
     prove wire.demand_for(needed) == group_demand(group, office, needed)
-    prove wire.demand_for(wire.needed.value()) == group_demand(group, office, wire.needed.value())
     prove not wire.circuit.wire.can_meet(wire.demand_for(wire.needed.value()))
     some_figure_hides_the_wires_failure(wire.value, needed)
   }

@@ -96,8 +96,6 @@ proof fn nothing_is_rounded(circuit: Circuit, size: WireSize, minimum: Int) {
     == (carries(wire, size, minimum) and keeps_its_drop(wire, size, amps, volts))
 
   prove (wire.route.capacity_of(size) >= minimum) == carries(wire, size, minimum)
-  prove wire.route.drop_of(size, amps) * 1000 * 1_000_000_000 * 1_000_000_000
-    == 2 * wire.route.length_m.units * size.ohms_per_km.units * amps
   prove wire.max_drop_at(volts) * 100 * 1_000_000_000 == wire.max_drop_percent.units * volts
 }
 

@@ -100,7 +100,6 @@ proof fn the_rows_say_what_is_hidden(really: WireSheet, on_paper: WireSheet) {
   wire = really.circuit.wire
   as_filed = really.demand_for(on_paper.needed.value())
   demand = really.demand_for(really.needed.value())
-  prove on_paper.demand_for(on_paper.needed.value()) == as_filed
   if not wire.can_meet(demand) and not wire.can_meet(as_filed) {
     wires.every_failure_shows_one_size(wire, really.in_use, demand, on_paper.in_use, as_filed)
   }

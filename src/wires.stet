@@ -158,9 +158,6 @@ fn Wire.largest(self) -> NamedSize {
   var largest: NamedSize? = none
   for name, size in @sizes {
     invariant if largest is some(best) { @supplies(best) } else { _rest.size() == @sizes.size }
-    invariant every done, other in @sizes {
-      _rest.has(done) or (largest is some(best) and not other.is_larger_than(best.size))
-    }
 
     if largest is some(best) and not size.is_larger_than(best.size) { continue }
     largest = NamedSize { name, size }
@@ -181,14 +178,6 @@ pub proof fn the_size_in_use_decides(wire: Wire, chosen: NamedSize, demand: Dema
 
   claim wire.suits(chosen.size, demand) == wire.can_meet(demand)
   claim (wire.route.capacity_of(chosen.size) >= demand.minimum) == wire.can_carry(demand.minimum)
-
-  prove every _, size in wire.sizes {
-    if size.amps <= chosen.size.amps {
-      wire.route.capacity_of(size) <= wire.route.capacity_of(chosen.size)
-    }
-  } by {
-    more_amps_carry_more(wire.route, size, chosen.size)
-  }
 }
 
 // It's the submitted size, or else the largest.
@@ -203,8 +192,4 @@ pub proof fn every_failure_shows_one_size(
   require wire.uses(second, second_demand), not wire.can_meet(second_demand)
 
   claim first.size == second.size
-}
-
-proof fn more_amps_carry_more(route: Route, small: WireSize, large: WireSize) {
-  claim if small.amps <= large.amps { route.capacity_of(small) <= route.capacity_of(large) }
 }
