@@ -67,7 +67,8 @@ And in detail:
 - A submitted figure gets a note if it looks safer than the true value by any amount, or if it would
   fail where the true value passes. One that only errs toward caution gets none.
 - A flag says that the figure should read the rounded value. If that would fail its row where the true
-  value passes, it gives the row's limit or size instead, such as 600.005 V.
+  value passes, it gives the row's limit or size instead, such as 600.005 V. A wire's limit is given in
+  full, even if it has more places than can be entered.
 - With no submitted size, a submitted `…_needed_amps` hides a failure only if some size would carry
   it and none carries the true current. If the true current just needs a larger size than the figure
   would choose, it gets `NEEDS A LARGER SIZE` in place of its note.
