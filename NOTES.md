@@ -1,13 +1,11 @@
 # Notes
 
 ## Open questions
-1. Should two figures that only hide a wire's failure together get `HIDES A FAILURE`? Say that a need
-   of 15.003 A (a 20 A fuse) and a wire that carries 14.76 A are both filed as 15 A. That passes on
-   paper, but neither figure would pass the wire's row alone. The ticket judges one figure at a time,
-   so the design fails, the need gets `NEEDS A LARGER SIZE`, and `wire_amps` gets a note.
-2. Should a submitted `lowest_volts` get `HIDES A FAILURE` if `max_drop_percent` of it would allow a
-   drop that fails? The ticket doesn't list it among the figures that can hide a wire's failure, so
-   it's judged by its own row alone, where it gets at least a note.
+1. Should a figure that's within the tolerance lose `HIDES A FAILURE` or `NEEDS A LARGER SIZE`? Say
+   that 600.3657 V is filed as 600 V, with a limit of 600 V and a tolerance of 0.1%. The ticket says
+   that such a figure gets no line, but it doesn't name rules 4 and 9 below, and SPEC.md asks for hidden
+   failures to be flagged. So both lines are printed and counted, however close the figure is. That
+   includes a `wire_amps` that only passes together with a submitted need.
 
 ## Rules that must always hold
 1. Pass or fail is decided from unrounded values. A design that's over a limit by any amount fails,
@@ -18,7 +16,8 @@
    fuse is never larger than a panel allows. Having no suitable size is a failure.
 4. A submitted figure that would pass, where the true value fails, is always flagged. That includes
    a group's current that makes its breaker look large enough, and a need or a group's current that
-   would turn either row of its own wire from FAIL to PASS.
+   would turn either row of its own wire from FAIL to PASS. On a failed wire row, it also includes a
+   `wire_amps` that meets the minimum from a submitted need or current, where the true amps don't.
 5. Every chain length that I'm offered passes `max_volts` and `min_volts`, and none that passes them
    is left out.
 6. A chain that passes stays within the voltage limits at every temperature between the extremes,
@@ -35,6 +34,9 @@
     chosen.
 13. Every rule on margins, rounding and hidden failures covers a wire's rows. An application without
     wires gets no line about them.
+14. The tolerance never changes a row, a chosen size, the listed lengths, pass or fail, or the exit
+    code.
+15. A figure that's outside the tolerance, by any amount, gets the same line as with no tolerance.
 
 ## Other rules
 The owner has settled these:
@@ -64,8 +66,9 @@ And in detail:
 - Rounded values and margins have two decimal places. Limits and submitted figures are printed as
   they were entered, so against a limit of 600.005 V, a value that prints as 600.01 V can pass. A
   wire's limits are printed in full, without trailing zeros.
-- A submitted figure gets a note if it looks safer than the true value by any amount, or if it would
-  fail where the true value passes. One that only errs toward caution gets none.
+- A submitted figure gets a note if it looks safer than the true value by more than the office's
+  tolerance, or by any amount if there's none. It also gets one if it would fail where the true value
+  passes, however close it is. One that only errs toward caution gets none.
 - A flag says that the figure should read the rounded value. If that would fail its row where the true
   value passes, it gives the row's limit or size instead, such as 600.005 V. A wire's limit is given in
   full, even if it has more places than can be entered.
@@ -79,6 +82,8 @@ And in detail:
   those that lead to too small a size. It leaves out a count of 0.
 - A figure that would turn one of its wire's rows to PASS hides a failure, even if the other row would
   still fail. The drop's current and its limit always come from the true values.
+- If a group submits both `amps` and `breaker_needed_amps`, its `wire_amps` is tried against the
+  minimum from each, and either can bring `HIDES A FAILURE`. It's counted once.
 - A fuse or breaker row has no margin if nothing suits, or if the submitted size isn't a supplied
   one or is above a panel's largest fuse.
 - In a chain of several models, lengths are listed for each model, with the others left as they are.
