@@ -404,6 +404,7 @@ data Line {
   submitted: Int?,
   flatters_breaker: Bool = false,  // The breaker fails, and would pass on the submitted figure.
   flatters_wire: Bool = false,     // The same for either of the wire's rows.
+  paper_minimums: List<Int> = [],  // A wire's minimum, as worked out from each submitted need.
   undersizing: Text? = none,       // How the size that the submitted figure leads to is too small.
 }
 
@@ -435,7 +436,9 @@ fn Line.allows(self, value: Int) -> Bool {
 }
 
 fn Line.hides_failure(self) -> Bool {
-  @submitted is some(figure) and @allows(figure) and not @allows(@value)
+  figure = @submitted else return false
+  not @allows(@value)
+    and (@allows(figure) or @paper_minimums.any(minimum => figure >= minimum and @value < minimum))
 }
 
 fn Line.rounded(self) -> Text {
@@ -552,6 +555,12 @@ fn Feed.lines(self, name: Str, stock: Stock, need: Int) -> List<Line> {
   [wire, drop]
 }
 
+fn Feed.true_lines(self, name: Str, stock: Stock, submitted_needs: [Int?]) -> List<Line> {
+  var lines = @lines(name, stock, @need)
+  lines[0].paper_minimums = submitted_needs.filter_map(need => need.map(amps => @minimum(amps)))
+  lines
+}
+
 fn Feed.is_flattered_by(self, stock: Stock, figure: Int?) -> Bool {
   on_paper = @lines("", stock, figure else return false).map(line => line.allows(line.value))
   really = @lines("", stock, @need).map(line => line.allows(line.value))
@@ -583,7 +592,7 @@ fn Case.checks(self, group: Group) -> List<Line> {
       Line("{name} lowest voltage", "V", @low(panels), :minimum(@min_volts()), chain.lowest),
       fuse_line,
     ]
-    if feed is some(wire) { lines += wire.lines(name, stock, fuse) }
+    if feed is some(wire) { lines += wire.true_lines(name, stock, [fuse_line.submitted]) }
   }
 
   amps = @group_amps(group)
@@ -600,7 +609,7 @@ fn Case.checks(self, group: Group) -> List<Line> {
   feed = @group_feed(group) else return lines + [current, breaker]
   current.flatters_wire = feed.is_flattered_by(stock, worked_out)
   breaker.flatters_wire = feed.is_flattered_by(stock, breaker.submitted)
-  lines + [current, breaker] + feed.lines("Group", stock, feed.need)
+  lines + [current, breaker] + feed.true_lines("Group", stock, [worked_out, breaker.submitted])
 }
 
 fn Case.heading_lines(self) -> List<Text> {

@@ -171,31 +171,42 @@ spec fn Row.is_flagged(self, hides: Bool, undersizes: Bool) -> Bool {
 }
 
 // From `start` on, there are just the wire's two rows, or none if there's no wire.
-spec fn end_with_wire(rows: [Row], start: Size, name: Str, sheet: Box<WireSheet>?) -> Bool {
+spec fn end_with_wire(
+  rows: [Row],
+  start: Size,
+  name: Str,
+  sheet: Box<WireSheet>?,
+  needs: [Exact],
+) -> Bool {
   wire = sheet else return rows.size == start
   rows.size == start + 2
-    and rows[start].is_plain("{name} wire", "A", wire.amps)
+    and rows[start].shows("{name} wire", "A", wire.amps)
+    and rows[start].is_flagged(wire.amps_hide_a_failure(needs), false)
     and rows[start + 1].is_plain("{name} drop", "V", wire.drop)
 }
 
 // Every check has one row, under its own label.
 spec fn are_chains_rows(rows: [Row], at: Size, chain: ChainSheet) -> Bool {
-  end_with_wire(rows, 3, "Chain {at + 1}", chain.wire)
+  end_with_wire(rows, 3, "Chain {at + 1}", chain.wire, chain.submitted_needs())
     and rows[0].is_plain("Chain {at + 1} highest voltage", "V", chain.highest_volts)
     and rows[1].is_plain("Chain {at + 1} lowest voltage", "V", chain.lowest_volts)
     and rows[2].is_need("Chain {at + 1} fuse", chain.fuse, chain.wire)
 }
 
 spec fn are_groups_own_rows(rows: [Row], sheet: GroupSheet) -> Bool {
-  end_with_wire(rows, 2, "Group", sheet.wire)
+  end_with_wire(rows, 2, "Group", sheet.wire, sheet.submitted_needs())
     and rows[0].shows("Group current", "A", sheet.current)
     and rows[0].is_flagged(sheet.current_hides_a_failure(), sheet.current_only_undersizes())
     and rows[1].is_need("Group breaker", sheet.breaker, sheet.wire)
 }
 
-fn wire_rows(name: Str, sheet: Box<WireSheet>?) -> List<Row> {
-  wire = sheet else return []
-  [Row("{name} wire", "A", wire.amps), Row("{name} drop", "V", wire.drop)]
+fn wire_rows(name: Str, wire: WireSheet, needs: [Exact]) -> List<Row> {
+  from wire
+
+  [
+    Row { label: "{name} wire", unit: "A", check: wire.amps, flag: wire.amps_flag(needs) },
+    Row("{name} drop", "V", wire.drop),
+  ]
 }
 
 fn chain_rows(at: Size, chain: ChainSheet) -> List<Row> {
@@ -207,7 +218,7 @@ fn chain_rows(at: Size, chain: ChainSheet) -> List<Row> {
     Row("{name} lowest voltage", "V", chain.lowest_volts),
     Row { ..Row("{name} fuse", "A", chain.fuse), flag: need_flag(chain.fuse, chain.wire) },
   ]
-  rows.append(wire_rows(name, chain.wire))
+  if chain.wire is some(wire) { rows.append(wire_rows(name, wire, chain.submitted_needs())) }
   rows
 }
 
@@ -218,7 +229,10 @@ fn own_rows(sheet: GroupSheet) -> List<Row> {
     Row { ..Row("Group current", "A", sheet.current), flag: sheet.current_flag() },
     Row { ..Row("Group breaker", "A", sheet.breaker), flag: need_flag(sheet.breaker, sheet.wire) },
   ]
-  rows.append(wire_rows("Group", sheet.wire))
+  if sheet.wire is some(wire) {
+    rows.append(wire_rows("Group", wire, sheet.submitted_needs()))
+  }
+
   rows
 }
 

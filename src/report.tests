@@ -224,16 +224,55 @@ test "a current that hides its breaker's failure and its wire's gets the breaker
   ]
 }
 
-test "a need and a wire's amps that only pass together are both corrected" {
+test "a wire's amps that only pass together with a need hide a failure" {
   lines = with_need_rounded_down(`{"Thin": {"amps": 14.76, "ohms_per_km": 9}}`, [
     ("15}", `15, "wire_size": "Thin", "wire_amps": 15}`),
   ])
   expect flags_in(lines) == [
     fuse_warning,
-    "Note: Chain 1 wire: the submitted 15 A looks safer than the true value. "
+    "HIDES A FAILURE: Chain 1 wire: the submitted 15 A would pass, but the true value fails. "
       + "It should read 14.76 A.",
   ]
-  expect lines.last() == "Result: FAIL (1 submitted figure leads to too small a size)"
+  expect lines.last()
+    == "Result: FAIL (1 submitted figure hides a failure; "
+      + "1 submitted figure leads to too small a size)"
+}
+
+// How the lines about a group's wire_amps begin. The true need is 30.007 A, which takes a 40 A
+// breaker.
+fn group_wire_tags(true_amps: Number, wire_amps: Number, figures: Str) -> List<Text> {
+  submitted = `"submitted": {"wire_size": "Thin", "wire_amps": ` + "{wire_amps}, {figures}}"
+  sizes = `{"Thin": {"ohms_per_km": 9, "amps": ` + "{true_amps}}}"
+  group = group_with(`"copies": 2`, "{short_wire}, {submitted}")
+  flags_in(lines_of(wired_example(group, [("11.4", "9.4"), (wire_sizes_json, sizes)])))
+    .filter(line => line.contains("Group wire"))
+    .map(line => "{line.cut(':').0}")
+}
+
+test "a group's wire_amps are tried with both its need and its current" {
+  figures = each(
+    `"amps": 24`,
+    `"breaker_needed_amps": 30`,
+    `"amps": 24, "breaker_needed_amps": 30`,
+    `"amps": 24, "breaker_needed_amps": 30.01`,
+    `"amps": 24, "breaker_needed_amps": 20`,
+    `"amps": 24.01, "breaker_needed_amps": 30`,
+    `"amps": 16, "breaker_needed_amps": 30`,
+  )
+  expect group_wire_tags(29.9, 30, figures) == ["HIDES A FAILURE"]
+  expect group_wire_tags(29.9, 29.999999999, figures) == ["Note"]
+}
+
+test "a wire's amps have to meet the submitted size, or else the one that the need would choose" {
+  expect group_wire_tags(28, 29, `"breaker_needed_amps": 29`) == ["Note"]
+  expect group_wire_tags(28, 30, `"breaker_needed_amps": 29, "breaker_size": 40`) == ["Note"]
+  expect group_wire_tags(28, 29, `"breaker_needed_amps": 29, "breaker_size": 20`)
+    == ["HIDES A FAILURE"]
+}
+
+test "a wire's amps hide nothing if the true amps would do as well, or if the row passes" {
+  expect group_wire_tags(30, 31, `"breaker_needed_amps": 30`) == ["Note"]
+  expect group_wire_tags(40, 50, `"breaker_needed_amps": 45`) == ["Note"]
 }
 
 test "a submitted figure that fails doesn't fail a sound design" {

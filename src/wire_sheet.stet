@@ -105,6 +105,33 @@ proof fn the_rows_say_what_is_hidden(really: WireSheet, on_paper: WireSheet) {
   }
 }
 
+// The submitted amps meet the minimum that this need leads to, and the true amps don't.
+pub spec fn WireSheet.carries_only_on_paper(self, need: Int) -> Bool {
+  @amps.submitted is some(figure)
+    and @amps.value.value() < @equipment.wire_minimum_for(need) <= value_of(figure)
+}
+
+// `needs` are the installer's figures for what the wire's fuse or breaker has to carry.
+pub spec fn WireSheet.amps_hide_a_failure(self, needs: [Exact]) -> Bool {
+  @amps.hides_its_failure()
+    or (not @amps.limit.is_met_by(@amps.value.value())
+      and needs.any(need => @carries_only_on_paper(need.value())))
+}
+
+// The submitted amps and a submitted need can pass the row together, though neither would alone.
+pub fn WireSheet.amps_flag(self, needs: [Exact]) -> Flag? {
+  claim is_hiding(result) == @amps_hide_a_failure(needs) and not is_undersizing(result)
+  claim result == if is_hiding(result) { some(:hides_failure) } else { @amps.flag() }
+
+  submitted = Exact.of(try @amps.submitted)
+  hides = not @amps.passes() and needs.any(need => {
+    minimum = @equipment.wire_minimum(need)
+    minimum.is_at_most(submitted) and not minimum.is_at_most(@amps.value)
+  })
+
+  if hides { :hides_failure } else { @amps.flag() }
+}
+
 // `need` is the row of a fuse or a breaker, and `wire` is what that protects.
 pub spec fn need_hides_a_failure(need: Check, wire: Box<WireSheet>?) -> Bool {
   need.hides_its_failure()

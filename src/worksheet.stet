@@ -239,6 +239,30 @@ pub fn GroupSheet.current_flag(self) -> Flag? {
   if @breaker.shortfall(needed) is some(shortfall) { :needs_larger_size(shortfall) } else { flag }
 }
 
+// What the installer says that the fuse has to carry.
+pub fn ChainSheet.submitted_needs(self) -> List<Exact> {
+  claim every amps: Int {
+    result.any(need => need.value() == amps)
+      == (@fuse.submitted is some(figure) and value_of(figure) == amps)
+  }
+
+  if @fuse.submitted is some(figure) { [Exact.of(figure)] } else { [] }
+}
+
+// The installer can give the breaker's need in two ways, which needn't agree.
+pub fn GroupSheet.submitted_needs(self) -> List<Exact> {
+  claim every amps: Int {
+    result.any(need => need.value() == amps)
+      == ((@breaker.submitted is some(figure) and value_of(figure) == amps)
+        or (@current.submitted is some(figure) and product_of(figure, @equipment_factor) == amps))
+  }
+
+  var needs = List<Exact>()
+  if @breaker.submitted is some(figure) { needs.push(Exact.of(figure)) }
+  if @current.submitted is some(figure) { needs.push(Exact.product(figure, @equipment_factor)) }
+  needs
+}
+
 pub fn Worksheet.passes(self) -> Bool { @groups.all(group => group.passes()) }
 
 fn check_chain_wire(chain: Chain, fuses: Equipment) -> Box<WireSheet>? {
