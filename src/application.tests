@@ -1,5 +1,5 @@
 import ./exact
-import ./samples { example, wire_sizes_json, wired_example }
+import ./samples { example, wire_sizes_json, wired_example, with_tolerance }
 
 fn mistake_in(source: [u8]) -> Text {
   _ = read(source) catch e { return e.message }
@@ -114,6 +114,26 @@ test "every rating, size, submitted figure and upper limit has to be above 0" {
   )
   expect mistake_after(before, "\"{field}\": {each(0, -1)}")
     .ends_with(".{field}: must be more than 0")
+}
+
+test "a tolerance has to be above 0, and at most 5" {
+  field = "line 10: office.tolerance_percent"
+  for percent in ["0", "-0.1"] {
+    expect mistake_in(with_tolerance(percent, example())) == "{field}: must be more than 0"
+  }
+
+  for percent in ["5.000000001", "100"] {
+    expect mistake_in(with_tolerance(percent, example())) == "{field}: can't be more than 5"
+  }
+
+  for percent in ["1e30", "0.0000000001"] {
+    expect mistake_in(with_tolerance(percent, example())).starts_with("{field}: ")
+  }
+
+  for percent in ["0.000000001", "5", "null"] {
+    expect read(with_tolerance(percent, example())).office.tolerance_percent
+      == exact.Number.read(percent)
+  }
 }
 
 test "a chain needs whole panels of known models" {

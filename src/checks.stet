@@ -1,8 +1,12 @@
 // One line of the worksheet: a value against its limit, and how that's rounded for printing.
 import ./equipment { Equipment, Shortfall }
 import ./exact { Exact, Number, value_of }
+import ./panel { Positive }
 
 pub type Limit = at_most(Exact) | at_least(Exact) | carried_by(Equipment)
+
+// How far a submitted figure may be from the true value, as a percentage of that value.
+pub type Tolerance = Positive where it <= 5, "can't be more than 5"
 
 // `submitted` is the installer's figure for the same value.
 pub data Check { value: Exact, limit: Limit, submitted: Number? }

@@ -1,6 +1,6 @@
 // These tests run the real main on a simulated machine.
 import server/scenarios { CommandResult, run_command, start_command }
-import ./samples { example, wired_example }
+import ./samples { example, wired_example, with_tolerance }
 
 const example_worksheet: [u8] = embed "../examples/alder-street.txt"
 
@@ -86,6 +86,14 @@ test "a mistake in a wire exits with 2, and prints no worksheet" with scenarios 
   with_tool(() => {
     run = run_command("-", input: input)
     expect run.exit_code == 2 and run.stdout == "" and run.stderr.contains(field)
+  })
+}
+
+test "a tolerance that's out of range exits with 2, and prints no worksheet" with scenarios {
+  input = with_tolerance(each("0", "5.01"), example())
+  with_tool(() => {
+    run = run_command("-", input: input)
+    expect run.exit_code == 2 and run.stdout == "" and run.stderr.contains("tolerance_percent")
   })
 }
 

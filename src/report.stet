@@ -46,12 +46,14 @@ proof fn joining_keeps_every_part(parts: [Text], separator: Str) {
 fn heading(design: Design) -> Text {
   site = design.site
   title = if design.title.is_empty() { "" } else { ": {printable(design.title)}" }
-  """
+  lines = """
     Solar worksheet{title}
     Results come from unrounded values. Rounded values and margins lean toward caution.
     Panels run from {plain(site.lowest_c)} °C to {plain(site.hottest_panel_c())} °C ({plain(site.highest_c)} °C air + {plain(site.panel_heating_c)} °C in the sun).
 
     """
+  percent = design.office.tolerance_percent else return lines
+  lines + "The office's tolerance for submitted figures is {plain(percent)}%.\n"
 }
 
 fn conclusion(sheet: Worksheet) -> Text {

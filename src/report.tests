@@ -1,5 +1,5 @@
 import ./application
-import ./samples { example, wire_sizes_json, wired_example }
+import ./samples { example, wire_sizes_json, wired_example, with_tolerance }
 
 // The example's worksheet after some changes, with single spaces between its words.
 fn lines_after(changes: [(Str, Str)]) -> List<Text> { lines_of(example(changes)) }
@@ -20,6 +20,12 @@ test "numbers on the ends of the refused ranges get a worksheet" {
   expect lines.has("Lowest voltage 41.2 V × (1 + 0% × (90 - 25)) = 41.20 V")
   expect lines.has("Current 11.4 A × (1 + 0.002% × (90 - 25)) × 1.25 = 14.268525 A")
   expect lines.last() == "Result: PASS"
+}
+
+test "a tolerance is the heading's fourth line, with no trailing zeros" {
+  (entered, printed) = each(("0.10", "0.1"), ("5.0", "5"), ("1e-9", "0.000000001"))
+  expect lines_of(with_tolerance(entered, example()))[3..5]
+    == ["The office's tolerance for submitted figures is {printed}%.", ""]
 }
 
 test "a name can't forge a line of the worksheet" {

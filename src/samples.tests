@@ -88,3 +88,8 @@ pub fn wired_example(groups: Str, changes: [(Str, Str)] = []) -> Text {
   (start, _) = whole.cut_text(`"groups"`)
   changed(start + `"groups": [` + groups + "]}", changes)
 }
+
+// The same application, from an office with this tolerance.
+pub fn with_tolerance(percent: Str, source: Str) -> Text {
+  changed(source, [(`"breaker_sizes"`, `"tolerance_percent": ` + percent + `, "breaker_sizes"`)])
+}

@@ -2,7 +2,7 @@
 part guarantees, wire_guarantees
 
 import json { Json }
-import ./checks { Check, Flag, is_hiding, is_undersizing }
+import ./checks { Check, Flag, Tolerance, is_hiding, is_undersizing }
 import ./equipment { Equipment }
 import ./exact { Exact, Number, product_of, value_of }
 import ./lengths { Counts, are_passing_counts }
@@ -21,6 +21,7 @@ pub data Office is Json {
   breaker_sizes: List<Positive>,
   max_drop_percent: Percent? = none,
   wire_sizes: WireSizes = Frozen.of(Map()),
+  tolerance_percent: Tolerance? = none,
 } where min_volts <= max_volts, "min_volts is above max_volts"
 
 pub type Design {
