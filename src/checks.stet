@@ -1,6 +1,6 @@
 // One line of the worksheet: a value against its limit, and how that's rounded for printing.
 import ./equipment { Equipment, Shortfall }
-import ./exact { Exact, Number, value_of }
+import ./exact { Exact, Number, is_within_percent, value_of }
 import ./panel { Positive }
 
 pub type Limit = at_most(Exact) | at_least(Exact) | carried_by(Equipment)
@@ -173,4 +173,21 @@ pub fn Check.flag(self) -> Flag? {
     (false, true) => :false_alarm
     else => if @limit.distance(submitted, @value).is_positive() { :too_favorable } else { none }
   }
+}
+
+pub spec fn Check.is_close_enough(self, tolerance: Tolerance?) -> Bool {
+  tolerance is some(percent)
+    and @submitted is some(figure)
+    and is_within_percent(value_of(figure), percent, @value.value())
+}
+
+// Whether the tolerance spares the submitted figure this flag's line. A figure that hides a failure
+// or leads to too small a size is usually very close, and does no less harm for that.
+pub fn Check.is_excused(self, flag: Flag, tolerance: Tolerance?) -> Bool {
+  claim result == (flag == :too_favorable and @is_close_enough(tolerance))
+
+  flag is :too_favorable
+    and tolerance is some(percent)
+    and @submitted is some(figure)
+    and Exact.of(figure).is_within(percent, @value)
 }

@@ -88,6 +88,21 @@ pub fn Exact.is_positive(self) -> Bool {
   @units.sign() > 0
 }
 
+// `figure` differs from `value` by at most this percentage of `value`.
+pub spec fn is_within_percent(figure: Int, percent: Number, value: Int) -> Bool {
+  value * (100 * billion - percent.units)
+    <= figure * 100 * billion
+    <= value * (100 * billion + percent.units)
+}
+
+// It doesn't divide, since a percentage of a drop can have more places than an Exact.
+pub fn Exact.is_within(self, percent: Number, other: Exact) -> Bool {
+  claim result == is_within_percent(@value(), percent, other.value())
+
+  difference = if @is_at_most(other) { other.minus(self) } else { @minus(other) }
+  difference.times(100 * billion).is_at_most(other.times(percent.units))
+}
+
 // How many whole steps fit in this number. It's negative if the number is.
 pub fn Exact.whole_steps(self, step: Exact) -> big.Integer {
   proved require step.value() > 0

@@ -32,3 +32,11 @@ test "thousandths keep every digit" {
   smallest = Exact { units: big.Integer.from_int(billion * billion).mul_int(1000) }
   expect smallest.thousandths(0.000000001, 0.000000003).text() == "0.{"0".repeat(49)}3"
 }
+
+test "a percentage is taken of the other number, on either side of it" {
+  expect Exact.of(each(95, 100, 105)).is_within(5, Exact.of(100))
+  expect not Exact.of(100).is_within(5, Exact.of(95))
+  smallest = Exact { units: big.Integer.from_int(1) }
+  expect not Exact.of(95).is_within(5, Exact.of(100).plus(smallest))
+  expect not Exact.of(105).is_within(5, Exact.of(100).minus(smallest))
+}

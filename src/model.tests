@@ -94,7 +94,9 @@ data Case {
   lowest: Limit,
   current: Limit,
   drop: Limit,
+  tolerance: Limit,
   has_wires: Bool,
+  has_tolerance: Bool,
 }
 
 fn Climate.cold(self) -> Int { 30 - @below_30 }
@@ -385,6 +387,7 @@ fn Case.json(self) -> Text {
       "safety_factors": \{"current": {decimal(@current_factor * hundredth)},
         "equipment": {decimal(@equipment_factor * hundredth)}},
       {if @has_wires { @stock().json() } else { "" }}
+      {@percent().map(units => "\"tolerance_percent\": {decimal(units)},") else ""}
       "fuse_sizes": [{@fuses().map(decimal).join(",")}],
       "breaker_sizes": [{@breakers().map(decimal).join(",")}]},
     "panels": \{"a": {@a.json(@largest_fuse(:a))}, "b": {@b.json(@largest_fuse(:b))}},
@@ -511,7 +514,23 @@ fn Line.correction(self) -> Text {
   "{unrounded(limit)} {@unit}"
 }
 
-fn Line.flags(self) -> List<Text> {
+// The least percentage that can be entered and that covers the submitted figure's difference.
+fn Line.percent_off(self) -> i128? {
+  difference = i128(((try @submitted) - @value).abs())
+  (difference * 100 * one + @value - 1) / @value
+}
+
+// The office's tolerance is put near the difference of a figure that looks too safe.
+fn Case.percent(self) -> Int? {
+  if not @has_tolerance { return none }
+  near = @groups()
+    .flat_map(group => @checks(group))
+    .filter(line => line.submitted is some(figure) and line.room(figure, line.value) > 0)
+    .filter_map(line => line.percent_off().map(off => Int(min(off, 5 * one))))
+  @tolerance.among(near + [one]).clamp(1, 5 * one)
+}
+
+fn Line.flags(self, tolerance: Int?) -> List<Text> {
   figure = @submitted else return []
   said = "{@label}: the submitted {short(figure)} {@unit}"
   advice = "It should read {@correction()}."
@@ -525,6 +544,8 @@ fn Line.flags(self) -> List<Text> {
     ["NEEDS A LARGER SIZE: {said} {problem}. {advice}"]
   } else if @allows(@value) and not @allows(figure) {
     ["Note: {said} would fail, but the true value passes. {advice}"]
+  } else if tolerance is some(percent) and @percent_off() is some(off) and off <= percent {
+    []
   } else if @room(figure, @value) > 0 {
     ["Note: {said} looks safer than the true value. {advice}"]
   } else {
@@ -614,11 +635,13 @@ fn Case.checks(self, group: Group) -> List<Line> {
 
 fn Case.heading_lines(self) -> List<Text> {
   parts = "{@climate.cold() + @climate.span} °C air + {@climate.heating} °C in the sun"
-  [
+  lines: List<Text> = [
     "Solar worksheet",
     "Results come from unrounded values. Rounded values and margins lean toward caution.",
     "Panels run from {@climate.cold()} °C to {@climate.hot()} °C ({parts}).",
   ]
+  percent = @percent() else return lines
+  lines + ["The office's tolerance for submitted figures is {short(percent)}%."]
 }
 
 fn formula(tenths: Int, unit: Str, drift: Int, celsius: Int) -> Text {
@@ -675,7 +698,8 @@ fn Case.group_lines(self, group: Group) -> List<Text> {
   checks = @checks(group)
   lines.push("Check Unrounded Rounded Limit Margin Result Submitted")
   lines += checks.map(line => line.row())
-  lines += checks.flat_map(line => line.failures() + line.flags())
+  tolerance = @percent()
+  lines += checks.flat_map(line => line.failures() + line.flags(tolerance))
   lines += @length_lines(group)
   if checks.any(line => line.unit == "A" and not line.allows(line.value)) {
     lines.push("Length doesn't change current, so the current or equipment failure would remain.")
@@ -687,7 +711,8 @@ fn Case.group_lines(self, group: Group) -> List<Text> {
 fn Case.result_line(self) -> Text {
   checks = @groups().flat_map(group => @checks(group))
   verdict = if checks.all(line => line.allows(line.value)) { "PASS" } else { "FAIL" }
-  flags = checks.flat_map(line => line.flags())
+  tolerance = @percent()
+  flags = checks.flat_map(line => line.flags(tolerance))
   hidden = match checks.count(
     line => line.hides_failure() or line.flatters_breaker or line.flatters_wire
   ) {
@@ -710,7 +735,7 @@ fn Case.result_line(self) -> Text {
 }
 
 test "the worksheet matches the model" (generated: Case) {
-  drawn = Case { ..generated, has_wires: each(false, true) }
+  drawn = Case { ..generated, has_wires: each(false, true), has_tolerance: each(false, true) }
   case = drawn.with_plausible_units()
   if case != drawn {
     expect application.read(drawn.json()) fails application.Mistake { .. }

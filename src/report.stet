@@ -1,7 +1,7 @@
 // The worksheet as text. Nothing here rounds or decides: it prints what the checks give it.
 import printf
 import unicode
-import ./checks { Check, Flag, is_hiding, is_undersizing }
+import ./checks { Check, Flag, Tolerance, is_hiding, is_undersizing }
 import ./equipment { Equipment, Shortfall }
 import ./exact { Exact, Number, product_of, spells, value_of }
 import ./lengths { Counts }
@@ -19,17 +19,21 @@ fn Row.new(take label: Text, take unit: Text, check: Check) -> Row {
 
 pub fn render(design: Design, sheet: Worksheet) -> Text {
   proved require sheet.is_for(design)
-  claim every at, group in design.groups { result.contains(group_section(group, sheet.groups[at])) }
+  claim every at, group in design.groups {
+    result.contains(group_section(group, sheet.groups[at], design.office.tolerance_percent))
+  }
+
   claim result.ends_with(conclusion(sheet))
 
+  tolerance = design.office.tolerance_percent
   var sections: List<Text> = [heading(design)]
   for model, figures in design.models { sections.push(panel_section(design, model, figures)) }
   for index, group in design.groups {
     invariant every at in 0..index {
-      sections.has(group_section(design.groups[at], sheet.groups[at]))
+      sections.has(group_section(design.groups[at], sheet.groups[at], tolerance))
     }
 
-    sections.push(group_section(group, sheet.groups[index]))
+    sections.push(group_section(group, sheet.groups[index], tolerance))
   }
 
   sections.push(conclusion(sheet))
@@ -109,11 +113,11 @@ spec fn has_every_length(sheet: GroupSheet, group: Group) -> Bool {
     and every at, chain in group.chains { sheet.chains[at].counts.size == chain.runs.size }
 }
 
-fn group_section(group: Group, sheet: GroupSheet) -> Text {
+fn group_section(group: Group, sheet: GroupSheet, tolerance: Tolerance?) -> Text {
   proved require has_every_length(sheet, group)
   claim result.contains(table_of(rows_of(sheet)))
   claim every row in rows_of(sheet) {
-    every line in row.findings() { result.contains(line) }
+    every line in row.findings(tolerance) { result.contains(line) }
   }
 
   var text = "Group {printable(group.name)}\n"
@@ -128,11 +132,11 @@ fn group_section(group: Group, sheet: GroupSheet) -> Text {
   rows = rows_of(sheet)
   text.add("\n" + table_of(rows))
   prove text.contains(table_of(rows))
-  findings = rows.flat_map(row => row.findings())
+  findings = rows.flat_map(row => row.findings(tolerance))
   if not findings.is_empty() { text.add("\n" + indented(findings)) }
   prove every line in findings { text.contains(line) }
   prove every row in rows {
-    every line in row.findings() { findings.has(line) }
+    every line in row.findings(tolerance) { findings.has(line) }
   }
 
   text + "\n" + passing_lengths(group, sheet)
@@ -313,7 +317,7 @@ fn Row.limit(self) -> Text {
   "{kind} {@amount(in_full(bound))}"
 }
 
-fn Row.findings(self) -> List<Text> {
+fn Row.findings(self, tolerance: Tolerance?) -> List<Text> {
   claim result.any(line => line.starts_with("FAIL: {@label}: ")) == not @check.passes()
   claim result.any(line => line.starts_with("HIDES A FAILURE: {@label}: "))
     == (@check.submitted is not none and is_hiding(@flag))
@@ -325,31 +329,37 @@ fn Row.findings(self) -> List<Text> {
 
   var findings = List<Text>()
   if not @check.passes() { findings.push("FAIL: {@label}: {@failure()}.") }
-  if @check.submitted is some(figure) and @flag is some(flag) {
+  if @check.submitted is some(figure)
+      and @flag is some(flag)
+      and not @check.is_excused(flag, tolerance) {
     findings.push(@flag_line(flag, figure))
   }
 
   findings
 }
 
-spec fn Row.warns(self) -> Bool {
-  @findings().any(line => line.starts_with("HIDES A FAILURE: {@label}: "))
+spec fn Row.warns(self, office: Office) -> Bool {
+  @findings(office.tolerance_percent).any(line => line.starts_with("HIDES A FAILURE: {@label}: "))
 }
 
 // A group that passes only on the installer's figures never goes without a warning.
 pub proof fn passing_only_on_paper_is_flagged(group: Group, office: Office, sheet: GroupSheet) {
   require sheet.is_for(group, office), passes_only_on_paper(group, office)
-  require every row in rows_of(sheet) { row.findings() returns _ }  // Memory doesn't run out.
 
-  claim rows_of(sheet).any(row => row.warns())
+  // Memory doesn't run out.
+  require every row in rows_of(sheet) { row.findings(office.tolerance_percent) returns _ }
+
+  claim rows_of(sheet).any(row => row.warns(office))
 
   worksheet.some_figure_hides_the_failure(group, office, sheet)
   at = sheet.chains.find_where(chain => chain.hides_a_failure()) else sheet.chains.size
   prove row_blocks(sheet)[at].any(row => is_hiding(row.flag) and row.check.submitted is not none)
 }
 
-spec fn Row.warns_of_its_size(self) -> Bool {
-  @warns() or @findings().any(line => line.starts_with("NEEDS A LARGER SIZE: {@label}: "))
+spec fn Row.warns_of_its_size(self, office: Office) -> Bool {
+  @warns(office)
+    or @findings(office.tolerance_percent)
+      .any(line => line.starts_with("NEEDS A LARGER SIZE: {@label}: "))
 }
 
 // An installer who goes by their own figure never fits too small a fuse without a warning.
@@ -363,9 +373,11 @@ pub proof fn too_small_a_fuse_is_flagged(
   require sheet.is_for(group, office), at < group.chains.size
   require worksheet.could_fit_too_small_a_fuse(group.chains[at], office, size)
   require group.chains[at].submitted.fuse_needed_amps is some(figure) and figure <= size
-  require every row in rows_of(sheet) { row.findings() returns _ }  // Memory doesn't run out.
 
-  claim row_blocks(sheet)[at][2].warns_of_its_size()
+  // Memory doesn't run out.
+  require every row in rows_of(sheet) { row.findings(office.tolerance_percent) returns _ }
+
+  claim row_blocks(sheet)[at][2].warns_of_its_size(office)
 }
 
 // Nor too small a breaker, whether they go by their figure for its need or for the current.
@@ -376,16 +388,18 @@ pub proof fn too_small_a_breaker_is_flagged(
   size: Number,
 ) {
   require sheet.is_for(group, office), worksheet.could_fit_too_small_a_breaker(group, office, size)
-  require every row in rows_of(sheet) { row.findings() returns _ }  // Memory doesn't run out.
+
+  // Memory doesn't run out.
+  require every row in rows_of(sheet) { row.findings(office.tolerance_percent) returns _ }
 
   spec rows = row_blocks(sheet)[sheet.chains.size]
   claim if group.submitted.breaker_needed_amps is some(figure) and figure <= size {
-    rows[1].warns_of_its_size()
+    rows[1].warns_of_its_size(office)
   }
 
   claim if group.submitted.amps is some(figure)
       and product_of(figure, office.safety_factors.equipment) <= value_of(size) {
-    rows[0].warns_of_its_size()
+    rows[0].warns_of_its_size(office)
   }
 
   if group.submitted.amps is some(figure) {

@@ -281,6 +281,40 @@ test "a wire's amps hide nothing if the true amps would do as well, or if the ro
   expect group_wire_tags(40, 50, `"breaker_needed_amps": 45`) == ["Note"]
 }
 
+const widest_tolerance: (Str, Str) = (`"max_volts"`, `"tolerance_percent": 5, "max_volts"`)
+
+test "a figure that's close enough is still flagged and counted if it hides a failure" {
+  lines = lines_after([widest_tolerance])
+  expect flags_in(lines) == [
+    "HIDES A FAILURE: Chain 1 highest voltage: the submitted 599.5 V would pass, "
+      + "but the true value fails. It should read 600.37 V.",
+  ]
+  expect lines.last() == "Result: FAIL (1 submitted figure hides a failure)"
+}
+
+test "a figure that's close enough is still flagged if it hides another row's failure" {
+  expect flags_in(just_over_a_size("", `"amps": 24, "breaker_size": 30`, [widest_tolerance])) == [
+    "HIDES A FAILURE: Group current: the submitted 24 A would pass the breaker check, "
+      + "but the true value fails it. It should read 24.01 A.",
+  ]
+  lines = with_need_rounded_down(`{"Thin": {"amps": 15, "ohms_per_km": 9}}`, [widest_tolerance])
+  expect flags_in(lines) == [hidden_wire_warning]
+}
+
+test "two figures that are close enough are still flagged if they pass a wire together" {
+  sizes = `{"Thin": {"amps": 14.76, "ohms_per_km": 9}}`
+  filed = ("15}", `15, "wire_size": "Thin", "wire_amps": 15}`)
+  expect with_need_rounded_down(sizes, [filed, widest_tolerance])[4..]
+    == with_need_rounded_down(sizes, [filed])[3..]
+}
+
+test "a figure that's close enough is still flagged and counted if it leads to too small a size" {
+  group = `"amps": 24, "breaker_needed_amps": 30`
+  lines = just_over_a_size(`"fuse_needed_amps": 15`, group, [widest_tolerance])
+  expect flags_in(lines) == [fuse_warning, current_warning, breaker_warning]
+  expect lines.last() == "Result: PASS (3 submitted figures lead to too small a size)"
+}
+
 test "a submitted figure that fails doesn't fail a sound design" {
   lines = lines_after([(": 11 ", ": 10 "), ("599.5", "601")])
   expect lines.has(

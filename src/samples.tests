@@ -1,5 +1,7 @@
 // Values that several modules' tests start from.
+import ./application
 import ./panel { Panel, Positive, SafetyFactors, Site }
+import ./report
 import ./wires { NamedSize, Route, Wire, WireSize }
 import ./wiring { Count, Run }
 import ./worksheet { Office }
@@ -92,4 +94,11 @@ pub fn wired_example(groups: Str, changes: [(Str, Str)] = []) -> Text {
 // The same application, from an office with this tolerance.
 pub fn with_tolerance(percent: Str, source: Str) -> Text {
   changed(source, [(`"breaker_sizes"`, `"tolerance_percent": ` + percent + `, "breaker_sizes"`)])
+}
+
+// The worksheet from its first group on.
+pub fn groups_printed_for(source: Str) -> Text {
+  design = application.read(source)
+  text = report.render(design, design.worksheet())
+  text[(text.find_bytes("\nGroup ") else panic("a worksheet has groups"))..].trim()
 }

@@ -1,14 +1,5 @@
 // The owner's examples of worksheets with wires.
-import ./application
-import ./report
-import ./samples { wire_sizes_json, wired_example }
-
-// The worksheet from its first group on.
-fn groups_printed_for(source: Str) -> Text {
-  design = application.read(source)
-  text = report.render(design, design.worksheet())
-  text[(text.find_bytes("\nGroup ") else panic("a worksheet has groups"))..].trim()
-}
+import ./samples { groups_printed_for, wire_sizes_json, wired_example }
 
 test "each wire gets the smallest size that passes both of its rows" {
   groups = """
