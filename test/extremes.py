@@ -126,3 +126,20 @@ office = {"max_drop_percent": 2, "wire_sizes": sizes}
 code, lines = run("-10", "10.1", "0.3", "1.25", [chain] * 20_000, office=office)
 assert code == 1 and sum("would pass the wire check" in line for line in lines) == 20_000
 assert lines[-1] == "Result: FAIL (20,000 submitted figures hide a failure)"
+
+# So can each one's wire_amps, together with its need, however close both are.
+chain["wire"]["heat_factor"] = "0.99"
+chain["submitted"].update(wire_size="W0", wire_amps=15, highest_volts=133, lowest_volts=122)
+office["tolerance_percent"] = 5
+code, lines = run("-10", "10.1", "0.3", "1.25", [chain] * 20_000, office=office)
+assert code == 1 and not any(line.startswith("Note") for line in lines)
+assert lines[-1] == (
+    "Result: FAIL (20,000 submitted figures hide a failure; "
+    "20,000 submitted figures lead to too small a size)"
+)
+
+# The smallest tolerance of the largest voltage is 0.09223372036854775807 V.
+for figure, notes in [("9223372036.762542087", 0), ("9223372036.762542086", 1)]:
+    chain = {"panels": {"P": 1}, "submitted": {"highest_volts": figure}}
+    code, lines = run("25", LARGEST, "0", "1", [chain], office={"tolerance_percent": SMALLEST})
+    assert code == 1 and sum(line.startswith("Note") for line in lines) == notes
