@@ -51,8 +51,9 @@ table Derating | tenths: Int {
   half         | 5
 }
 
-// The installer names one of the supplied wires, and may give its figures.
-data NamedWire { index: u8, amps: Nudge?, drop: Nudge? }
+// The installer names one of the supplied wires, and may give its figures. The amps are near the
+// true ones, or else near the minimum for a need that's too low.
+data NamedWire { index: u8, amps: Nudge?, is_near_lower_minimum: Bool, drop: Nudge? }
 
 // For each wire, the office supplies a size that carries about its need, or about its minimum.
 data Wiring {
@@ -568,7 +569,12 @@ fn lengths(passes: fn(Int) -> Bool) -> Text {
 
 fn Feed.lines(self, name: Str, stock: Stock, need: Int) -> List<Line> {
   gauge = @gauge(stock, need)
-  wire = Line("{name} wire", "A", @carried(gauge), :minimum(@minimum(need)), @wiring.named?.amps)
+  var wire =
+    Line("{name} wire", "A", @carried(gauge), :minimum(@minimum(need)), @wiring.named?.amps)
+  if @wiring.named is some(named) and named.is_near_lower_minimum {
+    wire.submitted = nudged(@minimum(@need + Nudge.far_below.units), named.amps)
+  }
+
   var drop = Line("{name} drop", "V", @drop(gauge), :maximum(@max_drop(stock)), @wiring.named?.drop)
 
   // A drop can be smaller than a nudge, and a submitted figure has to be above 0.
