@@ -113,8 +113,7 @@ spec fn on_paper(submitted: Number?, otherwise: Int) -> Int {
   if submitted is some(figure) { value_of(figure) } else { otherwise }
 }
 
-// The first row compares two figures, and trusts one of them at a time: the wire's amps or the
-// need.
+// The first row compares two figures, and may trust the wire's amps, the need or both.
 spec fn wire_passes_on_paper(
   entered: Wire?,
   amps: Number?,
@@ -125,7 +124,9 @@ spec fn wire_passes_on_paper(
   wire = entered else return true
   named = wire.submitted_size else return wire.can_meet(as_filed)
   capacity = wire.route.capacity_of(named.size)
-  (on_paper(amps, capacity) >= really.minimum or capacity >= as_filed.minimum)
+  (on_paper(amps, capacity) >= really.minimum
+      or capacity >= as_filed.minimum
+      or on_paper(amps, capacity) >= as_filed.minimum)
     and on_paper(drop, wire.route.drop_of(named.size, really.bare_amps))
       <= wire.max_drop_at(really.lowest_volts)
 }
@@ -179,15 +180,15 @@ pub spec fn passes_only_on_paper(group: Group, office: Office) -> Bool {
   passes_on_paper(group, office) and not is_sound_group(group, office)
 }
 
-spec fn wire_hides_a_failure(sheet: Box<WireSheet>?) -> Bool {
-  sheet is some(wire) and (wire.amps.hides_its_failure() or wire.drop.hides_its_failure())
+spec fn wire_hides_a_failure(sheet: Box<WireSheet>?, needs: [Exact]) -> Bool {
+  sheet is some(wire) and (wire.amps_hide_a_failure(needs) or wire.drop.hides_its_failure())
 }
 
 pub spec fn ChainSheet.hides_a_failure(self) -> Bool {
   @highest_volts.hides_its_failure()
     or @lowest_volts.hides_its_failure()
     or wire_sheet.need_hides_a_failure(@fuse, @wire)
-    or wire_hides_a_failure(@wire)
+    or wire_hides_a_failure(@wire, @submitted_needs())
 }
 
 pub proof fn some_figure_hides_the_failure(group: Group, office: Office, sheet: GroupSheet) {
@@ -195,7 +196,7 @@ pub proof fn some_figure_hides_the_failure(group: Group, office: Office, sheet: 
 
   claim sheet.current_hides_a_failure()
     or wire_sheet.need_hides_a_failure(sheet.breaker, sheet.wire)
-    or wire_hides_a_failure(sheet.wire)
+    or wire_hides_a_failure(sheet.wire, sheet.submitted_needs())
     or sheet.chains.any(chain => chain.hides_a_failure())
 
   if group.chains.find_where(chain => not is_sound_chain(chain, office)) is some(at) {
@@ -211,7 +212,7 @@ proof fn some_figure_hides_the_groups_own_failure(group: Group, office: Office, 
 
   claim sheet.current_hides_a_failure()
     or wire_sheet.need_hides_a_failure(sheet.breaker, sheet.wire)
-    or wire_hides_a_failure(sheet.wire)
+    or wire_hides_a_failure(sheet.wire, sheet.submitted_needs())
 
   prove is_groups_wire(sheet.wire, group, breakers_for(group, office))
 
@@ -226,6 +227,10 @@ proof fn some_figure_hides_the_groups_own_failure(group: Group, office: Office, 
     prove wire.demand_for(needed) == group_demand(group, office, needed)
     prove not wire.circuit.wire.can_meet(wire.demand_for(wire.needed.value()))
     some_figure_hides_the_wires_failure(wire.value, needed)
+    prove needed == wire.needed.value()
+      or sheet.submitted_needs().any(need => need.value() == needed)
+    prove wire_hides_a_failure(sheet.wire, sheet.submitted_needs())
+      or (needed != wire.needed.value() and wire.is_hidden_by(needed))
   }
 }
 
@@ -256,6 +261,9 @@ proof fn some_figure_hides_the_wires_failure(sheet: WireSheet, needed: Int) {
     or sheet.amps.hides_its_failure()
     or sheet.drop.hides_its_failure()
     or (needed != sheet.needed.value() and sheet.is_hidden_by(needed))
+    or (needed != sheet.needed.value()
+      and not sheet.amps.passes()
+      and sheet.carries_only_on_paper(needed))
 }
 
 // The installer named no size, so they may fit this one, which doesn't carry the true current.
@@ -272,6 +280,21 @@ pub spec fn could_fit_too_small_a_breaker(group: Group, office: Office, size: Nu
     and value_of(size) < parallel_amps(group.chains, :equipment).value()
 }
 
+pub proof fn a_figure_for_too_small_a_fuse_misleads(
+  group: Group,
+  office: Office,
+  sheet: GroupSheet,
+  at: Size,
+  size: Number,
+) {
+  require sheet.is_for(group, office), at < group.chains.size
+  require could_fit_too_small_a_fuse(group.chains[at], office, size)
+  require group.chains[at].submitted.fuse_needed_amps is some(figure) and figure <= size
+
+  spec fuse = sheet.chains[at].fuse
+  claim fuse.hides_its_failure() or fuse.undersizes_its_equipment()
+}
+
 pub proof fn a_figure_for_too_small_a_breaker_misleads(
   group: Group,
   office: Office,
@@ -284,6 +307,15 @@ pub proof fn a_figure_for_too_small_a_breaker_misleads(
   claim if figure <= value_of(size) {
     sheet.breaker.is_hidden_by(figure) or sheet.breaker.is_undersized_by(figure)
   }
+}
+
+// The rows, the sizes, the lengths and the result all come from the worksheet.
+pub proof fn a_tolerance_never_changes_the_worksheet(strict: Design, tolerant: Design) {
+  require identical(strict.groups, tolerant.groups)
+  require identical(strict.office, Office { ..tolerant.office, tolerance_percent: none })
+
+  claim identical(strict.worksheet(), tolerant.worksheet())
+  claim strict.is_sound() == tolerant.is_sound()
 }
 
 // Only a Design has a worksheet. This covers all of its models, even those that no chain uses.

@@ -120,6 +120,28 @@ fn group_section(group: Group, sheet: GroupSheet, tolerance: Tolerance?) -> Text
     every line in row.findings(tolerance) { result.contains(line) }
   }
 
+  rows = rows_of(sheet)
+  findings = findings_of(rows, tolerance)
+  "{describe_group(group, sheet)}\n{table_of(rows)}{findings}\n{passing_lengths(group, sheet)}"
+}
+
+// The lines under the table, after a blank one.
+fn findings_of(rows: [Row], tolerance: Tolerance?) -> Text {
+  claim every row in rows {
+    every line in row.findings(tolerance) { result.contains(line) }
+  }
+
+  findings = rows.flat_map(row => row.findings(tolerance))
+  prove every row in rows {
+    every line in row.findings(tolerance) { findings.has(line) }
+  }
+
+  if findings.is_empty() { "" } else { "\n" + indented(findings) }
+}
+
+fn describe_group(group: Group, sheet: GroupSheet) -> Text {
+  proved require sheet.chains.size == group.chains.size
+
   var text = "Group {printable(group.name)}\n"
   for index, chain in group.chains {
     text.add("  Chain {index + 1}: {describe(chain)}\n")
@@ -129,17 +151,7 @@ fn group_section(group: Group, sheet: GroupSheet, tolerance: Tolerance?) -> Text
   }
 
   if sheet.wire is some(wire) { text.add("  Group wire: {describe_wire(wire)}\n") }
-  rows = rows_of(sheet)
-  text.add("\n" + table_of(rows))
-  prove text.contains(table_of(rows))
-  findings = rows.flat_map(row => row.findings(tolerance))
-  if not findings.is_empty() { text.add("\n" + indented(findings)) }
-  prove every line in findings { text.contains(line) }
-  prove every row in rows {
-    every line in row.findings(tolerance) { findings.has(line) }
-  }
-
-  text + "\n" + passing_lengths(group, sheet)
+  text
 }
 
 fn describe(chain: Chain) -> Text {
@@ -323,6 +335,10 @@ fn Row.findings(self, tolerance: Tolerance?) -> List<Text> {
     == (@check.submitted is not none and is_hiding(@flag))
   claim result.any(line => line.starts_with("NEEDS A LARGER SIZE: {@label}: "))
     == (@check.submitted is not none and is_undersizing(@flag))
+  claim result.any(line => line.starts_with("Note: {@label}: "))
+    == (@check.submitted is not none
+      and (@flag == :false_alarm
+        or (@flag == :too_favorable and not @check.is_close_enough(tolerance))))
 
   // Apart from the FAIL line, there's one at most.
   claim result.size <= if @check.passes() { 1 } else { 2 }
@@ -378,6 +394,9 @@ pub proof fn too_small_a_fuse_is_flagged(
   require every row in rows_of(sheet) { row.findings(office.tolerance_percent) returns _ }
 
   claim row_blocks(sheet)[at][2].warns_of_its_size(office)
+
+  worksheet.a_figure_for_too_small_a_fuse_misleads(group, office, sheet, at, size)
+  a_misleading_row_warns(office, sheet, at, 2)
 }
 
 // Nor too small a breaker, whether they go by their figure for its need or for the current.
@@ -411,6 +430,29 @@ pub proof fn too_small_a_breaker_is_flagged(
       product_of(figure, sheet.equipment_factor),
     )
   }
+
+  if group.submitted.breaker_needed_amps is some(figure) {
+    worksheet.a_figure_for_too_small_a_breaker_misleads(
+      group,
+      office,
+      sheet,
+      size,
+      value_of(figure),
+    )
+  }
+
+  a_misleading_row_warns(office, sheet, sheet.chains.size, 0)
+  a_misleading_row_warns(office, sheet, sheet.chains.size, 1)
+}
+
+proof fn a_misleading_row_warns(office: Office, sheet: GroupSheet, block: Size, at: Size) {
+  require block < row_blocks(sheet).size, at < row_blocks(sheet)[block].size
+  require every row in rows_of(sheet) { row.findings(office.tolerance_percent) returns _ }
+
+  spec row = row_blocks(sheet)[block][at]
+  claim if row.check.submitted is not none and (is_hiding(row.flag) or is_undersizing(row.flag)) {
+    row.warns_of_its_size(office)
+  }
 }
 
 // No flag changes a cell of its row, such as the chosen size or the result.
@@ -418,10 +460,19 @@ pub proof fn a_flag_never_changes_its_row(row: Row, flag: Flag?) {
   claim Row { ..row, flag }.cells() == row.cells()
 }
 
+// A figure that's outside the tolerance gets the same line as with none. So does one that does more
+// than look safer, however close it is.
+pub proof fn a_tolerance_only_drops_a_close_figures_note(row: Row, tolerance: Tolerance) {
+  require not row.check.is_close_enough(tolerance) or row.flag != :too_favorable
+
+  claim row.findings(tolerance) == row.findings(none)
+}
+
 fn Row.flag_line(self, flag: Flag, figure: Number) -> Text {
   claim not result.starts_with("FAIL: {@label}: ")
   claim result.starts_with("HIDES A FAILURE: {@label}: ") == is_hiding(flag)
   claim result.starts_with("NEEDS A LARGER SIZE: {@label}: ") == is_undersizing(flag)
+  claim result.starts_with("Note: {@label}: ") == (flag is :false_alarm | :too_favorable)
 
   (tag, problem) = match flag {
     :hides_failure => ("HIDES A FAILURE", "would pass, but the true value fails")
