@@ -50,3 +50,53 @@ size is "10 AWG", of 40 A and 4.07 ohms/km.
 
 The open question in NOTES.md still stands: with 11 panels and a tolerance of 0.1%, a submitted 600 V
 keeps `HIDES A FAILURE`, though the ticket's words give it no line. That's the safer reading.
+
+## 2027-01-08, a second review, at c9e5ce9
+
+**No bug found.**
+
+### What was tried
+This looked where the review above didn't. All of it was run through the built program.
+
+- 3,000 generated applications with wires. The 84 that were refused were just those with an impossible
+  panel. In the others:
+  - The heading's temperatures and the panels' formulas matched exact fractions.
+  - Writing out the copies, and reversing every list and object, changed no row's numbers or result.
+  - Submitting the worksheet's own sizes and rounded values changed no result. It brought a note in
+    10 of them, as in question 2 below.
+  - For one model in each, both ends of the listed lengths passed the voltage limits when entered, and
+    the lengths just outside them failed.
+- Every field left out, or given each of nine odd values. Each refusal pointed to the right place.
+- 6,000 spellings of a number, with up to hundreds of digits, exponents, and values near powers of 2 up
+  to 2^128. None was misread. Some that are in range were refused when in quotes, such as
+  `"990.354600000E-5"`.
+- Names with escapes, line separators and direction marks, empty names, decimal commas, CRLF, and 30 odd
+  file names and command lines.
+- A file that was being replaced during 500 runs, input from a terminal, non-blocking pipes that stalled
+  for 35 s, signals while reading or writing, and an output file that reached its size limit. No
+  unfinished worksheet had exit code 0 or 1.
+- Large lists together: 2,000 chains, each against 1,000 fuse sizes and 1,000 wire sizes of which none
+  suits, took 3.5 s and 45 MB.
+
+### For the owner to decide
+These follow the written rules, but could hurt a user. They have the same starting point as the
+questions above, which still stand.
+
+1. **The fuse that a worksheet advises can be too large for the wire that it chooses.** Take `isc_amps`
+   9.4, a second size "12 AWG" of 30 A and 6.5 ohms/km, and a chain's wire of 20 m with factors of 0.82
+   and 0.8. Submit only `fuse_size` 15. The one failure says "the smallest suitable size is 20 A", while
+   12 AWG is chosen, and passes with 19.68 A and a margin of 4.67 A. An installer who follows both puts
+   a 20 A fuse on that wire. Only a second run shows that it takes 10 AWG. Should the advice say when
+   the wire has to change too?
+2. **A drop that's copied from a passing worksheet can fail on paper.** With a chain's wire of 73.8 m,
+   the Rounded cell says 7.00 V against a limit of 6.99988 V, and the result is a bare PASS. The note
+   that 7 V "would fail" comes only once it's submitted. NOTES.md allows this, with a limit of 600.005 V
+   as its example. Such a voltage limit is rare, but a drop's nearly always has more than two places.
+   Should the row get a line even with nothing submitted?
+3. **A current coefficient in A/°C passes too small a fuse.** With `isc_amps` 9.4, a submitted
+   `fuse_size` of 15 fails. Enter the same 0.05 %/°C as 0.0047, which is in A/°C, and the design passes,
+   with a 30 A breaker in place of 40 A. That's above the 0.002 below which a coefficient is refused.
+   Should README.md name this unit, along with those in question 4 above?
+4. **A decimal comma in a list of sizes makes sizes that don't exist.** With `isc_amps` 9.4, type 31.5 in
+   `breaker_sizes` as `[25, 31,5, 40]`. That's valid JSON, and the design passes with "size 31 A". In a
+   field that holds one number, the comma is refused. Should the worksheet print the sizes that it read?
