@@ -68,6 +68,16 @@ proof fn passing_rows_are_safe(sheet: WireSheet, protection: Check) {
   nothing_is_rounded(circuit, sheet.in_use.size, minimum.value())
 }
 
+// Even in a design that fails, a wire whose row passes carries the size in its fuse's or breaker's
+// row, and the one that's advised in place of it.
+pub proof fn a_passing_wire_carries_what_is_advised(sheet: WireSheet, size: Number) {
+  require sheet.amps.passes()
+  require sheet.equipment.size_in_use(sheet.needed) == size
+    or sheet.equipment.smallest_suitable(sheet.needed) == size
+
+  claim carries(sheet.circuit.wire, sheet.in_use.size, value_of(size))
+}
+
 // Nobody is failed for want of a wire, or told to buy a larger one, when a supplied size would do.
 pub proof fn no_suitable_wire_is_passed_over(sheet: WireSheet, name: Text, size: WireSize) {
   spec circuit = sheet.circuit
