@@ -37,6 +37,8 @@
 14. The tolerance never changes a row, a chosen size, the listed lengths, pass or fail, or the exit
     code.
 15. A figure that's outside the tolerance, by any amount, gets the same line as with no tolerance.
+16. A wire whose row passes carries any fuse or breaker size that the worksheet chooses or advises for
+    it, even in a design that fails.
 
 ## Other rules
 The owner has settled these:

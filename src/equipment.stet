@@ -102,21 +102,35 @@ pub fn Equipment.shortfall(self, figure: Exact, needed: Exact) -> Shortfall? {
 
 pub spec fn Equipment.wire_minimum_for(self, needed: Int) -> Int {
   opaque
-  fitted = @submitted_size else @sizes.filter(size => @suits(size, needed)).min()
-  if fitted is some(size) { max(needed, value_of(size)) } else { needed }
+  suitable = @sizes.filter(size => @suits(size, needed))
+  least = if suitable.min() is some(size) { value_of(size) } else { needed }
+  if @submitted_size is some(size) { max(least, value_of(size)) } else { least }
 }
 
 // What a wire that this protects has to carry. A submitted size counts even if it isn't permitted,
-// since it's what the installer would fit.
+// since it's what the installer would fit. So does the size that's advised in its place.
 pub fn Equipment.wire_minimum(self, needed: Exact) -> Exact {
   claim result.value() == @wire_minimum_for(needed.value())
 
-  size = Exact.of(@submitted_size else @smallest_suitable(needed) else return needed)
-  if size.is_at_most(needed) { needed } else { size }
+  // Advice only raises the minimum in a design that fails anyway.
+  claim if @can_carry(needed.value()) {
+    @size_in_use(needed) is some(size) and result.value() == value_of(size)
+  }
+
+  least = if @smallest_suitable(needed) is some(size) { Exact.of(size) } else { needed }
+  submitted = Exact.of(@submitted_size else return least)
+  if submitted.is_at_most(least) { least } else { submitted }
 }
 
 pub proof fn more_need_never_lowers_the_minimum(equipment: Equipment, less: Int, more: Int) {
   claim if less <= more {
     equipment.wire_minimum_for(less) <= equipment.wire_minimum_for(more)
   }
+}
+
+pub proof fn the_minimum_covers_each_size(equipment: Equipment, needed: Exact) {
+  spec minimum = equipment.wire_minimum_for(needed.value())
+  claim needed.value() <= minimum
+  claim if equipment.submitted_size is some(size) { value_of(size) <= minimum }
+  claim if equipment.smallest_suitable(needed) is some(size) { value_of(size) <= minimum }
 }

@@ -50,7 +50,11 @@ test "a wire has to carry the chosen size, or the need if nothing suits" {
 }
 
 test "a wire has to carry both the need and a submitted size, even one that's unsuitable" {
-  expect wire_minimum_with(15, 16) == "16.00"
-  expect wire_minimum_with(17, 16) == "17.00"
+  expect wire_minimum_with(15, 21) == "21.00"
+  expect wire_minimum_with(17, 14) == "17.00"
   expect wire_minimum_with(25, 16) == "25.00"
+}
+
+test "a wire has to carry the size that's advised in place of a submitted one" {
+  expect wire_minimum_with(each(15, 17), 16) == "20.00"
 }

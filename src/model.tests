@@ -250,7 +250,7 @@ fn Case.group_feed(self, group: Group) -> Feed? {
 }
 
 fn Feed.minimum(self, need: Int) -> Int {
-  max(need, @sizes.chosen else @sizes.suitable(need).min() else need)
+  max(need, max(@sizes.chosen else need, @sizes.suitable(need).min() else need))
 }
 
 // The numbers that are drawn have few enough places for these three to divide exactly.

@@ -269,10 +269,11 @@ test "a group's wire_amps are tried with both its need and its current" {
   expect group_wire_tags(29.9, 29.999999999, figures) == ["Note"]
 }
 
-test "a wire's amps have to meet the submitted size, or else the one that the need would choose" {
+test "a wire's amps have to meet the submitted size, and the one that the need would choose" {
   expect group_wire_tags(28, 29, `"breaker_needed_amps": 29`) == ["Note"]
   expect group_wire_tags(28, 30, `"breaker_needed_amps": 29, "breaker_size": 40`) == ["Note"]
-  expect group_wire_tags(28, 29, `"breaker_needed_amps": 29, "breaker_size": 20`)
+  expect group_wire_tags(28, 29, `"breaker_needed_amps": 29, "breaker_size": 20`) == ["Note"]
+  expect group_wire_tags(28, 30, `"breaker_needed_amps": 29, "breaker_size": 20`)
     == ["HIDES A FAILURE"]
 }
 

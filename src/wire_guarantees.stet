@@ -64,8 +64,9 @@ proof fn passing_rows_are_safe(sheet: WireSheet, protection: Check) {
     circuit.lowest_volts.value(),
   )
 
-  minimum = sheet.equipment.wire_minimum(protection.value)
-  nothing_is_rounded(circuit, sheet.in_use.size, minimum.value())
+  minimum = sheet.equipment.wire_minimum_for(sheet.needed.value())
+  equipment.the_minimum_covers_each_size(sheet.equipment, protection.value)
+  nothing_is_rounded(circuit, sheet.in_use.size, minimum)
 }
 
 // Even in a design that fails, a wire whose row passes carries the size in its fuse's or breaker's
@@ -76,6 +77,9 @@ pub proof fn a_passing_wire_carries_what_is_advised(sheet: WireSheet, size: Numb
     or sheet.equipment.smallest_suitable(sheet.needed) == size
 
   claim carries(sheet.circuit.wire, sheet.in_use.size, value_of(size))
+
+  equipment.the_minimum_covers_each_size(sheet.equipment, sheet.needed)
+  capacity_is_not_rounded(sheet.circuit.wire, sheet.in_use.size, value_of(size))
 }
 
 // Nobody is failed for want of a wire, or told to buy a larger one, when a supplied size would do.
@@ -105,8 +109,12 @@ proof fn nothing_is_rounded(circuit: Circuit, size: WireSize, minimum: Int) {
   claim wire.suits(size, circuit.demand(minimum))
     == (carries(wire, size, minimum) and keeps_its_drop(wire, size, amps, volts))
 
-  prove (wire.route.capacity_of(size) >= minimum) == carries(wire, size, minimum)
+  capacity_is_not_rounded(wire, size, minimum)
   prove wire.max_drop_at(volts) * 100 * 1_000_000_000 == wire.max_drop_percent.units * volts
+}
+
+proof fn capacity_is_not_rounded(wire: Wire, size: WireSize, amps: Int) {
+  claim (wire.route.capacity_of(size) >= amps) == carries(wire, size, amps)
 }
 
 // A wire's submitted amps and a submitted need can pass its row together, though neither would
