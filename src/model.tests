@@ -408,6 +408,8 @@ data Line {
   submitted: Int?,
   flatters_breaker: Bool = false,  // The breaker fails, and would pass on the submitted figure.
   flatters_wire: Bool = false,     // The same for either of the wire's rows.
+  fails_breaker: Bool = false,     // The breaker passes, and would fail on the submitted figure.
+  fails_wire: Bool = false,        // The same for either of the wire's rows.
   paper_minimums: List<Int> = [],  // A wire's minimum, as worked out from each submitted need.
   undersizing: Text? = none,       // How the size that the submitted figure leads to is too small.
 }
@@ -535,6 +537,7 @@ fn Line.flags(self, tolerance: Int?) -> List<Text> {
   figure = @submitted else return []
   said = "{@label}: the submitted {short(figure)} {@unit}"
   advice = "It should read {@correction()}."
+  is_close = tolerance is some(percent) and @percent_off() is some(off) and off <= percent
   if @hides_failure() {
     ["HIDES A FAILURE: {said} would pass, but the true value fails. {advice}"]
   } else if @flatters_breaker {
@@ -545,10 +548,12 @@ fn Line.flags(self, tolerance: Int?) -> List<Text> {
     ["NEEDS A LARGER SIZE: {said} {problem}. {advice}"]
   } else if @allows(@value) and not @allows(figure) {
     ["Note: {said} would fail, but the true value passes. {advice}"]
-  } else if tolerance is some(percent) and @percent_off() is some(off) and off <= percent {
-    []
-  } else if @room(figure, @value) > 0 {
+  } else if @room(figure, @value) > 0 and not is_close {
     ["Note: {said} looks safer than the true value. {advice}"]
+  } else if @fails_breaker {
+    ["Note: {said} would fail the breaker check, but the true value passes it. {advice}"]
+  } else if @fails_wire {
+    ["Note: {said} would fail the wire check, but the true value passes it. {advice}"]
   } else {
     []
   }
@@ -588,10 +593,18 @@ fn Feed.true_lines(self, name: Str, stock: Stock, submitted_needs: [Int?]) -> Li
   lines
 }
 
-fn Feed.is_flattered_by(self, stock: Stock, figure: Int?) -> Bool {
-  on_paper = @lines("", stock, figure else return false).map(line => line.allows(line.value))
-  really = @lines("", stock, @need).map(line => line.allows(line.value))
-  [0, 1].any(row => on_paper[row] and not really[row])
+// One of the wire's rows passes with the first need, and fails with the second.
+fn Feed.turns(self, stock: Stock, passing: Int, failing: Int) -> Bool {
+  first = @lines("", stock, passing).map(line => line.allows(line.value))
+  second = @lines("", stock, failing).map(line => line.allows(line.value))
+  [0, 1].any(row => first[row] and not second[row])
+}
+
+// The line's submitted figure makes this the wire's need.
+fn Line.try_on_wire(edit self, feed: Feed, stock: Stock, on_paper: Int?) {
+  need = on_paper else return
+  @flatters_wire = feed.turns(stock, need, feed.need)
+  @fails_wire = feed.turns(stock, feed.need, need)
 }
 
 fn Feed.description(self, stock: Stock) -> Text {
@@ -613,7 +626,7 @@ fn Case.checks(self, group: Group) -> List<Line> {
     (fuses, feed) = (@fuses_for(chain), @chain_feed(chain))
     var fuse_line = Line("{name} fuse", "A", fuse, :size(fuses), chain.fuse.needed)
     fuse_line.undersizing = fuses.undersizing("fuse", fuse_line.submitted, fuse)
-    fuse_line.flatters_wire = feed?.is_flattered_by(stock, fuse_line.submitted) else false
+    if feed is some(wire) { fuse_line.try_on_wire(wire, stock, fuse_line.submitted) }
     lines += [
       Line("{name} highest voltage", "V", @high(panels), :maximum(@max_volts()), chain.highest),
       Line("{name} lowest voltage", "V", @low(panels), :minimum(@min_volts()), chain.lowest),
@@ -632,10 +645,12 @@ fn Case.checks(self, group: Group) -> List<Line> {
   worked_out = current.submitted.map(figure => (figure * @equipment_factor).ceil_div(100))
   current.flatters_breaker =
     worked_out is some(need) and breaker.allows(need) and not breaker.allows(breaker.value)
+  current.fails_breaker =
+    worked_out is some(need) and not breaker.allows(need) and breaker.allows(breaker.value)
   current.undersizing = breakers.undersizing("breaker", worked_out, breaker.value)
   feed = @group_feed(group) else return lines + [current, breaker]
-  current.flatters_wire = feed.is_flattered_by(stock, worked_out)
-  breaker.flatters_wire = feed.is_flattered_by(stock, breaker.submitted)
+  current.try_on_wire(feed, stock, worked_out)
+  breaker.try_on_wire(feed, stock, breaker.submitted)
   lines + [current, breaker] + feed.true_lines("Group", stock, [worked_out, breaker.submitted])
 }
 
