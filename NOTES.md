@@ -69,8 +69,8 @@ And in detail:
   they were entered, so against a limit of 600.005 V, a value that prints as 600.01 V can pass. A
   wire's limits are printed in full, without trailing zeros.
 - A submitted figure gets a note if it looks safer than the true value by more than the office's
-  tolerance, or by any amount if there's none. It also gets one if it would fail where the true value
-  passes, however close it is. One that only errs toward caution gets none.
+  tolerance, or by any amount if there's none. It also gets one if it would fail a row that the true
+  value passes, however close it is. Otherwise, one that errs toward caution gets none.
 - A flag says that the figure should read the rounded value. If that would fail its row where the true
   value passes, it gives the row's limit or size instead, such as 600.005 V. A wire's limit is given in
   full, even if it has more places than can be entered.

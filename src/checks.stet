@@ -19,6 +19,8 @@ pub type Flag =
   | needs_larger_size(Shortfall)  // Equipment that's sized from this figure is too small.
   | false_alarm  // It fails, and the true value passes.
   | too_favorable  // It looks safer than the true value, but has the same result.
+  | fails_breaker  // The breaker fails if it's sized from this figure, and really passes.
+  | fails_wire  // A row of its wire fails if this is taken as the need, and really passes.
 
 pub fn is_hiding(flag: Flag?) -> Bool {
   flag == :hides_failure or flag == :hides_breaker_failure or flag == :hides_wire_failure
@@ -130,6 +132,11 @@ pub spec fn Check.is_hidden_by(self, figure: Int) -> Bool {
   @limit.is_met_by(figure) and not @limit.is_met_by(@value.value())
 }
 
+// The check passes, and would fail if this were its value.
+pub spec fn Check.is_failed_by(self, figure: Int) -> Bool {
+  @limit.is_met_by(@value.value()) and not @limit.is_met_by(figure)
+}
+
 pub spec fn Check.hides_its_failure(self) -> Bool {
   @submitted is some(figure) and @is_hidden_by(value_of(figure))
 }
@@ -154,12 +161,11 @@ pub fn Check.shortfall(self, figure: Exact) -> Shortfall? {
 }
 
 pub fn Check.flag(self) -> Flag? {
-  spec passes = @limit.is_met_by(@value.value())
   claim (result == :hides_failure) == @hides_its_failure()
   claim result != :hides_breaker_failure and result != :hides_wire_failure
+  claim result != :fails_breaker and result != :fails_wire
   claim is_undersizing(result) == @undersizes_its_equipment()
-  claim (result == :false_alarm)
-    == (@submitted is some(figure) and not @limit.is_met_by(value_of(figure)) and passes)
+  claim (result == :false_alarm) == (@submitted is some(figure) and @is_failed_by(value_of(figure)))
 
   // No figure that looks safer than the truth goes without some flag.
   claim if @submitted is some(figure) and @limit.room(value_of(figure), @value.value()) > 0 {

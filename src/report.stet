@@ -337,7 +337,7 @@ fn Row.findings(self, tolerance: Tolerance?) -> List<Text> {
     == (@check.submitted is not none and is_undersizing(@flag))
   claim result.any(line => line.starts_with("Note: {@label}: "))
     == (@check.submitted is not none
-      and (@flag == :false_alarm
+      and (@flag is some(:false_alarm | :fails_breaker | :fails_wire)
         or (@flag == :too_favorable and not @check.is_close_enough(tolerance))))
 
   // Apart from the FAIL line, there's one at most.
@@ -472,7 +472,8 @@ fn Row.flag_line(self, flag: Flag, figure: Number) -> Text {
   claim not result.starts_with("FAIL: {@label}: ")
   claim result.starts_with("HIDES A FAILURE: {@label}: ") == is_hiding(flag)
   claim result.starts_with("NEEDS A LARGER SIZE: {@label}: ") == is_undersizing(flag)
-  claim result.starts_with("Note: {@label}: ") == (flag is :false_alarm | :too_favorable)
+  claim result.starts_with("Note: {@label}: ")
+    == (flag is :false_alarm | :too_favorable | :fails_breaker | :fails_wire)
 
   (tag, problem) = match flag {
     :hides_failure => ("HIDES A FAILURE", "would pass, but the true value fails")
@@ -483,6 +484,8 @@ fn Row.flag_line(self, flag: Flag, figure: Number) -> Text {
     :needs_larger_size(shortfall) => ("NEEDS A LARGER SIZE", @explain(shortfall))
     :false_alarm => ("Note", "would fail, but the true value passes")
     :too_favorable => ("Note", "looks safer than the true value")
+    :fails_breaker => ("Note", "would fail the breaker check, but the true value passes it")
+    :fails_wire => ("Note", "would fail the wire check, but the true value passes it")
   }
 
   submitted = "the submitted {@amount(plain(figure))}"

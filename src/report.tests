@@ -325,6 +325,45 @@ test "a submitted figure that fails doesn't fail a sound design" {
   expect lines.last() == "Result: PASS"
 }
 
+// The chain's need is 18.195 A, which takes an 18.5 A fuse. It's filed as 19 A, which takes 20 A.
+fn with_need_too_high(sizes: Str, changes: [(Str, Str)] = []) -> List<Text> {
+  group = group_with(short_wire + `, "submitted": {"fuse_needed_amps": 19}`, `"wire": null`)
+  lines_of(wired_example(group, [("15, 20,", "18.5, 20,"), (wire_sizes_json, sizes)] + changes))
+}
+
+const too_high_note: Text = "Note: Chain 1 fuse: the submitted 19 A would fail the wire check, "
+  + "but the true value passes it. It should read 18.20 A."
+
+test "a need that's too high for its wire gets a note, however close it is, and isn't counted" {
+  lines = with_need_too_high(`{"Thin": {"amps": 19, "ohms_per_km": 9}}`, [widest_tolerance])
+  expect flags_in(lines) == [too_high_note]
+  expect lines.last() == "Result: PASS"
+}
+
+test "a need that's too high gets that note for either row, even if the other fails already" {
+  sizes = each(
+    `{"Lossy": {"amps": 19, "ohms_per_km": 99}}`,
+    `{"Lossy": {"amps": 30, "ohms_per_km": 99}, "Thin": {"amps": 19, "ohms_per_km": 9}}`,
+  )
+  expect flags_in(with_need_too_high(sizes)) == [too_high_note]
+}
+
+test "a need that's too high gets no note if a larger wire would suit, or if none suits now" {
+  sizes = each(
+    `{"Thick": {"amps": 30, "ohms_per_km": 9}, "Thin": {"amps": 19, "ohms_per_km": 9}}`,
+    `{"Thin": {"amps": 18, "ohms_per_km": 9}}`,
+  )
+  expect flags_in(with_need_too_high(sizes)).is_empty()
+}
+
+test "a need that would fail its own row and its wire's gets its own row's note" {
+  lines = with_need_too_high(`{"Thin": {"amps": 18.5, "ohms_per_km": 9}}`, [("18.5, 20,", "18.5,")])
+  expect flags_in(lines) == [
+    "Note: Chain 1 fuse: the submitted 19 A would fail, but the true value passes. "
+      + "It should read 18.20 A.",
+  ]
+}
+
 // The true values are 545.787 V, 349.994 V and 18.19546875 A, which all pass. Their roundings
 // don't.
 test "a correction doesn't fail where the true value passes" {

@@ -66,42 +66,58 @@ pub fn WireSheet.passes(self) -> Bool {
   @amps.passes() and @drop.passes()
 }
 
-// With this figure as the need, the wire would carry enough, or pass altogether, and really
-// doesn't.
-pub spec fn WireSheet.is_hidden_by(self, figure: Int) -> Bool {
+// The wire would carry enough, or pass altogether, with the first need but not with the second.
+pub spec fn WireSheet.turns(self, passing: Int, failing: Int) -> Bool {
   wire = @circuit.wire
-  on_paper = @demand_for(figure)
-  really = @demand_for(@needed.value())
-  (wire.can_carry(on_paper.minimum) and not wire.can_carry(really.minimum))
-    or (wire.can_meet(on_paper) and not wire.can_meet(really))
+  (first, second) = (@demand_for(passing), @demand_for(failing))
+  (wire.can_carry(first.minimum) and not wire.can_carry(second.minimum))
+    or (wire.can_meet(first) and not wire.can_meet(second))
 }
+
+pub spec fn WireSheet.is_hidden_by(self, figure: Int) -> Bool { @turns(figure, @needed.value()) }
+pub spec fn WireSheet.is_failed_by(self, figure: Int) -> Bool { @turns(@needed.value(), figure) }
 
 // Whether either row would turn from FAIL to PASS, if the sizes were chosen again for this need.
 pub fn WireSheet.would_be_hidden_by(self, figure: Exact) -> Bool {
   claim result == @is_hidden_by(figure.value())
 
   if @passes() { return false }
-  on_paper = WireSheet(@circuit, @equipment, figure, none, none)
-  proof the_rows_say_what_is_hidden(self, on_paper)
-  (on_paper.amps.passes() and not @amps.passes()) or (on_paper.drop.passes() and not @drop.passes())
+  a_row_turns(WireSheet(@circuit, @equipment, figure, none, none), self)
 }
 
-spec fn turns_to_pass(really: Check, on_paper: Check) -> Bool {
-  on_paper.limit.is_met_by(on_paper.value.value())
-    and not really.limit.is_met_by(really.value.value())
+// The same, from PASS to FAIL.
+pub fn WireSheet.would_be_failed_by(self, figure: Exact) -> Bool {
+  claim result == @is_failed_by(figure.value())
+
+  if @equipment.wire_minimum(figure).is_at_most(@amps.value) { return false }
+  a_row_turns(self, WireSheet(@circuit, @equipment, figure, none, none))
 }
 
-proof fn the_rows_say_what_is_hidden(really: WireSheet, on_paper: WireSheet) {
-  require identical(on_paper.circuit, really.circuit), on_paper.equipment == really.equipment
+// Either row passes on the first sheet, and fails on the second.
+fn a_row_turns(first: WireSheet, second: WireSheet) -> Bool {
+  proved require identical(first.circuit, second.circuit), first.equipment == second.equipment
+  claim result == first.turns(first.needed.value(), second.needed.value())
 
-  claim really.is_hidden_by(on_paper.needed.value())
-    == (turns_to_pass(really.amps, on_paper.amps) or turns_to_pass(really.drop, on_paper.drop))
+  proof the_rows_say_what_turns(first, second)
+  (first.amps.passes() and not second.amps.passes())
+    or (first.drop.passes() and not second.drop.passes())
+}
 
-  wire = really.circuit.wire
-  as_filed = really.demand_for(on_paper.needed.value())
-  demand = really.demand_for(really.needed.value())
-  if not wire.can_meet(demand) and not wire.can_meet(as_filed) {
-    wires.every_failure_shows_one_size(wire, really.in_use, demand, on_paper.in_use, as_filed)
+spec fn turns_to_fail(first: Check, second: Check) -> Bool {
+  first.limit.is_met_by(first.value.value()) and not second.limit.is_met_by(second.value.value())
+}
+
+proof fn the_rows_say_what_turns(first: WireSheet, second: WireSheet) {
+  require identical(first.circuit, second.circuit), first.equipment == second.equipment
+
+  claim first.turns(first.needed.value(), second.needed.value())
+    == (turns_to_fail(first.amps, second.amps) or turns_to_fail(first.drop, second.drop))
+
+  wire = first.circuit.wire
+  one = first.demand_for(first.needed.value())
+  other = first.demand_for(second.needed.value())
+  if not wire.can_meet(one) and not wire.can_meet(other) {
+    wires.every_failure_shows_one_size(wire, first.in_use, one, second.in_use, other)
   }
 }
 
@@ -144,16 +160,22 @@ pub spec fn need_only_undersizes(need: Check, wire: Box<WireSheet>?) -> Bool {
   need.undersizes_its_equipment() and not need_hides_a_failure(need, wire)
 }
 
+// The note for a need that's too high for its wire.
+pub spec fn need_note(need: Check, wire: Box<WireSheet>?) -> Flag? {
+  if (try wire).is_failed_by(value_of(try need.submitted)) { :fails_wire } else { none }
+}
+
 pub fn need_flag(need: Check, wire: Box<WireSheet>?) -> Flag? {
   claim is_hiding(result) == need_hides_a_failure(need, wire)
   claim is_undersizing(result) == need_only_undersizes(need, wire)
-  claim if need.hides_its_failure() or not is_hiding(result) { result == need.flag() }
+  claim if need.hides_its_failure() or not is_hiding(result) {
+    result == (need.flag() else need_note(need, wire))
+  }
 
   flag = need.flag()
   if is_hiding(flag) { return flag }
-  if wire is some(rows) and rows.would_be_hidden_by(Exact.of(try need.submitted)) {
-    :hides_wire_failure
-  } else {
-    flag
-  }
+  rows = wire else return flag
+  figure = Exact.of(try need.submitted)
+  if rows.would_be_hidden_by(figure) { return :hides_wire_failure }
+  if flag is none and rows.would_be_failed_by(figure) { :fails_wire } else { flag }
 }
