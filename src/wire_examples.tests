@@ -34,7 +34,7 @@ test "each wire gets the smallest size that passes both of its rows" {
       Group drop                4.49966664    4.50 V  max 6.99988 V    2.50 V  PASS            -
 
       Chain lengths that pass the voltage limits
-        Chain 1, SR-400: 6 to 10
+        Chain 1, SR-400: 6 to 10 (a drop would fail at 6 or fewer)
 
     Group Garage
       Chain 1: 8 × SR-400
@@ -95,7 +95,7 @@ test "a wire's submitted figures can hide its failures" {
       HIDES A FAILURE: Chain 1 drop: the submitted 6.98 V would pass, but the true value fails. It should read 7.01 V.
 
       Chain lengths that pass the voltage limits
-        Chain 1, SR-400: 6 to 10
+        Chain 1, SR-400: 6 to 10 (a drop would fail at 10 or fewer)
         Length doesn't change current, so the current or equipment failure would remain.
 
     Result: FAIL (2 submitted figures hide a failure)
@@ -171,7 +171,7 @@ test "if no wire suits, the largest is shown and the design fails" {
       FAIL: Group drop: 9.00 V is over the limit of 6.99988 V.
 
       Chain lengths that pass the voltage limits
-        Chain 1, SR-400: 6 to 10
+        Chain 1, SR-400: 6 to 10 (a drop would fail at 10 or fewer)
 
     Group Attic
       Chain 1: 10 × SR-400 (2 such chains in parallel)
@@ -239,7 +239,7 @@ test "a wire on its limits passes, and with no breaker it has to carry the need"
       FAIL: Group breaker: no supplied size carries 15.63 A.
 
       Chain lengths that pass the voltage limits
-        Chain 1, SR-400: 5 to 10
+        Chain 1, SR-400: 5 to 10 (a drop would fail at 8 or fewer)
         Length doesn't change current, so the current or equipment failure would remain.
 
     Result: FAIL
