@@ -559,17 +559,25 @@ fn Line.flags(self, tolerance: Int?) -> List<Text> {
   }
 }
 
-fn lengths(passes: fn(Int) -> Bool) -> Text {
+fn lengths(passes: fn(Int) -> Bool, fails_a_drop: fn(Int) -> Bool) -> Text {
   var found = List<Int>()
   for count in 1..2000 {
     if passes(count) { found.push(count) }
   }
 
-  match found {
+  range = match found {
     [] => "none"
     [only] => "only {only}"
     else => "{found[0]} to {found[found.size - 1]}"
   }
+
+  count = found.last_where(fails_a_drop) else return range
+  "{range} (a drop would fail at {count} or fewer)"
+}
+
+fn Feed.fails_its_drop_at(self, stock: Stock, volts: Int) -> Bool {
+  changed = Feed { ..self, volts }
+  changed.drop(changed.gauge(stock, @need)) > changed.max_drop(stock)
 }
 
 fn Feed.lines(self, name: Str, stock: Stock, need: Int) -> List<Line> {
@@ -686,8 +694,19 @@ fn Case.panel_lines(self, name: Name) -> List<Text> {
   ]
 }
 
+// Whether a drop row would fail, if this were the lowest voltage of the chain at `index`.
+fn Case.fails_a_drop(self, stock: Stock, group: Group, index: Int, volts: Int) -> Bool {
+  var lowest = volts
+  for other, chain in group.chains() {
+    if other != index { lowest = min(lowest, @low(chain.panels())) }
+  }
+
+  (@chain_feed(group.chains()[index])?.fails_its_drop_at(stock, volts) else false)
+    or (@group_feed(group)?.fails_its_drop_at(stock, lowest) else false)
+}
+
 fn Case.length_lines(self, group: Group) -> List<Text> {
-  (min_volts, max_volts) = (@min_volts(), @max_volts())
+  (min_volts, max_volts, stock) = (@min_volts(), @max_volts(), @stock())
   var lines: List<Text> = ["Chain lengths that pass the voltage limits"]
   for index, chain in group.chains() {
     mixed = if chain.others is none { "" } else { " (with its other panels unchanged)" }
@@ -695,8 +714,10 @@ fn Case.length_lines(self, group: Group) -> List<Text> {
       others = chain.panels().filter(((other, _)) => other != name)
       (high, low) = (@model(name).high(@climate), @model(name).low(@climate))
       (others_high, others_low) = (@high(others), @low(others))
-      found =
-        lengths(n => n * high + others_high <= max_volts and n * low + others_low >= min_volts)
+      found = lengths(
+        n => n * high + others_high <= max_volts and n * low + others_low >= min_volts,
+        n => @fails_a_drop(stock, group, index, n * low + others_low),
+      )
       lines.push("Chain {index + 1}, {name.name}{mixed}: {found}")
     }
   }
