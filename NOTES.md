@@ -53,7 +53,7 @@ The owner has settled these:
   group's wire, it's the wire's row that fails.
 - Each wire is judged alone, so a chain's drop and its group's aren't added up.
 - Parallel chains needn't match. A chain of 6 panels passes beside one of 10, and each chain's
-  lengths are listed without regard to the others.
+  range of lengths is listed without regard to the others.
 - Lengths start at 1. If a mixed chain would pass only without one of its models, that model's line
   says "none", and not 0.
 - Only the breaker's need is worked out from another submitted figure, the group's current. Chains'
@@ -89,9 +89,10 @@ And in detail:
 - A fuse or breaker row has no margin if nothing suits, or if the submitted size isn't a supplied
   one or is above a panel's largest fuse.
 - In a chain of several models, lengths are listed for each model, with the others left as they are.
-- Lengths are listed by `max_volts` and `min_volts` alone, so a listed length may fail a drop row. If a
-  current, fuse, breaker or wire row fails, the list says that no change of length will cure it. A
-  failed drop row doesn't bring that line.
+- If a current, fuse, breaker or wire row fails, the list of lengths says that no change of length will
+  cure it. A failed drop row doesn't bring that line.
+- When a length is tried on the drop rows, all of the chain's copies change with it. If another chain is
+  too short for the group's drop, every listed length fails it.
 - An office's `max_drop_percent` and `wire_sizes` have their ranges checked even if nothing has a wire.
   They may then be left out, and `wire_sizes` may be empty.
 - A group's name is only a label. Groups may share one, and each is checked and printed by itself, in

@@ -11,6 +11,9 @@ const places = 50
 // A computed voltage or current, in units of 10^-50.
 pub data Exact { units: big.Integer }
 
+// For claims about every value in an Exact's units, since `every value: Int` stops at 64 bits.
+pub spec data Amount { value: Int }
+
 const billion = 1_000_000_000
 
 pub spec fn Exact.value(self) -> Int { @units.value() }

@@ -2,6 +2,7 @@
 import printf
 import unicode
 import ./checks { Check, Flag, Tolerance, is_hiding, is_undersizing }
+import ./drop_lengths
 import ./equipment { Equipment, Shortfall }
 import ./exact { Exact, Number, product_of, spells, value_of }
 import ./lengths { Counts }
@@ -107,14 +108,8 @@ fn correction(percent_per_c: Number, celsius: Number) -> Text {
   "(1 {sign} {plain(percent_per_c).trim_prefix("-")}% × ({plain(celsius)} - 25))"
 }
 
-// The sheet has lengths for each run of each of the group's chains.
-spec fn has_every_length(sheet: GroupSheet, group: Group) -> Bool {
-  sheet.chains.size == group.chains.size
-    and every at, chain in group.chains { sheet.chains[at].counts.size == chain.runs.size }
-}
-
 fn group_section(group: Group, sheet: GroupSheet, tolerance: Tolerance?) -> Text {
-  proved require has_every_length(sheet, group)
+  proved require sheet.has_every_length(group)
   claim result.contains(table_of(rows_of(sheet)))
   claim every row in rows_of(sheet) {
     every line in row.findings(tolerance) { result.contains(line) }
@@ -526,14 +521,16 @@ fn Row.equipment_failure(self, equipment: Equipment) -> Text {
 }
 
 fn passing_lengths(group: Group, sheet: GroupSheet) -> Text {
-  proved require has_every_length(sheet, group)
+  proved require sheet.has_every_length(group)
 
+  failing = drop_lengths.largest_failing(group, sheet)
   var lines: List<Text> = ["Chain lengths that pass the voltage limits"]
   for index, chain in group.chains {
     others = if chain.runs.size > 1 { " (with its other panels unchanged)" } else { "" }
     for at, run in chain.runs {
       counts = count_range(sheet.chains[index].counts[at])
-      lines.push("  Chain {index + 1}, {printable(run.model)}{others}: {counts}")
+      warning = failing[index][at].map(count => " (a drop would fail at {count} or fewer)") else ""
+      lines.push("  Chain {index + 1}, {printable(run.model)}{others}: {counts}{warning}")
     }
   }
 

@@ -1,7 +1,7 @@
 // A wire's two checks: what it carries, and how much voltage it drops.
 import ./checks { Check, Flag, is_hiding, is_undersizing }
 import ./equipment { Equipment }
-import ./exact { Exact, Number, value_of }
+import ./exact { Amount, Exact, Number, value_of }
 import ./wires { Circuit, Demand, NamedSize }
 
 // `equipment` is the wire's fuse or breaker, and `needed` is that one's true need.
@@ -64,6 +64,32 @@ pub fn WireSheet.passes(self) -> Bool {
   claim result == @circuit.wire.can_meet(@demand_for(@needed.value()))
 
   @amps.passes() and @drop.passes()
+}
+
+// The drop row would pass at this voltage, with the size in use or one that would then be chosen.
+pub spec fn WireSheet.drop_passes_at(self, volts: Int) -> Bool {
+  wire = @circuit.wire
+  minimum = @equipment.wire_minimum_for(@needed.value())
+  wire.may_drop(@drop.value.value(), volts)
+    or (wire.submitted_size is none and any _, size in wire.sizes {
+      wire.route.capacity_of(size) >= minimum
+        and wire.may_drop(wire.route.drop_of(size, @circuit.bare_amps.value()), volts)
+    })
+}
+
+// The lowest voltage at which the drop row would pass.
+pub fn WireSheet.least_volts(self) -> Exact {
+  claim every volts: Amount {
+    @drop_passes_at(volts.value) == (result.value() <= volts.value)
+  }
+
+  wire = @circuit.wire
+  if wire.submitted_size is not none or not @amps.passes() {
+    return wire.least_volts_for(@drop.value)
+  }
+
+  best = @circuit.least_resistant(@equipment.wire_minimum(@needed), @in_use.size)
+  wire.least_volts_for(@circuit.drop(best))
 }
 
 // The wire would carry enough, or pass altogether, with the first need but not with the second.

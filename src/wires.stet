@@ -1,6 +1,7 @@
 // Choosing a wire from the office's sizes, by what it has to carry and how much voltage it drops.
+import big
 import json { Json }
-import ./exact { Exact, Number, has_spare_places, thousandths_of, value_of }
+import ./exact { Amount, Exact, Number, has_spare_places, thousandths_of, value_of }
 import ./panel { Positive }
 
 pub type WireFactor = Positive where it <= 1, "can't be more than 1"
@@ -31,6 +32,7 @@ pub type Circuit {
   pub readonly max_drop: Exact,
 }
   claim has_spare_places(@bare_amps.value()) and has_spare_places(@lowest_volts.value())
+  claim @bare_amps.value() >= 0
   claim @max_drop.value() == @wire.max_drop_at(@lowest_volts.value())
 
 // What's asked of a wire, in the units of an Exact. It has to carry `minimum`.
@@ -54,8 +56,26 @@ pub spec fn Wire.max_drop_at(self, lowest_volts: Int) -> Int {
   thousandths_of(lowest_volts, @max_drop_percent, 10)
 }
 
+const hundred: Number = 100
+
+pub spec fn Wire.may_drop(self, drop: Int, volts: Int) -> Bool {
+  drop * hundred.units <= volts * @max_drop_percent.units
+}
+
+// The lowest voltage that allows this drop. Rounding it up to an Exact's last place loses nothing,
+// since no voltage has more places.
+pub fn Wire.least_volts_for(self, drop: Exact) -> Exact {
+  claim every volts: Amount {
+    @may_drop(drop.value(), volts.value) == (result.value() <= volts.value)
+  }
+
+  percent = Exact { units: big.Integer.from_int(@max_drop_percent.units) }
+  Exact { units: drop.times(-hundred.units).whole_steps(percent).neg() }
+}
+
 pub fn Circuit.new(take wire: Wire, take bare_amps: Exact, take lowest_volts: Exact) -> Circuit {
   proved require has_spare_places(bare_amps.value()), has_spare_places(lowest_volts.value())
+  proved require bare_amps.value() >= 0
 
   max_drop = lowest_volts.thousandths(wire.max_drop_percent, 10)
   Circuit { wire, bare_amps, lowest_volts, max_drop }
@@ -170,6 +190,36 @@ pub fn Circuit.size_in_use(self, minimum: Exact) -> NamedSize {
   claim @wire.uses(result, @demand(minimum.value()))
 
   @wire.submitted_size else @smallest_suitable(minimum) else @wire.largest()
+}
+
+// Of the supplied sizes that carry the minimum, as `known` does, this one drops the least.
+pub fn Circuit.least_resistant(self, minimum: Exact, known: WireSize) -> WireSize {
+  spec route = @wire.route
+  proved require route.capacity_of(known) >= minimum.value()
+  claim result == known or any _, size in @wire.sizes { size == result }
+  claim route.capacity_of(result) >= minimum.value()
+  claim every _, size in @wire.sizes {
+    if route.capacity_of(size) >= minimum.value() {
+      route.drop_of(result, @bare_amps.value()) <= route.drop_of(size, @bare_amps.value())
+    }
+  }
+
+  var best = known
+  for _, size in @wire.sizes {
+    proof sizes_compare_by_their_ratings(route, size, best, @bare_amps.value())
+    if size.ohms_per_km >= best.ohms_per_km { continue }
+    if size.amps >= best.amps or minimum.is_at_most(@capacity(size)) { best = size }
+  }
+
+  best
+}
+
+proof fn sizes_compare_by_their_ratings(route: Route, one: WireSize, other: WireSize, amps: Int) {
+  require amps >= 0
+
+  spec extra_drop = route.drop_of(one, amps) - route.drop_of(other, amps)
+  claim if one.amps >= other.amps { route.capacity_of(one) >= route.capacity_of(other) }
+  claim if one.ohms_per_km >= other.ohms_per_km { extra_drop >= 0 } else { extra_drop <= 0 }
 }
 
 // If some size would pass a wire's first row, or both rows, then the size in use does.

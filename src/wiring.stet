@@ -148,7 +148,7 @@ pub fn Chain.largest_fuse(self) -> Number {
 
 pub fn parallel_amps(chains: [Chain], current: Current) -> Exact {
   claim result.value() == chains.sum(chain => chain.copies * chain.amps(current).value())
-  claim if current is :bare { has_spare_places(result.value()) }
+  claim if current is :bare { has_spare_places(result.value()) and result.value() >= 0 }
 
   var total = Exact.of(0)
   for chain in chains { total = total.plus(chain.amps(current).times(chain.copies)) }

@@ -180,6 +180,12 @@ pub spec fn GroupSheet.is_for(self, group: Group, office: Office) -> Bool {
     and every at, chain in group.chains { @chains[at].is_for(chain, office) }
 }
 
+// The sheet has lengths for each run of each of the group's chains.
+pub spec fn GroupSheet.has_every_length(self, group: Group) -> Bool {
+  @chains.size == group.chains.size
+    and every at, chain in group.chains { @chains[at].counts.size == chain.runs.size }
+}
+
 // All of the design's groups are there, in order.
 pub spec fn Worksheet.is_for(self, design: Design) -> Bool {
   @groups.size == design.groups.size

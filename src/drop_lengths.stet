@@ -1,0 +1,137 @@
+// The listed lengths that would fail a drop row. A shorter chain has the same current at a lower
+// voltage, so its wires have a lower limit for the same drop.
+import big
+import ./exact { Amount, Exact }
+import ./lengths { Counts, lists }
+import ./wire_sheet { WireSheet }
+import ./wiring { Chain, Group, Run }
+import ./worksheet { ChainSheet, GroupSheet }
+
+// The lowest voltage that a chain needs, for its own drop row and its group's to pass.
+type VoltsNeeded =
+  | at_least(Exact)
+  | unreachable  // Another chain fails the group's row.
+
+spec fn VoltsNeeded.is_missed_by(self, volts: Int) -> Bool {
+  not (self is :at_least(least) and least.value() <= volts)
+}
+
+spec fn fails_at(wire: Box<WireSheet>?, volts: Int) -> Bool {
+  wire is some(rows) and not rows.drop_passes_at(volts)
+}
+
+// Either row would fail, if this were the lowest voltage of the chain at `at`.
+spec fn fails_a_drop(sheet: GroupSheet, at: Int, volts: Int) -> Bool {
+  fails_at(sheet.chains.get(at)?.wire, volts)
+    or fails_at(sheet.wire, volts)
+    or any other, rows in sheet.chains {
+      other != at and fails_at(sheet.wire, rows.lowest_volts.value.value())
+    }
+}
+
+spec fn volts_with(rows: ChainSheet, run: Run, count: Int) -> Int {
+  rows.lowest_volts.value.value() + (count - run.count) * run.figures.lowest_volts.value()
+}
+
+// The list says that a drop would fail at this count.
+spec fn warns_of(largest: big.Integer?, count: Int) -> Bool {
+  largest is some(most) and count <= most.value()
+}
+
+// The count that's given is a listed one. Of those, it and all below it fall short, and no others.
+spec fn is_largest(
+  largest: big.Integer?,
+  listed: Counts?,
+  run: Run,
+  rows: ChainSheet,
+  needed: VoltsNeeded,
+) -> Bool {
+  (if largest is some(count) { lists(listed, count.value()) }) and every count: Int {
+    if lists(listed, count) {
+      warns_of(largest, count) == needed.is_missed_by(volts_with(rows, run, count))
+    }
+  }
+}
+
+// For each run of each chain, the largest listed count with which a drop row would fail.
+pub fn largest_failing(group: Group, sheet: GroupSheet) -> List<List<big.Integer?>> {
+  proved require sheet.has_every_length(group)
+  claim result.size == group.chains.size
+  claim every at, chain in group.chains { result[at].size == chain.runs.size }
+  claim every at, chain in group.chains {
+    every run_at, run in chain.runs {
+      (largest, listed) = (result[at][run_at], sheet.chains[at].counts[run_at])
+      (if largest is some(count) { lists(listed, count.value()) }) and every count: Int {
+        volts = volts_with(sheet.chains[at], run, count)
+        if lists(listed, count) and volts >= 0 {
+          warns_of(largest, count) == fails_a_drop(sheet, at, volts)
+        }
+      }
+    }
+  }
+
+  needs = volts_needed(sheet)
+  List.filled_by(needs.size, at => largest_in_chain(group.chains[at], sheet.chains[at], needs[at]))
+}
+
+fn volts_needed(sheet: GroupSheet) -> List<VoltsNeeded> {
+  claim result.size == sheet.chains.size
+  claim every at, needed in result {
+    every volts: Amount {
+      if volts.value >= 0 {
+        needed.is_missed_by(volts.value) == fails_a_drop(sheet, at, volts.value)
+      }
+    }
+  }
+
+  for_group = least_volts(sheet.wire)
+  is_too_low = sheet.chains.map(
+    rows => sheet.wire is not none and not for_group.is_at_most(rows.lowest_volts.value)
+  )
+  (first, last) = (is_too_low.find(true), is_too_low.find_last_where(is_low => is_low))
+  List.filled_by(sheet.chains.size, at => {
+    if (first else at) != at or (last else at) != at { return VoltsNeeded.unreachable }
+    own = least_volts(sheet.chains[at].wire)
+    :at_least(if own.is_at_most(for_group) { for_group } else { own })
+  })
+}
+
+fn least_volts(wire: Box<WireSheet>?) -> Exact {
+  claim every volts: Amount {
+    if volts.value >= 0 {
+      fails_at(wire, volts.value) == (volts.value < result.value())
+    }
+  }
+
+  wire?.least_volts() else Exact.of(0)
+}
+
+fn largest_in_chain(chain: Chain, rows: ChainSheet, needed: VoltsNeeded) -> List<big.Integer?> {
+  proved require rows.counts.size == chain.runs.size
+  claim result.size == chain.runs.size
+  claim every at, run in chain.runs { is_largest(result[at], rows.counts[at], run, rows, needed) }
+
+  List.filled_by(
+    chain.runs.size,
+    at => largest_in_run(chain.runs[at], rows.counts[at], rows, needed),
+  )
+}
+
+fn largest_in_run(
+  run: Run,
+  listed: Counts?,
+  rows: ChainSheet,
+  needed: VoltsNeeded,
+) -> big.Integer? {
+  claim is_largest(result, listed, run, rows, needed)
+
+  Counts { fewest, most } = try listed
+  var largest = most
+  if needed is :at_least(least) {
+    spare = rows.lowest_volts.value.minus(least).whole_steps(run.figures.lowest_volts)
+    too_few = big.Integer.from_int(run.count - 1).sub(spare)
+    if too_few.compare(most) < 0 { largest = too_few }
+  }
+
+  if largest.compare(fewest) < 0 { none } else { largest }
+}
