@@ -4,8 +4,8 @@ import big
 import ./exact { Amount, Exact }
 import ./lengths { Counts, lists }
 import ./wire_sheet { WireSheet }
-import ./wiring { Chain, Group, Run }
-import ./worksheet { ChainSheet, GroupSheet }
+import ./wiring { Chain, Count, Current, Group, Run, parallel_amps, series_volts }
+import ./worksheet { ChainSheet, GroupSheet, Office }
 
 // The lowest voltage that a chain needs, for its own drop row and its group's to pass.
 type VoltsNeeded =
@@ -134,4 +134,77 @@ fn largest_in_run(
   }
 
   if largest.compare(fewest) < 0 { none } else { largest }
+}
+
+spec fn fails_its_drop(wire: Box<WireSheet>?) -> Bool {
+  wire is some(rows) and not rows.drop.limit.is_met_by(rows.drop.value.value())
+}
+
+// If the clerk enters a listed count and checks the group again, a drop row fails exactly when the
+// list said that one would.
+pub proof fn a_listed_length_brings_no_unexpected_failure(
+  group: Group,
+  office: Office,
+  sheet: GroupSheet,
+  at: Size,
+  run_at: Size,
+  count: Count,
+  changed: Group,
+  again: GroupSheet,
+) {
+  require changed.is_recount_of(group, at, run_at, count)
+  require sheet.is_for(group, office), again.is_for(changed, office)
+  require lists(sheet.chains[at].counts[run_at], count)
+
+  // Memory doesn't run out.
+  require every current: Current {
+    parallel_amps(group.chains, current) returns _
+      and parallel_amps(changed.chains, current) returns _
+  }
+
+  claim warns_of(largest_failing(group, sheet)[at][run_at], count)
+    == (fails_its_drop(again.chains[at].wire) or fails_its_drop(again.wire))
+
+  volts = volts_with(sheet.chains[at], group.chains[at].runs[run_at], count)
+  wiring.a_count_changes_no_current(group, changed, at, run_at, count)
+  prove volts == series_volts(changed.chains[at].runs, :lowest)
+  prove volts >= 0
+  prove fails_its_drop(again.chains[at].wire) == fails_at(sheet.chains[at].wire, volts) by {
+    if sheet.chains[at].wire is some(before) and again.chains[at].wire is some(after) {
+      wire_sheet.a_drop_passes_as_foreseen(before.value, after.value)
+    }
+  }
+
+  lowest = wiring.lowest_volts_among(changed.chains)
+  prove parallel_amps(changed.chains, :bare).value() == parallel_amps(group.chains, :bare).value()
+  prove parallel_amps(changed.chains, :equipment).value()
+    == parallel_amps(group.chains, :equipment).value()
+  prove fails_its_drop(again.wire) == fails_at(sheet.wire, lowest) by {
+    if sheet.wire is some(before) and again.wire is some(after) {
+      prove before.circuit.bare_amps.value() == parallel_amps(group.chains, :bare).value()
+      prove after.circuit.bare_amps.value() == parallel_amps(changed.chains, :bare).value()
+      wire_sheet.a_drop_passes_as_foreseen(before.value, after.value)
+    }
+  }
+
+  prove every other, chain in changed.chains {
+    if other != at {
+      sheet.chains[other].lowest_volts.value.value() == series_volts(chain.runs, :lowest)
+    }
+  }
+
+  the_lowest_chain_decides(sheet, at, volts, lowest)
+}
+
+proof fn the_lowest_chain_decides(sheet: GroupSheet, at: Size, volts: Int, lowest: Int) {
+  require at < sheet.chains.size, lowest <= volts
+  require every other, rows in sheet.chains {
+    other == at or lowest <= rows.lowest_volts.value.value()
+  }
+
+  require lowest == volts
+    or any other, rows in sheet.chains { other != at and lowest == rows.lowest_volts.value.value() }
+
+  claim fails_a_drop(sheet, at, volts)
+    == (fails_at(sheet.chains[at].wire, volts) or fails_at(sheet.wire, lowest))
 }

@@ -92,6 +92,25 @@ pub fn WireSheet.least_volts(self) -> Exact {
   wire.least_volts_for(@circuit.drop(best))
 }
 
+// The two sheets differ only in their voltage.
+pub proof fn a_drop_passes_as_foreseen(sheet: WireSheet, again: WireSheet) {
+  spec wire = sheet.circuit.wire
+  spec amps = sheet.circuit.bare_amps.value()
+  spec volts = again.circuit.lowest_volts.value()
+
+  require identical(again.circuit.wire, wire), again.circuit.bare_amps.value() == amps
+  require again.equipment == sheet.equipment, again.needed.value() == sheet.needed.value()
+
+  claim again.drop.limit.is_met_by(again.drop.value.value()) == sheet.drop_passes_at(volts)
+
+  prove wire.max_drop_at(volts) * 100 * 1_000_000_000 == volts * wire.max_drop_percent.units
+  one = sheet.demand_for(sheet.needed.value())
+  other = again.demand_for(sheet.needed.value())
+  if not wire.can_meet(one) and not wire.can_meet(other) {
+    wires.every_failure_shows_one_size(wire, sheet.in_use, one, again.in_use, other)
+  }
+}
+
 // The wire would carry enough, or pass altogether, with the first need but not with the second.
 pub spec fn WireSheet.turns(self, passing: Int, failing: Int) -> Bool {
   wire = @circuit.wire

@@ -183,3 +183,29 @@ pub proof fn chain_voltages_are_the_worst_case(
     panel.voltages_are_the_worst_case(last.figures, site, factors, celsius)
   }
 }
+
+// It's that group, with `count` panels in one run of the chain at `at`.
+pub spec fn Group.is_recount_of(self, group: Group, at: Size, run_at: Size, count: Count) -> Bool {
+  chain = group.chains.get(at) else return false
+  run = chain.runs.get(run_at) else return false
+  runs = chain.runs.with_item_at(run_at, Run { ..run, count })
+  identical(self, Group { ..group, chains: group.chains.with_item_at(at, Chain { ..chain, runs }) })
+}
+
+pub proof fn a_count_changes_no_current(
+  group: Group,
+  changed: Group,
+  at: Size,
+  run_at: Size,
+  count: Count,
+) {
+  require changed.is_recount_of(group, at, run_at, count)
+
+  spec before = group.chains[at]
+  spec after = changed.chains[at]
+  claim after.largest_fuse() == before.largest_fuse()
+  claim every current: Current { after.amps(current).value() == before.amps(current).value() }
+  claim every current: Current {
+    parallel_amps(changed.chains, current).value() == parallel_amps(group.chains, current).value()
+  }
+}
