@@ -1,11 +1,9 @@
 # Notes
 
 ## Open questions
-1. Should a figure that's within the tolerance lose `HIDES A FAILURE` or `NEEDS A LARGER SIZE`? Say
-   that 600.3657 V is filed as 600 V, with a limit of 600 V and a tolerance of 0.1%. The ticket says
-   that such a figure gets no line, but it doesn't name rules 4 and 9 below, and SPEC.md asks for hidden
-   failures to be flagged. So both lines are printed and counted, however close the figure is. That
-   includes a `wire_amps` that only passes together with a submitted need.
+1. What should a figure read if its true value is beyond about 9 billion? No rounding of it would be
+   accepted, so the unrounded value is given, as the ticket says. But that may have fewer than ten places,
+   and the ticket also says that such a correction is always accepted. Rule 17 leaves this case out.
 
 ## Rules that must always hold
 1. Pass or fail is decided from unrounded values. A design that's over a limit by any amount fails,
@@ -39,6 +37,8 @@
 15. A figure that's outside the tolerance, by any amount, gets the same line as with no tolerance.
 16. A wire whose row passes carries any fuse or breaker size that the worksheet chooses or advises for
     it, even in a design that fails.
+17. A correction of up to nine places, entered as given, is accepted and gets no line, unless it's too
+    large to enter.
 
 ## Other rules
 The owner has settled these:
@@ -57,9 +57,9 @@ The owner has settled these:
 - Lengths start at 1. If a mixed chain would pass only without one of its models, that model's line
   says "none", and not 0.
 - Only the breaker's need is worked out from another submitted figure, the group's current. Chains'
-  `fuse_needed_amps` aren't added up to judge the breaker. A corrected current is rounded up even
-  where that, times the factor, is over a breaker that just passes.
+  `fuse_needed_amps` aren't added up to judge the breaker.
 - A value that's exactly on its limit passes, with a margin of 0.00.
+- A figure that's within the tolerance keeps `HIDES A FAILURE` and `NEEDS A LARGER SIZE`, and is counted.
 - A wrong submitted figure is only pointed out, and doesn't fail a sound design. But a submitted fuse,
   breaker or wire size is part of the design, so an unsuitable one fails.
 
@@ -71,9 +71,6 @@ And in detail:
 - A submitted figure gets a note if it looks safer than the true value by more than the office's
   tolerance, or by any amount if there's none. It also gets one if it would fail a row that the true
   value passes, however close it is. Otherwise, one that errs toward caution gets none.
-- A flag says that the figure should read the rounded value. If that would fail its row where the true
-  value passes, it gives the row's limit or size instead, such as 600.005 V. A wire's limit is given in
-  full, even if it has more places than can be entered.
 - With no submitted size, a submitted `…_needed_amps` hides a failure only if some size would carry
   it and none carries the true current. If the true current just needs a larger size than the figure
   would choose, it gets `NEEDS A LARGER SIZE` in place of its note.

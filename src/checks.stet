@@ -93,23 +93,15 @@ pub fn Check.printed_value(self) -> Exact {
   claim 0 <= @limit.room(@value.value(), result.value()) < value_of(0.01)
   claim result.value() % value_of(0.01) == 0
 
-  if @limit is :at_least(_) { @value.rounded_down() } else { @value.rounded_up() }
+  @rounded_to(0.01)
 }
 
-// What the clerk is told to put in place of a flagged figure.
-pub fn Check.corrected_figure(self) -> Exact {
-  // It neither hides a failure nor makes one, and is on the worse side by less than a hundredth.
-  claim @limit.is_met_by(result.value()) == @limit.is_met_by(@value.value())
-  claim 0 <= @limit.room(@value.value(), result.value()) < value_of(0.01)
+// The true value, rounded toward caution.
+pub fn Check.rounded_to(self, step: Positive) -> Exact {
+  claim 0 <= @limit.room(@value.value(), result.value()) < value_of(step)
+  claim result.value() % value_of(step) == 0
 
-  rounded = @printed_value()
-
-  // A limit with more than two decimal places can lie between the value and its rounding.
-  if @passes() and not @limit.allows(rounded) and @limit.bound(@value) is some(bound) {
-    return bound
-  }
-
-  rounded
+  if @limit is :at_least(_) { @value.rounded_down(step) } else { @value.rounded_up(step) }
 }
 
 pub fn Check.printed_margin(self) -> Exact? {

@@ -1,3 +1,6 @@
+import ./corrections
+import ./wire_sheet { Dependents }
+
 fn check_of(value: Number, take limit: Limit, submitted: Number? = none) -> Check {
   Check { value: Exact.of(value), limit, submitted }
 }
@@ -53,6 +56,6 @@ test "a limit can have more places than a number that's entered" {
   limit = Exact.product(0.999999999, 0.999999999)
   check = check_of(0.999999998, :at_most(limit))
   expect summary(check) == "1.00 0.00 true"
-  expect check.corrected_figure().text() == "0.999999998000000001"
+  expect corrections.correction(check, Dependents {}).text() == "0.999999998"
   expect summary(check_of(0.999999998, :at_least(limit))) == "0.99 -0.01 false"
 }

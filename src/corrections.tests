@@ -1,6 +1,4 @@
-// Does what the clerk does with a correction: enters it as it's printed, and checks again.
-import ./application
-import ./exact { Exact, Number }
+import ./exact { Number }
 import ./samples { groups_printed_for }
 
 type Fraction = Int where 0 <= it <= 999_999_999
@@ -94,6 +92,7 @@ fn correction_in(worksheet: Str, figure: Figure) -> Text? {
   "{(try line.cut_text("It should read ").1).cut(' ').0}"
 }
 
+// Does what the clerk does with a correction: enters it as it's printed, and checks again.
 test "a correction of up to nine places is accepted, and gets no line" (case: Case) {
   var figures = Figure.all.map(figure => "{figure.at_first}"), entered = List<Figure>()
   before = groups_printed_for(case.json(figures))
@@ -109,4 +108,26 @@ test "a correction of up to nine places is accepted, and gets no line" (case: Ca
   expect entered.has(:highest_volts) and entered.has(:group_amps)
   after = groups_printed_for(case.json(figures))
   for figure in entered { expect correction_in(after, figure) is none }
+}
+
+fn corrected(take value: Exact, take limit: checks.Limit) -> Text {
+  correction(Check { value, limit, submitted: none }, Dependents {}).text()
+}
+
+test "a correction has the fewest places that pass" {
+  (limit, expected): (Number, Str) =
+    each((2, "1.12"), (1.119, "1.112"), (1.1111115, "1.1111112"), (1.111111112, "1.111111112"))
+  expect corrected(Exact.product(11.111111111, 0.1), :at_most(Exact.of(limit))) == expected
+}
+
+test "a correction isn't rounded to a number that's refused" {
+  expect corrected(Exact.of(0.00047), :at_least(Exact.of(0))) == "0.0004"
+  expect corrected(Exact.of(9223372036.8541), :at_most(Exact.of(1))) == "9223372036.8541"
+}
+
+test "the value is given unrounded if no rounding of it can be used" {
+  on_its_limit = Exact.product(11.111111111, 0.1)
+  expect corrected(on_its_limit, :at_most(on_its_limit)) == "1.1111111111"
+  expect corrected(Exact.product(0.000000001, 0.5), :at_least(Exact.of(0))) == "0.0000000005"
+  expect corrected(Exact.of(5000000000.001).times(2), :at_most(Exact.of(1))) == "10000000000.002"
 }

@@ -115,22 +115,32 @@ pub fn Exact.whole_steps(self, step: Exact) -> big.Integer {
   division.quotient
 }
 
-// Rounds to hundredths, toward minus infinity.
-pub fn Exact.rounded_down(self) -> Exact {
-  claim result.value() <= @value() < result.value() + value_of(0.01)
+// Rounds to a multiple of `step`, toward minus infinity.
+pub fn Exact.rounded_down(self, step: Number = 0.01) -> Exact {
+  proved require step > 0
+  claim result.value() <= @value() < result.value() + value_of(step)
   claim (result.value() >= 0) == (@value() >= 0)
-  claim result.value() % value_of(0.01) == 0
+  claim result.value() % value_of(step) == 0
 
-  division = @units.div_rem_floor(Exact.of(0.01).units) else panic("a hundredth isn't zero")
+  division = @units.div_rem_floor(Exact.of(step).units) else panic("a step isn't zero")
   Exact { units: @units.sub(division.remainder) }
 }
 
-// Rounds to hundredths, toward plus infinity.
-pub fn Exact.rounded_up(self) -> Exact {
-  claim result.value() - value_of(0.01) < @value() <= result.value()
-  claim result.value() % value_of(0.01) == 0
+// The same, toward plus infinity.
+pub fn Exact.rounded_up(self, step: Number = 0.01) -> Exact {
+  proved require step > 0
+  claim result.value() - value_of(step) < @value() <= result.value()
+  claim result.value() % value_of(step) == 0
 
-  @times(-1).rounded_down().times(-1)
+  @times(-1).rounded_down(step).times(-1)
+}
+
+// It's none if it has too many places or is too large to be entered.
+pub fn Exact.to_number(self) -> Number? {
+  claim every other: Number { (result == other) == (value_of(other) == @value()) }
+
+  number = Number.units(try @whole_steps(Exact.of(Number.units(1))).to_int())
+  if @is_at_most(Exact.of(number)) { number } else { none }
 }
 
 // The text is this value in decimal, with its point at this position.

@@ -406,6 +406,7 @@ data Line {
   value: Int,
   bound: Bound,
   submitted: Int?,
+  correction: Int = 0,
   flatters_breaker: Bool = false,  // The breaker fails, and would pass on the submitted figure.
   flatters_wire: Bool = false,     // The same for either of the wire's rows.
   fails_breaker: Bool = false,     // The breaker passes, and would fail on the submitted figure.
@@ -500,21 +501,27 @@ fn Line.failures(self) -> List<Text> {
   ["FAIL: {@label}: {reason}."]
 }
 
-// The rounded value, or the limit if rounding would cross it.
-fn Line.correction(self) -> Text {
-  rounded = if @bound is :minimum(_) {
-    @value - @value % hundredth
-  } else {
-    @value.round_up(hundredth)
+// `judge` tries the line's submitted figure on other rows. The correction is the shortest rounding
+// that gets no line when it's submitted and judged in turn.
+fn Line.judged(self, judge: fn(edit Line)) -> Line {
+  var judged = Line { ..self, correction: @value }
+  for places in 2..=9 {
+    step = 10.pow(9 - places)
+    rounded = if @bound is :minimum(_) { @value - @value % step } else { @value.round_up(step) }
+    var again = Line { ..self, submitted: rounded }
+    judge(edit again)
+    if rounded > 0 and again.flags(none).is_empty() {
+      judged.correction = rounded
+      break
+    }
   }
 
-  if @allows(rounded) == @allows(@value) { return @rounded() }
-  limit = match @bound {
-    :maximum(limit) | :minimum(limit) => limit
-    :size(sizes) => sizes.chosen else sizes.suitable(@value).min() else panic("the value passes")
-  }
+  judge(edit judged)
+  judged
+}
 
-  "{unrounded(limit)} {@unit}"
+fn Line.judged_alone(self) -> Line {
+  @judged((edit _line) => {})
 }
 
 // The least percentage that can be entered and that covers the submitted figure's difference.
@@ -536,7 +543,7 @@ fn Case.percent(self) -> Int? {
 fn Line.flags(self, tolerance: Int?) -> List<Text> {
   figure = @submitted else return []
   said = "{@label}: the submitted {short(figure)} {@unit}"
-  advice = "It should read {@correction()}."
+  advice = "It should read {unrounded(@correction)} {@unit}."
   is_close = tolerance is some(percent) and @percent_off() is some(off) and off <= percent
   if @hides_failure() {
     ["HIDES A FAILURE: {said} would pass, but the true value fails. {advice}"]
@@ -596,9 +603,9 @@ fn Feed.lines(self, name: Str, stock: Stock, need: Int) -> List<Line> {
 }
 
 fn Feed.true_lines(self, name: Str, stock: Stock, submitted_needs: [Int?]) -> List<Line> {
-  var lines = @lines(name, stock, @need)
-  lines[0].paper_minimums = submitted_needs.filter_map(need => need.map(amps => @minimum(amps)))
-  lines
+  lines = @lines(name, stock, @need)
+  minimums = submitted_needs.filter_map(need => need.map(amps => @minimum(amps)))
+  [Line { ..lines[0], paper_minimums: minimums }.judged_alone(), lines[1].judged_alone()]
 }
 
 // One of the wire's rows passes with the first need, and fails with the second.
@@ -609,7 +616,8 @@ fn Feed.turns(self, stock: Stock, passing: Int, failing: Int) -> Bool {
 }
 
 // The line's submitted figure makes this the wire's need.
-fn Line.try_on_wire(edit self, feed: Feed, stock: Stock, on_paper: Int?) {
+fn Line.try_on_wire(edit self, wire: Feed?, stock: Stock, on_paper: Int?) {
+  feed = wire else return
   need = on_paper else return
   @flatters_wire = feed.turns(stock, need, feed.need)
   @fails_wire = feed.turns(stock, feed.need, need)
@@ -632,35 +640,42 @@ fn Case.checks(self, group: Group) -> List<Line> {
     (name, panels) = ("Chain {index + 1}", chain.panels())
     fuse = @needed(@chain_amps(chain))
     (fuses, feed) = (@fuses_for(chain), @chain_feed(chain))
-    var fuse_line = Line("{name} fuse", "A", fuse, :size(fuses), chain.fuse.needed)
-    fuse_line.undersizing = fuses.undersizing("fuse", fuse_line.submitted, fuse)
-    if feed is some(wire) { fuse_line.try_on_wire(wire, stock, fuse_line.submitted) }
-    lines += [
-      Line("{name} highest voltage", "V", @high(panels), :maximum(@max_volts()), chain.highest),
-      Line("{name} lowest voltage", "V", @low(panels), :minimum(@min_volts()), chain.lowest),
-      fuse_line,
-    ]
+    fuse_line = Line("{name} fuse", "A", fuse, :size(fuses), chain.fuse.needed)
+      .judged((edit line) => {
+        line.undersizing = fuses.undersizing("fuse", line.submitted, fuse)
+        line.try_on_wire(feed, stock, line.submitted)
+      })
+
+    highest =
+      Line("{name} highest voltage", "V", @high(panels), :maximum(@max_volts()), chain.highest)
+    lowest = Line("{name} lowest voltage", "V", @low(panels), :minimum(@min_volts()), chain.lowest)
+    lines += [highest.judged_alone(), lowest.judged_alone(), fuse_line]
     if feed is some(wire) { lines += wire.true_lines(name, stock, [fuse_line.submitted]) }
   }
 
   amps = @group_amps(group)
-  breakers = @breakers_for(group)
-  var current = Line("Group current", "A", amps, :maximum(@max_amps()), group.amps)
-  var breaker = Line("Group breaker", "A", @needed(amps), :size(breakers), group.breaker.needed)
-  breaker.undersizing = breakers.undersizing("breaker", breaker.submitted, breaker.value)
+  (breakers, feed) = (@breakers_for(group), @group_feed(group))
+  breaker = Line("Group breaker", "A", @needed(amps), :size(breakers), group.breaker.needed)
+    .judged((edit line) => {
+      line.undersizing = breakers.undersizing("breaker", line.submitted, line.value)
+      line.try_on_wire(feed, stock, line.submitted)
+    })
 
-  // A size is a whole number of units, so rounding the product up doesn't change what carries it.
-  worked_out = current.submitted.map(figure => (figure * @equipment_factor).ceil_div(100))
-  current.flatters_breaker =
-    worked_out is some(need) and breaker.allows(need) and not breaker.allows(breaker.value)
-  current.fails_breaker =
-    worked_out is some(need) and not breaker.allows(need) and breaker.allows(breaker.value)
-  current.undersizing = breakers.undersizing("breaker", worked_out, breaker.value)
-  feed = @group_feed(group) else return lines + [current, breaker]
-  current.try_on_wire(feed, stock, worked_out)
-  breaker.try_on_wire(feed, stock, breaker.submitted)
-  lines + [current, breaker] + feed.true_lines("Group", stock, [worked_out, breaker.submitted])
+  current = Line("Group current", "A", amps, :maximum(@max_amps()), group.amps)
+    .judged((edit line) => {
+      need = @worked_out(line.submitted) else return
+      line.flatters_breaker = breaker.allows(need) and not breaker.allows(breaker.value)
+      line.fails_breaker = not breaker.allows(need) and breaker.allows(breaker.value)
+      line.undersizing = breakers.undersizing("breaker", need, breaker.value)
+      line.try_on_wire(feed, stock, need)
+    })
+
+  needs = [@worked_out(current.submitted), breaker.submitted]
+  lines + [current, breaker] + (feed?.true_lines("Group", stock, needs) else [])
 }
+
+// A size is a whole number of units, so rounding the product up doesn't change what carries it.
+fn Case.worked_out(self, amps: Int?) -> Int? { ((try amps) * @equipment_factor).ceil_div(100) }
 
 fn Case.heading_lines(self) -> List<Text> {
   parts = "{@climate.cold() + @climate.span} °C air + {@climate.heating} °C in the sun"

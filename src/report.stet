@@ -2,17 +2,24 @@
 import printf
 import unicode
 import ./checks { Check, Flag, Tolerance, is_hiding, is_undersizing }
+import ./corrections
 import ./drop_lengths
 import ./equipment { Equipment, Shortfall }
 import ./exact { Exact, Number, product_of, spells, value_of }
 import ./lengths { Counts }
 import ./panel { Figures }
-import ./wire_sheet { WireSheet, need_flag, need_hides_a_failure, need_only_undersizes }
+import ./wire_sheet { Dependents, WireSheet, need_flag, need_hides_a_failure, need_only_undersizes }
 import ./wiring { Chain, Group }
 import ./worksheet { ChainSheet, Design, GroupSheet, Office, Worksheet, passes_only_on_paper }
 
 // A check, with the words that it's printed with, and what's wrong with its submitted figure.
-data Row { label: Text, unit: Text, check: read Check, flag: Flag? }
+data Row {
+  label: Text,
+  unit: Text,
+  check: read Check,
+  flag: Flag?,
+  dependents: Dependents = Dependents {},
+}
 
 fn Row.new(take label: Text, take unit: Text, check: Check) -> Row {
   Row { label, unit, check, flag: check.flag() }
@@ -229,7 +236,11 @@ fn chain_rows(at: Size, chain: ChainSheet) -> List<Row> {
   var rows: List<Row> = [
     Row("{name} highest voltage", "V", chain.highest_volts),
     Row("{name} lowest voltage", "V", chain.lowest_volts),
-    Row { ..Row("{name} fuse", "A", chain.fuse), flag: need_flag(chain.fuse, chain.wire) },
+    Row {
+      ..Row("{name} fuse", "A", chain.fuse),
+      flag: need_flag(chain.fuse, chain.wire),
+      dependents: Dependents { wire: chain.wire },
+    },
   ]
   if chain.wire is some(wire) { rows.append(wire_rows(name, wire, chain.submitted_needs())) }
   rows
@@ -239,8 +250,16 @@ fn own_rows(sheet: GroupSheet) -> List<Row> {
   claim are_groups_own_rows(result, sheet)
 
   var rows: List<Row> = [
-    Row { ..Row("Group current", "A", sheet.current), flag: sheet.current_flag() },
-    Row { ..Row("Group breaker", "A", sheet.breaker), flag: need_flag(sheet.breaker, sheet.wire) },
+    Row {
+      ..Row("Group current", "A", sheet.current),
+      flag: sheet.current_flag(),
+      dependents: sheet.current_dependents(),
+    },
+    Row {
+      ..Row("Group breaker", "A", sheet.breaker),
+      flag: need_flag(sheet.breaker, sheet.wire),
+      dependents: Dependents { wire: sheet.wire },
+    },
   ]
   if sheet.wire is some(wire) {
     rows.append(wire_rows("Group", wire, sheet.submitted_needs()))
@@ -484,7 +503,7 @@ fn Row.flag_line(self, flag: Flag, figure: Number) -> Text {
   }
 
   submitted = "the submitted {@amount(plain(figure))}"
-  corrected = @amount(@check.corrected_figure().text())
+  corrected = @amount(corrections.correction(@check, @dependents).text())
   "{tag}: {@label}: {submitted} {problem}. It should read {corrected}."
 }
 

@@ -377,7 +377,7 @@ test "a correction doesn't fail where the true value passes" {
   ])
   expect lines.last() == "Result: PASS"
   expect lines.filter_map(line => line.cut_text("It should read ").1.map(advice => "{advice}"))
-    == ["545.788 V.", "349.992 V.", "18.196 A."]
+    == ["545.787 V.", "349.994 V.", "18.196 A."]
 }
 
 test "lengths aren't offered as a cure for too much current" {

@@ -1,7 +1,7 @@
 // A wire's two checks: what it carries, and how much voltage it drops.
 import ./checks { Check, Flag, is_hiding, is_undersizing }
 import ./equipment { Equipment }
-import ./exact { Amount, Exact, Number, value_of }
+import ./exact { Amount, Exact, Number, product_of, value_of }
 import ./wires { Circuit, Demand, NamedSize }
 
 // `equipment` is the wire's fuse or breaker, and `needed` is that one's true need.
@@ -205,22 +205,45 @@ pub spec fn need_only_undersizes(need: Check, wire: Box<WireSheet>?) -> Bool {
   need.undersizes_its_equipment() and not need_hides_a_failure(need, wire)
 }
 
-// The note for a need that's too high for its wire.
-pub spec fn need_note(need: Check, wire: Box<WireSheet>?) -> Flag? {
-  if (try wire).is_failed_by(value_of(try need.submitted)) { :fails_wire } else { none }
+// The other rows that are sized from a figure, once it's multiplied by `factor`.
+pub data Dependents {
+  factor: Number = 1,
+  breaker: read Check? = none,
+  wire: read Box<WireSheet>? = none,
+}
+
+// The note for a figure that's too high for its breaker, or else for its wire.
+pub fn Dependents.note(self, figure: Number) -> Flag? {
+  spec need = product_of(figure, @factor)
+  claim result
+    == if @breaker is some(row) and row.is_failed_by(need) {
+      some(:fails_breaker)
+    } else if @wire is some(rows) and rows.is_failed_by(need) {
+      some(:fails_wire)
+    } else {
+      none
+    }
+
+  needed = Exact.product(figure, @factor)
+  if @breaker is some(row) and row.passes() and not row.limit.allows(needed) {
+    return :fails_breaker
+  }
+
+  if @wire is some(rows) and rows.would_be_failed_by(needed) { :fails_wire } else { none }
 }
 
 pub fn need_flag(need: Check, wire: Box<WireSheet>?) -> Flag? {
   claim is_hiding(result) == need_hides_a_failure(need, wire)
   claim is_undersizing(result) == need_only_undersizes(need, wire)
-  claim if need.hides_its_failure() or not is_hiding(result) {
-    result == (need.flag() else need_note(need, wire))
+  claim if need.submitted is none { result is none }
+  claim if need.submitted is some(figure) and (need.hides_its_failure() or not is_hiding(result)) {
+    result == (need.flag() else Dependents { wire }.note(figure))
   }
 
   flag = need.flag()
   if is_hiding(flag) { return flag }
   rows = wire else return flag
-  figure = Exact.of(try need.submitted)
-  if rows.would_be_hidden_by(figure) { return :hides_wire_failure }
-  if flag is none and rows.would_be_failed_by(figure) { :fails_wire } else { flag }
+  figure = try need.submitted
+  if rows.would_be_hidden_by(Exact.of(figure)) { return :hides_wire_failure }
+  flag else Dependents { wire }.note(figure)
 }

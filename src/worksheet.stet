@@ -7,7 +7,7 @@ import ./equipment { Equipment }
 import ./exact { Exact, Number, product_of, value_of }
 import ./lengths { Counts, are_passing_counts }
 import ./panel { Figures, NotNegative, Positive, SafetyFactors, Site }
-import ./wire_sheet { WireSheet }
+import ./wire_sheet { Dependents, WireSheet }
 import ./wires { Circuit, Demand, Percent, Wire, WireSize, WireSizes }
 import ./wiring { Chain, Count, Current, Group, Run, parallel_amps, series_volts }
 
@@ -233,29 +233,27 @@ pub spec fn GroupSheet.current_only_undersizes(self) -> Bool {
       or @breaker.is_undersized_by(product_of(figure, @equipment_factor)))
 }
 
-// The note for a current that's too high for its breaker, or else for its wire.
-pub spec fn GroupSheet.current_note(self) -> Flag? {
-  needed = product_of(try @current.submitted, @equipment_factor)
-  if @breaker.is_failed_by(needed) { return :fails_breaker }
-  if (try @wire).is_failed_by(needed) { :fails_wire } else { none }
+pub fn GroupSheet.current_dependents(self) -> Dependents {
+  Dependents { factor: @equipment_factor, breaker: @breaker, wire: @wire }
 }
 
 pub fn GroupSheet.current_flag(self) -> Flag? {
   claim is_hiding(result) == @current_hides_a_failure()
   claim is_undersizing(result) == @current_only_undersizes()
-  claim if not is_hiding(result) and not is_undersizing(result) {
-    result == (@current.flag() else @current_note())
+  claim if @current.submitted is none { result is none }
+  claim if @current.submitted is some(figure)
+      and not (is_hiding(result) or is_undersizing(result)) {
+    result == (@current.flag() else @current_dependents().note(figure))
   }
 
   flag = @current.flag()
   if is_hiding(flag) { return flag }
-  needed = Exact.product(try @current.submitted, @equipment_factor)
+  figure = try @current.submitted
+  needed = Exact.product(figure, @equipment_factor)
   if @breaker.limit.allows(needed) and not @breaker.passes() { return :hides_breaker_failure }
   if @wire is some(wire) and wire.would_be_hidden_by(needed) { return :hides_wire_failure }
   if @breaker.shortfall(needed) is some(shortfall) { return :needs_larger_size(shortfall) }
-  if flag is not none { return flag }
-  if @breaker.passes() and not @breaker.limit.allows(needed) { return :fails_breaker }
-  if @wire is some(wire) and wire.would_be_failed_by(needed) { :fails_wire } else { none }
+  flag else @current_dependents().note(figure)
 }
 
 // What the installer says that the fuse has to carry.
