@@ -164,6 +164,10 @@ pub fn Check.flag(self) -> Flag? {
     result is not none
   }
 
+  claim if result == :too_favorable {
+    @submitted is some(figure) and @limit.room(value_of(figure), @value.value()) > 0
+  }
+
   submitted = Exact.of(try @submitted)
   if @shortfall(submitted) is some(shortfall) { return :needs_larger_size(shortfall) }
   match (@limit.allows(submitted), @passes()) {

@@ -92,6 +92,20 @@ pub proof fn a_passing_breaker_is_safe(design: Design, group_at: Size) {
   }
 }
 
+pub proof fn the_breaker_needs_the_current_times_the_factor(design: Design, at: Size) {
+  require at < design.groups.size
+
+  spec sheet = design.worksheet().groups[at]
+  claim sheet.breaker.value.value() * 1_000_000_000
+    == sheet.current.value.value() * sheet.equipment_factor.units
+
+  wiring.the_factor_applies_to_the_sum(
+    design.groups[at].chains,
+    design.site,
+    design.office.safety_factors,
+  )
+}
+
 // If the clerk changes a count and checks the chain again, its voltage rows pass exactly when that
 // count was offered.
 pub proof fn an_offered_length_passes(chain: Chain, office: Office, run_at: Size, count: Count) {

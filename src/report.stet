@@ -190,6 +190,11 @@ spec fn Row.is_flagged(self, hides: Bool, undersizes: Bool) -> Bool {
   is_hiding(@flag) == hides and is_undersizing(@flag) == undersizes
 }
 
+// It has this very flag, and its correction is tried on these rows.
+spec fn Row.is_judged_by(self, flag: Flag?, dependents: Dependents) -> Bool {
+  @flag == flag and identical(@dependents, dependents)
+}
+
 // From `start` on, there are just the wire's two rows, or none if there's no wire.
 spec fn end_with_wire(
   rows: [Row],
@@ -231,6 +236,7 @@ fn wire_rows(name: Str, wire: WireSheet, needs: [Exact]) -> List<Row> {
 
 fn chain_rows(at: Size, chain: ChainSheet) -> List<Row> {
   claim are_chains_rows(result, at, chain)
+  claim result[2].is_judged_by(need_flag(chain.fuse, chain.wire), Dependents { wire: chain.wire })
 
   name = "Chain {at + 1}"
   var rows: List<Row> = [
@@ -248,6 +254,10 @@ fn chain_rows(at: Size, chain: ChainSheet) -> List<Row> {
 
 fn own_rows(sheet: GroupSheet) -> List<Row> {
   claim are_groups_own_rows(result, sheet)
+  claim result[0].is_judged_by(sheet.current_flag(), sheet.current_dependents())
+  claim result[1].is_judged_by(need_flag(sheet.breaker, sheet.wire), Dependents {
+    wire: sheet.wire,
+  })
 
   var rows: List<Row> = [
     Row {

@@ -212,6 +212,11 @@ pub data Dependents {
   wire: read Box<WireSheet>? = none,
 }
 
+pub spec fn Dependents.is_failed_by(self, figure: Number) -> Bool {
+  need = product_of(figure, @factor)
+  (@breaker?.is_failed_by(need) else false) or (@wire?.is_failed_by(need) else false)
+}
+
 // The note for a figure that's too high for its breaker, or else for its wire.
 pub fn Dependents.note(self, figure: Number) -> Flag? {
   spec need = product_of(figure, @factor)

@@ -209,3 +209,29 @@ pub proof fn a_count_changes_no_current(
     parallel_amps(changed.chains, current).value() == parallel_amps(group.chains, current).value()
   }
 }
+
+// The equipment factor multiplies each panel's current, and so a whole group's.
+pub proof fn the_factor_applies_to_the_sum(chains: [Chain], site: Site, factors: SafetyFactors) {
+  require every chain in chains {
+    every run in chain.runs { run.figures.are_for(site, factors) }
+  }
+
+  claim chains.sum(chain => chain.copies * chain.amps(:equipment).value()) * 1_000_000_000
+    == chains.sum(chain => chain.copies * chain.amps(:design).value()) * factors.equipment.units
+
+  if chains.last() is some(last) {
+    the_factor_applies_to_the_sum(chains[..chains.size - 1], site, factors)
+    the_factor_applies_to_a_chain(last, site, factors)
+  }
+}
+
+proof fn the_factor_applies_to_a_chain(chain: Chain, site: Site, factors: SafetyFactors) {
+  require every run in chain.runs { run.figures.are_for(site, factors) }
+
+  spec factor = factors.equipment.units
+  claim chain.amps(:equipment).value() * 1_000_000_000 == chain.amps(:design).value() * factor
+
+  prove every run in chain.runs {
+    run.amps(:equipment).value() * 1_000_000_000 == run.amps(:design).value() * factor
+  }
+}
