@@ -143,3 +143,26 @@ for figure, notes in [("9223372036.762542087", 0), ("9223372036.762542086", 1)]:
     chain = {"panels": {"P": 1}, "submitted": {"highest_volts": figure}}
     code, lines = run("25", LARGEST, "0", "1", [chain], office={"tolerance_percent": SMALLEST})
     assert code == 1 and sum(line.startswith("Note") for line in lines) == notes
+
+# Each of 20,000 chains is tried on the group's drop. Only the last is too short for it now.
+wire = {"length_m": 1, "heat_factor": 1, "bundle_factor": 1}
+office = {"max_drop_percent": 2, "wire_sizes": {"W": {"amps": LARGEST, "ohms_per_km": "0.005"}}}
+chains = [{"panels": {"P": 10}}] * 19_999 + [{"panels": {"P": 9}}]
+code, lines = run("25", "10", "0", "1", chains, office=office, group={"wire": wire})
+assert code == 1 and sum(line.endswith("fail at 922337203 or fewer)") for line in lines) == 19_999
+assert "Chain 20000, P: 1 to 922337203 (a drop would fail at 9 or fewer)" in lines
+
+# The largest length that fails is found among billions, and the one just on the limit passes.
+office = {"max_drop_percent": SMALLEST, "wire_sizes": {"W": {"amps": 1, "ohms_per_km": 1000}}}
+code, lines = run("25", SMALLEST, "0", "1", [{"panels": {"P": 1}, "wire": wire}], office=office)
+assert f"Chain 1, P: 1 to {MOST_PANELS} (a drop would fail at {2 * 10**11 - 1} or fewer)" in lines
+
+# Each of 20,000 needs can be too high for its wire, with a correction that takes all nine places.
+need = "10.111111111"
+chain = {"panels": {"P": 12}, "wire": wire, "submitted": {"fuse_needed_amps": 11}}
+sizes = {"W": {"amps": need, "ohms_per_km": 5}}
+office = {"max_drop_percent": 2, "wire_sizes": sizes, "fuse_sizes": [need, 20]}
+code, lines = run("25", need, "0", "1", [chain] * 20_000, office=office)
+note = f"would fail the wire check, but the true value passes it. It should read {need} A."
+assert code == 0 and sum(line.endswith(note) for line in lines) == 20_000
+assert lines[-1] == "Result: PASS"
