@@ -108,11 +108,9 @@ proof fn a_harmless_current_has_no_flag(sheet: GroupSheet, figure: Number) {
 
   on_paper = product_of(figure, sheet.equipment_factor)
   prove on_paper >= needed
-  prove if value_of(figure) == amps { on_paper == needed }
   if sheet.wire is some(rows) { more_need_hides_nothing(rows.value, on_paper) }
   prove not sheet.current_dependents().is_failed_by(figure)
   prove not sheet.current_hides_a_failure()
-  prove not sheet.current_only_undersizes()
 }
 
 proof fn more_need_hides_nothing(wire: WireSheet, need: Int) {

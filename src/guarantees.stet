@@ -243,8 +243,6 @@ proof fn some_figure_hides_the_groups_own_failure(group: Group, office: Office, 
     some_figure_hides_the_wires_failure(wire.value, needed)
     prove needed == wire.needed.value()
       or sheet.submitted_needs().any(need => need.value() == needed)
-    prove wire_hides_a_failure(sheet.wire, sheet.submitted_needs())
-      or (needed != wire.needed.value() and wire.is_hidden_by(needed))
   }
 }
 

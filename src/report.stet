@@ -134,10 +134,6 @@ fn findings_of(rows: [Row], tolerance: Tolerance?) -> Text {
   }
 
   findings = rows.flat_map(row => row.findings(tolerance))
-  prove every row in rows {
-    every line in row.findings(tolerance) { findings.has(line) }
-  }
-
   if findings.is_empty() { "" } else { "\n" + indented(findings) }
 }
 

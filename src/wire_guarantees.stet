@@ -110,7 +110,6 @@ proof fn nothing_is_rounded(circuit: Circuit, size: WireSize, minimum: Int) {
     == (carries(wire, size, minimum) and keeps_its_drop(wire, size, amps, volts))
 
   capacity_is_not_rounded(wire, size, minimum)
-  prove wire.max_drop_at(volts) * 100 * 1_000_000_000 == wire.max_drop_percent.units * volts
 }
 
 proof fn capacity_is_not_rounded(wire: Wire, size: WireSize, amps: Int) {

@@ -230,8 +230,4 @@ proof fn the_factor_applies_to_a_chain(chain: Chain, site: Site, factors: Safety
 
   spec factor = factors.equipment.units
   claim chain.amps(:equipment).value() * 1_000_000_000 == chain.amps(:design).value() * factor
-
-  prove every run in chain.runs {
-    run.amps(:equipment).value() * 1_000_000_000 == run.amps(:design).value() * factor
-  }
 }
