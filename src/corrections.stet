@@ -14,6 +14,13 @@ const steps: List<Positive> = [
 // It would be accepted, and would fail no row that the true value passes. A figure that errs toward
 // caution can get no other line.
 fn is_usable(rounded: Exact, check: Check, dependents: Dependents) -> Bool {
+  // The claims below call this, so they wouldn't notice if it allowed too much or too little.
+  claim result == any entered: Positive {
+    value_of(entered) == rounded.value()
+      and not check.is_failed_by(rounded.value())
+      and not dependents.is_failed_by(entered)
+  }
+
   rounded.to_number() is some(figure)
     and figure > 0
     and (check.limit.allows(rounded) or not check.passes())

@@ -84,6 +84,7 @@ fn volts_needed(sheet: GroupSheet) -> List<VoltsNeeded> {
     }
   }
 
+  // The first and the last chain that are too low tell each chain whether another one is.
   for_group = least_volts(sheet.wire)
   is_too_low = sheet.chains.map(
     rows => sheet.wire is not none and not for_group.is_at_most(rows.lowest_volts.value)

@@ -234,6 +234,10 @@ pub spec fn GroupSheet.current_only_undersizes(self) -> Bool {
 }
 
 pub fn GroupSheet.current_dependents(self) -> Dependents {
+  // Other claims call this, so they wouldn't notice if it left a row out.
+  claim result.factor == @equipment_factor and result.breaker == @breaker
+  claim identical(result.wire, @wire)
+
   Dependents { factor: @equipment_factor, breaker: @breaker, wire: @wire }
 }
 
