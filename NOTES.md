@@ -1,44 +1,34 @@
 # Notes
 
-## Open questions
-1. What should a figure read if its true value is beyond about 9 billion? No rounding of it would be
-   accepted, so the unrounded value is given, as the ticket says. But that may have fewer than ten places,
-   and the ticket also says that such a correction is always accepted. Rule 17 leaves this case out.
-
 ## Rules that must always hold
 1. Pass or fail is decided from unrounded values. A design that's over a limit by any amount fails,
    and one that's within every limit passes.
-2. A printed margin is never larger than the true margin, and a rounded voltage or current never
-   looks safer than it is.
-3. Equipment is chosen only from the supplied sizes. It's never too small for the current, and a
-   fuse is never larger than a panel allows. Having no suitable size is a failure.
-4. A submitted figure that would pass, where the true value fails, is always flagged. That includes
+2. A printed margin is never larger than the true margin, and a rounded value never looks safer than
+   it is.
+3. Fuses, breakers and wires are chosen only from the supplied sizes. Where no size is submitted, the
+   smallest suitable one is chosen. It's never too small for the current, and a fuse is never larger
+   than a panel allows. Having no suitable size is a failure.
+4. Even in a design that fails, a wire whose row passes carries its true need, unrounded, and any fuse
+   or breaker size that's submitted, chosen or advised for it. A design passes only if every wire does
+   so, and keeps within its drop limit.
+5. Every listed chain length passes `max_volts` and `min_volts`, and none that passes them is left out.
+6. A chain that passes stays within the voltage limits at every temperature between the extremes,
+   both open-circuit and at maximum power.
+7. Every group and chain that was entered is on the worksheet, in order, with its own numbers.
+8. A number in one of the ranges that README.md refuses as a wrong unit never gets a worksheet, even
+   on a panel that no chain uses. No number is ever converted.
+9. A submitted figure that would pass, where the true value fails, is always flagged. That includes
    a group's current that makes its breaker look large enough, and a need or a group's current that
    would turn either row of its own wire from FAIL to PASS. On a failed wire row, it also includes a
    `wire_amps` that meets the minimum from a submitted need or current, where the true amps don't.
-5. Every chain length that I'm offered passes `max_volts` and `min_volts`, and none that passes them
-   is left out.
-6. A chain that passes stays within the voltage limits at every temperature between the extremes,
-   both open-circuit and at maximum power.
-7. Every group and chain that I entered is on the worksheet, in order, with its own numbers.
-8. A number in one of the ranges that README.md refuses as a wrong unit never gets a worksheet, even
-   on a panel that no chain uses. No number is ever converted.
-9. Where no size is submitted, a submitted need or group current that would choose too small a size
-   for its own fuse or breaker always gets `NEEDS A LARGER SIZE` or `HIDES A FAILURE`.
-10. `NEEDS A LARGER SIZE` never changes a row, a chosen size, pass or fail, or the exit code.
-11. A design passes only if each wire, unrounded, carries its true need and its fuse's or breaker's
-    size, and keeps within its drop limit.
-12. Where no wire size is submitted and some supplied size passes both rows, the smallest such size is
-    chosen.
-13. Every rule on margins, rounding and hidden failures covers a wire's rows. An application without
-    wires gets no line about them.
-14. The tolerance never changes a row, a chosen size, the listed lengths, pass or fail, or the exit
-    code.
-15. A figure that's outside the tolerance, by any amount, gets the same line as with no tolerance.
-16. A wire whose row passes carries any fuse or breaker size that the worksheet chooses or advises for
-    it, even in a design that fails.
-17. A correction of up to nine places, entered as given, is accepted and gets no line, unless it's too
-    large to enter.
+10. Where no size is submitted, a submitted need or group current that would choose too small a size
+    for its own fuse or breaker always gets `NEEDS A LARGER SIZE` or `HIDES A FAILURE`.
+11. Neither a flag nor the tolerance ever changes a row, a chosen size, the listed lengths, pass or
+    fail, or the exit code.
+12. The only line that the tolerance removes is the note that a figure within it looks safer. A figure
+    that's outside it, by any amount, keeps its line.
+13. A correction of up to nine places, entered as given, is accepted and gets no line. The one
+    exception is a true value that's too large to enter, which is given unrounded.
 
 ## Other rules
 The owner has settled these:
@@ -59,7 +49,6 @@ The owner has settled these:
 - Only the breaker's need is worked out from another submitted figure, the group's current. Chains'
   `fuse_needed_amps` aren't added up to judge the breaker.
 - A value that's exactly on its limit passes, with a margin of 0.00.
-- A figure that's within the tolerance keeps `HIDES A FAILURE` and `NEEDS A LARGER SIZE`, and is counted.
 - A wrong submitted figure is only pointed out, and doesn't fail a sound design. But a submitted fuse,
   breaker or wire size is part of the design, so an unsuitable one fails.
 
