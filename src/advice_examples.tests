@@ -1,11 +1,11 @@
 // The owner's examples of worksheets whose advice can be followed without a new failure.
-import ./samples { example, groups_printed_for, wire_sizes_json, wired_example, with_tolerance }
+import ./samples { example, groups_printed_for, wired_example, with_tolerance }
 
-const ten_awg: Text = `"10 AWG": {"amps": 40, "ohms_per_km": 4.07}`
+const only_ten_awg: Str = `{"10 AWG": {"amps": 40, "ohms_per_km": 4.07}}`
 
 // The example with these groups, from an office whose one wire size is 10 AWG.
-fn with_one_size(groups: Str, changes: [(Str, Str)] = []) -> Text {
-  wired_example(groups, changes).replace(wire_sizes_json, "\{{ten_awg}}")
+fn with_one_size(groups: Str, values: [(Str, Str)] = []) -> Text {
+  wired_example(groups, [("wire_sizes", only_ten_awg)] + values)
 }
 
 test "the chosen wire carries the fuse that's advised in place of a submitted one" {
@@ -17,8 +17,9 @@ test "the chosen wire carries the fuse that's advised in place of a submitted on
           "wire": \{"length_m": 20, "heat_factor": 0.82, "bundle_factor": 0.8},
           "submitted": \{"fuse_size": 15}}]}
     """
-  source = with_one_size(groups, [("11.4", "9.4")])
-    .replace(ten_awg, ten_awg + `, "12 AWG": {"amps": 30, "ohms_per_km": 6.5}`)
+  sizes =
+    `{"10 AWG": {"amps": 40, "ohms_per_km": 4.07}, "12 AWG": {"amps": 30, "ohms_per_km": 6.5}}`
+  source = wired_example(groups, [("isc_amps", "9.4"), ("wire_sizes", sizes)])
   expect groups_printed_for(source) == """
     Group South roof
       Chain 1: 10 × SR-400 (2 such chains in parallel)
@@ -50,7 +51,7 @@ test "a submitted wire fails if it doesn't carry the advised breaker" {
       "wire": \{"length_m": 10, "heat_factor": 0.91, "bundle_factor": 1},
       "submitted": \{"breaker_size": 35, "wire_size": "10 AWG"}}
     """
-  source = with_one_size(groups, [("11.4", "9.4")])
+  source = with_one_size(groups, [("isc_amps", "9.4")])
   expect groups_printed_for(source) == """
     Group South roof
       Chain 1: 10 × SR-400 (2 such chains in parallel)
@@ -231,10 +232,10 @@ test "a correction has few enough places to be entered" {
           "submitted": \{"wire_size": "10 AWG", "drop_volts": 4.73}}]}
     """
   source = with_one_size(groups, [
-    ("41.2", "41.23"),
-    ("-0.35", "-0.347"),
-    ("38,", "38.3,"),
-    (`"max_drop_percent": 2`, `"max_drop_percent": 1.5`),
+    ("vmp_volts", "41.23"),
+    ("vmp_percent_per_c", "-0.347"),
+    ("highest_c", "38.3"),
+    ("max_drop_percent", "1.5"),
   ])
   expect groups_printed_for(source) == """
     Group South roof
@@ -271,7 +272,7 @@ test "a corrected current doesn't fail its breaker" {
       "chains": [\{"panels": \{"SR-400": 10}, "copies": 2}],
       "submitted": \{"amps": 23.076, "breaker_size": 30}}
     """
-  source = with_one_size(groups, [("11.4", "9.036"), (`"equipment": 1.25`, `"equipment": 1.3`)])
+  source = with_one_size(groups, [("isc_amps", "9.036"), ("equipment", "1.3")])
   expect groups_printed_for(source) == """
     Group South roof
       Chain 1: 10 × SR-400 (2 such chains in parallel)
@@ -345,6 +346,11 @@ test "a figure within the tolerance is still flagged and counted if it hides a f
 
 test "the slips that README.md calls undetectable aren't refused" {
   group = `{"name": "Roof", "chains": [{"panels": {"SR-400": 10}}]}`
-  slip = each(("-0.27", "-0.134"), ("0.05", "0.0057"), ("4.07", "1.24"), ("30, 40", "31,5, 40"))
+  slip = each(
+    ("voc_percent_per_c", "-0.134"),
+    ("isc_percent_per_c", "0.0057"),
+    ("10 AWG.ohms_per_km", "1.24"),
+    ("breaker_sizes", "[20, 31,5, 40, 50, 60]"),
+  )
   expect groups_printed_for(wired_example(group, [slip])).ends_with("Result: PASS")
 }

@@ -1,12 +1,14 @@
 import ./exact
-import ./samples { example, wire_sizes_json, wired_example, with_tolerance }
+import ./samples { example, replaced, wire_sizes_json, wired_example, with_tolerance }
 
 fn mistake_in(source: [u8]) -> Text {
   _ = read(source) catch e { return e.message }
   "no mistake"
 }
 
-fn mistake_after(before: Str, after: Str) -> Text { mistake_in(example([(before, after)])) }
+fn mistake_with(field: Str, value: Str) -> Text { mistake_in(example([(field, value)])) }
+
+fn mistake_after(before: Str, after: Str) -> Text { mistake_in(replaced(example(), before, after)) }
 
 test "the example is read" {
   design = read(example())
@@ -19,30 +21,33 @@ test "the example is read" {
 
 test "an impossible panel is refused" {
   panel = "panels.SR-400"
-  expect mistake_after("-0.27", "0.27")
+  expect mistake_with("voc_percent_per_c", "0.27")
     == "line 18: {panel}.voc_percent_per_c: can't be positive: is its minus sign missing?"
-  expect mistake_after("-0.35", "0.35")
+  expect mistake_with("vmp_percent_per_c", "0.35")
     == "line 19: {panel}.vmp_percent_per_c: can't be positive: is its minus sign missing?"
-  expect mistake_after("0.05", "-0.05") == "line 20: {panel}.isc_percent_per_c: can't be negative"
-  expect mistake_after("41.2", "51.2") == "line 13: {panel}: vmp_volts is above voc_volts"
-  expect mistake_after("49.5", "0") == "line 14: {panel}.voc_volts: must be more than 0"
+  expect mistake_with("isc_percent_per_c", "-0.05")
+    == "line 20: {panel}.isc_percent_per_c: can't be negative"
+  expect mistake_with("vmp_volts", "51.2") == "line 13: {panel}: vmp_volts is above voc_volts"
+  expect mistake_with("voc_volts", "0") == "line 14: {panel}.voc_volts: must be more than 0"
 }
 
 test "a voltage coefficient that looks like a fraction is refused" {
   number = each("-0.0027", "-0.027", "-0.049999999", "-0.000000001", "-27e-4", `"-0.0027"`)
   advice = "must be in percent per °C (-0.05 or below, or 0): is it a fraction?"
-  expect mistake_after("-0.27", number) == "line 18: panels.SR-400.voc_percent_per_c: {advice}"
-  expect mistake_after("-0.35", number) == "line 19: panels.SR-400.vmp_percent_per_c: {advice}"
+  expect mistake_with("voc_percent_per_c", number)
+    == "line 18: panels.SR-400.voc_percent_per_c: {advice}"
+  expect mistake_with("vmp_percent_per_c", number)
+    == "line 19: panels.SR-400.vmp_percent_per_c: {advice}"
 }
 
 test "a current coefficient that looks like a fraction is refused" {
-  expect mistake_after("0.05", each("0.0005", "0.001999999", "0.000000001"))
+  expect mistake_with("isc_percent_per_c", each("0.0005", "0.001999999", "0.000000001"))
     == "line 20: panels.SR-400.isc_percent_per_c: "
       + "must be in percent per °C (0.002 or above, or 0): is it a fraction?"
 }
 
 test "a highest temperature that looks like °F is refused" {
-  expect mistake_after("38,", each("100,", "60.000000001,", "9223372036,"))
+  expect mistake_with("highest_c", each("100", "60.000000001", "9223372036"))
     == "line 3: site.highest_c: must be in °C (60 or below): is it in °F?"
 }
 
@@ -50,10 +55,10 @@ test "the ends of the refused ranges are accepted as they were entered" {
   voltage: exact.Number = each(-0.05, 0)
   current: exact.Number = each(0.002, 0)
   design = read(example([
-    ("0.05", "{current}"),
-    ("-0.27", "{voltage}"),
-    ("-0.35", "{voltage}"),
-    ("38,", "60,"),
+    ("isc_percent_per_c", "{current}"),
+    ("voc_percent_per_c", "{voltage}"),
+    ("vmp_percent_per_c", "{voltage}"),
+    ("highest_c", "60"),
   ]))
   panel = design.groups[0].chains[0].runs[0].figures.panel
   expect panel.voc_percent_per_c == voltage and panel.vmp_percent_per_c == voltage
@@ -65,35 +70,39 @@ const impossible_panel: Text =
     + "or vmp_volts ends up above voc_volts, so check its coefficients"
 
 test "a coefficient that takes a rating to 0 at either extreme is refused" {
-  expect mistake_after("-0.35", "-35") == impossible_panel
-  expect mistake_after("-0.27", "-2.7") == impossible_panel  // when it's hot
-  expect mistake_after("0.05", "5") == impossible_panel      // when it's cold
+  expect mistake_with("vmp_percent_per_c", "-35") == impossible_panel
+  expect mistake_with("voc_percent_per_c", "-2.7") == impossible_panel  // when it's hot
+  expect mistake_with("isc_percent_per_c", "5") == impossible_panel     // when it's cold
 }
 
 // When it's coldest, this chain's open-circuit voltage works out at 596.115 V, which is within the
 // limit of 600 V, and its maximum-power voltage at 606.8348 V.
 test "a panel whose working voltage overtakes its open-circuit voltage is refused" {
-  changes = [("49.5", "45"), ("-0.27", "-0.05"), (": 11 ", ": 13 ")]
-  expect mistake_in(example(changes)) == impossible_panel
-  expect mistake_after("-0.27", "-0.72") == impossible_panel  // when it's hot
+  values = [("voc_volts", "45"), ("voc_percent_per_c", "-0.05"), ("chains.SR-400", "13")]
+  expect mistake_in(example(values)) == impossible_panel
+  expect mistake_with("voc_percent_per_c", "-0.72") == impossible_panel  // when it's hot
 }
 
 test "a number that can't be held exactly is refused, and not rounded" {
-  expect mistake_after("49.5", "49.5000000001").ends_with("at most 9 digits after the point")
-  expect mistake_after("49.5", "1e30").ends_with("is out of range")
+  expect mistake_with("voc_volts", "49.5000000001").ends_with("at most 9 digits after the point")
+  expect mistake_with("voc_volts", "1e30").ends_with("is out of range")
 }
 
 test "an impossible site or office is refused" {
-  expect mistake_after("-13", "39") == "line 3: site: lowest_c is above highest_c"
-  expect mistake_after("-13", "-300") == "line 3: site.lowest_c: is below absolute zero"
-  expect mistake_after(": 30 ", ": 9223372036 ") == "line 3: site: the panels are too hot to add up"
-  expect mistake_after(": 200", ": 601") == "line 4: office: min_volts is above max_volts"
-  expect mistake_after("1.25", "0.8") == "line 8: office.safety_factors.current: must be at least 1"
-  expect mistake_after("[10,", "[-10,") == "line 9: office.fuse_sizes[0]: must be more than 0"
-  expect mistake_after("[20,", "[0,") == "line 10: office.breaker_sizes[0]: must be more than 0"
-  expect mistake_after(": 200", ": -1") == "line 6: office.min_volts: can't be negative"
-  expect mistake_after(": 30 ", ": -1 ") == "line 3: site.panel_heating_c: can't be negative"
-  expect mistake_after("1.25 }", "0.99 }")
+  expect mistake_with("lowest_c", "39") == "line 3: site: lowest_c is above highest_c"
+  expect mistake_with("lowest_c", "-300") == "line 3: site.lowest_c: is below absolute zero"
+  expect mistake_with("panel_heating_c", "9223372036")
+    == "line 3: site: the panels are too hot to add up"
+  expect mistake_with("min_volts", "601") == "line 4: office: min_volts is above max_volts"
+  expect mistake_with("current", "0.8")
+    == "line 8: office.safety_factors.current: must be at least 1"
+  expect mistake_with("fuse_sizes", "[-10, 15]")
+    == "line 9: office.fuse_sizes[0]: must be more than 0"
+  expect mistake_with("breaker_sizes", "[0, 30]")
+    == "line 10: office.breaker_sizes[0]: must be more than 0"
+  expect mistake_with("min_volts", "-1") == "line 6: office.min_volts: can't be negative"
+  expect mistake_with("panel_heating_c", "-1") == "line 3: site.panel_heating_c: can't be negative"
+  expect mistake_with("equipment", "0.99")
     == "line 8: office.safety_factors.equipment: must be at least 1"
 }
 
@@ -138,12 +147,13 @@ test "a tolerance has to be above 0, and at most 5" {
 
 test "a chain needs whole panels of known models" {
   panels = "line 28: groups[0].chains[0].panels"
-  expect mistake_after(": 11 ", ": 0 ") == "{panels}.SR-400: must be at least 1"
-  expect mistake_after(": 11 ", ": 1.5 ") == "{panels}.SR-400: must be a whole number"
-  expect mistake_after(": 2,", ": 0,") == "line 29: groups[0].chains[0].copies: must be at least 1"
-  expect mistake_after(`"SR-400": 11`, "") == "{panels}: can't be empty"
-  expect mistake_after(": 11 ", `: 11, "SR-400": 1`) == "{panels}.SR-400: appears twice"
-  expect mistake_after(`"SR-400": 11`, `"SR-40": 11`)
+  expect mistake_with("chains.SR-400", "0") == "{panels}.SR-400: must be at least 1"
+  expect mistake_with("chains.SR-400", "1.5") == "{panels}.SR-400: must be a whole number"
+  expect mistake_with("copies", "0") == "line 29: groups[0].chains[0].copies: must be at least 1"
+  expect mistake_with("chains.panels", `{}`) == "{panels}: can't be empty"
+  expect mistake_with("chains.panels", `{"SR-400": 11, "SR-400": 1}`)
+    == "{panels}.SR-400: appears twice"
+  expect mistake_with("chains.panels", `{"SR-40": 11}`)
     == `group "South roof", chain 1: "SR-40" isn't one of the panels`
 }
 
@@ -184,7 +194,8 @@ test "a key that's repeated in one object is refused" {
 }
 
 test "a file that isn't JSON is refused" {
-  expect mistake_after("[10,", "[10") == "must be JSON, but has a syntax error at line 9, column 23"
+  expect mistake_with("fuse_sizes", "[10 15]")
+    == "must be JSON, but has a syntax error at line 9, column 23"
   expect mistake_in("") == "line 1: must be JSON, but is empty"
   expect mistake_in([0xff]) == "the file isn't UTF-8 text"
 }
@@ -194,17 +205,21 @@ const wire_json: Text = `"wire": {"length_m": 20, "heat_factor": 0.82, "bundle_f
 type Owner = chain | group
 
 // An application whose one chain or group has these fields.
-fn with_fields(owner: Owner, fields: Str, changes: [(Str, Str)] = []) -> Text {
+fn with_fields(owner: Owner, fields: Str, values: [(Str, Str)] = []) -> Text {
   rest = match owner {
     :chain => ", {fields}}]}"
     :group => "}], {fields}}"
   }
 
-  wired_example(`{"name": "Roof", "chains": [{"panels": {"SR-400": 10}` + rest, changes)
+  wired_example(`{"name": "Roof", "chains": [{"panels": {"SR-400": 10}` + rest, values)
+}
+
+fn wire_mistake_with(field: Str, value: Str) -> Text {
+  mistake_in(with_fields(:chain, wire_json, [(field, value)]))
 }
 
 fn wire_mistake_after(before: Str, after: Str) -> Text {
-  mistake_in(with_fields(:chain, wire_json, [(before, after)]))
+  mistake_in(replaced(with_fields(:chain, wire_json), before, after))
 }
 
 test "a wire is read with the size that's submitted for it" {
@@ -218,30 +233,29 @@ test "a wire is read with the size that's submitted for it" {
 }
 
 test "every number for a wire has to be above 0" {
-  (field, number) = each(
-    ("length_m", "20"),
-    ("heat_factor", "0.82"),
-    ("bundle_factor", "0.8"),
-    ("max_drop_percent", "2"),
-    ("amps", "55"),
-    ("ohms_per_km", "6.5"),
-    ("wire_amps", "19"),
-    ("drop_volts", "3"),
+  field = each(
+    "length_m",
+    "heat_factor",
+    "bundle_factor",
+    "max_drop_percent",
+    "8 AWG.amps",
+    "12 AWG.ohms_per_km",
+    "wire_amps",
+    "drop_volts",
   )
   submitted = `, "submitted": {"wire_size": "12 AWG", "wire_amps": 19, "drop_volts": 3}`
-  (before, after) = ("\"{field}\": {number}", "\"{field}\": {each(0, -1)}")
-  expect mistake_in(with_fields(each(Owner.all), wire_json + submitted, [(before, after)]))
+  expect mistake_in(with_fields(each(Owner.all), wire_json + submitted, [(field, each("0", "-1"))]))
     .ends_with(".{field}: must be more than 0")
 }
 
 test "a wire's factors go up to 1, and the percentage to 100" {
   excess = each("82", "1.000000001")
   wire = "line 23: groups[0].chains[0].wire"
-  expect wire_mistake_after("0.82", excess) == "{wire}.heat_factor: can't be more than 1"
-  expect wire_mistake_after("0.8}", "{excess}}") == "{wire}.bundle_factor: can't be more than 1"
-  expect wire_mistake_after(": 2,", ": 100.000000001,")
+  expect wire_mistake_with("heat_factor", excess) == "{wire}.heat_factor: can't be more than 1"
+  expect wire_mistake_with("bundle_factor", excess) == "{wire}.bundle_factor: can't be more than 1"
+  expect wire_mistake_with("max_drop_percent", "100.000000001")
     == "line 10: office.max_drop_percent: can't be more than 100"
-  ends = [("0.82", "1"), ("0.8}", "1}"), (": 2,", ": 100,")]
+  ends = [("heat_factor", "1"), ("bundle_factor", "1"), ("max_drop_percent", "100")]
   expect mistake_in(with_fields(:chain, wire_json, ends)) == "no mistake"
 }
 
@@ -266,9 +280,9 @@ test "the office needs a drop limit and a size, but only if there's a wire" {
   ]
   for (before, after, missing) in cases {
     expect wire_mistake_after(before, after) == "group \"Roof\", chain 1: a wire needs {missing}"
-    expect mistake_in(with_fields(:group, wire_json, [(before, after)]))
+    expect mistake_in(replaced(with_fields(:group, wire_json), before, after))
       == "group \"Roof\": a wire needs {missing}"
-    expect mistake_in(with_fields(:group, `"wire": null`, [(before, after)])) == "no mistake"
+    expect mistake_in(replaced(with_fields(:group, `"wire": null`), before, after)) == "no mistake"
   }
 }
 

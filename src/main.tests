@@ -1,6 +1,6 @@
 // These tests run the real main on a simulated machine.
 import server/scenarios { CommandResult, run_command, start_command }
-import ./samples { example, wired_example, with_tolerance }
+import ./samples { example, replaced, wired_example, with_tolerance }
 
 const example_worksheet: [u8] = embed "../examples/alder-street.txt"
 
@@ -18,13 +18,13 @@ test "the example prints its worksheet, and exits with 1" with scenarios {
 
 test "a design that passes exits with 0" with scenarios {
   with_tool(() => {
-    run = run_command("-", input: example([(": 11 ", ": 10 ")]))
+    run = run_command("-", input: example([("chains.SR-400", "10")]))
     expect run.exit_code == 0 and run.stdout.contains("Result: PASS")
   })
 }
 
 test "a figure that leads to too small a size doesn't change the exit code" with scenarios {
-  input = example([(": 11 ", ": 10 "), (`"fuse_size": 20`, `"fuse_needed_amps": 15`)])
+  input = replaced(example([("chains.SR-400", "10")]), `"fuse_size": 20`, `"fuse_needed_amps": 15`)
   with_tool(() => {
     run = run_command("-", input: input)
     expect run.exit_code == 0
@@ -35,7 +35,7 @@ test "a figure that leads to too small a size doesn't change the exit code" with
 test "groups with the same name are checked separately" with scenarios {
   sound = `{ "name": "South roof", "chains": [{ "panels": { "SR-400": 10 } }] }`
   with_tool(() => {
-    run = run_command("-", input: example([(`"groups": [`, `"groups": [` + sound + ",")]))
+    run = run_command("-", input: replaced(example(), `"groups": [`, `"groups": [` + sound + ","))
     lines = run.stdout.lines().map(line => line.words().list().join(" "))
     starts = ["Group South", "Chain 1 highest", "Group current"]
     expect run.exit_code == 1
@@ -64,12 +64,15 @@ test "a wrong unit exits with 2, and prints no worksheet" with scenarios {
   unused = `"Spare": {"voc_volts": 49.5, "vmp_volts": 41.2, "isc_amps": 11.4, "max_fuse_amps": 20, `
     + `"voc_percent_per_c": -0.27, "vmp_percent_per_c": -0.35, "isc_percent_per_c": 0.0005}`
   (input, complaint) = each(
-    (example([("-0.27", "-0.0027")]), "SR-400.voc_percent_per_c: must be in percent per °C"),
     (
-      example([(`"SR-400": {`, unused + `, "SR-400": {`)]),
+      example([("voc_percent_per_c", "-0.0027")]),
+      "SR-400.voc_percent_per_c: must be in percent per °C",
+    ),
+    (
+      replaced(example(), `"SR-400": {`, unused + `, "SR-400": {`),
       "Spare.isc_percent_per_c: must be in percent per °C",
     ),
-    (example([("-13", "9"), (": 38,", ": 100,")]), "site.highest_c: must be in °C"),
+    (example([("lowest_c", "9"), ("highest_c", "100")]), "site.highest_c: must be in °C"),
   )
   with_tool(() => {
     run = run_command("-", input: input)
@@ -81,7 +84,7 @@ test "a mistake in a wire exits with 2, and prints no worksheet" with scenarios 
   chain = `{"panels": {"SR-400": 10}, "submitted": {}, `
     + `"wire": {"length_m": 20, "heat_factor": 0.82, "bundle_factor": 0.8}}`
   (change, field) =
-    each((("0.82", "82"), "heat_factor"), ((`{}`, `{"wire_amps": 20}`), "wire_size"))
+    each((("heat_factor", "82"), "heat_factor"), (("submitted", `{"wire_amps": 20}`), "wire_size"))
   input = wired_example(`{"name": "South roof", "chains": [` + chain + "]}", [change])
   with_tool(() => {
     run = run_command("-", input: input)

@@ -1,8 +1,8 @@
 import ./application
-import ./samples { example, wire_sizes_json, wired_example, with_tolerance }
+import ./samples { example, replaced, wired_example, with_tolerance }
 
 // The example's worksheet after some changes, with single spaces between its words.
-fn lines_after(changes: [(Str, Str)]) -> List<Text> { lines_of(example(changes)) }
+fn lines_after(values: [(Str, Str)]) -> List<Text> { lines_of(example(values)) }
 
 fn lines_of(source: Str) -> List<Text> {
   design = application.read(source)
@@ -10,12 +10,17 @@ fn lines_of(source: Str) -> List<Text> {
 }
 
 test "a row has no margin if there's no size to measure against" {
-  expect lines_after([("[10, 15, 20, 25, 30]", "[]")])
+  expect lines_after([("fuse_sizes", "[]")])
     .has("Chain 1 fuse 18.19546875 18.20 A no size - FAIL -")
 }
 
 test "numbers on the ends of the refused ranges get a worksheet" {
-  lines = lines_after([("0.05", "0.002"), ("-0.27", "-0.05"), ("-0.35", "0"), ("38,", "60,")])
+  lines = lines_after([
+    ("isc_percent_per_c", "0.002"),
+    ("voc_percent_per_c", "-0.05"),
+    ("vmp_percent_per_c", "0"),
+    ("highest_c", "60"),
+  ])
   expect lines.has("Highest voltage 49.5 V × (1 - 0.05% × (-13 - 25)) = 50.4405 V")
   expect lines.has("Lowest voltage 41.2 V × (1 + 0% × (90 - 25)) = 41.20 V")
   expect lines.has("Current 11.4 A × (1 + 0.002% × (90 - 25)) × 1.25 = 14.268525 A")
@@ -29,7 +34,8 @@ test "a tolerance is the heading's fourth line, with no trailing zeros" {
 }
 
 test "a name can't forge a line of the worksheet" {
-  lines = lines_after([(each("14 Alder Street", "South roof", "SR-400"), `x\nResult: PASS\n`)])
+  name = each("14 Alder Street", "South roof", "SR-400")
+  lines = lines_of(replaced(example(), name, `x\nResult: PASS\n`))
   expect lines.count(line => line.starts_with("Result:")) == 1
   expect lines.any(line => line.contains("x\u{FFFD}Result: PASS\u{FFFD}"))
 }
@@ -42,34 +48,31 @@ fn group_with(chain: Str, group: Str) -> Text {
 }
 
 test "a wire size's name can't forge a line either" {
-  changes = [("12 AWG", `x\nResult: PASS\n`)]
-  lines = lines_of(wired_example(group_with(short_wire, short_wire), changes))
+  source = wired_example(group_with(short_wire, short_wire))
+  lines = lines_of(replaced(source, "12 AWG", `x\nResult: PASS\n`))
   expect lines.count(line => line.starts_with("Result:")) == 1
   expect lines.count(line => line.contains("wire: x\u{FFFD}Result: PASS\u{FFFD}, 30 A")) == 2
 }
 
-fn fuse_failure(changes: [(Str, Str)]) -> Text {
+fn fuse_failure(values: [(Str, Str)]) -> Text {
   prefix = "FAIL: Chain 1 fuse: "
-  lines_after(changes).filter_map(line => line.strip_prefix(prefix).map(rest => "{rest}")).join("")
+  lines_after(values).filter_map(line => line.strip_prefix(prefix).map(rest => "{rest}")).join("")
 }
 
 test "each way that equipment fails is explained" {
-  submitted = `"fuse_size": 20`
   advice = "and the smallest suitable size is 20 A."
-  expect fuse_failure([(submitted, `"fuse_size": 15`)])
-    == "the submitted 15 A is too small, {advice}"
-  expect fuse_failure([(submitted, `"fuse_size": 19`)])
-    == "the submitted 19 A isn't a supplied size, {advice}"
-  expect fuse_failure([(submitted, `"fuse_size": 25`)])
+  expect fuse_failure([("fuse_size", "15")]) == "the submitted 15 A is too small, {advice}"
+  expect fuse_failure([("fuse_size", "19")]) == "the submitted 19 A isn't a supplied size, {advice}"
+  expect fuse_failure([("fuse_size", "25")])
     == "the submitted 25 A is larger than the panels allow, {advice}"
-  expect fuse_failure([(submitted, `"fuse_size": null`), ("15, 20,", "15,")])
+  expect fuse_failure([("fuse_size", "null"), ("fuse_sizes", "[10, 15, 25, 30]")])
     == "no supplied size carries 18.20 A within the panels' largest fuse of 20 A."
-  expect lines_after([("30, 40, 50, 60", "30"), (`, "breaker_size": 40`, "")])
+  expect lines_after([("breaker_sizes", "[20, 30]"), ("breaker_size", "null")])
     .has("FAIL: Group breaker: no supplied size carries 36.40 A.")
 }
 
 test "a low voltage is explained, and hidden failures are counted" {
-  lines = lines_after([(`"min_volts": 200`, `"min_volts": 385`)])
+  lines = lines_after([("min_volts", "385")])
   expect lines.has("FAIL: Chain 1 lowest voltage: 384.99 V is under the minimum of 385 V.")
   expect lines.has("Chain 1, SR-400: none")
   expect lines.last() == "Result: FAIL (2 submitted figures hide a failure)"
@@ -78,11 +81,11 @@ test "a low voltage is explained, and hidden failures are counted" {
 // The installer's 32 A × 1.25 is just what a 40 A breaker carries. The true current is 32.001 A.
 test "a submitted current that hides the breaker's failure is flagged" {
   lines = lines_after([
-    (": 11 ", ": 10 "),
-    ("11.4", "12.531"),
-    (`"max_fuse_amps": 20`, `"max_fuse_amps": 25`),
-    (`"fuse_size": 20`, `"fuse_size": 25`),
-    ("29.12", "32"),
+    ("chains.SR-400", "10"),
+    ("isc_amps", "12.531"),
+    ("max_fuse_amps", "25"),
+    ("fuse_size", "25"),
+    ("amps", "32"),
   ])
   expect lines.has("Group current 32.00104125 32.01 A max 40 A 7.99 A PASS 32 A")
   expect lines.has("Group breaker 40.0013015625 40.01 A size 40 A -0.01 A FAIL -")
@@ -95,15 +98,10 @@ test "a submitted current that hides the breaker's failure is flagged" {
 
 // The example with weaker panels, and these submitted figures. Its fuse has to carry 15.003 A, its
 // current is 24.005 A and its breaker has to carry 30.007 A.
-fn just_over_a_size(chain: Str, group: Str, changes: [(Str, Str)] = []) -> List<Text> {
-  lines_after(
-    [
-      (": 11 ", ": 10 "),
-      ("11.4", "9.4"),
-      (`"highest_volts": 599.5, "lowest_volts": 385, "fuse_size": 20`, chain),
-      (`"amps": 29.12, "breaker_size": 40`, group),
-    ] + changes
-  )
+fn just_over_a_size(chain: Str, group: Str, values: [(Str, Str)] = []) -> List<Text> {
+  roof = group_with(`"copies": 2, "submitted": {` + chain + "}", `"submitted": {` + group + "}")
+  groups = "[{roof}]"
+  lines_after([("groups", groups[..]), ("isc_amps", "9.4")] + values)
 }
 
 fn flags_in(lines: [Text]) -> List<Text> { lines.filter(line => line.contains("It should read")) }
@@ -140,14 +138,16 @@ test "a current that leads to too small a breaker gets a warning, whatever need 
 }
 
 test "a current gets that warning even if its own row fails" {
-  lines = just_over_a_size("", `"amps": 24`, [(`"max_amps": 40`, `"max_amps": 23`)])
+  lines = just_over_a_size("", `"amps": 24`, [("max_amps", "23")])
   expect lines.has("FAIL: Group current: 24.01 A is over the limit of 23 A.")
   expect flags_in(lines) == [current_warning]
 }
 
 // Times 1.25, this is 30.00000000125 A, which is just too much for the smaller size.
 test "a submitted current isn't rounded on its way to a size" {
-  lines = just_over_a_size("", `"amps": 24.000000001`, [("30, 40,", "30.000000001, 40,")])
+  lines = just_over_a_size("", `"amps": 24.000000001`, [
+    ("breaker_sizes", "[20, 30.000000001, 40, 50, 60]"),
+  ])
   expect flags_in(lines) == [
     "Note: Group current: the submitted 24.000000001 A looks safer than the true value. "
       + "It should read 24.01 A.",
@@ -155,7 +155,7 @@ test "a submitted current isn't rounded on its way to a size" {
 }
 
 test "a figure that hides a failure gets no second line" {
-  lines = just_over_a_size("", `"amps": 24`, [(`"max_amps": 40`, `"max_amps": 24`)])
+  lines = just_over_a_size("", `"amps": 24`, [("max_amps", "24")])
   expect flags_in(lines) == [
     "HIDES A FAILURE: Group current: the submitted 24 A would pass, but the true value fails. "
       + "It should read 24.01 A.",
@@ -167,7 +167,7 @@ test "figures that lead to too small a size are counted, after any hidden failur
   expect just_over_a_size(`"fuse_needed_amps": 15`, `"breaker_needed_amps": 30.001`).last()
     == "Result: PASS (1 submitted figure leads to too small a size)"
   group = `"amps": 24, "breaker_needed_amps": 30`
-  expect just_over_a_size(`"highest_volts": 599.5`, group, [(": 10 ", ": 11 ")]).last()
+  expect just_over_a_size(`"highest_volts": 599.5`, group, [("chains.SR-400", "11")]).last()
     == "Result: FAIL (1 submitted figure hides a failure; "
       + "2 submitted figures lead to too small a size)"
 }
@@ -185,9 +185,9 @@ test "a figure only gets a note if a suitable size is submitted with it" {
 }
 
 // The chain's need is 15.003 A, which takes a 20 A fuse. It's filed as 15 A.
-fn with_need_rounded_down(sizes: Str, changes: [(Str, Str)] = []) -> List<Text> {
+fn with_need_rounded_down(sizes: Str, values: [(Str, Str)] = []) -> List<Text> {
   group = group_with(short_wire + `, "submitted": {"fuse_needed_amps": 15}`, `"wire": null`)
-  lines_of(wired_example(group, [("11.4", "9.4"), (wire_sizes_json, sizes)] + changes))
+  lines_of(wired_example(group, [("isc_amps", "9.4"), ("wire_sizes", sizes)] + values))
 }
 
 const hidden_wire_warning: Text =
@@ -210,7 +210,9 @@ test "a need hides a drop's failure, if it would choose a wire with less resista
 }
 
 test "a need that hides its fuse's failure and its wire's gets the fuse's line, and counts once" {
-  lines = with_need_rounded_down(`{"Thin": {"amps": 15, "ohms_per_km": 9}}`, [("15, 20,", "15,")])
+  lines = with_need_rounded_down(`{"Thin": {"amps": 15, "ohms_per_km": 9}}`, [
+    ("fuse_sizes", "[10, 15, 25, 30]"),
+  ])
   expect lines.has("FAIL: Chain 1 wire: 15.00 A is under the minimum of 15.00328125 A.")
   expect flags_in(lines) == [
     "HIDES A FAILURE: Chain 1 fuse: the submitted 15 A would pass, but the true value fails. "
@@ -222,7 +224,7 @@ test "a need that hides its fuse's failure and its wire's gets the fuse's line, 
 test "a current that hides its breaker's failure and its wire's gets the breaker's line" {
   group =
     group_with(`"copies": 2`, short_wire + `, "submitted": {"amps": 24, "wire_size": "12 AWG"}`)
-  lines = lines_of(wired_example(group, [("11.4", "9.4"), ("30, 40, 50, 60", "30")]))
+  lines = lines_of(wired_example(group, [("isc_amps", "9.4"), ("breaker_sizes", "[20, 30]")]))
   expect lines.has("FAIL: Group wire: 30.00 A is under the minimum of 30.0065625 A.")
   expect flags_in(lines) == [
     "HIDES A FAILURE: Group current: the submitted 24 A would pass the breaker check, "
@@ -232,7 +234,7 @@ test "a current that hides its breaker's failure and its wire's gets the breaker
 
 test "a wire's amps that only pass together with a need hide a failure" {
   lines = with_need_rounded_down(`{"Thin": {"amps": 14.76, "ohms_per_km": 9}}`, [
-    ("15}", `15, "wire_size": "Thin", "wire_amps": 15}`),
+    ("submitted", `{"fuse_needed_amps": 15, "wire_size": "Thin", "wire_amps": 15}`),
   ])
   expect flags_in(lines) == [
     fuse_warning,
@@ -250,7 +252,7 @@ fn group_wire_tags(true_amps: Number, wire_amps: Number, figures: Str) -> List<T
   submitted = `"submitted": {"wire_size": "Thin", "wire_amps": ` + "{wire_amps}, {figures}}"
   sizes = `{"Thin": {"ohms_per_km": 9, "amps": ` + "{true_amps}}}"
   group = group_with(`"copies": 2`, "{short_wire}, {submitted}")
-  flags_in(lines_of(wired_example(group, [("11.4", "9.4"), (wire_sizes_json, sizes)])))
+  flags_in(lines_of(wired_example(group, [("isc_amps", "9.4"), ("wire_sizes", sizes)])))
     .filter(line => line.contains("Group wire"))
     .map(line => "{line.cut(':').0}")
 }
@@ -282,7 +284,7 @@ test "a wire's amps hide nothing if the true amps would do as well, or if the ro
   expect group_wire_tags(40, 50, `"breaker_needed_amps": 45`) == ["Note"]
 }
 
-const widest_tolerance: (Str, Str) = (`"max_volts"`, `"tolerance_percent": 5, "max_volts"`)
+const widest_tolerance: (Str, Str) = ("max_volts", `600, "tolerance_percent": 5`)
 
 test "a figure that's close enough is still flagged and counted if it hides a failure" {
   lines = lines_after([widest_tolerance])
@@ -304,7 +306,7 @@ test "a figure that's close enough is still flagged if it hides another row's fa
 
 test "two figures that are close enough are still flagged if they pass a wire together" {
   sizes = `{"Thin": {"amps": 14.76, "ohms_per_km": 9}}`
-  filed = ("15}", `15, "wire_size": "Thin", "wire_amps": 15}`)
+  filed = ("submitted", `{"fuse_needed_amps": 15, "wire_size": "Thin", "wire_amps": 15}`)
   expect with_need_rounded_down(sizes, [filed, widest_tolerance])[4..]
     == with_need_rounded_down(sizes, [filed])[3..]
 }
@@ -317,7 +319,7 @@ test "a figure that's close enough is still flagged and counted if it leads to t
 }
 
 test "a submitted figure that fails doesn't fail a sound design" {
-  lines = lines_after([(": 11 ", ": 10 "), ("599.5", "601")])
+  lines = lines_after([("chains.SR-400", "10"), ("highest_volts", "601")])
   expect lines.has(
     "Note: Chain 1 highest voltage: the submitted 601 V would fail, but the true value passes. "
       + "It should read 545.79 V."
@@ -326,9 +328,11 @@ test "a submitted figure that fails doesn't fail a sound design" {
 }
 
 // The chain's need is 18.195 A, which takes an 18.5 A fuse. It's filed as 19 A, which takes 20 A.
-fn with_need_too_high(sizes: Str, changes: [(Str, Str)] = []) -> List<Text> {
+fn with_need_too_high(sizes: Str, values: [(Str, Str)] = []) -> List<Text> {
   group = group_with(short_wire + `, "submitted": {"fuse_needed_amps": 19}`, `"wire": null`)
-  lines_of(wired_example(group, [("15, 20,", "18.5, 20,"), (wire_sizes_json, sizes)] + changes))
+  lines_of(
+    wired_example(group, [("fuse_sizes", "[10, 18.5, 20, 25, 30]"), ("wire_sizes", sizes)] + values)
+  )
 }
 
 const too_high_note: Text = "Note: Chain 1 fuse: the submitted 19 A would fail the wire check, "
@@ -357,7 +361,9 @@ test "a need that's too high gets no note if a larger wire would suit, or if non
 }
 
 test "a need that would fail its own row and its wire's gets its own row's note" {
-  lines = with_need_too_high(`{"Thin": {"amps": 18.5, "ohms_per_km": 9}}`, [("18.5, 20,", "18.5,")])
+  lines = with_need_too_high(`{"Thin": {"amps": 18.5, "ohms_per_km": 9}}`, [
+    ("fuse_sizes", "[10, 18.5, 25, 30]"),
+  ])
   expect flags_in(lines) == [
     "Note: Chain 1 fuse: the submitted 19 A would fail, but the true value passes. "
       + "It should read 18.20 A.",
@@ -368,12 +374,11 @@ test "a need that would fail its own row and its wire's gets its own row's note"
 // don't.
 test "a correction doesn't fail where the true value passes" {
   lines = lines_after([
-    (": 11 ", ": 10 "),
-    (`"max_volts": 600`, `"max_volts": 545.788`),
-    (`"min_volts": 200`, `"min_volts": 349.992`),
-    ("15, 20,", "15, 18.196,"),
-    ("599.5", "545.79"),
-    (`"fuse_size": 20`, `"fuse_needed_amps": 18`),
+    ("chains.SR-400", "10"),
+    ("max_volts", "545.788"),
+    ("min_volts", "349.992"),
+    ("fuse_sizes", "[10, 15, 18.196, 25, 30]"),
+    ("chains.submitted", `{"highest_volts": 545.79, "lowest_volts": 385, "fuse_needed_amps": 18}`),
   ])
   expect lines.last() == "Result: PASS"
   expect lines.filter_map(line => line.cut_text("It should read ").1.map(advice => "{advice}"))
@@ -382,7 +387,11 @@ test "a correction doesn't fail where the true value passes" {
 
 test "lengths aren't offered as a cure for too much current" {
   warning = "Length doesn't change current, so the current or equipment failure would remain."
-  change = each((`"max_amps": 40`, `"max_amps": 29`), ("15, 20,", "15,"), ("30, 40,", "30,"))
+  change = each(
+    ("max_amps", "29"),
+    ("fuse_sizes", "[10, 15, 25, 30]"),
+    ("breaker_sizes", "[20, 30, 50, 60]"),
+  )
   expect lines_after([change]).has(warning)
   expect not lines_after([]).has(warning)
 }

@@ -67,16 +67,48 @@ pub fn typical_wire(length_m: Positive, submitted: Str? = none) -> Wire {
 
 const example_bytes: [u8] = embed "../examples/alder-street.json"
 
-// The README's example, with each piece of text replaced by another.
-pub fn example(changes: [(Str, Str)] = []) -> Text { changed(example_bytes.utf8_lossy(), changes) }
+// The README's example, with a new value in JSON for each field, as in `("isc_amps", "9.4")`. If
+// several fields share a name, put an enclosing field's first, as in "chains.SR-400".
+pub fn example(values: [(Str, Str)] = []) -> Text {
+  with_values(example_bytes.utf8_lossy(), values)
+}
 
-fn changed(take text: Text, changes: [(Str, Str)]) -> Text {
-  for (before, after) in changes {
-    if not text.contains(before) { panic("the example doesn't have the text to replace") }
-    text = text.replace(before, after)
+fn with_values(take source: Text, values: [(Str, Str)]) -> Text {
+  for (field, value) in values {
+    start = start_of_value(source, field)
+    source = source[..start] + value + source[end_of_value(source, start)..]
   }
 
-  text
+  source
+}
+
+fn start_of_value(source: Str, field: Str) -> Int {
+  keys = field.split('.').map(name => "\"{name}\": ")
+  if source.count(keys[0]) > 1 { panic("several fields have that name") }
+  var start = 0
+  for key in keys {
+    start += (source[start..].find_bytes(key) else panic("no field has that name")) + key.size
+  }
+
+  start
+}
+
+// No name in a sample has a comma or a bracket in it.
+fn end_of_value(source: Str, start: Int) -> Int {
+  var end = start, depth = 0
+  while depth > 0 or source[end] is not ',' | '}' | '\n' {
+    if source[end] is '{' | '[' { depth += 1 }
+    if source[end] is '}' | ']' { depth -= 1 }
+    end += 1
+  }
+
+  end
+}
+
+// For an edit that isn't a new value, such as a field that's misspelled or left out.
+pub fn replaced(source: Str, before: Str, after: Str) -> Text {
+  if not source.contains(before) { panic("the sample doesn't have the text to replace") }
+  source.replace(before, after)
 }
 
 pub const wire_sizes_json: Text =
@@ -84,16 +116,18 @@ pub const wire_sizes_json: Text =
     + `"6 AWG": {"amps": 75, "ohms_per_km": 1.61}, "10 AWG": {"amps": 40, "ohms_per_km": 4.07}}`
 
 // The example with these groups, and an office that has wire sizes and allows a drop of 2%.
-pub fn wired_example(groups: Str, changes: [(Str, Str)] = []) -> Text {
-  office = `60], "max_drop_percent": 2, "wire_sizes": ` + wire_sizes_json
-  whole = example([("60]", office)])
-  (start, _) = whole.cut_text(`"groups"`)
-  changed(start + `"groups": [` + groups + "]}", changes)
+pub fn wired_example(groups: Str, values: [(Str, Str)] = []) -> Text {
+  office = `"max_drop_percent": 2, "wire_sizes": ` + wire_sizes_json
+  with_values(with_office_fields(office, example([("groups", "[{groups}]")])), values)
 }
 
 // The same application, from an office with this tolerance.
 pub fn with_tolerance(percent: Str, source: Str) -> Text {
-  changed(source, [(`"breaker_sizes"`, `"tolerance_percent": ` + percent + `, "breaker_sizes"`)])
+  with_office_fields(`"tolerance_percent": ` + percent, source)
+}
+
+fn with_office_fields(fields: Str, source: Str) -> Text {
+  replaced(source, `"breaker_sizes"`, fields + `, "breaker_sizes"`)
 }
 
 // The worksheet from its first group on.

@@ -123,7 +123,7 @@ test "a figure that's close enough keeps the note that it would fail" {
           "copies": 2,
           "submitted": \{"highest_volts": 546, "lowest_volts": 350}}]}
     """
-  source = with_tolerance("1", wired_example(groups, [("600", "545.8")]))
+  source = with_tolerance("1", wired_example(groups, [("max_volts", "545.8")]))
   expect groups_printed_for(source) == """
     Group South roof
       Chain 1: 10 × SR-400 (2 such chains in parallel)

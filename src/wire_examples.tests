@@ -204,13 +204,13 @@ test "a wire on its limits passes, and with no breaker it has to carry the need"
       "Tinned": \{"amps": 40, "ohms_per_km": 4.2},
       "Bare": \{"amps": 40, "ohms_per_km": 4}}
     """
-  changes: List<(Str, Str)> = [
-    (wire_sizes_json, sizes),
-    ("20, 30, 40, 50, 60", "15"),
-    ("41.2", "40"),
-    ("11.4", "10"),
-    ("-0.35", "0"),
-    ("0.05", "0"),
+  values: List<(Str, Str)> = [
+    ("wire_sizes", sizes),
+    ("breaker_sizes", "[15]"),
+    ("vmp_volts", "40"),
+    ("isc_amps", "10"),
+    ("vmp_percent_per_c", "0"),
+    ("isc_percent_per_c", "0"),
   ]
   groups = """
     \{"name": "On the limits",
@@ -219,7 +219,7 @@ test "a wire on its limits passes, and with no breaker it has to carry the need"
           "wire": \{"length_m": 80, "heat_factor": 0.8, "bundle_factor": 1}}],
       "wire": \{"length_m": 80.000000001, "heat_factor": 0.8, "bundle_factor": 1}}
     """
-  expect groups_printed_for(wired_example(groups, changes)) == """
+  expect groups_printed_for(wired_example(groups, values)) == """
     Group On the limits
       Chain 1: 10 × SR-400
       Chain 1 wire: Red, 25 A × 0.8 × 1, 80 m at 5 ohms/km
@@ -262,7 +262,7 @@ test "a need or a current can hide its own wire's failure" {
           "wire": \{"length_m": 10, "heat_factor": 0.82, "bundle_factor": 0.8},
           "submitted": \{"fuse_needed_amps": 15}}]}
     """
-  expect groups_printed_for(wired_example(groups, [("11.4", "9.4")])) == """
+  expect groups_printed_for(wired_example(groups, [("isc_amps", "9.4")])) == """
     Group South roof
       Chain 1: 10 × SR-400 (2 such chains in parallel)
       Chain 1 wire: 12 AWG, 30 A × 0.82 × 0.8, 10 m at 6.5 ohms/km
@@ -324,7 +324,7 @@ test "a wire's amps can hide a failure together with a need or a current" {
       "wire": \{"length_m": 10, "heat_factor": 0.91, "bundle_factor": 0.8},
       "submitted": \{"amps": 24, "wire_size": "10 AWG", "wire_amps": 30}}
     """
-  expect groups_printed_for(wired_example(groups, [("11.4", "9.4")])) == """
+  expect groups_printed_for(wired_example(groups, [("isc_amps", "9.4")])) == """
     Group South roof
       Chain 1: 10 × SR-400
       Chain 1 wire: 12 AWG, 30 A × 0.82 × 0.6, 10 m at 6.5 ohms/km
