@@ -1,5 +1,5 @@
 import ./exact
-import ./samples { example, replaced, wire_sizes_json, wired_example, with_tolerance }
+import ./samples { example, replaced, roof, wire_sizes_json, wired_example, with_tolerance }
 
 fn mistake_in(source: [u8]) -> Text {
   _ = read(source) catch e { return e.message }
@@ -204,27 +204,22 @@ const wire_json: Text = `"wire": {"length_m": 20, "heat_factor": 0.82, "bundle_f
 
 type Owner = chain | group
 
-// An application whose one chain or group has these fields.
-fn with_fields(owner: Owner, fields: Str, values: [(Str, Str)] = []) -> Text {
-  rest = match owner {
-    :chain => ", {fields}}]}"
-    :group => "}], {fields}}"
-  }
-
-  wired_example(`{"name": "Roof", "chains": [{"panels": {"SR-400": 10}` + rest, values)
+fn Owner.roof_with(self, fields: Str) -> Text {
+  if self is :chain { roof(chain: fields) } else { roof(group: fields) }
 }
 
 fn wire_mistake_with(field: Str, value: Str) -> Text {
-  mistake_in(with_fields(:chain, wire_json, [(field, value)]))
+  mistake_in(wired_example(roof(chain: wire_json), [(field, value)]))
 }
 
 fn wire_mistake_after(before: Str, after: Str) -> Text {
-  mistake_in(replaced(with_fields(:chain, wire_json), before, after))
+  mistake_in(replaced(wired_example(roof(chain: wire_json)), before, after))
 }
 
 test "a wire is read with the size that's submitted for it" {
   owner = each(Owner.all)
-  design = read(with_fields(owner, wire_json + `, "submitted": {"wire_size": "12 AWG"}`))
+  design =
+    read(wired_example(owner.roof_with(wire_json + `, "submitted": {"wire_size": "12 AWG"}`)))
   group = design.groups[0]
   wires = [group.chains[0].wire, group.wire]
   expect wires[1 - Int(owner)] is none
@@ -244,7 +239,8 @@ test "every number for a wire has to be above 0" {
     "drop_volts",
   )
   submitted = `, "submitted": {"wire_size": "12 AWG", "wire_amps": 19, "drop_volts": 3}`
-  expect mistake_in(with_fields(each(Owner.all), wire_json + submitted, [(field, each("0", "-1"))]))
+  group = each(Owner.all).roof_with(wire_json + submitted)
+  expect mistake_in(wired_example(group, [(field, each("0", "-1"))]))
     .ends_with(".{field}: must be more than 0")
 }
 
@@ -256,7 +252,7 @@ test "a wire's factors go up to 1, and the percentage to 100" {
   expect wire_mistake_with("max_drop_percent", "100.000000001")
     == "line 10: office.max_drop_percent: can't be more than 100"
   ends = [("heat_factor", "1"), ("bundle_factor", "1"), ("max_drop_percent", "100")]
-  expect mistake_in(with_fields(:chain, wire_json, ends)) == "no mistake"
+  expect mistake_in(wired_example(roof(chain: wire_json), ends)) == "no mistake"
 }
 
 test "a wire or a size with a missing part is refused" {
@@ -280,24 +276,26 @@ test "the office needs a drop limit and a size, but only if there's a wire" {
   ]
   for (before, after, missing) in cases {
     expect wire_mistake_after(before, after) == "group \"Roof\", chain 1: a wire needs {missing}"
-    expect mistake_in(replaced(with_fields(:group, wire_json), before, after))
+    expect mistake_in(replaced(wired_example(roof(group: wire_json)), before, after))
       == "group \"Roof\": a wire needs {missing}"
-    expect mistake_in(replaced(with_fields(:group, `"wire": null`), before, after)) == "no mistake"
+    expect mistake_in(replaced(wired_example(roof(group: `"wire": null`)), before, after))
+      == "no mistake"
   }
 }
 
 test "a submitted wire size needs a wire, and a wire's figures need a size" {
   owner = each(Owner.all)
-  expect mistake_in(with_fields(owner, `"submitted": {"wire_size": "12 AWG"}`))
+  expect mistake_in(wired_example(owner.roof_with(`"submitted": {"wire_size": "12 AWG"}`)))
     .ends_with("[0]: wire_size needs a wire")
   field = each("wire_amps", "drop_volts")
-  expect mistake_in(with_fields(owner, "{wire_json}, \"submitted\": \{\"{field}\": 20}"))
-    .ends_with("[0].submitted: {field} needs a wire_size")
+  expect mistake_in(
+    wired_example(owner.roof_with("{wire_json}, \"submitted\": \{\"{field}\": 20}"))
+  ).ends_with("[0].submitted: {field} needs a wire_size")
 }
 
 test "an unknown wire size is refused by name" {
   fields = wire_json + `, "submitted": {"wire_size": "12 awg"}`
-  expect mistake_in(with_fields(each(Owner.all), fields))
+  expect mistake_in(wired_example(each(Owner.all).roof_with(fields)))
     .ends_with(`: the wire_size "12 awg" isn't one of the wire_sizes`)
 }
 

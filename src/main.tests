@@ -1,6 +1,6 @@
 // These tests run the real main on a simulated machine.
 import server/scenarios { CommandResult, run_command, start_command }
-import ./samples { example, replaced, wired_example, with_tolerance }
+import ./samples { example, replaced, single_spaced, wired_example, with_tolerance }
 
 const example_worksheet: [u8] = embed "../examples/alder-street.txt"
 
@@ -36,7 +36,7 @@ test "groups with the same name are checked separately" with scenarios {
   sound = `{ "name": "South roof", "chains": [{ "panels": { "SR-400": 10 } }] }`
   with_tool(() => {
     run = run_command("-", input: replaced(example(), `"groups": [`, `"groups": [` + sound + ","))
-    lines = run.stdout.lines().map(line => line.words().list().join(" "))
+    lines = single_spaced(run.stdout)
     starts = ["Group South", "Chain 1 highest", "Group current"]
     expect run.exit_code == 1
     expect lines.filter(line => starts.any(start => line.starts_with(start))).join("\n") == """

@@ -1,7 +1,7 @@
 // Compares the printed worksheet with a plain model of SPEC.md, which shares no code with the
 // program. It counts in whole units of 10^-9, and finds lengths and sizes by trying each one.
 import ./application
-import ./report
+import ./samples { lines_of }
 
 const one = 1_000_000_000
 const hundredth = one / 100
@@ -810,10 +810,6 @@ test "the worksheet matches the model" (generated: Case) {
   }
 
   expected.push(case.result_line())
-  design = application.read(case.json())
-  printed = report.render(design, design.worksheet())
-    .lines()
-    .map(line => line.words().list().join(" "))
-    .filter(line => not line.is_empty())
+  printed = lines_of(case.json()).filter(line => not line.is_empty())
   expect printed.join("\n") == expected.join("\n")
 }

@@ -1,26 +1,18 @@
 import ./application
-import ./samples { example, replaced, wired_example, with_tolerance }
-
-// The example's worksheet after some changes, with single spaces between its words.
-fn lines_after(values: [(Str, Str)]) -> List<Text> { lines_of(example(values)) }
-
-fn lines_of(source: Str) -> List<Text> {
-  design = application.read(source)
-  render(design, design.worksheet()).lines().map(line => line.words().list().join(" "))
-}
+import ./samples { example, lines_of, replaced, roof, short_wire, wired_example, with_tolerance }
 
 test "a row has no margin if there's no size to measure against" {
-  expect lines_after([("fuse_sizes", "[]")])
+  expect lines_of(example([("fuse_sizes", "[]")]))
     .has("Chain 1 fuse 18.19546875 18.20 A no size - FAIL -")
 }
 
 test "numbers on the ends of the refused ranges get a worksheet" {
-  lines = lines_after([
+  lines = lines_of(example([
     ("isc_percent_per_c", "0.002"),
     ("voc_percent_per_c", "-0.05"),
     ("vmp_percent_per_c", "0"),
     ("highest_c", "60"),
-  ])
+  ]))
   expect lines.has("Highest voltage 49.5 V × (1 - 0.05% × (-13 - 25)) = 50.4405 V")
   expect lines.has("Lowest voltage 41.2 V × (1 + 0% × (90 - 25)) = 41.20 V")
   expect lines.has("Current 11.4 A × (1 + 0.002% × (90 - 25)) × 1.25 = 14.268525 A")
@@ -40,15 +32,8 @@ test "a name can't forge a line of the worksheet" {
   expect lines.any(line => line.contains("x\u{FFFD}Result: PASS\u{FFFD}"))
 }
 
-const short_wire: Text = `"wire": {"length_m": 10, "heat_factor": 1, "bundle_factor": 1}`
-
-// A group of one chain, and each has these fields.
-fn group_with(chain: Str, group: Str) -> Text {
-  `{"name": "Roof", "chains": [{"panels": {"SR-400": 10}, ` + chain + "}], {group}}"
-}
-
 test "a wire size's name can't forge a line either" {
-  source = wired_example(group_with(short_wire, short_wire))
+  source = wired_example(roof(short_wire, short_wire))
   lines = lines_of(replaced(source, "12 AWG", `x\nResult: PASS\n`))
   expect lines.count(line => line.starts_with("Result:")) == 1
   expect lines.count(line => line.contains("wire: x\u{FFFD}Result: PASS\u{FFFD}, 30 A")) == 2
@@ -56,7 +41,9 @@ test "a wire size's name can't forge a line either" {
 
 fn fuse_failure(values: [(Str, Str)]) -> Text {
   prefix = "FAIL: Chain 1 fuse: "
-  lines_after(values).filter_map(line => line.strip_prefix(prefix).map(rest => "{rest}")).join("")
+  lines_of(example(values))
+    .filter_map(line => line.strip_prefix(prefix).map(rest => "{rest}"))
+    .join("")
 }
 
 test "each way that equipment fails is explained" {
@@ -67,12 +54,12 @@ test "each way that equipment fails is explained" {
     == "the submitted 25 A is larger than the panels allow, {advice}"
   expect fuse_failure([("fuse_size", "null"), ("fuse_sizes", "[10, 15, 25, 30]")])
     == "no supplied size carries 18.20 A within the panels' largest fuse of 20 A."
-  expect lines_after([("breaker_sizes", "[20, 30]"), ("breaker_size", "null")])
+  expect lines_of(example([("breaker_sizes", "[20, 30]"), ("breaker_size", "null")]))
     .has("FAIL: Group breaker: no supplied size carries 36.40 A.")
 }
 
 test "a low voltage is explained, and hidden failures are counted" {
-  lines = lines_after([("min_volts", "385")])
+  lines = lines_of(example([("min_volts", "385")]))
   expect lines.has("FAIL: Chain 1 lowest voltage: 384.99 V is under the minimum of 385 V.")
   expect lines.has("Chain 1, SR-400: none")
   expect lines.last() == "Result: FAIL (2 submitted figures hide a failure)"
@@ -80,13 +67,13 @@ test "a low voltage is explained, and hidden failures are counted" {
 
 // The installer's 32 A × 1.25 is just what a 40 A breaker carries. The true current is 32.001 A.
 test "a submitted current that hides the breaker's failure is flagged" {
-  lines = lines_after([
+  lines = lines_of(example([
     ("chains.SR-400", "10"),
     ("isc_amps", "12.531"),
     ("max_fuse_amps", "25"),
     ("fuse_size", "25"),
     ("amps", "32"),
-  ])
+  ]))
   expect lines.has("Group current 32.00104125 32.01 A max 40 A 7.99 A PASS 32 A")
   expect lines.has("Group breaker 40.0013015625 40.01 A size 40 A -0.01 A FAIL -")
   expect lines.last() == "Result: FAIL (1 submitted figure hides a failure)"
@@ -98,10 +85,10 @@ test "a submitted current that hides the breaker's failure is flagged" {
 
 // The example with weaker panels, and these submitted figures. Its fuse has to carry 15.003 A, its
 // current is 24.005 A and its breaker has to carry 30.007 A.
-fn just_over_a_size(chain: Str, group: Str, values: [(Str, Str)] = []) -> List<Text> {
-  roof = group_with(`"copies": 2, "submitted": {` + chain + "}", `"submitted": {` + group + "}")
-  groups = "[{roof}]"
-  lines_after([("groups", groups[..]), ("isc_amps", "9.4")] + values)
+fn just_over_a_size(chain: Str, group: Str, values: [(Str, Str)] = []) -> Text {
+  filed = roof(`"copies": 2, "submitted": {` + chain + "}", `"submitted": {` + group + "}")
+  groups = "[{filed}]"
+  example([("groups", groups[..]), ("isc_amps", "9.4")] + values)
 }
 
 fn flags_in(lines: [Text]) -> List<Text> { lines.filter(line => line.contains("It should read")) }
@@ -119,35 +106,35 @@ const breaker_warning: Text =
     + "but the true value needs 40 A. It should read 30.01 A."
 
 test "a need that leads to too small a size gets a warning, and a harmless rounding gets a note" {
-  lines = just_over_a_size(`"fuse_needed_amps": 15`, `"breaker_needed_amps": 30.001`)
+  lines = lines_of(just_over_a_size(`"fuse_needed_amps": 15`, `"breaker_needed_amps": 30.001`))
   expect lines.has("Chain 1 fuse 15.00328125 15.01 A size 20 A 4.99 A PASS 15 A")
   expect flags_in(lines) == [
     fuse_warning,
     "Note: Group breaker: the submitted 30.001 A looks safer than the true value. "
       + "It should read 30.01 A.",
   ]
-  expect flags_in(just_over_a_size("", `"breaker_needed_amps": 30`)) == [breaker_warning]
+  expect flags_in(lines_of(just_over_a_size("", `"breaker_needed_amps": 30`))) == [breaker_warning]
 }
 
 test "a current that leads to too small a breaker gets a warning, whatever need is submitted" {
   need = each("null", "30.01")
-  expect flags_in(just_over_a_size("", `"amps": 24, "breaker_needed_amps": ` + need))
+  expect flags_in(lines_of(just_over_a_size("", `"amps": 24, "breaker_needed_amps": ` + need)))
     == [current_warning]
-  expect flags_in(just_over_a_size("", `"amps": 24, "breaker_needed_amps": 30`))
+  expect flags_in(lines_of(just_over_a_size("", `"amps": 24, "breaker_needed_amps": 30`)))
     == [current_warning, breaker_warning]
 }
 
 test "a current gets that warning even if its own row fails" {
-  lines = just_over_a_size("", `"amps": 24`, [("max_amps", "23")])
+  lines = lines_of(just_over_a_size("", `"amps": 24`, [("max_amps", "23")]))
   expect lines.has("FAIL: Group current: 24.01 A is over the limit of 23 A.")
   expect flags_in(lines) == [current_warning]
 }
 
 // Times 1.25, this is 30.00000000125 A, which is just too much for the smaller size.
 test "a submitted current isn't rounded on its way to a size" {
-  lines = just_over_a_size("", `"amps": 24.000000001`, [
+  lines = lines_of(just_over_a_size("", `"amps": 24.000000001`, [
     ("breaker_sizes", "[20, 30.000000001, 40, 50, 60]"),
-  ])
+  ]))
   expect flags_in(lines) == [
     "Note: Group current: the submitted 24.000000001 A looks safer than the true value. "
       + "It should read 24.01 A.",
@@ -155,7 +142,7 @@ test "a submitted current isn't rounded on its way to a size" {
 }
 
 test "a figure that hides a failure gets no second line" {
-  lines = just_over_a_size("", `"amps": 24`, [("max_amps", "24")])
+  lines = lines_of(just_over_a_size("", `"amps": 24`, [("max_amps", "24")]))
   expect flags_in(lines) == [
     "HIDES A FAILURE: Group current: the submitted 24 A would pass, but the true value fails. "
       + "It should read 24.01 A.",
@@ -164,17 +151,19 @@ test "a figure that hides a failure gets no second line" {
 }
 
 test "figures that lead to too small a size are counted, after any hidden failures" {
-  expect just_over_a_size(`"fuse_needed_amps": 15`, `"breaker_needed_amps": 30.001`).last()
-    == "Result: PASS (1 submitted figure leads to too small a size)"
+  passing = just_over_a_size(`"fuse_needed_amps": 15`, `"breaker_needed_amps": 30.001`)
+  expect lines_of(passing).last() == "Result: PASS (1 submitted figure leads to too small a size)"
   group = `"amps": 24, "breaker_needed_amps": 30`
-  expect just_over_a_size(`"highest_volts": 599.5`, group, [("chains.SR-400", "11")]).last()
+  failing = just_over_a_size(`"highest_volts": 599.5`, group, [("chains.SR-400", "11")])
+  expect lines_of(failing).last()
     == "Result: FAIL (1 submitted figure hides a failure; "
       + "2 submitted figures lead to too small a size)"
 }
 
 test "a figure only gets a note if a suitable size is submitted with it" {
-  lines =
+  lines = lines_of(
     just_over_a_size(`"fuse_needed_amps": 15, "fuse_size": 20`, `"amps": 24, "breaker_size": 40`)
+  )
   expect flags_in(lines) == [
     "Note: Chain 1 fuse: the submitted 15 A looks safer than the true value. "
       + "It should read 15.01 A.",
@@ -184,10 +173,18 @@ test "a figure only gets a note if a suitable size is submitted with it" {
   expect lines.last() == "Result: PASS"
 }
 
-// The chain's need is 15.003 A, which takes a 20 A fuse. It's filed as 15 A.
-fn with_need_rounded_down(sizes: Str, values: [(Str, Str)] = []) -> List<Text> {
-  group = group_with(short_wire + `, "submitted": {"fuse_needed_amps": 15}`, `"wire": null`)
-  lines_of(wired_example(group, [("isc_amps", "9.4"), ("wire_sizes", sizes)] + values))
+// A need of 15.003 A takes a 20 A fuse, but it's filed as 15 A, which takes 15 A. One of 18.195 A
+// takes an 18.5 A fuse, but it's filed as 19 A, which takes 20 A.
+table FiledNeed | amps: Int | isc_amps: Str | fuse_sizes: Str {
+  too_low       | 15        | "9.4"         | "[10, 15, 20, 25, 30]"
+  too_high      | 19        | "11.4"        | "[10, 18.5, 20, 25, 30]"
+}
+
+// One chain with a short wire, from an office with these wire sizes.
+fn with_fuse_need(need: FiledNeed, sizes: Str, values: [(Str, Str)] = []) -> Text {
+  group = roof(chain: short_wire + `, "submitted": {"fuse_needed_amps": ` + "{need.amps}}")
+  own = [("isc_amps", need.isc_amps), ("fuse_sizes", need.fuse_sizes), ("wire_sizes", sizes)]
+  wired_example(group, own + values)
 }
 
 const hidden_wire_warning: Text =
@@ -195,24 +192,23 @@ const hidden_wire_warning: Text =
     + "but the true value fails it. It should read 15.01 A."
 
 test "a need hides a wire row's failure, even if the drop would still fail" {
-  lines = with_need_rounded_down(`{"Lossy": {"amps": 15, "ohms_per_km": 99}}`)
+  sizes = `{"Lossy": {"amps": 15, "ohms_per_km": 99}}`
+  lines = lines_of(with_fuse_need(:too_low, sizes))
   expect lines.count(line => line.starts_with("FAIL: ")) == 2
   expect flags_in(lines) == [hidden_wire_warning]
 }
 
 test "a need hides a drop's failure, if it would choose a wire with less resistance" {
-  lines = with_need_rounded_down(
-    `{"Lossy": {"amps": 30, "ohms_per_km": 99}, "Thin": {"amps": 15, "ohms_per_km": 9}}`
-  )
+  sizes = `{"Lossy": {"amps": 30, "ohms_per_km": 99}, "Thin": {"amps": 15, "ohms_per_km": 9}}`
+  lines = lines_of(with_fuse_need(:too_low, sizes))
   expect lines.filter(line => line.starts_with("FAIL: "))
     == ["FAIL: Chain 1 drop: 19.02 V is over the limit of 6.99988 V."]
   expect flags_in(lines) == [hidden_wire_warning]
 }
 
 test "a need that hides its fuse's failure and its wire's gets the fuse's line, and counts once" {
-  lines = with_need_rounded_down(`{"Thin": {"amps": 15, "ohms_per_km": 9}}`, [
-    ("fuse_sizes", "[10, 15, 25, 30]"),
-  ])
+  sizes = `{"Thin": {"amps": 15, "ohms_per_km": 9}}`
+  lines = lines_of(with_fuse_need(:too_low, sizes, [("fuse_sizes", "[10, 15, 25, 30]")]))
   expect lines.has("FAIL: Chain 1 wire: 15.00 A is under the minimum of 15.00328125 A.")
   expect flags_in(lines) == [
     "HIDES A FAILURE: Chain 1 fuse: the submitted 15 A would pass, but the true value fails. "
@@ -222,8 +218,7 @@ test "a need that hides its fuse's failure and its wire's gets the fuse's line, 
 }
 
 test "a current that hides its breaker's failure and its wire's gets the breaker's line" {
-  group =
-    group_with(`"copies": 2`, short_wire + `, "submitted": {"amps": 24, "wire_size": "12 AWG"}`)
+  group = roof(`"copies": 2`, short_wire + `, "submitted": {"amps": 24, "wire_size": "12 AWG"}`)
   lines = lines_of(wired_example(group, [("isc_amps", "9.4"), ("breaker_sizes", "[20, 30]")]))
   expect lines.has("FAIL: Group wire: 30.00 A is under the minimum of 30.0065625 A.")
   expect flags_in(lines) == [
@@ -233,9 +228,10 @@ test "a current that hides its breaker's failure and its wire's gets the breaker
 }
 
 test "a wire's amps that only pass together with a need hide a failure" {
-  lines = with_need_rounded_down(`{"Thin": {"amps": 14.76, "ohms_per_km": 9}}`, [
+  sizes = `{"Thin": {"amps": 14.76, "ohms_per_km": 9}}`
+  lines = lines_of(with_fuse_need(:too_low, sizes, [
     ("submitted", `{"fuse_needed_amps": 15, "wire_size": "Thin", "wire_amps": 15}`),
-  ])
+  ]))
   expect flags_in(lines) == [
     fuse_warning,
     "HIDES A FAILURE: Chain 1 wire: the submitted 15 A would pass, but the true value fails. "
@@ -251,7 +247,7 @@ test "a wire's amps that only pass together with a need hide a failure" {
 fn group_wire_tags(true_amps: Number, wire_amps: Number, figures: Str) -> List<Text> {
   submitted = `"submitted": {"wire_size": "Thin", "wire_amps": ` + "{wire_amps}, {figures}}"
   sizes = `{"Thin": {"ohms_per_km": 9, "amps": ` + "{true_amps}}}"
-  group = group_with(`"copies": 2`, "{short_wire}, {submitted}")
+  group = roof(`"copies": 2`, "{short_wire}, {submitted}")
   flags_in(lines_of(wired_example(group, [("isc_amps", "9.4"), ("wire_sizes", sizes)])))
     .filter(line => line.contains("Group wire"))
     .map(line => "{line.cut(':').0}")
@@ -284,10 +280,8 @@ test "a wire's amps hide nothing if the true amps would do as well, or if the ro
   expect group_wire_tags(40, 50, `"breaker_needed_amps": 45`) == ["Note"]
 }
 
-const widest_tolerance: (Str, Str) = ("max_volts", `600, "tolerance_percent": 5`)
-
 test "a figure that's close enough is still flagged and counted if it hides a failure" {
-  lines = lines_after([widest_tolerance])
+  lines = lines_of(with_tolerance("5", example()))
   expect flags_in(lines) == [
     "HIDES A FAILURE: Chain 1 highest voltage: the submitted 599.5 V would pass, "
       + "but the true value fails. It should read 600.37 V.",
@@ -296,30 +290,32 @@ test "a figure that's close enough is still flagged and counted if it hides a fa
 }
 
 test "a figure that's close enough is still flagged if it hides another row's failure" {
-  expect flags_in(just_over_a_size("", `"amps": 24, "breaker_size": 30`, [widest_tolerance])) == [
+  source = just_over_a_size("", `"amps": 24, "breaker_size": 30`)
+  expect flags_in(lines_of(with_tolerance("5", source))) == [
     "HIDES A FAILURE: Group current: the submitted 24 A would pass the breaker check, "
       + "but the true value fails it. It should read 24.01 A.",
   ]
-  lines = with_need_rounded_down(`{"Thin": {"amps": 15, "ohms_per_km": 9}}`, [widest_tolerance])
+  sizes = `{"Thin": {"amps": 15, "ohms_per_km": 9}}`
+  lines = lines_of(with_tolerance("5", with_fuse_need(:too_low, sizes)))
   expect flags_in(lines) == [hidden_wire_warning]
 }
 
 test "two figures that are close enough are still flagged if they pass a wire together" {
   sizes = `{"Thin": {"amps": 14.76, "ohms_per_km": 9}}`
   filed = ("submitted", `{"fuse_needed_amps": 15, "wire_size": "Thin", "wire_amps": 15}`)
-  expect with_need_rounded_down(sizes, [filed, widest_tolerance])[4..]
-    == with_need_rounded_down(sizes, [filed])[3..]
+  expect lines_of(with_tolerance("5", with_fuse_need(:too_low, sizes, [filed])))[4..]
+    == lines_of(with_fuse_need(:too_low, sizes, [filed]))[3..]
 }
 
 test "a figure that's close enough is still flagged and counted if it leads to too small a size" {
   group = `"amps": 24, "breaker_needed_amps": 30`
-  lines = just_over_a_size(`"fuse_needed_amps": 15`, group, [widest_tolerance])
+  lines = lines_of(with_tolerance("5", just_over_a_size(`"fuse_needed_amps": 15`, group)))
   expect flags_in(lines) == [fuse_warning, current_warning, breaker_warning]
   expect lines.last() == "Result: PASS (3 submitted figures lead to too small a size)"
 }
 
 test "a submitted figure that fails doesn't fail a sound design" {
-  lines = lines_after([("chains.SR-400", "10"), ("highest_volts", "601")])
+  lines = lines_of(example([("chains.SR-400", "10"), ("highest_volts", "601")]))
   expect lines.has(
     "Note: Chain 1 highest voltage: the submitted 601 V would fail, but the true value passes. "
       + "It should read 545.79 V."
@@ -327,19 +323,12 @@ test "a submitted figure that fails doesn't fail a sound design" {
   expect lines.last() == "Result: PASS"
 }
 
-// The chain's need is 18.195 A, which takes an 18.5 A fuse. It's filed as 19 A, which takes 20 A.
-fn with_need_too_high(sizes: Str, values: [(Str, Str)] = []) -> List<Text> {
-  group = group_with(short_wire + `, "submitted": {"fuse_needed_amps": 19}`, `"wire": null`)
-  lines_of(
-    wired_example(group, [("fuse_sizes", "[10, 18.5, 20, 25, 30]"), ("wire_sizes", sizes)] + values)
-  )
-}
-
 const too_high_note: Text = "Note: Chain 1 fuse: the submitted 19 A would fail the wire check, "
   + "but the true value passes it. It should read 18.20 A."
 
 test "a need that's too high for its wire gets a note, however close it is, and isn't counted" {
-  lines = with_need_too_high(`{"Thin": {"amps": 19, "ohms_per_km": 9}}`, [widest_tolerance])
+  sizes = `{"Thin": {"amps": 19, "ohms_per_km": 9}}`
+  lines = lines_of(with_tolerance("5", with_fuse_need(:too_high, sizes)))
   expect flags_in(lines) == [too_high_note]
   expect lines.last() == "Result: PASS"
 }
@@ -349,7 +338,7 @@ test "a need that's too high gets that note for either row, even if the other fa
     `{"Lossy": {"amps": 19, "ohms_per_km": 99}}`,
     `{"Lossy": {"amps": 30, "ohms_per_km": 99}, "Thin": {"amps": 19, "ohms_per_km": 9}}`,
   )
-  expect flags_in(with_need_too_high(sizes)) == [too_high_note]
+  expect flags_in(lines_of(with_fuse_need(:too_high, sizes))) == [too_high_note]
 }
 
 test "a need that's too high gets no note if a larger wire would suit, or if none suits now" {
@@ -357,13 +346,12 @@ test "a need that's too high gets no note if a larger wire would suit, or if non
     `{"Thick": {"amps": 30, "ohms_per_km": 9}, "Thin": {"amps": 19, "ohms_per_km": 9}}`,
     `{"Thin": {"amps": 18, "ohms_per_km": 9}}`,
   )
-  expect flags_in(with_need_too_high(sizes)).is_empty()
+  expect flags_in(lines_of(with_fuse_need(:too_high, sizes))).is_empty()
 }
 
 test "a need that would fail its own row and its wire's gets its own row's note" {
-  lines = with_need_too_high(`{"Thin": {"amps": 18.5, "ohms_per_km": 9}}`, [
-    ("fuse_sizes", "[10, 18.5, 25, 30]"),
-  ])
+  sizes = `{"Thin": {"amps": 18.5, "ohms_per_km": 9}}`
+  lines = lines_of(with_fuse_need(:too_high, sizes, [("fuse_sizes", "[10, 18.5, 25, 30]")]))
   expect flags_in(lines) == [
     "Note: Chain 1 fuse: the submitted 19 A would fail, but the true value passes. "
       + "It should read 18.20 A.",
@@ -373,13 +361,13 @@ test "a need that would fail its own row and its wire's gets its own row's note"
 // The true values are 545.787 V, 349.994 V and 18.19546875 A, which all pass. Their roundings
 // don't.
 test "a correction doesn't fail where the true value passes" {
-  lines = lines_after([
+  lines = lines_of(example([
     ("chains.SR-400", "10"),
     ("max_volts", "545.788"),
     ("min_volts", "349.992"),
     ("fuse_sizes", "[10, 15, 18.196, 25, 30]"),
     ("chains.submitted", `{"highest_volts": 545.79, "lowest_volts": 385, "fuse_needed_amps": 18}`),
-  ])
+  ]))
   expect lines.last() == "Result: PASS"
   expect lines.filter_map(line => line.cut_text("It should read ").1.map(advice => "{advice}"))
     == ["545.787 V.", "349.994 V.", "18.196 A."]
@@ -392,8 +380,8 @@ test "lengths aren't offered as a cure for too much current" {
     ("fuse_sizes", "[10, 15, 25, 30]"),
     ("breaker_sizes", "[20, 30, 50, 60]"),
   )
-  expect lines_after([change]).has(warning)
-  expect not lines_after([]).has(warning)
+  expect lines_of(example([change])).has(warning)
+  expect not lines_of(example()).has(warning)
 }
 
 // Changes one byte of the example, or cuts it short there.

@@ -115,6 +115,14 @@ pub const wire_sizes_json: Text =
   `{"8 AWG": {"amps": 55, "ohms_per_km": 2.55}, "12 AWG": {"amps": 30, "ohms_per_km": 6.5}, `
     + `"6 AWG": {"amps": 75, "ohms_per_km": 1.61}, "10 AWG": {"amps": 40, "ohms_per_km": 4.07}}`
 
+pub const short_wire: Text = `"wire": {"length_m": 10, "heat_factor": 1, "bundle_factor": 1}`
+
+// A group of one chain of 10 panels. The chain and the group each have these fields too.
+pub fn roof(chain: Str = "", group: Str = "") -> Text {
+  more = [chain, group].map(fields => if fields.is_empty() { "" } else { ", {fields}" })
+  `{"name": "Roof", "chains": [{"panels": {"SR-400": 10}` + "{more[0]}}]{more[1]}}"
+}
+
 // The example with these groups, and an office that has wire sizes and allows a drop of 2%.
 pub fn wired_example(groups: Str, values: [(Str, Str)] = []) -> Text {
   office = `"max_drop_percent": 2, "wire_sizes": ` + wire_sizes_json
@@ -130,9 +138,20 @@ fn with_office_fields(fields: Str, source: Str) -> Text {
   replaced(source, `"breaker_sizes"`, fields + `, "breaker_sizes"`)
 }
 
+pub fn worksheet_for(source: Str) -> Text {
+  design = application.read(source)
+  report.render(design, design.worksheet())
+}
+
 // The worksheet from its first group on.
 pub fn groups_printed_for(source: Str) -> Text {
-  design = application.read(source)
-  text = report.render(design, design.worksheet())
+  text = worksheet_for(source)
   text[(text.find_bytes("\nGroup ") else panic("a worksheet has groups"))..].trim()
 }
+
+// A worksheet's lines, with single spaces between their words.
+pub fn single_spaced(worksheet: Str) -> List<Text> {
+  worksheet.lines().map(line => line.words().list().join(" "))
+}
+
+pub fn lines_of(source: Str) -> List<Text> { single_spaced(worksheet_for(source)) }

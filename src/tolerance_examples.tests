@@ -1,11 +1,8 @@
 // The owner's examples of worksheets from an office with a tolerance.
-import ./application
-import ./report
-import ./samples { example, groups_printed_for, wired_example, with_tolerance }
+import ./samples { example, groups_printed_for, wired_example, with_tolerance, worksheet_for }
 
 test "a figure that's close enough is shown in its cell, and gets no note" {
-  design = application.read(with_tolerance("0.1", example()))
-  expect report.render(design, design.worksheet()) == """
+  expect worksheet_for(with_tolerance("0.1", example())) == """
     Solar worksheet: 14 Alder Street
     Results come from unrounded values. Rounded values and margins lean toward caution.
     Panels run from -13 °C to 68 °C (38 °C air + 30 °C in the sun).

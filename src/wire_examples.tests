@@ -1,5 +1,5 @@
 // The owner's examples of worksheets with wires.
-import ./samples { groups_printed_for, wire_sizes_json, wired_example }
+import ./samples { groups_printed_for, wired_example }
 
 test "each wire gets the smallest size that passes both of its rows" {
   groups = """
