@@ -1,5 +1,5 @@
 // The owner's examples of worksheets whose advice can be followed without a new failure.
-import ./samples { example, groups_printed_for, wired_example, with_tolerance }
+import ./samples { groups_printed_for, wired_example }
 
 const only_ten_awg: Str = `{"10 AWG": {"amps": 40, "ohms_per_km": 4.07}}`
 
@@ -318,29 +318,6 @@ test "a corrected current doesn't fail its breaker" {
         Chain 1, SR-400: 6 to 10
 
     Result: PASS
-    """
-}
-
-test "a figure within the tolerance is still flagged and counted if it hides a failure" {
-  source = with_tolerance("0.5", example())
-  expect groups_printed_for(source) == """
-    Group South roof
-      Chain 1: 11 × SR-400 (2 such chains in parallel)
-
-      Check                      Unrounded   Rounded      Limit    Margin  Result  Submitted
-      Chain 1 highest voltage     600.3657  600.37 V  max 600 V   -0.37 V  FAIL      599.5 V
-      Chain 1 lowest voltage      384.9934  384.99 V  min 200 V  184.99 V  PASS        385 V
-      Chain 1 fuse             18.19546875   18.20 A  size 20 A    1.80 A  PASS            -
-      Group current               29.11275   29.12 A   max 40 A   10.88 A  PASS      29.12 A
-      Group breaker             36.3909375   36.40 A  size 40 A    3.60 A  PASS            -
-
-      FAIL: Chain 1 highest voltage: 600.37 V is over the limit of 600 V.
-      HIDES A FAILURE: Chain 1 highest voltage: the submitted 599.5 V would pass, but the true value fails. It should read 600.37 V.
-
-      Chain lengths that pass the voltage limits
-        Chain 1, SR-400: 6 to 10
-
-    Result: FAIL (1 submitted figure hides a failure)
     """
 }
 

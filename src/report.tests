@@ -1,4 +1,8 @@
 import ./application
+import ./flag_samples {
+  breaker_warning, current_warning, flags_in, fuse_warning, hidden_wire_warning, just_over_a_size,
+  with_fuse_need,
+}
 import ./samples { example, lines_of, replaced, roof, short_wire, wired_example, with_tolerance }
 
 test "a row has no margin if there's no size to measure against" {
@@ -17,12 +21,6 @@ test "numbers on the ends of the refused ranges get a worksheet" {
   expect lines.has("Lowest voltage 41.2 V × (1 + 0% × (90 - 25)) = 41.20 V")
   expect lines.has("Current 11.4 A × (1 + 0.002% × (90 - 25)) × 1.25 = 14.268525 A")
   expect lines.last() == "Result: PASS"
-}
-
-test "a tolerance is the heading's fourth line, with no trailing zeros" {
-  (entered, printed) = each(("0.10", "0.1"), ("5.0", "5"), ("1e-9", "0.000000001"))
-  expect lines_of(with_tolerance(entered, example()))[3..5]
-    == ["The office's tolerance for submitted figures is {printed}%.", ""]
 }
 
 test "a name can't forge a line of the worksheet" {
@@ -82,28 +80,6 @@ test "a submitted current that hides the breaker's failure is flagged" {
       + "but the true value fails it. It should read 32.01 A."
   )
 }
-
-// The example with weaker panels, and these submitted figures. Its fuse has to carry 15.003 A, its
-// current is 24.005 A and its breaker has to carry 30.007 A.
-fn just_over_a_size(chain: Str, group: Str, values: [(Str, Str)] = []) -> Text {
-  filed = roof(`"copies": 2, "submitted": {` + chain + "}", `"submitted": {` + group + "}")
-  groups = "[{filed}]"
-  example([("groups", groups[..]), ("isc_amps", "9.4")] + values)
-}
-
-fn flags_in(lines: [Text]) -> List<Text> { lines.filter(line => line.contains("It should read")) }
-
-const fuse_warning: Text =
-  "NEEDS A LARGER SIZE: Chain 1 fuse: the submitted 15 A leads to fuse size 15 A, "
-    + "but the true value needs 20 A. It should read 15.01 A."
-
-const current_warning: Text =
-  "NEEDS A LARGER SIZE: Group current: the submitted 24 A leads to breaker size 30 A, "
-    + "but the true value needs 40 A. It should read 24.01 A."
-
-const breaker_warning: Text =
-  "NEEDS A LARGER SIZE: Group breaker: the submitted 30 A leads to breaker size 30 A, "
-    + "but the true value needs 40 A. It should read 30.01 A."
 
 test "a need that leads to too small a size gets a warning, and a harmless rounding gets a note" {
   lines = lines_of(just_over_a_size(`"fuse_needed_amps": 15`, `"breaker_needed_amps": 30.001`))
@@ -172,24 +148,6 @@ test "a figure only gets a note if a suitable size is submitted with it" {
   ]
   expect lines.last() == "Result: PASS"
 }
-
-// A need of 15.003 A takes a 20 A fuse, but it's filed as 15 A, which takes 15 A. One of 18.195 A
-// takes an 18.5 A fuse, but it's filed as 19 A, which takes 20 A.
-table FiledNeed | amps: Int | isc_amps: Str | fuse_sizes: Str {
-  too_low       | 15        | "9.4"         | "[10, 15, 20, 25, 30]"
-  too_high      | 19        | "11.4"        | "[10, 18.5, 20, 25, 30]"
-}
-
-// One chain with a short wire, from an office with these wire sizes.
-fn with_fuse_need(need: FiledNeed, sizes: Str, values: [(Str, Str)] = []) -> Text {
-  group = roof(chain: short_wire + `, "submitted": {"fuse_needed_amps": ` + "{need.amps}}")
-  own = [("isc_amps", need.isc_amps), ("fuse_sizes", need.fuse_sizes), ("wire_sizes", sizes)]
-  wired_example(group, own + values)
-}
-
-const hidden_wire_warning: Text =
-  "HIDES A FAILURE: Chain 1 fuse: the submitted 15 A would pass the wire check, "
-    + "but the true value fails it. It should read 15.01 A."
 
 test "a need hides a wire row's failure, even if the drop would still fail" {
   sizes = `{"Lossy": {"amps": 15, "ohms_per_km": 99}}`
@@ -278,40 +236,6 @@ test "a wire's amps have to meet the submitted size, and the one that the need w
 test "a wire's amps hide nothing if the true amps would do as well, or if the row passes" {
   expect group_wire_tags(30, 31, `"breaker_needed_amps": 30`) == ["Note"]
   expect group_wire_tags(40, 50, `"breaker_needed_amps": 45`) == ["Note"]
-}
-
-test "a figure that's close enough is still flagged and counted if it hides a failure" {
-  lines = lines_of(with_tolerance("5", example()))
-  expect flags_in(lines) == [
-    "HIDES A FAILURE: Chain 1 highest voltage: the submitted 599.5 V would pass, "
-      + "but the true value fails. It should read 600.37 V.",
-  ]
-  expect lines.last() == "Result: FAIL (1 submitted figure hides a failure)"
-}
-
-test "a figure that's close enough is still flagged if it hides another row's failure" {
-  source = just_over_a_size("", `"amps": 24, "breaker_size": 30`)
-  expect flags_in(lines_of(with_tolerance("5", source))) == [
-    "HIDES A FAILURE: Group current: the submitted 24 A would pass the breaker check, "
-      + "but the true value fails it. It should read 24.01 A.",
-  ]
-  sizes = `{"Thin": {"amps": 15, "ohms_per_km": 9}}`
-  lines = lines_of(with_tolerance("5", with_fuse_need(:too_low, sizes)))
-  expect flags_in(lines) == [hidden_wire_warning]
-}
-
-test "two figures that are close enough are still flagged if they pass a wire together" {
-  sizes = `{"Thin": {"amps": 14.76, "ohms_per_km": 9}}`
-  filed = ("submitted", `{"fuse_needed_amps": 15, "wire_size": "Thin", "wire_amps": 15}`)
-  expect lines_of(with_tolerance("5", with_fuse_need(:too_low, sizes, [filed])))[4..]
-    == lines_of(with_fuse_need(:too_low, sizes, [filed]))[3..]
-}
-
-test "a figure that's close enough is still flagged and counted if it leads to too small a size" {
-  group = `"amps": 24, "breaker_needed_amps": 30`
-  lines = lines_of(with_tolerance("5", just_over_a_size(`"fuse_needed_amps": 15`, group)))
-  expect flags_in(lines) == [fuse_warning, current_warning, breaker_warning]
-  expect lines.last() == "Result: PASS (3 submitted figures lead to too small a size)"
 }
 
 test "a submitted figure that fails doesn't fail a sound design" {

@@ -1,5 +1,11 @@
-// The owner's examples of worksheets from an office with a tolerance.
-import ./samples { example, groups_printed_for, wired_example, with_tolerance, worksheet_for }
+// Which lines the office's tolerance removes, and which it leaves.
+import ./flag_samples {
+  breaker_warning, current_warning, flags_in, fuse_warning, hidden_wire_warning, just_over_a_size,
+  with_fuse_need,
+}
+import ./samples {
+  example, groups_printed_for, lines_of, wired_example, with_tolerance, worksheet_for,
+}
 
 test "a figure that's close enough is shown in its cell, and gets no note" {
   expect worksheet_for(with_tolerance("0.1", example())) == """
@@ -171,4 +177,67 @@ test "a size has no tolerance" {
 
     Result: FAIL
     """
+}
+
+test "a tolerance is the heading's fourth line, with no trailing zeros" {
+  (entered, printed) = each(("0.10", "0.1"), ("5.0", "5"), ("1e-9", "0.000000001"))
+  expect lines_of(with_tolerance(entered, example()))[3..5]
+    == ["The office's tolerance for submitted figures is {printed}%.", ""]
+}
+
+test "a figure that's close enough is still flagged and counted if it hides a failure" {
+  lines = lines_of(with_tolerance("5", example()))
+  expect flags_in(lines) == [
+    "HIDES A FAILURE: Chain 1 highest voltage: the submitted 599.5 V would pass, "
+      + "but the true value fails. It should read 600.37 V.",
+  ]
+  expect lines.last() == "Result: FAIL (1 submitted figure hides a failure)"
+}
+
+test "a figure within the tolerance is still flagged and counted if it hides a failure" {
+  source = with_tolerance("0.5", example())
+  expect groups_printed_for(source) == """
+    Group South roof
+      Chain 1: 11 × SR-400 (2 such chains in parallel)
+
+      Check                      Unrounded   Rounded      Limit    Margin  Result  Submitted
+      Chain 1 highest voltage     600.3657  600.37 V  max 600 V   -0.37 V  FAIL      599.5 V
+      Chain 1 lowest voltage      384.9934  384.99 V  min 200 V  184.99 V  PASS        385 V
+      Chain 1 fuse             18.19546875   18.20 A  size 20 A    1.80 A  PASS            -
+      Group current               29.11275   29.12 A   max 40 A   10.88 A  PASS      29.12 A
+      Group breaker             36.3909375   36.40 A  size 40 A    3.60 A  PASS            -
+
+      FAIL: Chain 1 highest voltage: 600.37 V is over the limit of 600 V.
+      HIDES A FAILURE: Chain 1 highest voltage: the submitted 599.5 V would pass, but the true value fails. It should read 600.37 V.
+
+      Chain lengths that pass the voltage limits
+        Chain 1, SR-400: 6 to 10
+
+    Result: FAIL (1 submitted figure hides a failure)
+    """
+}
+
+test "a figure that's close enough is still flagged if it hides another row's failure" {
+  source = just_over_a_size("", `"amps": 24, "breaker_size": 30`)
+  expect flags_in(lines_of(with_tolerance("5", source))) == [
+    "HIDES A FAILURE: Group current: the submitted 24 A would pass the breaker check, "
+      + "but the true value fails it. It should read 24.01 A.",
+  ]
+  sizes = `{"Thin": {"amps": 15, "ohms_per_km": 9}}`
+  lines = lines_of(with_tolerance("5", with_fuse_need(:too_low, sizes)))
+  expect flags_in(lines) == [hidden_wire_warning]
+}
+
+test "two figures that are close enough are still flagged if they pass a wire together" {
+  sizes = `{"Thin": {"amps": 14.76, "ohms_per_km": 9}}`
+  filed = ("submitted", `{"fuse_needed_amps": 15, "wire_size": "Thin", "wire_amps": 15}`)
+  expect lines_of(with_tolerance("5", with_fuse_need(:too_low, sizes, [filed])))[4..]
+    == lines_of(with_fuse_need(:too_low, sizes, [filed]))[3..]
+}
+
+test "a figure that's close enough is still flagged and counted if it leads to too small a size" {
+  group = `"amps": 24, "breaker_needed_amps": 30`
+  lines = lines_of(with_tolerance("5", just_over_a_size(`"fuse_needed_amps": 15`, group)))
+  expect flags_in(lines) == [fuse_warning, current_warning, breaker_warning]
+  expect lines.last() == "Result: PASS (3 submitted figures lead to too small a size)"
 }
