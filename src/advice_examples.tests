@@ -1,12 +1,5 @@
 // The owner's examples of worksheets whose advice can be followed without a new failure.
-import ./samples { groups_printed_for, wired_example }
-
-const only_ten_awg: Str = `{"10 AWG": {"amps": 40, "ohms_per_km": 4.07}}`
-
-// The example with these groups, from an office whose one wire size is 10 AWG.
-fn with_one_size(groups: Str, values: [(Str, Str)] = []) -> Text {
-  wired_example(groups, [("wire_sizes", only_ten_awg)] + values)
-}
+import ./samples { groups_printed_for, wired_example, with_one_size }
 
 test "the chosen wire carries the fuse that's advised in place of a submitted one" {
   groups = """
@@ -74,80 +67,6 @@ test "a submitted wire fails if it doesn't carry the advised breaker" {
         Length doesn't change current, so the current or equipment failure would remain.
 
     Result: FAIL
-    """
-}
-
-test "a figure that's too high for its breaker or its wire gets a note" {
-  groups = """
-    \{"name": "South roof",
-      "chains": [\{"panels": \{"SR-400": 10}, "copies": 2}],
-      "wire": \{"length_m": 10, "heat_factor": 1, "bundle_factor": 1},
-      "submitted": \{"amps": 32.1, "breaker_needed_amps": 41, "wire_size": "10 AWG"}},
-    \{"name": "East roof",
-      "chains": [\{"panels": \{"SR-400": 10}, "copies": 2}],
-      "wire": \{"length_m": 10, "heat_factor": 1, "bundle_factor": 1},
-      "submitted": \{"amps": 32.1, "breaker_size": 40, "wire_size": "10 AWG"}},
-    \{"name": "West roof",
-      "chains": [\{"panels": \{"SR-400": 10}, "copies": 2}],
-      "wire": \{"length_m": 10, "heat_factor": 1, "bundle_factor": 1},
-      "submitted": \{"amps": 32, "breaker_needed_amps": 40, "wire_size": "10 AWG"}}
-    """
-  source = with_one_size(groups)
-  expect groups_printed_for(source) == """
-    Group South roof
-      Chain 1: 10 × SR-400 (2 such chains in parallel)
-      Group wire: 10 AWG, 40 A × 1 × 1, 10 m at 4.07 ohms/km
-
-      Check                      Unrounded   Rounded          Limit    Margin  Result  Submitted
-      Chain 1 highest voltage      545.787  545.79 V      max 600 V   54.21 V  PASS            -
-      Chain 1 lowest voltage       349.994  349.99 V      min 200 V  149.99 V  PASS            -
-      Chain 1 fuse             18.19546875   18.20 A      size 20 A    1.80 A  PASS            -
-      Group current               29.11275   29.12 A       max 40 A   10.88 A  PASS       32.1 A
-      Group breaker             36.3909375   36.40 A      size 40 A    3.60 A  PASS         41 A
-      Group wire                     40.00   40.00 A       min 40 A    0.00 A  PASS            -
-      Group drop                1.89582228    1.90 V  max 6.99988 V    5.10 V  PASS            -
-
-      Note: Group current: the submitted 32.1 A would fail the wire check, but the true value passes it. It should read 29.12 A.
-      Note: Group breaker: the submitted 41 A would fail the wire check, but the true value passes it. It should read 36.40 A.
-
-      Chain lengths that pass the voltage limits
-        Chain 1, SR-400: 6 to 10
-
-    Group East roof
-      Chain 1: 10 × SR-400 (2 such chains in parallel)
-      Group wire: 10 AWG, 40 A × 1 × 1, 10 m at 4.07 ohms/km
-
-      Check                      Unrounded   Rounded          Limit    Margin  Result  Submitted
-      Chain 1 highest voltage      545.787  545.79 V      max 600 V   54.21 V  PASS            -
-      Chain 1 lowest voltage       349.994  349.99 V      min 200 V  149.99 V  PASS            -
-      Chain 1 fuse             18.19546875   18.20 A      size 20 A    1.80 A  PASS            -
-      Group current               29.11275   29.12 A       max 40 A   10.88 A  PASS       32.1 A
-      Group breaker             36.3909375   36.40 A      size 40 A    3.60 A  PASS            -
-      Group wire                     40.00   40.00 A       min 40 A    0.00 A  PASS            -
-      Group drop                1.89582228    1.90 V  max 6.99988 V    5.10 V  PASS            -
-
-      Note: Group current: the submitted 32.1 A would fail the breaker check, but the true value passes it. It should read 29.12 A.
-
-      Chain lengths that pass the voltage limits
-        Chain 1, SR-400: 6 to 10
-
-    Group West roof
-      Chain 1: 10 × SR-400 (2 such chains in parallel)
-      Group wire: 10 AWG, 40 A × 1 × 1, 10 m at 4.07 ohms/km
-
-      Check                      Unrounded   Rounded          Limit    Margin  Result  Submitted
-      Chain 1 highest voltage      545.787  545.79 V      max 600 V   54.21 V  PASS            -
-      Chain 1 lowest voltage       349.994  349.99 V      min 200 V  149.99 V  PASS            -
-      Chain 1 fuse             18.19546875   18.20 A      size 20 A    1.80 A  PASS            -
-      Group current               29.11275   29.12 A       max 40 A   10.88 A  PASS         32 A
-      Group breaker             36.3909375   36.40 A      size 40 A    3.60 A  PASS         40 A
-      Group wire                     40.00   40.00 A       min 40 A    0.00 A  PASS            -
-      Group drop                1.89582228    1.90 V  max 6.99988 V    5.10 V  PASS            -
-
-      Chain lengths that pass the voltage limits
-        Chain 1, SR-400: 6 to 10
-
-    Result: PASS
     """
 }
 

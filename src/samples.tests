@@ -129,6 +129,13 @@ pub fn wired_example(groups: Str, values: [(Str, Str)] = []) -> Text {
   with_values(with_office_fields(office, example([("groups", "[{groups}]")])), values)
 }
 
+const only_ten_awg: Str = `{"10 AWG": {"amps": 40, "ohms_per_km": 4.07}}`
+
+// The example with these groups, from an office whose one wire size is 10 AWG.
+pub fn with_one_size(groups: Str, values: [(Str, Str)] = []) -> Text {
+  wired_example(groups, [("wire_sizes", only_ten_awg)] + values)
+}
+
 // The same application, from an office with this tolerance.
 pub fn with_tolerance(percent: Str, source: Str) -> Text {
   with_office_fields(`"tolerance_percent": ` + percent, source)

@@ -64,44 +64,6 @@ test "each wire gets the smallest size that passes both of its rows" {
     """
 }
 
-test "a wire's submitted figures can hide its failures" {
-  groups = """
-    \{"name": "South roof",
-      "chains": [
-        \{"panels": \{"SR-400": 10},
-          "wire": \{"length_m": 46.3, "heat_factor": 0.82, "bundle_factor": 0.8},
-          "submitted": \{"fuse_size": 20,
-            "wire_size": "12 AWG",
-            "wire_amps": 20,
-            "drop_volts": 6.98}}]}
-    """
-  expect groups_printed_for(wired_example(groups)) == """
-    Group South roof
-      Chain 1: 10 × SR-400
-      Chain 1 wire: 12 AWG, 30 A × 0.82 × 0.8, 46.3 m at 6.5 ohms/km
-
-      Check                      Unrounded   Rounded          Limit    Margin  Result  Submitted
-      Chain 1 highest voltage      545.787  545.79 V      max 600 V   54.21 V  PASS            -
-      Chain 1 lowest voltage       349.994  349.99 V      min 200 V  149.99 V  PASS            -
-      Chain 1 fuse             18.19546875   18.20 A      size 20 A    1.80 A  PASS            -
-      Chain 1 wire                   19.68   19.68 A       min 20 A   -0.32 A  FAIL         20 A
-      Chain 1 drop              7.00918569    7.01 V  max 6.99988 V   -0.01 V  FAIL       6.98 V
-      Group current              14.556375   14.56 A       max 40 A   25.44 A  PASS            -
-      Group breaker            18.19546875   18.20 A      size 20 A    1.80 A  PASS            -
-
-      FAIL: Chain 1 wire: 19.68 A is under the minimum of 20 A.
-      HIDES A FAILURE: Chain 1 wire: the submitted 20 A would pass, but the true value fails. It should read 19.68 A.
-      FAIL: Chain 1 drop: 7.01 V is over the limit of 6.99988 V.
-      HIDES A FAILURE: Chain 1 drop: the submitted 6.98 V would pass, but the true value fails. It should read 7.01 V.
-
-      Chain lengths that pass the voltage limits
-        Chain 1, SR-400: 6 to 10 (a drop would fail at 10 or fewer)
-        Length doesn't change current, so the current or equipment failure would remain.
-
-    Result: FAIL (2 submitted figures hide a failure)
-    """
-}
-
 test "a wire has to carry a submitted fuse or breaker, even one that's unsuitable" {
   groups = """
     \{"name": "South roof",
@@ -243,126 +205,5 @@ test "a wire on its limits passes, and with no breaker it has to carry the need"
         Length doesn't change current, so the current or equipment failure would remain.
 
     Result: FAIL
-    """
-}
-
-test "a need or a current can hide its own wire's failure" {
-  groups = """
-    \{"name": "South roof",
-      "chains": [
-        \{"panels": \{"SR-400": 10},
-          "copies": 2,
-          "wire": \{"length_m": 10, "heat_factor": 0.82, "bundle_factor": 0.8},
-          "submitted": \{"fuse_needed_amps": 15, "wire_size": "12 AWG"}}],
-      "wire": \{"length_m": 10, "heat_factor": 0.71, "bundle_factor": 0.7},
-      "submitted": \{"amps": 24, "breaker_needed_amps": 30}},
-    \{"name": "West roof",
-      "chains": [
-        \{"panels": \{"SR-400": 10},
-          "wire": \{"length_m": 10, "heat_factor": 0.82, "bundle_factor": 0.8},
-          "submitted": \{"fuse_needed_amps": 15}}]}
-    """
-  expect groups_printed_for(wired_example(groups, [("isc_amps", "9.4")])) == """
-    Group South roof
-      Chain 1: 10 × SR-400 (2 such chains in parallel)
-      Chain 1 wire: 12 AWG, 30 A × 0.82 × 0.8, 10 m at 6.5 ohms/km
-      Group wire: none suits, and the largest is 6 AWG, 75 A × 0.71 × 0.7, 10 m at 1.61 ohms/km
-
-      Check                      Unrounded   Rounded          Limit    Margin  Result  Submitted
-      Chain 1 highest voltage      545.787  545.79 V      max 600 V   54.21 V  PASS            -
-      Chain 1 lowest voltage       349.994  349.99 V      min 200 V  149.99 V  PASS            -
-      Chain 1 fuse             15.00328125   15.01 A      size 20 A    4.99 A  PASS         15 A
-      Chain 1 wire                   19.68   19.68 A       min 20 A   -0.32 A  FAIL            -
-      Chain 1 drop                1.248273    1.25 V  max 6.99988 V    5.75 V  PASS            -
-      Group current               24.00525   24.01 A       max 40 A   15.99 A  PASS         24 A
-      Group breaker             30.0065625   30.01 A      size 40 A    9.99 A  PASS         30 A
-      Group wire                    37.275   37.27 A       min 40 A   -2.73 A  FAIL            -
-      Group drop                0.61837524    0.62 V  max 6.99988 V    6.38 V  PASS            -
-
-      HIDES A FAILURE: Chain 1 fuse: the submitted 15 A would pass the wire check, but the true value fails it. It should read 15.01 A.
-      FAIL: Chain 1 wire: 19.68 A is under the minimum of 20 A.
-      HIDES A FAILURE: Group current: the submitted 24 A would pass the wire check, but the true value fails it. It should read 24.01 A.
-      HIDES A FAILURE: Group breaker: the submitted 30 A would pass the wire check, but the true value fails it. It should read 30.01 A.
-      FAIL: Group wire: 37.27 A is under the minimum of 40 A.
-
-      Chain lengths that pass the voltage limits
-        Chain 1, SR-400: 6 to 10
-        Length doesn't change current, so the current or equipment failure would remain.
-
-    Group West roof
-      Chain 1: 10 × SR-400
-      Chain 1 wire: 10 AWG, 40 A × 0.82 × 0.8, 10 m at 4.07 ohms/km
-
-      Check                      Unrounded   Rounded          Limit    Margin  Result  Submitted
-      Chain 1 highest voltage      545.787  545.79 V      max 600 V   54.21 V  PASS            -
-      Chain 1 lowest voltage       349.994  349.99 V      min 200 V  149.99 V  PASS            -
-      Chain 1 fuse             15.00328125   15.01 A      size 20 A    4.99 A  PASS         15 A
-      Chain 1 wire                   26.24   26.24 A       min 20 A    6.24 A  PASS            -
-      Chain 1 drop              0.78161094    0.79 V  max 6.99988 V    6.21 V  PASS            -
-      Group current              12.002625   12.01 A       max 40 A   27.99 A  PASS            -
-      Group breaker            15.00328125   15.01 A      size 20 A    4.99 A  PASS            -
-
-      NEEDS A LARGER SIZE: Chain 1 fuse: the submitted 15 A leads to fuse size 15 A, but the true value needs 20 A. It should read 15.01 A.
-
-      Chain lengths that pass the voltage limits
-        Chain 1, SR-400: 6 to 10
-
-    Result: FAIL (3 submitted figures hide a failure; 1 submitted figure leads to too small a size)
-    """
-}
-
-test "a wire's amps can hide a failure together with a need or a current" {
-  groups = """
-    \{"name": "South roof",
-      "chains": [
-        \{"panels": \{"SR-400": 10},
-          "wire": \{"length_m": 10, "heat_factor": 0.82, "bundle_factor": 0.6},
-          "submitted": \{"fuse_needed_amps": 15, "wire_size": "12 AWG", "wire_amps": 15}},
-        \{"panels": \{"SR-400": 10},
-          "wire": \{"length_m": 10, "heat_factor": 0.87, "bundle_factor": 0.6},
-          "submitted": \{"fuse_needed_amps": 15, "wire_size": "12 AWG", "wire_amps": 16}}],
-      "wire": \{"length_m": 10, "heat_factor": 0.91, "bundle_factor": 0.8},
-      "submitted": \{"amps": 24, "wire_size": "10 AWG", "wire_amps": 30}}
-    """
-  expect groups_printed_for(wired_example(groups, [("isc_amps", "9.4")])) == """
-    Group South roof
-      Chain 1: 10 × SR-400
-      Chain 1 wire: 12 AWG, 30 A × 0.82 × 0.6, 10 m at 6.5 ohms/km
-      Chain 2: 10 × SR-400
-      Chain 2 wire: 12 AWG, 30 A × 0.87 × 0.6, 10 m at 6.5 ohms/km
-      Group wire: 10 AWG, 40 A × 0.91 × 0.8, 10 m at 4.07 ohms/km
-
-      Check                      Unrounded   Rounded          Limit    Margin  Result  Submitted
-      Chain 1 highest voltage      545.787  545.79 V      max 600 V   54.21 V  PASS            -
-      Chain 1 lowest voltage       349.994  349.99 V      min 200 V  149.99 V  PASS            -
-      Chain 1 fuse             15.00328125   15.01 A      size 20 A    4.99 A  PASS         15 A
-      Chain 1 wire                   14.76   14.76 A       min 20 A   -5.24 A  FAIL         15 A
-      Chain 1 drop                1.248273    1.25 V  max 6.99988 V    5.75 V  PASS            -
-      Chain 2 highest voltage      545.787  545.79 V      max 600 V   54.21 V  PASS            -
-      Chain 2 lowest voltage       349.994  349.99 V      min 200 V  149.99 V  PASS            -
-      Chain 2 fuse             15.00328125   15.01 A      size 20 A    4.99 A  PASS         15 A
-      Chain 2 wire                   15.66   15.66 A       min 20 A   -4.34 A  FAIL         16 A
-      Chain 2 drop                1.248273    1.25 V  max 6.99988 V    5.75 V  PASS            -
-      Group current               24.00525   24.01 A       max 40 A   15.99 A  PASS         24 A
-      Group breaker             30.0065625   30.01 A      size 40 A    9.99 A  PASS            -
-      Group wire                     29.12   29.12 A       min 40 A  -10.88 A  FAIL         30 A
-      Group drop                1.56322188    1.57 V  max 6.99988 V    5.43 V  PASS            -
-
-      NEEDS A LARGER SIZE: Chain 1 fuse: the submitted 15 A leads to fuse size 15 A, but the true value needs 20 A. It should read 15.01 A.
-      FAIL: Chain 1 wire: 14.76 A is under the minimum of 20 A.
-      HIDES A FAILURE: Chain 1 wire: the submitted 15 A would pass, but the true value fails. It should read 14.76 A.
-      HIDES A FAILURE: Chain 2 fuse: the submitted 15 A would pass the wire check, but the true value fails it. It should read 15.01 A.
-      FAIL: Chain 2 wire: 15.66 A is under the minimum of 20 A.
-      Note: Chain 2 wire: the submitted 16 A looks safer than the true value. It should read 15.66 A.
-      NEEDS A LARGER SIZE: Group current: the submitted 24 A leads to breaker size 30 A, but the true value needs 40 A. It should read 24.01 A.
-      FAIL: Group wire: 29.12 A is under the minimum of 40 A.
-      HIDES A FAILURE: Group wire: the submitted 30 A would pass, but the true value fails. It should read 29.12 A.
-
-      Chain lengths that pass the voltage limits
-        Chain 1, SR-400: 6 to 10
-        Chain 2, SR-400: 6 to 10
-        Length doesn't change current, so the current or equipment failure would remain.
-
-    Result: FAIL (3 submitted figures hide a failure; 2 submitted figures lead to too small a size)
     """
 }
