@@ -1,5 +1,9 @@
 import ./exact
-import ./samples { example, replaced, roof, wire_sizes_json, wired_example, with_tolerance }
+import ./report
+import ./samples {
+  example, groups_printed_for, lines_of, replaced, roof, wire_sizes_json, wired_example,
+  with_tolerance,
+}
 
 fn mistake_in(source: [u8]) -> Text {
   _ = read(source) catch e { return e.message }
@@ -303,4 +307,36 @@ test "a wire size that's listed twice, or has an unknown field, is refused" {
   expect wire_mistake_after("8 AWG", "6 AWG").ends_with("appears twice")
   expect wire_mistake_after(`"amps": 55`, `"amps": 55, "color": 1`)
     .starts_with("office.wire_sizes.8 AWG.color: line 10")
+}
+
+test "numbers on the ends of the refused ranges get a worksheet" {
+  lines = lines_of(example([
+    ("isc_percent_per_c", "0.002"),
+    ("voc_percent_per_c", "-0.05"),
+    ("vmp_percent_per_c", "0"),
+    ("highest_c", "60"),
+  ]))
+  expect lines.has("Highest voltage 49.5 V × (1 - 0.05% × (-13 - 25)) = 50.4405 V")
+  expect lines.has("Lowest voltage 41.2 V × (1 + 0% × (90 - 25)) = 41.20 V")
+  expect lines.has("Current 11.4 A × (1 + 0.002% × (90 - 25)) × 1.25 = 14.268525 A")
+  expect lines.last() == "Result: PASS"
+}
+
+test "the slips that README.md calls undetectable aren't refused" {
+  slip = each(
+    ("voc_percent_per_c", "-0.134"),
+    ("isc_percent_per_c", "0.0057"),
+    ("10 AWG.ohms_per_km", "1.24"),
+    ("breaker_sizes", "[20, 31,5, 40, 50, 60]"),
+  )
+  expect groups_printed_for(wired_example(roof(), [slip])).ends_with("Result: PASS")
+}
+
+// Changes one byte of the example, or cuts it short there.
+test "a damaged application is refused or checked, and never panics" (position: u16, byte: u8?) {
+  var source = example().into_bytes()
+  index = Int(position) % source.size
+  if byte is some(new_byte) { source[index] = new_byte } else { source.truncate(index) }
+  design = read(source) catch Mistake(_) { return }
+  expect report.render(design, design.worksheet()).contains("\nResult: ")
 }

@@ -1,4 +1,6 @@
-import ./samples { steady_run, typical_office, typical_site, typical_wire }
+import ./samples {
+  groups_printed_for, steady_run, typical_office, typical_site, typical_wire, with_one_size,
+}
 import ./wires { Wire }
 import ./worksheet { Design }
 
@@ -50,4 +52,75 @@ test "each model of a mixed chain is varied with the others left alone" {
   var chain = chain_of(8, typical_wire(50, "12 AWG"))
   chain.runs.push(Run { ..steady_run(6, 25, 16.25), model: "half" })
   expect failing([chain]) == "6 3"
+}
+
+test "the list says so if every length would fail a drop" {
+  groups = """
+    \{"name": "South roof",
+      "chains": [
+        \{"panels": \{"SR-400": 11},
+          "copies": 2,
+          "wire": \{"length_m": 80, "heat_factor": 1, "bundle_factor": 1}}]}
+    """
+  source = with_one_size(groups)
+  expect groups_printed_for(source) == """
+    Group South roof
+      Chain 1: 11 × SR-400 (2 such chains in parallel)
+      Chain 1 wire: 10 AWG, 40 A × 1 × 1, 80 m at 4.07 ohms/km
+
+      Check                      Unrounded   Rounded           Limit    Margin  Result  Submitted
+      Chain 1 highest voltage     600.3657  600.37 V       max 600 V   -0.37 V  FAIL            -
+      Chain 1 lowest voltage      384.9934  384.99 V       min 200 V  184.99 V  PASS            -
+      Chain 1 fuse             18.19546875   18.20 A       size 20 A    1.80 A  PASS            -
+      Chain 1 wire                   40.00   40.00 A        min 20 A   20.00 A  PASS            -
+      Chain 1 drop              7.58328912    7.59 V  max 7.699868 V    0.11 V  PASS            -
+      Group current               29.11275   29.12 A        max 40 A   10.88 A  PASS            -
+      Group breaker             36.3909375   36.40 A       size 40 A    3.60 A  PASS            -
+
+      FAIL: Chain 1 highest voltage: 600.37 V is over the limit of 600 V.
+
+      Chain lengths that pass the voltage limits
+        Chain 1, SR-400: 6 to 10 (a drop would fail at 10 or fewer)
+
+    Result: FAIL
+    """
+}
+
+test "a length can fail its own chain's drop or its group's, in a design that passes" {
+  groups = """
+    \{"name": "South roof",
+      "chains": [
+        \{"panels": \{"SR-400": 10}, "copies": 1},
+        \{"panels": \{"SR-400": 10},
+          "wire": \{"length_m": 62, "heat_factor": 1, "bundle_factor": 1}}],
+      "wire": \{"length_m": 27, "heat_factor": 1, "bundle_factor": 1}}
+    """
+  source = with_one_size(groups)
+  expect groups_printed_for(source) == """
+    Group South roof
+      Chain 1: 10 × SR-400
+      Chain 2: 10 × SR-400
+      Chain 2 wire: 10 AWG, 40 A × 1 × 1, 62 m at 4.07 ohms/km
+      Group wire: 10 AWG, 40 A × 1 × 1, 27 m at 4.07 ohms/km
+
+      Check                      Unrounded   Rounded          Limit    Margin  Result  Submitted
+      Chain 1 highest voltage      545.787  545.79 V      max 600 V   54.21 V  PASS            -
+      Chain 1 lowest voltage       349.994  349.99 V      min 200 V  149.99 V  PASS            -
+      Chain 1 fuse             18.19546875   18.20 A      size 20 A    1.80 A  PASS            -
+      Chain 2 highest voltage      545.787  545.79 V      max 600 V   54.21 V  PASS            -
+      Chain 2 lowest voltage       349.994  349.99 V      min 200 V  149.99 V  PASS            -
+      Chain 2 fuse             18.19546875   18.20 A      size 20 A    1.80 A  PASS            -
+      Chain 2 wire                   40.00   40.00 A       min 20 A   20.00 A  PASS            -
+      Chain 2 drop             5.877049068    5.88 V  max 6.99988 V    1.12 V  PASS            -
+      Group current               29.11275   29.12 A       max 40 A   10.88 A  PASS            -
+      Group breaker             36.3909375   36.40 A      size 40 A    3.60 A  PASS            -
+      Group wire                     40.00   40.00 A       min 40 A    0.00 A  PASS            -
+      Group drop               5.118720156    5.12 V  max 6.99988 V    1.88 V  PASS            -
+
+      Chain lengths that pass the voltage limits
+        Chain 1, SR-400: 6 to 10 (a drop would fail at 7 or fewer)
+        Chain 2, SR-400: 6 to 10 (a drop would fail at 8 or fewer)
+
+    Result: PASS
+    """
 }

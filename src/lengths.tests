@@ -1,4 +1,4 @@
-import ./samples { steady_run }
+import ./samples { example, lines_of, steady_run }
 
 fn listed(take runs: List<Run>, min_volts: Number, max_volts: Number) -> Text {
   passing_counts(Chain { runs, copies: 1 }, min_volts, max_volts)
@@ -23,4 +23,15 @@ test "there may be no length" {
 
 test "each model of a mixed chain is varied with the others left alone" {
   expect listed([steady_run(10, 50, 40), steady_run(6, 25, 20)], 200, 600) == "2-9 1-4"
+}
+
+test "lengths aren't offered as a cure for too much current" {
+  warning = "Length doesn't change current, so the current or equipment failure would remain."
+  change = each(
+    ("max_amps", "29"),
+    ("fuse_sizes", "[10, 15, 25, 30]"),
+    ("breaker_sizes", "[20, 30, 50, 60]"),
+  )
+  expect lines_of(example([change])).has(warning)
+  expect not lines_of(example()).has(warning)
 }

@@ -1,22 +1,8 @@
-import ./application
 import ./samples { example, lines_of, replaced, roof, short_wire, wired_example }
 
 test "a row has no margin if there's no size to measure against" {
   expect lines_of(example([("fuse_sizes", "[]")]))
     .has("Chain 1 fuse 18.19546875 18.20 A no size - FAIL -")
-}
-
-test "numbers on the ends of the refused ranges get a worksheet" {
-  lines = lines_of(example([
-    ("isc_percent_per_c", "0.002"),
-    ("voc_percent_per_c", "-0.05"),
-    ("vmp_percent_per_c", "0"),
-    ("highest_c", "60"),
-  ]))
-  expect lines.has("Highest voltage 49.5 V × (1 - 0.05% × (-13 - 25)) = 50.4405 V")
-  expect lines.has("Lowest voltage 41.2 V × (1 + 0% × (90 - 25)) = 41.20 V")
-  expect lines.has("Current 11.4 A × (1 + 0.002% × (90 - 25)) × 1.25 = 14.268525 A")
-  expect lines.last() == "Result: PASS"
 }
 
 test "a name can't forge a line of the worksheet" {
@@ -72,24 +58,4 @@ test "a correction doesn't fail where the true value passes" {
   expect lines.last() == "Result: PASS"
   expect lines.filter_map(line => line.cut_text("It should read ").1.map(advice => "{advice}"))
     == ["545.787 V.", "349.994 V.", "18.196 A."]
-}
-
-test "lengths aren't offered as a cure for too much current" {
-  warning = "Length doesn't change current, so the current or equipment failure would remain."
-  change = each(
-    ("max_amps", "29"),
-    ("fuse_sizes", "[10, 15, 25, 30]"),
-    ("breaker_sizes", "[20, 30, 50, 60]"),
-  )
-  expect lines_of(example([change])).has(warning)
-  expect not lines_of(example()).has(warning)
-}
-
-// Changes one byte of the example, or cuts it short there.
-test "a damaged application is refused or checked, and never panics" (position: u16, byte: u8?) {
-  var source = example().into_bytes()
-  index = Int(position) % source.size
-  if byte is some(new_byte) { source[index] = new_byte } else { source.truncate(index) }
-  design = application.read(source) catch application.Mistake(_) { return }
-  expect render(design, design.worksheet()).contains("\nResult: ")
 }
