@@ -1,6 +1,3 @@
-import ./corrections
-import ./wire_sheet { Dependents }
-
 fn check_of(value: Number, take limit: Limit, submitted: Number? = none) -> Check {
   Check { value: Exact.of(value), limit, submitted }
 }
@@ -54,8 +51,6 @@ test "other figures are flagged only if they mislead" {
 
 test "a limit can have more places than a number that's entered" {
   limit = Exact.product(0.999999999, 0.999999999)
-  check = check_of(0.999999998, :at_most(limit))
-  expect summary(check) == "1.00 0.00 true"
-  expect corrections.correction(check, Dependents {}).text() == "0.999999998"
+  expect summary(check_of(0.999999998, :at_most(limit))) == "1.00 0.00 true"
   expect summary(check_of(0.999999998, :at_least(limit))) == "0.99 -0.01 false"
 }

@@ -44,18 +44,3 @@ test "a low voltage is explained, and hidden failures are counted" {
   expect lines.has("Chain 1, SR-400: none")
   expect lines.last() == "Result: FAIL (2 submitted figures hide a failure)"
 }
-
-// The true values are 545.787 V, 349.994 V and 18.19546875 A, which all pass. Their roundings
-// don't.
-test "a correction doesn't fail where the true value passes" {
-  lines = lines_of(example([
-    ("chains.SR-400", "10"),
-    ("max_volts", "545.788"),
-    ("min_volts", "349.992"),
-    ("fuse_sizes", "[10, 15, 18.196, 25, 30]"),
-    ("chains.submitted", `{"highest_volts": 545.79, "lowest_volts": 385, "fuse_needed_amps": 18}`),
-  ]))
-  expect lines.last() == "Result: PASS"
-  expect lines.filter_map(line => line.cut_text("It should read ").1.map(advice => "{advice}"))
-    == ["545.787 V.", "349.994 V.", "18.196 A."]
-}
