@@ -250,3 +250,45 @@ test "a corrected current doesn't fail its breaker" {
     Result: PASS
     """
 }
+
+test "a tiny value's correction has more places, and one too large to enter is unrounded" {
+  groups = """
+    \{"name": "South roof",
+      "chains": [
+        \{"panels": \{"SR-400": 10},
+          "wire": \{"length_m": 20, "heat_factor": 0.00012, "bundle_factor": 1},
+          "submitted": \{"wire_size": "10 AWG", "wire_amps": 40}},
+        \{"panels": \{"SR-400": 200000001}, "submitted": \{"highest_volts": 600}}]}
+    """
+  source = with_one_size(groups)
+  expect groups_printed_for(source) == """
+    Group South roof
+      Chain 1: 10 × SR-400
+      Chain 1 wire: 10 AWG, 40 A × 0.00012 × 1, 20 m at 4.07 ohms/km
+      Chain 2: 200000001 × SR-400
+
+      Check                           Unrounded           Rounded          Limit             Margin  Result  Submitted
+      Chain 1 highest voltage           545.787          545.79 V      max 600 V            54.21 V  PASS            -
+      Chain 1 lowest voltage            349.994          349.99 V      min 200 V           149.99 V  PASS            -
+      Chain 1 fuse                  18.19546875           18.20 A      size 20 A             1.80 A  PASS            -
+      Chain 1 wire                       0.0048            0.00 A       min 20 A           -20.00 A  FAIL         40 A
+      Chain 1 drop                   1.89582228            1.90 V  max 6.99988 V             5.10 V  PASS            -
+      Chain 2 highest voltage  10915740054.5787  10915740054.58 V      max 600 V  -10915739454.58 V  FAIL        600 V
+      Chain 2 lowest voltage    6999880034.9994   6999880034.99 V      min 200 V    6999879834.99 V  PASS            -
+      Chain 2 fuse                  18.19546875           18.20 A      size 20 A             1.80 A  PASS            -
+      Group current                    29.11275           29.12 A       max 40 A            10.88 A  PASS            -
+      Group breaker                  36.3909375           36.40 A      size 40 A             3.60 A  PASS            -
+
+      FAIL: Chain 1 wire: 0.00 A is under the minimum of 20 A.
+      HIDES A FAILURE: Chain 1 wire: the submitted 40 A would pass, but the true value fails. It should read 0.004 A.
+      FAIL: Chain 2 highest voltage: 10915740054.58 V is over the limit of 600 V.
+      HIDES A FAILURE: Chain 2 highest voltage: the submitted 600 V would pass, but the true value fails. It should read 10915740054.5787 V.
+
+      Chain lengths that pass the voltage limits
+        Chain 1, SR-400: 6 to 10
+        Chain 2, SR-400: 6 to 10
+        Length doesn't change current, so the current or equipment failure would remain.
+
+    Result: FAIL (2 submitted figures hide a failure)
+    """
+}

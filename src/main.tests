@@ -80,6 +80,15 @@ test "a wrong unit exits with 2, and prints no worksheet" with scenarios {
   })
 }
 
+test "an impossible panel exits with 2, and is named" with scenarios {
+  groups: Str = `[{"name": "South roof", "chains": [{"panels": {"SR-400": 10}}]}]`
+  input = example([("voc_percent_per_c", "-0.72"), ("groups", groups)])
+  with_tool(() => {
+    run = run_command("-", input: input)
+    expect run.exit_code == 2 and run.stdout == "" and run.stderr.contains("SR-400")
+  })
+}
+
 test "a mistake in a wire exits with 2, and prints no worksheet" with scenarios {
   chain = `{"panels": {"SR-400": 10}, "submitted": {}, `
     + `"wire": {"length_m": 20, "heat_factor": 0.82, "bundle_factor": 0.8}}`

@@ -141,6 +141,13 @@ pub fn with_tolerance(percent: Str, source: Str) -> Text {
   with_office_fields(`"tolerance_percent": ` + percent, source)
 }
 
+// The same application, with a second model after the SR-400.
+pub fn with_model(name: Str, ratings: Str, source: Str) -> Text {
+  first = source.find_bytes(`"SR-400": {`) else panic("the sample has no SR-400")
+  end = end_of_value(source, first)
+  source[..end] + ", \"{name}\": {ratings}" + source[end..]
+}
+
 fn with_office_fields(fields: Str, source: Str) -> Text {
   replaced(source, `"breaker_sizes"`, fields + `, "breaker_sizes"`)
 }

@@ -4,7 +4,8 @@ import ./flag_samples {
   with_fuse_need,
 }
 import ./samples {
-  example, groups_printed_for, lines_of, wired_example, with_tolerance, worksheet_for,
+  example, groups_printed_for, lines_of, wired_example, with_one_size, with_tolerance,
+  worksheet_for,
 }
 
 test "a figure that's close enough is shown in its cell, and gets no note" {
@@ -240,4 +241,36 @@ test "a figure that's close enough is still flagged and counted if it leads to t
   lines = lines_of(with_tolerance("5", just_over_a_size(`"fuse_needed_amps": 15`, group)))
   expect flags_in(lines) == [fuse_warning, current_warning, breaker_warning]
   expect lines.last() == "Result: PASS (3 submitted figures lead to too small a size)"
+}
+
+test "a need that's close enough keeps the note that it would fail its wire" {
+  groups = """
+    \{"name": "South roof",
+      "chains": [
+        \{"panels": \{"SR-400": 10},
+          "wire": \{"length_m": 20, "heat_factor": 0.48, "bundle_factor": 1},
+          "submitted": \{"fuse_needed_amps": 15.1, "wire_size": "10 AWG"}}]}
+    """
+  source = with_tolerance("5", with_one_size(groups, [("isc_amps", "9.3")]))
+  expect groups_printed_for(source) == """
+    Group South roof
+      Chain 1: 10 × SR-400
+      Chain 1 wire: 10 AWG, 40 A × 0.48 × 1, 20 m at 4.07 ohms/km
+
+      Check                       Unrounded   Rounded          Limit    Margin  Result  Submitted
+      Chain 1 highest voltage       545.787  545.79 V      max 600 V   54.21 V  PASS            -
+      Chain 1 lowest voltage        349.994  349.99 V      min 200 V  149.99 V  PASS            -
+      Chain 1 fuse             14.843671875   14.85 A      size 15 A    0.15 A  PASS       15.1 A
+      Chain 1 wire                    19.20   19.20 A       min 15 A    4.20 A  PASS            -
+      Chain 1 drop               1.54659186    1.55 V  max 6.99988 V    5.45 V  PASS            -
+      Group current              11.8749375   11.88 A       max 40 A   28.12 A  PASS            -
+      Group breaker            14.843671875   14.85 A      size 20 A    5.15 A  PASS            -
+
+      Note: Chain 1 fuse: the submitted 15.1 A would fail the wire check, but the true value passes it. It should read 14.85 A.
+
+      Chain lengths that pass the voltage limits
+        Chain 1, SR-400: 6 to 10
+
+    Result: PASS
+    """
 }

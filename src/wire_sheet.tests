@@ -275,3 +275,35 @@ test "a submitted wire fails if it doesn't carry the advised breaker" {
     Result: FAIL
     """
 }
+
+test "with no fuse sizes, a chain's wire has to carry the unrounded need" {
+  groups = """
+    \{"name": "South roof",
+      "chains": [
+        \{"panels": \{"SR-400": 10},
+          "wire": \{"length_m": 20, "heat_factor": 1, "bundle_factor": 1}}]}
+    """
+  source = with_one_size(groups, [("fuse_sizes", "[]")])
+  expect groups_printed_for(source) == """
+    Group South roof
+      Chain 1: 10 × SR-400
+      Chain 1 wire: 10 AWG, 40 A × 1 × 1, 20 m at 4.07 ohms/km
+
+      Check                      Unrounded   Rounded              Limit    Margin  Result  Submitted
+      Chain 1 highest voltage      545.787  545.79 V          max 600 V   54.21 V  PASS            -
+      Chain 1 lowest voltage       349.994  349.99 V          min 200 V  149.99 V  PASS            -
+      Chain 1 fuse             18.19546875   18.20 A            no size         -  FAIL            -
+      Chain 1 wire                   40.00   40.00 A  min 18.19546875 A   21.80 A  PASS            -
+      Chain 1 drop              1.89582228    1.90 V      max 6.99988 V    5.10 V  PASS            -
+      Group current              14.556375   14.56 A           max 40 A   25.44 A  PASS            -
+      Group breaker            18.19546875   18.20 A          size 20 A    1.80 A  PASS            -
+
+      FAIL: Chain 1 fuse: no supplied size carries 18.20 A within the panels' largest fuse of 20 A.
+
+      Chain lengths that pass the voltage limits
+        Chain 1, SR-400: 6 to 10
+        Length doesn't change current, so the current or equipment failure would remain.
+
+    Result: FAIL
+    """
+}
