@@ -3,7 +3,7 @@ import json { Json }
 import scan
 import ./panel { Figures, Panel, Site }
 import ./wires { NamedSize, Route, Wire }
-import ./wiring { Chain, Count, Group, Run, SubmittedChain, SubmittedGroup }
+import ./chains as wiring { Chain, Count, Group, Run, SubmittedChain, SubmittedGroup }
 import ./worksheet { Design, Office }
 
 // The message says where the mistake is.

@@ -1,12 +1,12 @@
 // One line of the worksheet: a value against its limit, and how that's rounded for printing.
 import ./equipment { Equipment, Shortfall }
 import ./exact { Exact, Number, is_within_percent, value_of }
-import ./panel { Positive }
+import ./panel
 
 pub type Limit = at_most(Exact) | at_least(Exact) | carried_by(Equipment)
 
 // How far a submitted figure may be from the true value, as a percentage of that value.
-pub type Tolerance = Positive where it <= 5, "can't be more than 5"
+pub type Tolerance = exact.Positive where it <= 5, "can't be more than 5"
 
 // `submitted` is the installer's figure for the same value.
 pub data Check { value: Exact, limit: Limit, submitted: Number? }
@@ -97,7 +97,7 @@ pub fn Check.printed_value(self) -> Exact {
 }
 
 // The true value, rounded toward caution.
-pub fn Check.rounded_to(self, step: Positive) -> Exact {
+pub fn Check.rounded_to(self, step: exact.Positive) -> Exact {
   claim 0 <= @limit.room(@value.value(), result.value()) < value_of(step)
   claim result.value() % value_of(step) == 0
 

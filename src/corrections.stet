@@ -2,12 +2,12 @@
 import ./checks { Check }
 import ./equipment
 import ./exact { Exact, Number, product_of, value_of }
-import ./panel { Positive }
+import ./panel
 import ./wire_sheet { Dependents, WireSheet, need_flag }
 import ./worksheet { Design, GroupSheet }
 
 // From two places to nine, which is the most that can be entered.
-const steps: List<Positive> = [
+const steps: List<exact.Positive> = [
   0.01, 0.001, 0.0001, 0.00001, 0.000001, 0.0000001, 0.00000001, 0.000000001,
 ]
 
@@ -15,7 +15,7 @@ const steps: List<Positive> = [
 // caution can get no other line.
 fn is_usable(rounded: Exact, check: Check, dependents: Dependents) -> Bool {
   // The claims below call this, so they wouldn't notice if it allowed too much or too little.
-  claim result == any entered: Positive {
+  claim result == any entered: exact.Positive {
     value_of(entered) == rounded.value()
       and not check.is_failed_by(rounded.value())
       and not dependents.is_failed_by(entered)

@@ -4,7 +4,7 @@ import big
 import ./exact { Amount, Exact }
 import ./lengths { Counts, lists }
 import ./wire_sheet { WireSheet }
-import ./wiring { Chain, Count, Current, Group, Run, parallel_amps, series_volts }
+import ./chains as wiring { Chain, Count, Current, Group, Run, parallel_amps, series_volts }
 import ./worksheet { ChainSheet, GroupSheet, Office }
 
 // The lowest voltage that a chain needs, for its own drop row and its group's to pass.
@@ -29,7 +29,7 @@ spec fn fails_a_drop(sheet: GroupSheet, at: Int, volts: Int) -> Bool {
     }
 }
 
-spec fn volts_with(rows: ChainSheet, run: Run, count: Int) -> Int {
+spec fn lowest_volts_with(rows: ChainSheet, run: Run, count: Int) -> Int {
   rows.lowest_volts.value.value() + (count - run.count) * run.figures.lowest_volts.value()
 }
 
@@ -48,7 +48,7 @@ spec fn is_largest(
 ) -> Bool {
   (if largest is some(count) { lists(listed, count.value()) }) and every count: Int {
     if lists(listed, count) {
-      warns_of(largest, count) == needed.is_missed_by(volts_with(rows, run, count))
+      warns_of(largest, count) == needed.is_missed_by(lowest_volts_with(rows, run, count))
     }
   }
 }
@@ -62,7 +62,7 @@ pub fn largest_failing(group: Group, sheet: GroupSheet) -> List<List<big.Integer
     every run_at, run in chain.runs {
       (largest, listed) = (result[at][run_at], sheet.chains[at].counts[run_at])
       (if largest is some(count) { lists(listed, count.value()) }) and every count: Int {
-        volts = volts_with(sheet.chains[at], run, count)
+        volts = lowest_volts_with(sheet.chains[at], run, count)
         if lists(listed, count) and volts >= 0 {
           warns_of(largest, count) == fails_a_drop(sheet, at, volts)
         }
@@ -166,7 +166,7 @@ pub proof fn a_listed_length_brings_no_unexpected_failure(
   claim warns_of(largest_failing(group, sheet)[at][run_at], count)
     == (fails_its_drop(again.chains[at].wire) or fails_its_drop(again.wire))
 
-  volts = volts_with(sheet.chains[at], group.chains[at].runs[run_at], count)
+  volts = lowest_volts_with(sheet.chains[at], group.chains[at].runs[run_at], count)
   wiring.a_count_changes_no_current(group, changed, at, run_at, count)
   prove volts == series_volts(changed.chains[at].runs, :lowest)
   prove volts >= 0

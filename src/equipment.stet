@@ -1,13 +1,13 @@
 // Choosing a fuse or a breaker from the office's standard sizes.
 import ./exact { Exact, Number, value_of }
-import ./panel { Positive }
+import ./panel
 
 pub type Kind = fuse | breaker
 
 // The sizes may be in any order. `submitted_size` is the one that the installer means to fit.
 pub data Equipment {
   kind: Kind,
-  sizes: List<Positive>,
+  sizes: List<exact.Positive>,
   largest_allowed: Number?,
   submitted_size: Number?,
 }

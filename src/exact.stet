@@ -4,6 +4,9 @@ import big
 // A number as the clerk enters it.
 pub type Number = Decimal(9)
 
+pub type Positive = Number where it > 0, "must be more than 0"
+pub type NotNegative = Number where it >= 0, "can't be negative"
+
 // The longest product is a wire's drop. It has five Numbers in it, of which one is a percentage and
 // one is per thousand: 5 × 9 + 2 + 3 places.
 const places = 50

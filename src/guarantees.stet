@@ -117,8 +117,9 @@ pub proof fn an_offered_length_passes(chain: Chain, office: Office, run_at: Size
     == (again.highest_volts.passes() and again.lowest_volts.passes())
 
   prove series_volts(runs, :highest)
-    == lengths.volts_with(chain, chain.runs[run_at], count, :highest)
-  prove series_volts(runs, :lowest) == lengths.volts_with(chain, chain.runs[run_at], count, :lowest)
+    == lengths.series_volts_with(chain, chain.runs[run_at], count, :highest)
+  prove series_volts(runs, :lowest)
+    == lengths.series_volts_with(chain, chain.runs[run_at], count, :lowest)
   prove again.highest_volts.passes() == (series_volts(runs, :highest) <= value_of(office.max_volts))
   prove again.lowest_volts.passes() == (series_volts(runs, :lowest) >= value_of(office.min_volts))
 }

@@ -1,7 +1,7 @@
 // The chain lengths that would pass the voltage limits.
 import big
 import ./exact { Exact, Number, value_of }
-import ./wiring { Chain, Run, Voltage, series_volts }
+import ./chains { Chain, Run, Voltage, series_volts }
 
 // Every count from `fewest` to `most`.
 pub data Counts { fewest: big.Integer, most: big.Integer }
@@ -11,7 +11,7 @@ pub spec fn lists(counts: Counts?, count: Int) -> Bool {
 }
 
 // The chain's voltage if it had `count` panels in this run, and the others stayed as they are.
-pub spec fn volts_with(chain: Chain, run: Run, count: Int, voltage: Voltage) -> Int {
+pub spec fn series_volts_with(chain: Chain, run: Run, count: Int, voltage: Voltage) -> Int {
   series_volts(chain.runs, voltage) + (count - run.count) * run.volts_each(voltage).value()
 }
 
@@ -26,8 +26,8 @@ pub spec fn are_passing_counts(
     every count: Int {
       lists(counts[at], count)
         == (count >= 1
-          and volts_with(chain, run, count, :highest) <= value_of(max_volts)
-          and volts_with(chain, run, count, :lowest) >= value_of(min_volts))
+          and series_volts_with(chain, run, count, :highest) <= value_of(max_volts)
+          and series_volts_with(chain, run, count, :lowest) >= value_of(min_volts))
     }
   }
 }

@@ -3,16 +3,13 @@ import big
 import json { Json }
 import ./exact { Exact, Number, has_spare_places }
 
-pub type Positive = Number where it > 0, "must be more than 0"
-pub type NotNegative = Number where it >= 0, "can't be negative"
-
 // A dropped minus sign would make a cold panel's voltage look lower than it is, and so would a
 // fraction in place of a percentage. A coefficient of 0 means no correction.
 pub type VoltageCoefficient = Number
   where it <= 0, "can't be positive: is its minus sign missing?",
     it <= -0.05 or it == 0, "must be in percent per °C (-0.05 or below, or 0): is it a fraction?"
 
-pub type CurrentCoefficient = NotNegative
+pub type CurrentCoefficient = exact.NotNegative
   where it >= 0.002 or it == 0,
     "must be in percent per °C (0.002 or above, or 0): is it a fraction?"
 
@@ -22,21 +19,26 @@ pub type SafetyFactor = Number where it >= 1, "must be at least 1"
 
 // A datasheet's ratings, which are for a panel at 25 °C.
 pub data Panel is Json {
-  voc_volts: Positive,
-  vmp_volts: Positive,
-  isc_amps: Positive,
-  max_fuse_amps: Positive,
+  voc_volts: exact.Positive,
+  vmp_volts: exact.Positive,
+  isc_amps: exact.Positive,
+  max_fuse_amps: exact.Positive,
   voc_percent_per_c: VoltageCoefficient,
   vmp_percent_per_c: VoltageCoefficient,
   isc_percent_per_c: CurrentCoefficient,
 } where vmp_volts <= voc_volts, "vmp_volts is above voc_volts"
 
 // The air's extremes, and how much hotter than the air a panel gets in the sun.
-pub data Site is Json { lowest_c: Celsius, highest_c: HighestCelsius, panel_heating_c: NotNegative }
+pub data Site is Json {
+  lowest_c: Celsius,
+  highest_c: HighestCelsius,
+  panel_heating_c: exact.NotNegative,
+}
   where lowest_c <= highest_c, "lowest_c is above highest_c",
     highest_c.units <= Int.max_value() - panel_heating_c.units, "the panels are too hot to add up"
 
-// `current` multiplies every current, and `equipment` multiplies it again to size equipment.
+// `current` multiplies the current that's compared with the office's limit, and `equipment`
+// multiplies that again to size fuses and breakers. A drop's current has neither factor.
 pub data SafetyFactors is Json { current: SafetyFactor, equipment: SafetyFactor }
 
 // One panel at its worst.
@@ -214,7 +216,7 @@ proof fn voltages_never_cross(panel: Panel, site: Site, celsius: Number) {
 }
 
 proof fn rating_follows_its_coefficient(
-  rating: Positive,
+  rating: exact.Positive,
   percent_per_c: Number,
   cold: Number,
   hot: Number,

@@ -13,7 +13,7 @@ test "a site that's never below 25 °C lowers the voltage" {
   expect typical_panel.figures(site, typical_factors)?.highest_volts == Exact.of(48.1635)
 }
 
-test "no digit is lost from the longest product" {
+test "no digit is lost from a rating with both factors" {
   tiny: Number = 0.000000001
   expect corrected(tiny, tiny, 25.000000001, tiny, tiny).text()
     == "0.{"0".repeat(26)}1{"0".repeat(19)}1"

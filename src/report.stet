@@ -9,7 +9,7 @@ import ./exact { Exact, Number, product_of, spells, value_of }
 import ./lengths { Counts }
 import ./panel { Figures }
 import ./wire_sheet { Dependents, WireSheet, need_flag, need_hides_a_failure, need_only_undersizes }
-import ./wiring { Chain, Group }
+import ./chains { Chain, Group }
 import ./worksheet { ChainSheet, Design, GroupSheet, Office, Worksheet, passes_only_on_paper }
 
 // A check, with the words that it's printed with, and what's wrong with its submitted figure.
@@ -95,9 +95,9 @@ fn panel_section(design: Design, model: Str, figures: Figures) -> Text {
   ratings = figures.panel
   factors = design.office.safety_factors
   hot = design.site.hottest_panel_c()
-  highest = correction(ratings.voc_percent_per_c, design.site.lowest_c)
-  lowest = correction(ratings.vmp_percent_per_c, hot)
-  current = "{correction(ratings.isc_percent_per_c, hot)} × {plain(factors.current)}"
+  highest = temperature_formula(ratings.voc_percent_per_c, design.site.lowest_c)
+  lowest = temperature_formula(ratings.vmp_percent_per_c, hot)
+  current = "{temperature_formula(ratings.isc_percent_per_c, hot)} × {plain(factors.current)}"
   amps = figures.amps.text()
   """
     Panel {printable(model)}
@@ -110,7 +110,7 @@ fn panel_section(design: Design, model: Str, figures: Figures) -> Text {
     """
 }
 
-fn correction(percent_per_c: Number, celsius: Number) -> Text {
+fn temperature_formula(percent_per_c: Number, celsius: Number) -> Text {
   sign = if percent_per_c < 0 { "-" } else { "+" }
   "(1 {sign} {plain(percent_per_c).trim_prefix("-")}% × ({plain(celsius)} - 25))"
 }

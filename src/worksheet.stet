@@ -6,19 +6,19 @@ import ./checks { Check, Flag, Tolerance, is_hiding, is_undersizing }
 import ./equipment { Equipment }
 import ./exact { Exact, Number, product_of, value_of }
 import ./lengths { Counts, are_passing_counts }
-import ./panel { Figures, NotNegative, Positive, SafetyFactors, Site }
+import ./panel { Figures, SafetyFactors, Site }
 import ./wire_sheet { Dependents, WireSheet }
 import ./wires { Circuit, Demand, Percent, Wire, WireSize, WireSizes }
-import ./wiring { Chain, Count, Current, Group, Run, parallel_amps, series_volts }
+import ./chains as wiring { Chain, Count, Current, Group, Run, parallel_amps, series_volts }
 
 // The voltage limits apply to each chain, and the current limit to each group.
 pub data Office is Json {
-  max_volts: Positive,
-  min_volts: NotNegative,
-  max_amps: Positive,
+  max_volts: exact.Positive,
+  min_volts: exact.NotNegative,
+  max_amps: exact.Positive,
   safety_factors: SafetyFactors,
-  fuse_sizes: List<Positive>,
-  breaker_sizes: List<Positive>,
+  fuse_sizes: List<exact.Positive>,
+  breaker_sizes: List<exact.Positive>,
   max_drop_percent: Percent? = none,
   wire_sizes: WireSizes = Frozen.of(Map()),
   tolerance_percent: Tolerance? = none,

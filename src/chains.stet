@@ -1,7 +1,7 @@
 // Voltages add along a chain of panels, and currents add across a group's parallel chains.
 import json { Json }
 import ./exact { Exact, Number, has_spare_places }
-import ./panel { Figures, Positive, SafetyFactors, Site }
+import ./panel { Figures, SafetyFactors, Site }
 import ./wires { Wire }
 
 pub type Count = Int where it >= 1, "must be at least 1"
@@ -11,24 +11,24 @@ pub data Run { model: Text, figures: Figures, count: Count }
 
 // What the installer's worksheet says. Any of it may be left out.
 pub data SubmittedChain is Json {
-  highest_volts: Positive? = none,
-  lowest_volts: Positive? = none,
-  fuse_needed_amps: Positive? = none,
-  fuse_size: Positive? = none,
+  highest_volts: exact.Positive? = none,
+  lowest_volts: exact.Positive? = none,
+  fuse_needed_amps: exact.Positive? = none,
+  fuse_size: exact.Positive? = none,
   wire_size: Text? = none,
-  wire_amps: Positive? = none,
-  drop_volts: Positive? = none,
+  wire_amps: exact.Positive? = none,
+  drop_volts: exact.Positive? = none,
 }
   where wire_amps is none or wire_size is not none, "wire_amps needs a wire_size",
     drop_volts is none or wire_size is not none, "drop_volts needs a wire_size"
 
 pub data SubmittedGroup is Json {
-  amps: Positive? = none,
-  breaker_needed_amps: Positive? = none,
-  breaker_size: Positive? = none,
+  amps: exact.Positive? = none,
+  breaker_needed_amps: exact.Positive? = none,
+  breaker_size: exact.Positive? = none,
   wire_size: Text? = none,
-  wire_amps: Positive? = none,
-  drop_volts: Positive? = none,
+  wire_amps: exact.Positive? = none,
+  drop_volts: exact.Positive? = none,
 }
   where wire_amps is none or wire_size is not none, "wire_amps needs a wire_size",
     drop_volts is none or wire_size is not none, "drop_volts needs a wire_size"
