@@ -1,7 +1,7 @@
 // Reads the clerk's JSON file into a Design.
 import json { Json }
 import scan
-import ./panel { Figures, Panel, Site }
+import ./panel { WorstCase, Panel, Site }
 import ./wires { NamedSize, Route, Wire }
 import ./chains as wiring { Chain, Count, Group, Run, SubmittedChain, SubmittedGroup }
 import ./worksheet { Design, Office }
@@ -121,9 +121,9 @@ fn Application.design(take self) -> Design {
   claim succeeds == (old self).is_acceptable()
 
   Application { title, site, office, panels, groups } = take self
-  var models = Map<Text, Figures>()
+  var models = Map<Text, WorstCase>()
   for model, ratings in panels {
-    models[model] = ratings.figures(site, office.safety_factors) else fail Mistake {
+    models[model] = ratings.worst_case(site, office.safety_factors) else fail Mistake {
       message: "panel \"{model}\": a rating falls to 0 or below at these temperatures, "
         + "or vmp_volts ends up above voc_volts, so check its coefficients",
     }
@@ -134,7 +134,7 @@ fn Application.design(take self) -> Design {
   Design(title, site, office, models, wired)
 }
 
-fn GroupEntry.group(self, models: Map<Text, Figures>, office: Office) -> Group {
+fn GroupEntry.group(self, models: Map<Text, WorstCase>, office: Office) -> Group {
   claim if succeeds { @describes(result, office) and result.is_made_of(models) }
   claim succeeds == (@uses_only(models) and @can_check_wires(office))
 
@@ -142,11 +142,11 @@ fn GroupEntry.group(self, models: Map<Text, Figures>, office: Office) -> Group {
   for index, entry in @chains {
     var runs = List<Run>()
     for model, count in entry.panels {
-      figures = models.get(model) else fail Mistake {
+      worst_case = models.get(model) else fail Mistake {
         message: "group \"{@name}\", chain {index + 1}: \"{model}\" isn't one of the panels",
       }
 
-      runs.push(Run { model, figures, count })
+      runs.push(Run { model, worst_case, count })
     }
 
     wire = wire_for(entry.wire, entry.submitted.wire_size, office) catch e {

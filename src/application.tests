@@ -19,7 +19,7 @@ test "the example is read" {
   chain = design.groups[0].chains[0]
   expect design.title == "14 Alder Street"
   expect (chain.runs[0].count, chain.copies) == (11, 2)
-  expect chain.runs[0].figures.highest_volts.text() == "54.5787"
+  expect chain.runs[0].worst_case.highest_volts.text() == "54.5787"
   expect chain.submitted.fuse_size == 20
 }
 
@@ -64,7 +64,7 @@ test "the ends of the refused ranges are accepted as they were entered" {
     ("vmp_percent_per_c", "{voltage}"),
     ("highest_c", "60"),
   ]))
-  panel = design.groups[0].chains[0].runs[0].figures.panel
+  panel = design.groups[0].chains[0].runs[0].worst_case.panel
   expect panel.voc_percent_per_c == voltage and panel.vmp_percent_per_c == voltage
   expect panel.isc_percent_per_c == current and design.site.highest_c == 60
 }

@@ -1,13 +1,13 @@
 // Voltages add along a chain of panels, and currents add across a group's parallel chains.
 import json { Json }
 import ./exact { Exact, Number, has_spare_places }
-import ./panel { Figures, SafetyFactors, Site }
+import ./panel { WorstCase, SafetyFactors, Site }
 import ./wires { Wire }
 
 pub type Count = Int where it >= 1, "must be at least 1"
 
 // The panels of one model in a chain.
-pub data Run { model: Text, figures: Figures, count: Count }
+pub data Run { model: Text, worst_case: WorstCase, count: Count }
 
 // What the installer's worksheet says. Any of it may be left out.
 pub data SubmittedChain is Json {
@@ -55,35 +55,36 @@ pub type Voltage = highest | lowest
 // the one that equipment has to carry.
 pub type Current = bare | design | equipment
 
-// Each run has the figures of the model that it names.
-pub spec fn Chain.is_made_of(self, models: Map<Text, Figures>) -> Bool {
-  every run in @runs { models.get(run.model) == run.figures }
+// Each run has the worst case of the model that it names.
+pub spec fn Chain.is_made_of(self, models: Map<Text, WorstCase>) -> Bool {
+  every run in @runs { models.get(run.model) == run.worst_case }
 }
 
-pub spec fn Group.is_made_of(self, models: Map<Text, Figures>) -> Bool {
+pub spec fn Group.is_made_of(self, models: Map<Text, WorstCase>) -> Bool {
   every chain in @chains { chain.is_made_of(models) }
 }
 
 pub fn Run.volts_each(self, voltage: Voltage) -> Exact {
-  // Other claims call this, so they wouldn't notice if it picked the wrong figure.
-  claim result == if voltage is :highest { @figures.highest_volts } else { @figures.lowest_volts }
+  // Other claims call this, so they wouldn't notice if it picked the wrong value.
+  claim result
+    == if voltage is :highest { @worst_case.highest_volts } else { @worst_case.lowest_volts }
 
   match voltage {
-    :highest => @figures.highest_volts
-    :lowest => @figures.lowest_volts
+    :highest => @worst_case.highest_volts
+    :lowest => @worst_case.lowest_volts
   }
 }
 
 pub fn Run.amps(self, current: Current) -> Exact {
-  // Other claims call this, so they wouldn't notice if it picked the wrong figure.
-  claim if current is :bare { result == @figures.bare_amps }
-  claim if current is :design { result == @figures.amps }
-  claim if current is :equipment { result == @figures.equipment_amps }
+  // Other claims call this, so they wouldn't notice if it picked the wrong value.
+  claim if current is :bare { result == @worst_case.bare_amps }
+  claim if current is :design { result == @worst_case.amps }
+  claim if current is :equipment { result == @worst_case.equipment_amps }
 
   match current {
-    :bare => @figures.bare_amps
-    :design => @figures.amps
-    :equipment => @figures.equipment_amps
+    :bare => @worst_case.bare_amps
+    :design => @worst_case.amps
+    :equipment => @worst_case.equipment_amps
   }
 }
 
@@ -140,10 +141,10 @@ pub fn Chain.amps(self, current: Current) -> Exact {
 
 // The fuse has to protect every panel in the chain.
 pub fn Chain.largest_fuse(self) -> Number {
-  claim every run in @runs { result <= run.figures.panel.max_fuse_amps }
-  claim any run in @runs { result == run.figures.panel.max_fuse_amps }
+  claim every run in @runs { result <= run.worst_case.panel.max_fuse_amps }
+  claim any run in @runs { result == run.worst_case.panel.max_fuse_amps }
 
-  @runs.map(run => run.figures.panel.max_fuse_amps).min() else panic("a chain has panels")
+  @runs.map(run => run.worst_case.panel.max_fuse_amps).min() else panic("a chain has panels")
 }
 
 pub fn parallel_amps(chains: [Chain], current: Current) -> Exact {
@@ -156,11 +157,11 @@ pub fn parallel_amps(chains: [Chain], current: Current) -> Exact {
 }
 
 pub spec fn open_volts_at(runs: [Run], celsius: Number) -> Int {
-  runs.sum(run => run.count * run.figures.panel.open_volts_at(celsius))
+  runs.sum(run => run.count * run.worst_case.panel.open_volts_at(celsius))
 }
 
 pub spec fn working_volts_at(runs: [Run], celsius: Number) -> Int {
-  runs.sum(run => run.count * run.figures.panel.working_volts_at(celsius))
+  runs.sum(run => run.count * run.worst_case.panel.working_volts_at(celsius))
 }
 
 // No weather between the extremes takes a chain outside the voltages that are checked.
@@ -171,7 +172,7 @@ pub proof fn chain_voltages_are_the_worst_case(
   celsius: Number,
 ) {
   require site.reaches(celsius)
-  require every run in runs { run.figures.are_for(site, factors) }
+  require every run in runs { run.worst_case.is_for(site, factors) }
 
   claim series_volts(runs, :lowest)
     <= working_volts_at(runs, celsius)
@@ -180,7 +181,7 @@ pub proof fn chain_voltages_are_the_worst_case(
 
   if runs.last() is some(last) {
     chain_voltages_are_the_worst_case(runs[..runs.size - 1], site, factors, celsius)
-    panel.voltages_are_the_worst_case(last.figures, site, factors, celsius)
+    panel.voltages_are_the_worst_case(last.worst_case, site, factors, celsius)
   }
 }
 
@@ -213,7 +214,7 @@ pub proof fn a_count_changes_no_current(
 // The equipment factor multiplies each panel's current, and so a whole group's.
 pub proof fn the_factor_applies_to_the_sum(chains: [Chain], site: Site, factors: SafetyFactors) {
   require every chain in chains {
-    every run in chain.runs { run.figures.are_for(site, factors) }
+    every run in chain.runs { run.worst_case.is_for(site, factors) }
   }
 
   claim chains.sum(chain => chain.copies * chain.amps(:equipment).value()) * 1_000_000_000
@@ -226,7 +227,7 @@ pub proof fn the_factor_applies_to_the_sum(chains: [Chain], site: Site, factors:
 }
 
 proof fn the_factor_applies_to_a_chain(chain: Chain, site: Site, factors: SafetyFactors) {
-  require every run in chain.runs { run.figures.are_for(site, factors) }
+  require every run in chain.runs { run.worst_case.is_for(site, factors) }
 
   spec factor = factors.equipment.units
   claim chain.amps(:equipment).value() * 1_000_000_000 == chain.amps(:design).value() * factor

@@ -30,7 +30,7 @@ spec fn fails_a_drop(sheet: GroupSheet, at: Int, volts: Int) -> Bool {
 }
 
 spec fn lowest_volts_with(rows: ChainSheet, run: Run, count: Int) -> Int {
-  rows.lowest_volts.value.value() + (count - run.count) * run.figures.lowest_volts.value()
+  rows.lowest_volts.value.value() + (count - run.count) * run.worst_case.lowest_volts.value()
 }
 
 // The list says that a drop would fail at this count.
@@ -129,7 +129,7 @@ fn largest_in_run(
   Counts { fewest, most } = try listed
   var largest = most
   if needed is :at_least(least) {
-    spare = rows.lowest_volts.value.minus(least).whole_steps(run.figures.lowest_volts)
+    spare = rows.lowest_volts.value.minus(least).whole_steps(run.worst_case.lowest_volts)
     too_few = big.Integer.from_int(run.count - 1).sub(spare)
     if too_few.compare(most) < 0 { largest = too_few }
   }

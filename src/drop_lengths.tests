@@ -11,7 +11,7 @@ fn chain_of(count: wiring.Count, take wire: Wire? = none) -> Chain {
 }
 
 fn failing(take chains: List<Chain>, take wire: Wire? = none) -> Text {
-  models = Map.of(chains.flat_map(chain => chain.runs), run => (run.model, run.figures))
+  models = Map.of(chains.flat_map(chain => chain.runs), run => (run.model, run.worst_case))
   group = Group { name: "roof", chains, wire }
   sheet = Design("", typical_site, typical_office(), models, [group]).worksheet().groups[0]
   largest_failing(group, sheet)

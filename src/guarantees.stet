@@ -60,21 +60,21 @@ pub proof fn a_passing_fuse_is_safe(
 
   spec fuse = design.worksheet().groups[group_at].chains[chain_at].fuse
   spec factors = design.office.safety_factors
-  spec amps = run.figures.panel.amps_at(celsius, factors.current, factors.equipment)
+  spec amps = run.worst_case.panel.amps_at(celsius, factors.current, factors.equipment)
   claim if fuse.passes() {
     fuse.limit.bound(fuse.value) is some(size)
       and design.office.fuse_sizes.any(supplied => value_of(supplied) == size.value())
-      and size.value() <= value_of(run.figures.panel.max_fuse_amps)
+      and size.value() <= value_of(run.worst_case.panel.max_fuse_amps)
       and fuse.printed_margin() is some(margin)
       and 0 <= margin.value() <= size.value() - amps
   }
 
-  panel.currents_are_the_worst_case(run.figures, design.site, factors, celsius)
+  panel.currents_are_the_worst_case(run.worst_case, design.site, factors, celsius)
   prove run.amps(:equipment).value() <= fuse.value.value()
   prove amps <= fuse.value.value()
   chain = design.groups[group_at].chains[chain_at]
   prove fuse.limit == :carried_by(fuses_for(chain, design.office))
-  prove chain.largest_fuse() <= run.figures.panel.max_fuse_amps
+  prove chain.largest_fuse() <= run.worst_case.panel.max_fuse_amps
 }
 
 // A breaker that passes is a supplied size, which carries all of the group's chains at their
@@ -334,9 +334,9 @@ pub proof fn a_tolerance_never_changes_the_worksheet(strict: Design, tolerant: D
 // Only a Design has a worksheet. This covers all of its models, even those that no chain uses.
 pub proof fn no_design_has_a_refused_number(design: Design) {
   claim design.site.highest_c <= 60
-  claim every _, figures in design.models {
-    not (-0.05 < figures.panel.voc_percent_per_c < 0)
-      and not (-0.05 < figures.panel.vmp_percent_per_c < 0)
-      and not (0 < figures.panel.isc_percent_per_c < 0.002)
+  claim every _, worst_case in design.models {
+    not (-0.05 < worst_case.panel.voc_percent_per_c < 0)
+      and not (-0.05 < worst_case.panel.vmp_percent_per_c < 0)
+      and not (0 < worst_case.panel.isc_percent_per_c < 0.002)
   }
 }

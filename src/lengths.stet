@@ -47,15 +47,15 @@ fn counts_within(run: Run, room_above: Exact, room_below: Exact) -> Counts? {
   claim every count: Int {
     lists(result, count)
       == (count >= 1
-        and (count - run.count) * run.figures.highest_volts.value() <= room_above.value()
-        and (run.count - count) * run.figures.lowest_volts.value() <= room_below.value())
+        and (count - run.count) * run.worst_case.highest_volts.value() <= room_above.value()
+        and (run.count - count) * run.worst_case.lowest_volts.value() <= room_below.value())
   }
 
   claim if result is some(counts) { counts.fewest.value() <= counts.most.value() }
 
   now = big.Integer.from_int(run.count)
-  most = now.add(room_above.whole_steps(run.figures.highest_volts))
-  var fewest = now.sub(room_below.whole_steps(run.figures.lowest_volts))
+  most = now.add(room_above.whole_steps(run.worst_case.highest_volts))
+  var fewest = now.sub(room_below.whole_steps(run.worst_case.lowest_volts))
   if fewest.sign() <= 0 { fewest = big.Integer.from_int(1) }
   if fewest.compare(most) > 0 { return none }
   Counts { fewest, most }

@@ -41,8 +41,8 @@ pub data Site is Json {
 // multiplies that again to size fuses and breakers. A drop's current has neither factor.
 pub data SafetyFactors is Json { current: SafetyFactor, equipment: SafetyFactor }
 
-// One panel at its worst.
-pub type Figures {
+// One panel's true values, each at the temperature where it's worst.
+pub type WorstCase {
   pub readonly panel: Panel,
   pub readonly highest_volts: Exact,
   pub readonly lowest_volts: Exact,
@@ -96,8 +96,8 @@ pub spec fn Panel.is_possible_at(self, site: Site) -> Bool {
   @is_possible_when(site.lowest_c) and @is_possible_when(site.hottest_panel_c())
 }
 
-// These are the panel's figures at this site, with these factors.
-pub spec fn Figures.are_for(self, site: Site, factors: SafetyFactors) -> Bool {
+// This is the panel's worst case at this site, with these factors.
+pub spec fn WorstCase.is_for(self, site: Site, factors: SafetyFactors) -> Bool {
   hottest = site.hottest_panel_c()
   @panel.is_possible_at(site)
     and @highest_volts.value() == @panel.open_volts_at(site.lowest_c)
@@ -136,10 +136,12 @@ fn Panel.has_real_ratings(self, celsius: Number) -> Bool {
 }
 
 // Returns none if the ratings are impossible at either extreme, which takes a mistyped coefficient
-// or temperature. The figures might then not be the panel's highest and lowest voltages.
-pub fn Panel.figures(self, site: Site, factors: SafetyFactors) -> Figures? {
+// or temperature. The two voltages might then not be the panel's highest and lowest.
+pub fn Panel.worst_case(self, site: Site, factors: SafetyFactors) -> WorstCase? {
   claim (result is not none) == @is_possible_at(site)
-  claim if result is some(figures) { figures.panel == self and figures.are_for(site, factors) }
+  claim if result is some(worst_case) {
+    worst_case.panel == self and worst_case.is_for(site, factors)
+  }
 
   hot = site.hottest_panel_c()
   if not (@has_real_ratings(site.lowest_c) and @has_real_ratings(hot)) { return none }
@@ -148,23 +150,23 @@ pub fn Panel.figures(self, site: Site, factors: SafetyFactors) -> Figures? {
   bare_amps = corrected(@isc_amps, @isc_percent_per_c, hot)
   amps = corrected(@isc_amps, @isc_percent_per_c, hot, factors.current)
   equipment_amps = corrected(@isc_amps, @isc_percent_per_c, hot, factors.current, factors.equipment)
-  Figures { panel: self, highest_volts, lowest_volts, bare_amps, amps, equipment_amps }
+  WorstCase { panel: self, highest_volts, lowest_volts, bare_amps, amps, equipment_amps }
 }
 
-// No weather between the extremes is worse than the figures say.
+// No weather between the extremes is worse than the worst case says.
 pub proof fn voltages_are_the_worst_case(
-  figures: Figures,
+  worst_case: WorstCase,
   site: Site,
   factors: SafetyFactors,
   celsius: Number,
 ) {
-  require figures.are_for(site, factors), site.reaches(celsius)
+  require worst_case.is_for(site, factors), site.reaches(celsius)
 
-  claim figures.panel.open_volts_at(celsius) <= figures.highest_volts.value()
-  claim figures.panel.working_volts_at(celsius) >= figures.lowest_volts.value()
-  claim figures.panel.working_volts_at(celsius) <= figures.panel.open_volts_at(celsius)
+  claim worst_case.panel.open_volts_at(celsius) <= worst_case.highest_volts.value()
+  claim worst_case.panel.working_volts_at(celsius) >= worst_case.lowest_volts.value()
+  claim worst_case.panel.working_volts_at(celsius) <= worst_case.panel.open_volts_at(celsius)
 
-  panel = figures.panel
+  panel = worst_case.panel
   voltages_never_cross(panel, site, celsius)
 
   // A voltage falls as a panel warms, so it's highest when coldest.
@@ -181,20 +183,20 @@ pub proof fn voltages_are_the_worst_case(
 
 // The same for current, and a safety factor never makes a current smaller.
 pub proof fn currents_are_the_worst_case(
-  figures: Figures,
+  worst_case: WorstCase,
   site: Site,
   factors: SafetyFactors,
   celsius: Number,
 ) {
-  require figures.are_for(site, factors), celsius <= site.hottest_panel_c()
+  require worst_case.is_for(site, factors), celsius <= site.hottest_panel_c()
 
-  claim figures.panel.amps_at(celsius, 1, 1)
-    <= figures.amps.value()
-    <= figures.equipment_amps.value()
-  claim figures.panel.amps_at(celsius, factors.current, factors.equipment)
-    <= figures.equipment_amps.value()
+  claim worst_case.panel.amps_at(celsius, 1, 1)
+    <= worst_case.amps.value()
+    <= worst_case.equipment_amps.value()
+  claim worst_case.panel.amps_at(celsius, factors.current, factors.equipment)
+    <= worst_case.equipment_amps.value()
 
-  panel = figures.panel
+  panel = worst_case.panel
   rating_follows_its_coefficient(
     panel.isc_amps,
     panel.isc_percent_per_c,

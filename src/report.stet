@@ -7,7 +7,7 @@ import ./drop_lengths
 import ./equipment { Equipment, Shortfall }
 import ./exact { Exact, Number, product_of, spells, value_of }
 import ./lengths { Counts }
-import ./panel { Figures }
+import ./panel { WorstCase }
 import ./wire_sheet { Dependents, WireSheet, need_flag, need_hides_a_failure, need_only_undersizes }
 import ./chains { Chain, Group }
 import ./worksheet { ChainSheet, Design, GroupSheet, Office, Worksheet, passes_only_on_paper }
@@ -35,7 +35,7 @@ pub fn render(design: Design, sheet: Worksheet) -> Text {
 
   tolerance = design.office.tolerance_percent
   var sections: List<Text> = [heading(design)]
-  for model, figures in design.models { sections.push(panel_section(design, model, figures)) }
+  for model, worst_case in design.models { sections.push(panel_section(design, model, worst_case)) }
   for index, group in design.groups {
     invariant every at in 0..index {
       sections.has(group_section(design.groups[at], sheet.groups[at], tolerance))
@@ -91,20 +91,20 @@ fn warning_counts(flags: [Flag]) -> Text {
   if counts.is_empty() { "" } else { " ({counts.join("; ")})" }
 }
 
-fn panel_section(design: Design, model: Str, figures: Figures) -> Text {
-  ratings = figures.panel
+fn panel_section(design: Design, model: Str, worst_case: WorstCase) -> Text {
+  ratings = worst_case.panel
   factors = design.office.safety_factors
   hot = design.site.hottest_panel_c()
   highest = temperature_formula(ratings.voc_percent_per_c, design.site.lowest_c)
   lowest = temperature_formula(ratings.vmp_percent_per_c, hot)
   current = "{temperature_formula(ratings.isc_percent_per_c, hot)} × {plain(factors.current)}"
-  amps = figures.amps.text()
+  amps = worst_case.amps.text()
   """
     Panel {printable(model)}
-      Highest voltage  {plain(ratings.voc_volts)} V × {highest} = {figures.highest_volts.text()} V
-      Lowest voltage   {plain(ratings.vmp_volts)} V × {lowest} = {figures.lowest_volts.text()} V
+      Highest voltage  {plain(ratings.voc_volts)} V × {highest} = {worst_case.highest_volts.text()} V
+      Lowest voltage   {plain(ratings.vmp_volts)} V × {lowest} = {worst_case.lowest_volts.text()} V
       Current          {plain(ratings.isc_amps)} A × {current} = {amps} A
-      For equipment    {amps} A × {plain(factors.equipment)} = {figures.equipment_amps.text()} A
+      For equipment    {amps} A × {plain(factors.equipment)} = {worst_case.equipment_amps.text()} A
       Largest fuse     {plain(ratings.max_fuse_amps)} A
 
     """

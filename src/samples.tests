@@ -49,8 +49,9 @@ pub fn steady_run(
     isc_percent_per_c: 0,
   }
 
-  figures = panel.figures(typical_site, typical_factors) else panic("its ratings are positive")
-  Run { model: "steady", figures, count }
+  worst_case =
+    panel.worst_case(typical_site, typical_factors) else panic("its ratings are positive")
+  Run { model: "steady", worst_case, count }
 }
 
 // A wire that keeps all of its rating, and may drop 2%.

@@ -6,7 +6,7 @@ import ./checks { Check, Flag, Tolerance, is_hiding, is_undersizing }
 import ./equipment { Equipment }
 import ./exact { Exact, Number, product_of, value_of }
 import ./lengths { Counts, are_passing_counts }
-import ./panel { Figures, SafetyFactors, Site }
+import ./panel { WorstCase, SafetyFactors, Site }
 import ./wire_sheet { Dependents, WireSheet }
 import ./wires { Circuit, Demand, Percent, Wire, WireSize, WireSizes }
 import ./chains as wiring { Chain, Count, Current, Group, Run, parallel_amps, series_volts }
@@ -28,11 +28,11 @@ pub type Design {
   pub readonly title: Text,
   pub readonly site: Site,
   pub readonly office: Office,
-  pub readonly models: Map<Text, Figures>,
+  pub readonly models: Map<Text, WorstCase>,
   pub readonly groups: List<Group>,
 }
-  // Every chain's figures come from this design's own site and factors.
-  claim every _, figures in @models { figures.are_for(@site, @office.safety_factors) }
+  // Every chain's true values come from this design's own site and factors.
+  claim every _, worst_case in @models { worst_case.is_for(@site, @office.safety_factors) }
   claim every group in @groups { group.is_made_of(@models) }
 
 // `counts` has an entry for each of the chain's runs. The wire is boxed so that a sheet without one
@@ -59,10 +59,10 @@ pub fn Design.new(
   take title: Text,
   site: Site,
   take office: Office,
-  take models: Map<Text, Figures>,
+  take models: Map<Text, WorstCase>,
   take groups: List<Group>,
 ) -> Design {
-  proved require every _, figures in models { figures.are_for(site, office.safety_factors) }
+  proved require every _, worst_case in models { worst_case.is_for(site, office.safety_factors) }
   proved require every group in groups { group.is_made_of(models) }
 
   Design { title, site, office, models, groups }

@@ -8,7 +8,7 @@ fn group_of(take run: Run, copies: Count = 1) -> Group {
 // The group comes after a sound one, which mustn't hide it.
 fn passes(take group: Group, take office: Office = typical_office()) -> Bool {
   sound = Run { ..steady_run(10, 50, 40), model: "sound" }
-  models = Map.of([sound, group.chains[0].runs[0]], run => (run.model, run.figures))
+  models = Map.of([sound, group.chains[0].runs[0]], run => (run.model, run.worst_case))
   Design("", typical_site, office, models, [group_of(sound), group]).worksheet().passes()
 }
 
