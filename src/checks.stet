@@ -48,6 +48,8 @@ pub spec fn Limit.is_met_by(self, value: Int) -> Bool {
   }
 }
 
+pub spec fn Check.meets_its_limit(self) -> Bool { @limit.is_met_by(@value.value()) }
+
 // How far `value` is on the safe side of `bound`.
 pub spec fn Limit.room(self, value: Int, bound: Int) -> Int {
   if self is :at_least(_) { value - bound } else { bound - value }
@@ -83,7 +85,7 @@ pub fn Limit.allows(self, value: Exact) -> Bool {
 }
 
 pub fn Check.passes(self) -> Bool {
-  claim result == @limit.is_met_by(@value.value())
+  claim result == @meets_its_limit()
 
   @limit.allows(@value)
 }
@@ -114,19 +116,19 @@ pub fn Check.printed_margin(self) -> Exact? {
   }
 
   // Nobody sees a failure with room to spare, or a pass with a negative margin.
-  claim (result is some(margin) and margin.value() >= 0) == @limit.is_met_by(@value.value())
+  claim (result is some(margin) and margin.value() >= 0) == @meets_its_limit()
 
   (try @limit.margin(@value)).rounded_down()
 }
 
 // The check fails, and would pass if this were its value.
 pub spec fn Check.is_hidden_by(self, figure: Int) -> Bool {
-  @limit.is_met_by(figure) and not @limit.is_met_by(@value.value())
+  @limit.is_met_by(figure) and not @meets_its_limit()
 }
 
 // The check passes, and would fail if this were its value.
 pub spec fn Check.is_failed_by(self, figure: Int) -> Bool {
-  @limit.is_met_by(@value.value()) and not @limit.is_met_by(figure)
+  @meets_its_limit() and not @limit.is_met_by(figure)
 }
 
 pub spec fn Check.hides_its_failure(self) -> Bool {

@@ -39,7 +39,7 @@ spec fn is_harmless(figure: Number, check: Check, dependents: Dependents) -> Boo
 // The true value, rounded toward caution to the fewest places that are usable, or else unrounded.
 pub fn correction(check: Check, dependents: Dependents) -> Exact {
   // It neither hides a failure nor makes one, and is on the worse side by less than a hundredth.
-  claim check.limit.is_met_by(result.value()) == check.limit.is_met_by(check.value.value())
+  claim check.limit.is_met_by(result.value()) == check.meets_its_limit()
   claim 0 <= check.limit.room(check.value.value(), result.value()) < value_of(0.01)
 
   claim is_usable(result, check, dependents)

@@ -138,7 +138,7 @@ fn largest_in_run(
 }
 
 spec fn fails_its_drop(wire: Box<WireSheet>?) -> Bool {
-  wire is some(rows) and not rows.drop.limit.is_met_by(rows.drop.value.value())
+  wire is some(rows) and not rows.drop.meets_its_limit()
 }
 
 // If the clerk enters a listed count and checks the group again, a drop row fails exactly when the

@@ -231,10 +231,10 @@ proof fn some_figure_hides_the_groups_own_failure(group: Group, office: Office, 
 
   prove is_groups_wire(sheet.wire, group, breakers_for(group, office))
 
-  if not sheet.current.limit.is_met_by(sheet.current.value.value()) {
+  if not sheet.current.meets_its_limit() {
     // Only its own figure can make the current pass.
     prove sheet.current.hides_its_failure()
-  } else if not sheet.breaker.limit.is_met_by(sheet.breaker.value.value()) {
+  } else if not sheet.breaker.meets_its_limit() {
     // The breaker's need was submitted, or worked out from the current.
     prove sheet.current_hides_a_failure() or sheet.breaker.hides_its_failure()
   } else if sheet.wire is some(wire) {

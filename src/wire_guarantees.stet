@@ -115,16 +115,3 @@ proof fn nothing_is_rounded(circuit: Circuit, size: WireSize, minimum: Int) {
 proof fn capacity_is_not_rounded(wire: Wire, size: WireSize, amps: Int) {
   claim (wire.route.capacity_of(size) >= amps) == carries(wire, size, amps)
 }
-
-// A wire's submitted amps and a submitted need can pass its row together, though neither would
-// alone. Then both look safer than the truth, so each has some flag.
-pub proof fn figures_that_pass_together_look_safer(sheet: WireSheet, amps: Number, need: Int) {
-  require sheet.amps.submitted == amps, not sheet.amps.passes()
-  require value_of(amps) >= sheet.equipment.wire_minimum_for(need)
-
-  claim sheet.amps.hides_its_failure()
-    or sheet.is_hidden_by(need)
-    or (value_of(amps) > sheet.amps.value.value() and need < sheet.needed.value())
-
-  equipment.more_need_never_lowers_the_minimum(sheet.equipment, sheet.needed.value(), need)
-}

@@ -21,9 +21,9 @@ pub type WireSheet {
   claim @drop.limit.is_maximum(@circuit.max_drop.value())
 
   // No other size would do better.
-  claim @amps.limit.is_met_by(@amps.value.value())
+  claim @amps.meets_its_limit()
     == @circuit.wire.can_carry(@equipment.wire_minimum_for(@needed.value()))
-  claim (@amps.limit.is_met_by(@amps.value.value()) and @drop.limit.is_met_by(@drop.value.value()))
+  claim (@amps.meets_its_limit() and @drop.meets_its_limit())
     == @circuit.wire.can_meet(@demand_for(@needed.value()))
 
 pub spec fn WireSheet.demand_for(self, needed: Int) -> Demand {
@@ -101,7 +101,7 @@ pub proof fn a_drop_passes_as_foreseen(sheet: WireSheet, again: WireSheet) {
   require identical(again.circuit.wire, wire), again.circuit.bare_amps.value() == amps
   require again.equipment == sheet.equipment, again.needed.value() == sheet.needed.value()
 
-  claim again.drop.limit.is_met_by(again.drop.value.value()) == sheet.drop_passes_at(volts)
+  claim again.drop.meets_its_limit() == sheet.drop_passes_at(volts)
 
   prove wire.max_drop_at(volts) * 100 * 1_000_000_000 == volts * wire.max_drop_percent.units
   one = sheet.demand_for(sheet.needed.value())
@@ -149,7 +149,7 @@ fn a_row_turns(first: WireSheet, second: WireSheet) -> Bool {
 }
 
 spec fn turns_to_fail(first: Check, second: Check) -> Bool {
-  first.limit.is_met_by(first.value.value()) and not second.limit.is_met_by(second.value.value())
+  first.meets_its_limit() and not second.meets_its_limit()
 }
 
 proof fn the_rows_say_what_turns(first: WireSheet, second: WireSheet) {
@@ -175,8 +175,7 @@ pub spec fn WireSheet.carries_only_on_paper(self, need: Int) -> Bool {
 // `needs` are the installer's figures for what the wire's fuse or breaker has to carry.
 pub spec fn WireSheet.amps_hide_a_failure(self, needs: [Exact]) -> Bool {
   @amps.hides_its_failure()
-    or (not @amps.limit.is_met_by(@amps.value.value())
-      and needs.any(need => @carries_only_on_paper(need.value())))
+    or (not @amps.meets_its_limit() and needs.any(need => @carries_only_on_paper(need.value())))
 }
 
 // The submitted amps and a submitted need can pass the row together, though neither would alone.
