@@ -17,18 +17,21 @@ pub data Exact { units: big.Integer }
 // For claims about every value in an Exact's units, since `every value: Int` stops at 64 bits.
 pub spec data Amount { value: Int }
 
+// A Number has 9 places, and a product of two has 18. Each billion adds 9 more, up to 45, and
+// five_places then makes up an Exact's 50.
 const billion = 1_000_000_000
+const five_places = 100_000
 
 pub spec fn Exact.value(self) -> Int { @units.value() }
 
 // A Number in the units of an Exact.
 pub spec fn value_of(number: Number) -> Int {
-  number.units * billion * billion * billion * billion * 100_000
+  number.units * billion * billion * billion * billion * five_places
 }
 
 // The product of two Numbers, in the units of an Exact.
 pub spec fn product_of(first: Number, second: Number) -> Int {
-  first.units * second.units * billion * billion * billion * 100_000
+  first.units * second.units * billion * billion * billion * five_places
 }
 
 // Its last 21 places are zeros, so thousandths_of loses no digit of it.
@@ -43,14 +46,14 @@ pub fn Exact.of(number: Number) -> Exact {
   claim result.value() == value_of(number)
 
   units = big.Integer.from_int(number.units)
-  Exact { units: units.mul_int(billion * billion).mul_int(billion * billion).mul_int(100_000) }
+  Exact { units: units.mul_int(billion * billion).mul_int(billion * billion).mul_int(five_places) }
 }
 
 pub fn Exact.product(first: Number, second: Number) -> Exact {
   claim result.value() == product_of(first, second)
 
   units = big.Integer.from_int(first.units).mul_int(second.units)
-  Exact { units: units.mul_int(billion * billion).mul_int(billion * 100_000) }
+  Exact { units: units.mul_int(billion * billion).mul_int(billion * five_places) }
 }
 
 pub fn Exact.plus(self, other: Exact) -> Exact {
@@ -116,6 +119,15 @@ pub fn Exact.whole_steps(self, step: Exact) -> big.Integer {
 
   division = @units.div_rem_floor(step.units) else panic("a step isn't zero")
   division.quotient
+}
+
+// Rounds the quotient to an Exact's last place, toward plus infinity.
+pub fn Exact.divided_rounding_up(self, divisor: Int) -> Exact {
+  proved require divisor > 0
+  claim (result.value() - 1) * divisor < @value() <= result.value() * divisor
+
+  quotient = @units.div_rounded(big.Integer.from_int(divisor), :ceiling)
+  Exact { units: quotient else panic("the divisor isn't zero") }
 }
 
 // Rounds to a multiple of `step`, toward minus infinity.

@@ -40,3 +40,9 @@ test "a percentage is taken of the other number, on either side of it" {
   expect not Exact.of(95).is_within(5, Exact.of(100).plus(smallest))
   expect not Exact.of(105).is_within(5, Exact.of(100).minus(smallest))
 }
+
+test "a quotient is rounded up in the last place, and only if it has to be" {
+  expect Exact.of(1).divided_rounding_up(3).text() == "0.{"3".repeat(49)}4"
+  expect Exact.of(-1).divided_rounding_up(3).text() == "-0.{"3".repeat(50)}"
+  expect Exact.of(1).divided_rounding_up(8).text() == "0.125"
+}

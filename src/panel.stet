@@ -57,6 +57,10 @@ pub type WorstCase {
 const rated_c: Number = 25
 const one: Number = 1
 
+// A corrected rating has 29 decimal places, and its two factors add 9 each. Multiplying by this
+// adds the three that make an Exact's 50.
+const three_places = 1000
+
 pub fn Site.hottest_panel_c(self) -> Number {
   claim result.units == @highest_c.units + @panel_heating_c.units
 
@@ -76,15 +80,15 @@ pub spec fn rating_at(rating: Number, percent_per_c: Number, celsius: Number) ->
 
 // These three are in the units of an Exact.
 pub spec fn Panel.open_volts_at(self, celsius: Number) -> Int {
-  rating_at(@voc_volts, @voc_percent_per_c, celsius) * 1_000_000_000 * 1_000_000_000 * 1000
+  rating_at(@voc_volts, @voc_percent_per_c, celsius) * 1_000_000_000 * 1_000_000_000 * three_places
 }
 
 pub spec fn Panel.working_volts_at(self, celsius: Number) -> Int {
-  rating_at(@vmp_volts, @vmp_percent_per_c, celsius) * 1_000_000_000 * 1_000_000_000 * 1000
+  rating_at(@vmp_volts, @vmp_percent_per_c, celsius) * 1_000_000_000 * 1_000_000_000 * three_places
 }
 
 pub spec fn Panel.amps_at(self, celsius: Number, first: Number, second: Number) -> Int {
-  rating_at(@isc_amps, @isc_percent_per_c, celsius) * first.units * second.units * 1000
+  rating_at(@isc_amps, @isc_percent_per_c, celsius) * first.units * second.units * three_places
 }
 
 // No real panel works above its open-circuit voltage, or has a rating of 0 or below.
@@ -116,14 +120,13 @@ fn corrected(
   second: Number = one,
 ) -> Exact {
   claim result.value()
-    == rating_at(rating, percent_per_c, celsius) * first.units * second.units * 1000
+    == rating_at(rating, percent_per_c, celsius) * first.units * second.units * three_places
 
   degrees = big.Integer.from_int(celsius.units).sub_int(rated_c.units)
   hundred = big.Integer.from_int(100).mul_int(one.units * one.units)
   percent = hundred.add(degrees.mul_int(percent_per_c.units))
-  Exact {
-    units: percent.mul_int(rating.units).mul_int(first.units).mul_int(second.units).mul_int(1000),
-  }
+  product = percent.mul_int(rating.units).mul_int(first.units).mul_int(second.units)
+  Exact { units: product.mul_int(three_places) }
 }
 
 fn Panel.has_real_ratings(self, celsius: Number) -> Bool {

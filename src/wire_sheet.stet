@@ -84,6 +84,9 @@ pub fn WireSheet.least_volts(self) -> Exact {
   }
 
   wire = @circuit.wire
+
+  // No other size could be chosen if this one is submitted, or if even the largest carries too
+  // little.
   if wire.submitted_size is not none or not @amps.passes() {
     return wire.least_volts_for(@drop.value)
   }
@@ -134,6 +137,8 @@ pub fn WireSheet.would_be_hidden_by(self, figure: Exact) -> Bool {
 pub fn WireSheet.would_be_failed_by(self, figure: Exact) -> Bool {
   claim result == @is_failed_by(figure.value())
 
+  // If the size in use carries the new minimum, no row can get worse, so the sizes needn't be
+  // searched again.
   if @equipment.wire_minimum(figure).is_at_most(@amps.value) { return false }
   a_row_turns(self, WireSheet(@circuit, @equipment, figure, none, none))
 }

@@ -1,5 +1,4 @@
 // Choosing a wire from the office's sizes, by what it has to carry and how much voltage it drops.
-import big
 import json { Json }
 import ./exact { Amount, Exact, Number, has_spare_places, thousandths_of, value_of }
 import ./panel
@@ -73,8 +72,7 @@ pub fn Wire.least_volts_for(self, drop: Exact) -> Exact {
     @may_drop(drop.value(), volts.value) == (result.value() <= volts.value)
   }
 
-  percent = Exact { units: big.Integer.from_int(@max_drop_percent.units) }
-  Exact { units: drop.times(-hundred.units).whole_steps(percent).neg() }
+  drop.times(hundred.units).divided_rounding_up(@max_drop_percent.units)
 }
 
 pub fn Circuit.new(take wire: Wire, take bare_amps: Exact, take lowest_volts: Exact) -> Circuit {
