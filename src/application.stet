@@ -83,10 +83,12 @@ spec fn Application.describes(self, design: Design) -> Bool {
     and every at, entry in @groups { entry.describes(design.groups[at], @office) }
 }
 
+spec fn ChainEntry.uses_only<T>(self, models: Map<Text, T>) -> Bool {
+  every model, _ in @panels { models.has(model) }
+}
+
 spec fn GroupEntry.uses_only<T>(self, models: Map<Text, T>) -> Bool {
-  every entry in @chains {
-    every model, _ in entry.panels { models.has(model) }
-  }
+  every entry in @chains { entry.uses_only(models) }
 }
 
 spec fn GroupEntry.can_check_wires(self, office: Office) -> Bool {
@@ -139,28 +141,34 @@ fn GroupEntry.group(self, models: Map<Text, WorstCase>, office: Office) -> Group
   claim succeeds == (@uses_only(models) and @can_check_wires(office))
 
   var chains = List<Chain>()
-  for index, entry in @chains {
-    var runs = List<Run>()
-    for model, count in entry.panels {
-      worst_case = models.get(model) else fail Mistake {
-        message: "group \"{@name}\", chain {index + 1}: \"{model}\" isn't one of the panels",
-      }
-
-      runs.push(Run { model, worst_case, count })
-    }
-
-    wire = wire_for(entry.wire, entry.submitted.wire_size, office) catch e {
-      fail Mistake { message: "group \"{@name}\", chain {index + 1}: {e.message}" }
-    }
-
-    chains.push(Chain { runs, copies: entry.copies, submitted: entry.submitted, wire })
+  for at, entry in @chains {
+    chain = entry.chain(models, office) catch e { fail @with_place(e, chain_at: at) }
+    chains.push(chain)
   }
 
-  wire = wire_for(@wire, @submitted.wire_size, office) catch e {
-    fail Mistake { message: "group \"{@name}\": {e.message}" }
-  }
-
+  wire = wire_for(@wire, @submitted.wire_size, office) catch e { fail @with_place(e) }
   Group { name: @name, chains, submitted: @submitted, wire }
+}
+
+fn GroupEntry.with_place(self, mistake: Mistake, chain_at: Size? = none) -> Mistake {
+  chain = if chain_at is some(at) { ", chain {at + 1}" } else { "" }
+  Mistake { message: "group \"{@name}\"{chain}: {mistake.message}" }
+}
+
+fn ChainEntry.chain(self, models: Map<Text, WorstCase>, office: Office) -> Chain {
+  claim if succeeds { @describes(result, office) and result.is_made_of(models) }
+  claim succeeds == (@uses_only(models) and can_check_wire(@wire, @submitted.wire_size, office))
+
+  var runs = List<Run>()
+  for model, count in @panels {
+    worst_case = models.get(model)
+      else fail Mistake { message: "\"{model}\" isn't one of the panels" }
+
+    runs.push(Run { model, worst_case, count })
+  }
+
+  wire = wire_for(@wire, @submitted.wire_size, office)
+  Chain { runs, copies: @copies, submitted: @submitted, wire }
 }
 
 fn wire_for(entered: Route?, size_name: Text?, office: Office) -> Wire? {
