@@ -340,3 +340,9 @@ test "a damaged application is refused or checked, and never panics" (position: 
   design = read(source) catch Mistake(_) { return }
   expect report.render(design, design.worksheet()).contains("\nResult: ")
 }
+
+test "of two mistakes among the submitted figures, the first is reported" {
+  fields = wire_json + `, "submitted": {"wire_size": "12 AWG", "wire_amps": 0, "color": 1}`
+  expect mistake_in(wired_example(each(Owner.all).roof_with(fields)))
+    .ends_with(".submitted.wire_amps: must be more than 0")
+}

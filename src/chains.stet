@@ -1,8 +1,8 @@
 // Voltages add along a chain of panels, and currents add across a group's parallel chains.
 import json { Json }
-import ./exact { Exact, Number, has_spare_places }
+import ./exact { Exact, Number, Positive, has_spare_places }
 import ./panel { WorstCase, SafetyFactors, Site }
-import ./wires { Wire }
+import ./wires { Circuit, SubmittedWire, Wire }
 
 pub type Count = Int where it >= 1, "must be at least 1"
 
@@ -10,6 +10,9 @@ pub type Count = Int where it >= 1, "must be at least 1"
 pub data Run { model: Text, worst_case: WorstCase, count: Count }
 
 // What the installer's worksheet says. Any of it may be left out.
+//
+// This and SubmittedGroup each list the wire's three fields. A shared format.Flat record would be
+// read after the other fields, so the mistake that's reported might not be the first in the file.
 pub data SubmittedChain is Json {
   highest_volts: exact.Positive? = none,
   lowest_volts: exact.Positive? = none,
@@ -19,8 +22,8 @@ pub data SubmittedChain is Json {
   wire_amps: exact.Positive? = none,
   drop_volts: exact.Positive? = none,
 }
-  where wire_amps is none or wire_size is not none, "wire_amps needs a wire_size",
-    drop_volts is none or wire_size is not none, "drop_volts needs a wire_size"
+  where has_its_size(wire_amps, wire_size), "wire_amps needs a wire_size",
+    has_its_size(drop_volts, wire_size), "drop_volts needs a wire_size"
 
 pub data SubmittedGroup is Json {
   amps: exact.Positive? = none,
@@ -30,8 +33,21 @@ pub data SubmittedGroup is Json {
   wire_amps: exact.Positive? = none,
   drop_volts: exact.Positive? = none,
 }
-  where wire_amps is none or wire_size is not none, "wire_amps needs a wire_size",
-    drop_volts is none or wire_size is not none, "drop_volts needs a wire_size"
+  where has_its_size(wire_amps, wire_size), "wire_amps needs a wire_size",
+    has_its_size(drop_volts, wire_size), "drop_volts needs a wire_size"
+
+// A figure for a wire can only be checked if the installer says which size it's for.
+fn has_its_size(figure: Positive?, wire_size: Text?) -> Bool {
+  figure is none or wire_size is not none
+}
+
+pub fn SubmittedChain.wire(self) -> SubmittedWire {
+  SubmittedWire { amps: @wire_amps, drop_volts: @drop_volts }
+}
+
+pub fn SubmittedGroup.wire(self) -> SubmittedWire {
+  SubmittedWire { amps: @wire_amps, drop_volts: @drop_volts }
+}
 
 // `copies` is how many chains like this one the group has. Each has its own wire.
 pub data Chain {
@@ -154,6 +170,13 @@ pub fn parallel_amps(chains: [Chain], current: Current) -> Exact {
   var total = Exact.of(0)
   for chain in chains { total = total.plus(chain.amps(current).times(chain.copies)) }
   total
+}
+
+// These two are none if there's no wire.
+pub fn Chain.circuit(self) -> Circuit? { Circuit(try @wire, @amps(:bare), @volts(:lowest)) }
+
+pub fn Group.circuit(self) -> Circuit? {
+  Circuit(try @wire, parallel_amps(@chains, :bare), @lowest_volts())
 }
 
 pub spec fn open_volts_at(runs: [Run], celsius: Number) -> Int {

@@ -2,7 +2,7 @@
 import ./checks { Check, Flag, is_hiding, is_undersizing }
 import ./equipment { Equipment }
 import ./exact { Amount, Exact, Number, product_of, value_of }
-import ./wires { Circuit, Demand, NamedSize }
+import ./wires { Circuit, Demand, NamedSize, SubmittedWire }
 
 // `equipment` is the wire's fuse or breaker, and `needed` is that one's true need.
 pub type WireSheet {
@@ -34,12 +34,11 @@ pub fn WireSheet.new(
   take circuit: Circuit,
   take equipment: Equipment,
   take needed: Exact,
-  submitted_amps: Number?,
-  submitted_drop: Number?,
+  submitted: SubmittedWire = SubmittedWire {},
 ) -> WireSheet {
   claim identical(result.circuit, old circuit)
   claim result.equipment == old equipment and result.needed == old needed
-  claim result.amps.submitted == submitted_amps and result.drop.submitted == submitted_drop
+  claim result.amps.submitted == submitted.amps and result.drop.submitted == submitted.drop_volts
 
   minimum = equipment.wire_minimum(needed)
   in_use = circuit.size_in_use(minimum)
@@ -48,13 +47,13 @@ pub fn WireSheet.new(
   amps = Check {
     value: circuit.capacity(size),
     limit: :at_least(minimum),
-    submitted: submitted_amps,
+    submitted: submitted.amps,
   }
 
   drop = Check {
     value: circuit.drop(size),
     limit: :at_most(circuit.max_drop),
-    submitted: submitted_drop,
+    submitted: submitted.drop_volts,
   }
 
   WireSheet { circuit, equipment, needed, in_use, amps, drop }
@@ -130,7 +129,7 @@ pub fn WireSheet.would_be_hidden_by(self, figure: Exact) -> Bool {
   claim result == @is_hidden_by(figure.value())
 
   if @passes() { return false }
-  a_row_turns(WireSheet(@circuit, @equipment, figure, none, none), self)
+  a_row_turns(WireSheet(@circuit, @equipment, figure), self)
 }
 
 // The same, from PASS to FAIL.
@@ -140,7 +139,7 @@ pub fn WireSheet.would_be_failed_by(self, figure: Exact) -> Bool {
   // If the size in use carries the new minimum, no row can get worse, so the sizes needn't be
   // searched again.
   if @equipment.wire_minimum(figure).is_at_most(@amps.value) { return false }
-  a_row_turns(self, WireSheet(@circuit, @equipment, figure, none, none))
+  a_row_turns(self, WireSheet(@circuit, @equipment, figure))
 }
 
 // Either row passes on the first sheet, and fails on the second.

@@ -27,6 +27,9 @@ pub data Wire {
   submitted_size: NamedSize?,
 } where sizes.size > 0
 
+// What the installer's worksheet says for a wire's two rows, be it a chain's wire or a group's.
+pub data SubmittedWire { amps: Number? = none, drop_volts: Number? = none }
+
 // A wire at work in a chain or a group.
 pub type Circuit {
   pub readonly wire: Wire,

@@ -8,7 +8,7 @@ import ./exact { Exact, Number, product_of, value_of }
 import ./lengths { Counts, are_passing_counts }
 import ./panel { WorstCase, SafetyFactors, Site }
 import ./wire_sheet { Dependents, WireSheet }
-import ./wires { Circuit, Demand, Percent, Wire, WireSize, WireSizes }
+import ./wires { Circuit, Demand, Percent, SubmittedWire, Wire, WireSize, WireSizes }
 import ./chains as wiring { Chain, Count, Current, Group, Run, parallel_amps, series_volts }
 
 // The voltage limits apply to each chain, and the current limit to each group.
@@ -286,22 +286,13 @@ pub fn GroupSheet.submitted_needs(self) -> List<Exact> {
 
 pub fn Worksheet.passes(self) -> Bool { @groups.all(group => group.passes()) }
 
-fn check_chain_wire(chain: Chain, fuses: Equipment) -> Box<WireSheet>? {
-  claim is_chains_wire(result, chain, fuses)
-
-  circuit = Circuit(try chain.wire, chain.amps(:bare), chain.volts(:lowest))
-  needed = chain.amps(:equipment)
-  submitted = chain.submitted
-  Box.of(WireSheet(circuit, fuses, needed, submitted.wire_amps, submitted.drop_volts))
-}
-
-fn check_group_wire(group: Group, breakers: Equipment) -> Box<WireSheet>? {
-  claim is_groups_wire(result, group, breakers)
-
-  circuit = Circuit(try group.wire, parallel_amps(group.chains, :bare), group.lowest_volts())
-  needed = parallel_amps(group.chains, :equipment)
-  submitted = group.submitted
-  Box.of(WireSheet(circuit, breakers, needed, submitted.wire_amps, submitted.drop_volts))
+fn check_wire(
+  take circuit: Circuit?,
+  protection: Equipment,
+  needed: Exact,
+  submitted: SubmittedWire,
+) -> Box<WireSheet>? {
+  Box.of(WireSheet(try circuit, protection, needed, submitted))
 }
 
 fn check_chain(chain: Chain, office: Office) -> ChainSheet {
@@ -316,6 +307,8 @@ fn check_chain(chain: Chain, office: Office) -> ChainSheet {
     submitted_size: submitted.fuse_size,
   }
 
+  needed = chain.amps(:equipment)
+  wire = check_wire(chain.circuit(), fuses, needed, submitted.wire())
   ChainSheet {
     highest_volts: Check {
       value: chain.volts(:highest),
@@ -327,12 +320,8 @@ fn check_chain(chain: Chain, office: Office) -> ChainSheet {
       limit: :at_least(Exact.of(office.min_volts)),
       submitted: submitted.lowest_volts,
     },
-    fuse: Check {
-      value: chain.amps(:equipment),
-      limit: :carried_by(fuses),
-      submitted: submitted.fuse_needed_amps,
-    },
-    wire: check_chain_wire(chain, fuses),
+    fuse: Check { value: needed, limit: :carried_by(fuses), submitted: submitted.fuse_needed_amps },
+    wire,
     counts: lengths.passing_counts(chain, office.min_volts, office.max_volts),
   }
 }
@@ -349,6 +338,8 @@ fn check_group(group: Group, office: Office) -> GroupSheet {
     submitted_size: submitted.breaker_size,
   }
 
+  needed = parallel_amps(group.chains, :equipment)
+  wire = check_wire(group.circuit(), breakers, needed, submitted.wire())
   GroupSheet {
     chains: group.chains.map(chain => check_chain(chain, office)),
     current: Check {
@@ -357,11 +348,11 @@ fn check_group(group: Group, office: Office) -> GroupSheet {
       submitted: submitted.amps,
     },
     breaker: Check {
-      value: parallel_amps(group.chains, :equipment),
+      value: needed,
       limit: :carried_by(breakers),
       submitted: submitted.breaker_needed_amps,
     },
-    wire: check_group_wire(group, breakers),
+    wire,
     equipment_factor: office.safety_factors.equipment,
   }
 }
