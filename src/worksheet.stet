@@ -292,6 +292,15 @@ fn check_wire(
   needed: Exact,
   submitted: SubmittedWire,
 ) -> Box<WireSheet>? {
+  claim (result is none) == (old circuit is none)
+  claim if result is some(rows) and old circuit is some(given) {
+    identical(rows.circuit, given)
+      and rows.equipment == protection
+      and rows.needed == needed
+      and rows.amps.submitted == submitted.amps
+      and rows.drop.submitted == submitted.drop_volts
+  }
+
   Box.of(WireSheet(try circuit, protection, needed, submitted))
 }
 
