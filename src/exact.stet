@@ -191,6 +191,10 @@ pub fn Exact.text(self) -> Text {
   "{sign}{digits[..point]}.{digits[point..end]}"
 }
 
+// These two write every digit too, but no trailing zeros.
+pub fn plain(number: Number) -> Text { number.text().without_trailing_zeros() }
+pub fn in_full(value: Exact) -> Text { value.text().without_trailing_zeros() }
+
 proof fn padding_keeps_the_value(number: Int, width: Int) {
   require number >= 0
 
