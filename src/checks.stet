@@ -1,32 +1,12 @@
 // One line of the worksheet: a value against its limit, and how that's rounded for printing.
 import ./equipment { Equipment, Shortfall }
-import ./exact { Exact, Number, is_within_percent, value_of }
+import ./exact { Exact, Number, value_of }
 import ./panel
 
 pub type Limit = at_most(Exact) | at_least(Exact) | carried_by(Equipment)
 
-// How far a submitted figure may be from the true value, as a percentage of that value.
-pub type Tolerance = exact.Positive where it <= 5, "can't be more than 5"
-
 // `submitted` is the installer's figure for the same value.
 pub data Check { value: Exact, limit: Limit, submitted: Number? }
-
-// What's wrong with a submitted figure.
-pub type Flag =
-  | hides_failure  // It passes, and the true value fails.
-  | hides_breaker_failure  // The breaker passes if it's sized from this figure, and really fails.
-  | hides_wire_failure  // A row of its wire passes if this is taken as the need, and really fails.
-  | needs_larger_size(Shortfall)  // Equipment that's sized from this figure is too small.
-  | false_alarm  // It fails, and the true value passes.
-  | too_favorable  // It looks safer than the true value, but has the same result.
-  | fails_breaker  // The breaker fails if it's sized from this figure, and really passes.
-  | fails_wire  // A row of its wire fails if this is taken as the need, and really passes.
-
-pub fn is_hiding(flag: Flag?) -> Bool {
-  flag == :hides_failure or flag == :hides_breaker_failure or flag == :hides_wire_failure
-}
-
-pub fn is_undersizing(flag: Flag?) -> Bool { flag is some(:needs_larger_size(_)) }
 
 pub spec fn Check.compares(self, value: Int, submitted: Number?) -> Bool {
   @value.value() == value and @submitted == submitted
@@ -81,7 +61,8 @@ fn Limit.margin(self, value: Exact) -> Exact? { @distance(value, try @bound(valu
 pub fn Limit.allows(self, value: Exact) -> Bool {
   claim result == @is_met_by(value.value())
 
-  @margin(value) is some(margin) and Exact.of(0).is_at_most(margin)
+  bound = @bound(value) else return false
+  if self is :at_least(_) { bound.is_at_most(value) } else { value.is_at_most(bound) }
 }
 
 pub fn Check.passes(self) -> Bool {
@@ -131,8 +112,9 @@ pub spec fn Check.is_failed_by(self, figure: Int) -> Bool {
   @meets_its_limit() and not @limit.is_met_by(figure)
 }
 
-pub spec fn Check.hides_its_failure(self) -> Bool {
-  @submitted is some(figure) and @is_hidden_by(value_of(figure))
+// This figure looks safer than the true value.
+pub spec fn Check.is_flattered_by(self, figure: Int) -> Bool {
+  @limit.room(figure, @value.value()) > 0
 }
 
 // The check passes, but this figure would choose too small a size for it.
@@ -142,8 +124,22 @@ pub spec fn Check.is_undersized_by(self, figure: Int) -> Bool {
     and equipment.is_undersized_by(figure, @value.value())
 }
 
-pub spec fn Check.undersizes_its_equipment(self) -> Bool {
-  @submitted is some(figure) and @is_undersized_by(value_of(figure))
+pub fn Check.would_be_hidden_by(self, figure: Exact) -> Bool {
+  claim result == @is_hidden_by(figure.value())
+
+  @limit.allows(figure) and not @passes()
+}
+
+pub fn Check.would_be_failed_by(self, figure: Exact) -> Bool {
+  claim result == @is_failed_by(figure.value())
+
+  not @limit.allows(figure) and @passes()
+}
+
+pub fn Check.would_be_flattered_by(self, figure: Exact) -> Bool {
+  claim result == @is_flattered_by(figure.value())
+
+  @limit.distance(figure, @value).is_positive()
 }
 
 // How the size that this figure would choose falls short. It's none if the check isn't of a size.
@@ -152,46 +148,4 @@ pub fn Check.shortfall(self, figure: Exact) -> Shortfall? {
 
   :carried_by(equipment) = @limit else return none
   equipment.shortfall(figure, @value)
-}
-
-pub fn Check.flag(self) -> Flag? {
-  claim (result == :hides_failure) == @hides_its_failure()
-  claim result != :hides_breaker_failure and result != :hides_wire_failure
-  claim result != :fails_breaker and result != :fails_wire
-  claim is_undersizing(result) == @undersizes_its_equipment()
-  claim (result == :false_alarm) == (@submitted is some(figure) and @is_failed_by(value_of(figure)))
-
-  // No figure that looks safer than the truth goes without some flag.
-  claim if @submitted is some(figure) and @limit.room(value_of(figure), @value.value()) > 0 {
-    result is not none
-  }
-
-  claim if result == :too_favorable {
-    @submitted is some(figure) and @limit.room(value_of(figure), @value.value()) > 0
-  }
-
-  submitted = Exact.of(try @submitted)
-  if @shortfall(submitted) is some(shortfall) { return :needs_larger_size(shortfall) }
-  match (@limit.allows(submitted), @passes()) {
-    (true, false) => :hides_failure
-    (false, true) => :false_alarm
-    else => if @limit.distance(submitted, @value).is_positive() { :too_favorable } else { none }
-  }
-}
-
-pub spec fn Check.is_close_enough(self, tolerance: Tolerance?) -> Bool {
-  tolerance is some(percent)
-    and @submitted is some(figure)
-    and is_within_percent(value_of(figure), percent, @value.value())
-}
-
-// Whether the tolerance spares the submitted figure this flag's line. A figure that hides a failure
-// or leads to too small a size is usually very close, and does no less harm for that.
-pub fn Check.is_excused(self, flag: Flag, tolerance: Tolerance?) -> Bool {
-  claim result == (flag == :too_favorable and @is_close_enough(tolerance))
-
-  flag is :too_favorable
-    and tolerance is some(percent)
-    and @submitted is some(figure)
-    and Exact.of(figure).is_within(percent, @value)
 }

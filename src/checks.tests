@@ -1,17 +1,8 @@
-fn check_of(value: Number, take limit: Limit, submitted: Number? = none) -> Check {
-  Check { value: Exact.of(value), limit, submitted }
-}
+import ./samples { at_least, at_most, check_of, two_fuses }
 
 fn summary(check: Check) -> Text {
   margin = check.printed_margin()?.text() else "none"
   "{check.printed_value().text()} {margin} {check.passes()}"
-}
-
-fn at_most(highest: Number) -> Limit { :at_most(Exact.of(highest)) }
-fn at_least(lowest: Number) -> Limit { :at_least(Exact.of(lowest)) }
-
-fn fuses(submitted_size: Number?) -> Limit {
-  :carried_by(Equipment { kind: :fuse, sizes: [15, 20], largest_allowed: none, submitted_size })
 }
 
 test "values and margins are rounded toward caution" {
@@ -27,26 +18,10 @@ test "rounding doesn't fail a value that passes" {
 }
 
 test "a current is measured against the size in use" {
-  expect summary(check_of(15.004, fuses(none))) == "15.01 4.99 true"
-  expect summary(check_of(15.004, fuses(15))) == "15.01 -0.01 false"
-  expect summary(check_of(15.004, fuses(17))) == "15.01 none false"
-  expect summary(check_of(20.004, fuses(none))) == "20.01 none false"
-}
-
-test "a figure that hides a failure is flagged" {
-  expect check_of(600.001, at_most(600), 600).flag() == :hides_failure
-  expect check_of(199.999, at_least(200), 200).flag() == :hides_failure
-  expect check_of(15.004, fuses(15), 15).flag() == :hides_failure
-  expect check_of(20.004, fuses(none), 20).flag() == :hides_failure
-}
-
-test "other figures are flagged only if they mislead" {
-  expect check_of(599.9, at_most(600), 601).flag() == :false_alarm
-  expect check_of(599.94, at_most(600), 599.9).flag() == :too_favorable
-  expect check_of(610, at_most(600), 605).flag() == :too_favorable
-  expect check_of(210.06, at_least(200), 210.1).flag() == :too_favorable
-  expect check_of(599.94, at_most(600), each(599.94, 600)).flag() is none
-  expect check_of(610, at_most(600)).flag() is none
+  expect summary(check_of(15.004, two_fuses(none))) == "15.01 4.99 true"
+  expect summary(check_of(15.004, two_fuses(15))) == "15.01 -0.01 false"
+  expect summary(check_of(15.004, two_fuses(17))) == "15.01 none false"
+  expect summary(check_of(20.004, two_fuses(none))) == "20.01 none false"
 }
 
 test "a limit can have more places than a number that's entered" {

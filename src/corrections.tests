@@ -1,5 +1,5 @@
 import ./exact { Number }
-import ./samples { example, groups_printed_for, lines_of, with_one_size }
+import ./samples { at_least, at_most, example, groups_printed_for, lines_of, with_one_size }
 
 type Fraction = Int where 0 <= it <= 999_999_999
 type Places = Int where 2 <= it <= 9
@@ -24,7 +24,7 @@ data Case {
 }
 
 // Each figure starts out looking far safer than it is.
-table Figure          | label: Str                | is_chains: Bool | at_first: Str {
+table Field           | label: Str                | is_chains: Bool | at_first: Str {
   highest_volts       | "Chain 1 highest voltage" | true            | "0.000000001"
   lowest_volts        | "Chain 1 lowest voltage"  | true            | "9000"
   fuse_needed_amps    | "Chain 1 fuse"            | true            | "0.000000001"
@@ -49,7 +49,7 @@ fn over(first: Number, second: Number) -> Number {
   first.mul_div_decimal(Number.units(1_000_000_000), second, :ceiling) else panic("they're small")
 }
 
-// One group of two like chains of 10 panels. `figures` are in the order of Figure.all.
+// One group of two like chains of 10 panels. `figures` are in the order of Field.all.
 fn Case.json(self, figures: [Text]) -> Text {
   volts = Number.units((40_000_000_000 + @volts) / @scale.divisor)
   amps = Number.units((9_000_000_000 + @amps) / @scale.divisor)
@@ -61,7 +61,7 @@ fn Case.json(self, figures: [Text]) -> Text {
     group += ", \"breaker_size\": {breaker}"
   }
 
-  for at, figure in Figure.all {
+  for at, figure in Field.all {
     edit fields = if figure.is_chains { chain } else { group }
     fields += ", \"{figure.name.trim_prefix("group_")}\": {figures[at]}"
   }
@@ -86,7 +86,7 @@ fn Case.json(self, figures: [Text]) -> Text {
     """
 }
 
-fn correction_in(worksheet: Str, figure: Figure) -> Text? {
+fn correction_in(worksheet: Str, figure: Field) -> Text? {
   line = try worksheet.lines()
     .first_where(line => line.contains(": {figure.label}: ") and line.contains("It should read "))
   "{(try line.cut_text("It should read ").1).cut(' ').0}"
@@ -94,9 +94,9 @@ fn correction_in(worksheet: Str, figure: Figure) -> Text? {
 
 // Does what the clerk does with a correction: enters it as it's printed, and checks again.
 test "a correction of up to nine places is accepted, and gets no line" (case: Case) {
-  var figures = Figure.all.map(figure => "{figure.at_first}"), entered = List<Figure>()
+  var figures = Field.all.map(figure => "{figure.at_first}"), entered = List<Field>()
   before = groups_printed_for(case.json(figures))
-  for at, figure in Figure.all {
+  for at, figure in Field.all {
     correction = correction_in(before, figure) else panic("every figure is wrong at first")
     if correction.cut('.').1 is some(places) and places.size <= 9 {
       figures[at] = correction
@@ -111,7 +111,8 @@ test "a correction of up to nine places is accepted, and gets no line" (case: Ca
 }
 
 fn corrected(take value: Exact, take limit: checks.Limit) -> Text {
-  correction(Check { value, limit, submitted: none }, Dependents {}).text()
+  check = Check { value, limit, submitted: none }
+  correction(Figure { check }).text()
 }
 
 test "a correction has the fewest places that pass" {

@@ -2,39 +2,39 @@
 part flag_guarantees
 
 import ./chains { Group }
-import ./checks { Flag, Tolerance, is_hiding, is_undersizing }
 import ./corrections
 import ./equipment { Equipment, Shortfall }
 import ./exact { Number, in_full, plain, product_of, value_of }
+import ./flags { Flag, is_hiding, is_undersizing }
 import ./rows { Row, row_blocks, rows_of }
-import ./worksheet { GroupSheet, Office, passes_only_on_paper }
+import ./worksheet { GroupSheet, Office, Tolerance, passes_only_on_paper }
 
 pub fn findings_for(row: Row, tolerance: Tolerance?) -> List<Text> {
-  claim result.any(line => line.starts_with("FAIL: {row.label}: ")) == not row.check.passes()
+  claim result.any(line => line.starts_with("FAIL: {row.label}: ")) == not row.check().passes()
   claim result.any(line => line.starts_with("HIDES A FAILURE: {row.label}: "))
-    == (row.check.submitted is not none and is_hiding(row.flag))
+    == (row.check().submitted is not none and is_hiding(row.flag))
   claim result.any(line => line.starts_with("NEEDS A LARGER SIZE: {row.label}: "))
-    == (row.check.submitted is not none and is_undersizing(row.flag))
+    == (row.check().submitted is not none and is_undersizing(row.flag))
   claim result.any(line => line.starts_with("Note: {row.label}: "))
-    == (row.check.submitted is not none
+    == (row.check().submitted is not none
       and (row.flag is some(:false_alarm | :fails_breaker | :fails_wire)
-        or (row.flag == :too_favorable and not row.check.is_close_enough(tolerance))))
+        or (row.flag == :too_favorable and not row.figure.is_close_enough(tolerance))))
 
   // Apart from the FAIL line, there's one at most.
-  claim result.size <= if row.check.passes() { 1 } else { 2 }
+  claim result.size <= if row.check().passes() { 1 } else { 2 }
 
   var findings = List<Text>()
-  if not row.check.passes() { findings.push("FAIL: {row.label}: {explain_failure(row)}.") }
-  if row.check.submitted is some(figure)
+  if not row.check().passes() { findings.push("FAIL: {row.label}: {explain_failure(row)}.") }
+  if row.check().submitted is some(number)
       and row.flag is some(flag)
-      and not row.check.is_excused(flag, tolerance) {
-    findings.push(flag_line(row, flag, figure))
+      and not row.figure.is_excused(flag, tolerance) {
+    findings.push(flag_line(row, flag, number))
   }
 
   findings
 }
 
-fn flag_line(row: Row, flag: Flag, figure: Number) -> Text {
+fn flag_line(row: Row, flag: Flag, number: Number) -> Text {
   claim not result.starts_with("FAIL: {row.label}: ")
   claim result.starts_with("HIDES A FAILURE: {row.label}: ") == is_hiding(flag)
   claim result.starts_with("NEEDS A LARGER SIZE: {row.label}: ") == is_undersizing(flag)
@@ -54,8 +54,8 @@ fn flag_line(row: Row, flag: Flag, figure: Number) -> Text {
     :fails_wire => ("Note", "would fail the wire check, but the true value passes it")
   }
 
-  submitted = "the submitted {row.amount(plain(figure))}"
-  corrected = row.amount(corrections.correction(row.check, row.dependents).text())
+  submitted = "the submitted {row.amount(plain(number))}"
+  corrected = row.amount(corrections.correction(row.figure).text())
   "{tag}: {row.label}: {submitted} {problem}. It should read {corrected}."
 }
 
@@ -65,7 +65,7 @@ fn explain_shortfall(row: Row, shortfall: Shortfall) -> Text {
 }
 
 fn explain_failure(row: Row) -> Text {
-  match row.check.limit {
+  match row.check().limit {
     :at_most(highest) => "{row.rounded()} is over the limit of {row.amount(in_full(highest))}"
     :at_least(lowest) => "{row.rounded()} is under the minimum of {row.amount(in_full(lowest))}"
     :carried_by(equipment) => explain_equipment_failure(row, equipment)
@@ -73,7 +73,7 @@ fn explain_failure(row: Row) -> Text {
 }
 
 fn explain_equipment_failure(row: Row, equipment: Equipment) -> Text {
-  advice = if equipment.smallest_suitable(row.check.value) is some(size) {
+  advice = if equipment.smallest_suitable(row.check().value) is some(size) {
     "the smallest suitable size is {row.amount(plain(size))}"
   } else if equipment.largest_allowed is some(largest) {
     "no supplied size carries {row.rounded()} within the panels' largest fuse of {row.amount(plain(largest))}"

@@ -17,7 +17,7 @@ pub proof fn passing_only_on_paper_is_flagged(group: Group, office: Office, shee
 
   worksheet.some_figure_hides_the_failure(group, office, sheet)
   at = sheet.chains.find_where(chain => chain.hides_a_failure()) else sheet.chains.size
-  prove row_blocks(sheet)[at].any(row => is_hiding(row.flag) and row.check.submitted is not none)
+  prove row_blocks(sheet)[at].any(row => is_hiding(row.flag) and row.check().submitted is not none)
 }
 
 spec fn warns_of_its_size(row: Row, office: Office) -> Bool {
@@ -98,7 +98,7 @@ proof fn a_misleading_row_warns(office: Office, sheet: GroupSheet, block: Size, 
   require every row in rows_of(sheet) { findings_for(row, office.tolerance_percent) returns _ }
 
   spec row = row_blocks(sheet)[block][at]
-  claim if row.check.submitted is not none and (is_hiding(row.flag) or is_undersizing(row.flag)) {
+  claim if row.check().submitted is not none and (is_hiding(row.flag) or is_undersizing(row.flag)) {
     warns_of_its_size(row, office)
   }
 }
@@ -106,7 +106,7 @@ proof fn a_misleading_row_warns(office: Office, sheet: GroupSheet, block: Size, 
 // A figure that's outside the tolerance gets the same line as with none. So does one that does more
 // than look safer, however close it is.
 pub proof fn a_tolerance_only_drops_a_close_figures_note(row: Row, tolerance: Tolerance) {
-  require not row.check.is_close_enough(tolerance) or row.flag != :too_favorable
+  require not row.figure.is_close_enough(tolerance) or row.flag != :too_favorable
 
   claim findings_for(row, tolerance) == findings_for(row, none)
 }

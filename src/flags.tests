@@ -1,6 +1,27 @@
 // Which line a submitted figure gets. Figures that are tried on a wire are in wire_flags.tests.
 import ./flag_samples { breaker_warning, current_warning, flags_in, fuse_warning, just_over_a_size }
-import ./samples { example, lines_of }
+import ./samples { at_least, at_most, check_of, example, lines_of, two_fuses }
+
+fn flag_of(value: Number, take limit: checks.Limit, submitted: Number? = none) -> Flag? {
+  check = check_of(value, limit, submitted)
+  Figure { check }.flag()
+}
+
+test "a figure that hides a failure is flagged" {
+  expect flag_of(600.001, at_most(600), 600) == :hides_failure
+  expect flag_of(199.999, at_least(200), 200) == :hides_failure
+  expect flag_of(15.004, two_fuses(15), 15) == :hides_failure
+  expect flag_of(20.004, two_fuses(none), 20) == :hides_failure
+}
+
+test "other figures are flagged only if they mislead" {
+  expect flag_of(599.9, at_most(600), 601) == :false_alarm
+  expect flag_of(599.94, at_most(600), 599.9) == :too_favorable
+  expect flag_of(610, at_most(600), 605) == :too_favorable
+  expect flag_of(210.06, at_least(200), 210.1) == :too_favorable
+  expect flag_of(599.94, at_most(600), each(599.94, 600)) is none
+  expect flag_of(610, at_most(600)) is none
+}
 
 // The installer's 32 A × 1.25 is just what a 40 A breaker carries. The true current is 32.001 A.
 test "a submitted current that hides the breaker's failure is flagged" {

@@ -32,13 +32,13 @@ pub proof fn voltage_rows_never_mislead(
   claim if room_above < 0
       and chain.submitted.highest_volts is some(figure)
       and figure <= design.office.max_volts {
-    rows.highest_volts.flag() == :hides_failure
+    Figure.of_volts(rows.highest_volts).flag() == :hides_failure
   }
 
   claim if room_below < 0
       and chain.submitted.lowest_volts is some(figure)
       and figure >= design.office.min_volts {
-    rows.lowest_volts.flag() == :hides_failure
+    Figure.of_volts(rows.lowest_volts).flag() == :hides_failure
   }
 
   wiring.chain_voltages_are_the_worst_case(
@@ -195,22 +195,28 @@ pub spec fn passes_only_on_paper(group: Group, office: Office) -> Bool {
   passes_on_paper(group, office) and not is_sound_group(group, office)
 }
 
-spec fn wire_hides_a_failure(sheet: Box<WireSheet>?, needs: [Exact]) -> Bool {
-  sheet is some(wire) and (wire.amps_hide_a_failure(needs) or wire.drop.hides_its_failure())
+spec fn is_hidden_by_its_figure(check: Check) -> Bool {
+  check.submitted is some(figure) and check.is_hidden_by(value_of(figure))
+}
+
+spec fn wire_hides_a_failure(sheet: Box<WireSheet>?, needs: List<Exact>) -> Bool {
+  sheet is some(wire)
+    and (Figure.of_wire_amps(wire, needs).hides_a_failure()
+      or Figure.of_volts(wire.drop).hides_a_failure())
 }
 
 pub spec fn ChainSheet.hides_a_failure(self) -> Bool {
-  @highest_volts.hides_its_failure()
-    or @lowest_volts.hides_its_failure()
-    or wire_sheet.need_hides_a_failure(@fuse, @wire)
+  Figure.of_volts(@highest_volts).hides_a_failure()
+    or Figure.of_volts(@lowest_volts).hides_a_failure()
+    or Figure.of_need(@fuse, @wire).hides_a_failure()
     or wire_hides_a_failure(@wire, @submitted_needs())
 }
 
 pub proof fn some_figure_hides_the_failure(group: Group, office: Office, sheet: GroupSheet) {
   require sheet.is_for(group, office), passes_only_on_paper(group, office)
 
-  claim sheet.current_hides_a_failure()
-    or wire_sheet.need_hides_a_failure(sheet.breaker, sheet.wire)
+  claim Figure.of_current(sheet).hides_a_failure()
+    or Figure.of_need(sheet.breaker, sheet.wire).hides_a_failure()
     or wire_hides_a_failure(sheet.wire, sheet.submitted_needs())
     or sheet.chains.any(chain => chain.hides_a_failure())
 
@@ -225,18 +231,18 @@ proof fn some_figure_hides_the_groups_own_failure(group: Group, office: Office, 
   require sheet.is_for(group, office), passes_only_on_paper(group, office)
   require group.chains.all(chain => is_sound_chain(chain, office))
 
-  claim sheet.current_hides_a_failure()
-    or wire_sheet.need_hides_a_failure(sheet.breaker, sheet.wire)
+  claim Figure.of_current(sheet).hides_a_failure()
+    or Figure.of_need(sheet.breaker, sheet.wire).hides_a_failure()
     or wire_hides_a_failure(sheet.wire, sheet.submitted_needs())
 
   prove is_groups_wire(sheet.wire, group, breakers_for(group, office))
 
   if not sheet.current.meets_its_limit() {
     // Only its own figure can make the current pass.
-    prove sheet.current.hides_its_failure()
+    prove is_hidden_by_its_figure(sheet.current)
   } else if not sheet.breaker.meets_its_limit() {
     // The breaker's need was submitted, or worked out from the current.
-    prove sheet.current_hides_a_failure() or sheet.breaker.hides_its_failure()
+    prove Figure.of_current(sheet).hides_a_failure() or is_hidden_by_its_figure(sheet.breaker)
   } else if sheet.wire is some(wire) {
     needed = breaker_need_on_paper(group, office)
     prove wire.demand_for(needed) == group_demand(group, office, needed)
@@ -271,12 +277,13 @@ proof fn some_figure_hides_the_wires_failure(sheet: WireSheet, needed: Int) {
   )
 
   claim sheet.circuit.wire.can_meet(really)
-    or sheet.amps.hides_its_failure()
-    or sheet.drop.hides_its_failure()
+    or is_hidden_by_its_figure(sheet.amps)
+    or is_hidden_by_its_figure(sheet.drop)
     or (needed != sheet.needed.value() and sheet.is_hidden_by(needed))
     or (needed != sheet.needed.value()
       and not sheet.amps.passes()
-      and sheet.carries_only_on_paper(needed))
+      and sheet.amps.submitted is some(amps)
+      and sheet.amps.value.value() < sheet.equipment.wire_minimum_for(needed) <= value_of(amps))
 }
 
 // The installer named no size, so they may fit this one, which doesn't carry the true current.
@@ -304,8 +311,8 @@ pub proof fn a_figure_for_too_small_a_fuse_misleads(
   require could_fit_too_small_a_fuse(group.chains[at], office, size)
   require group.chains[at].submitted.fuse_needed_amps is some(figure) and figure <= size
 
-  spec fuse = sheet.chains[at].fuse
-  claim fuse.hides_its_failure() or fuse.undersizes_its_equipment()
+  spec need = Figure.of_need(sheet.chains[at].fuse, sheet.chains[at].wire)
+  claim need.hides_a_failure() or need.only_undersizes()
 }
 
 pub proof fn a_figure_for_too_small_a_breaker_misleads(

@@ -3,15 +3,15 @@
 import printf
 import unicode
 import ./chains { Chain, Group }
-import ./checks { Flag, Tolerance, is_hiding, is_undersizing }
 import ./drop_lengths
 import ./exact { Number, in_full, plain, spells }
 import ./findings { findings_for }
+import ./flags { Flag, is_hiding, is_undersizing }
 import ./lengths { Counts }
 import ./panel { WorstCase }
 import ./rows { Row, rows_of }
 import ./wire_sheet { WireSheet }
-import ./worksheet { Design, GroupSheet, Worksheet }
+import ./worksheet { Design, GroupSheet, Tolerance, Worksheet }
 
 pub fn render(design: Design, sheet: Worksheet) -> Text {
   proved require sheet.is_for(design)
@@ -174,24 +174,24 @@ spec fn is_amount(row: Row, cell: [u8], value: Int) -> Bool {
 
 fn cells_of(row: Row) -> List<Text> {
   claim result.size == 7 and result[0] == row.label
-  claim spells(result[1], row.check.value.value())
-  claim is_amount(row, result[2], row.check.printed_value().value())
-  claim if row.check.printed_margin() is some(margin) {
+  claim spells(result[1], row.check().value.value())
+  claim is_amount(row, result[2], row.check().printed_value().value())
+  claim if row.check().printed_margin() is some(margin) {
     is_amount(row, result[4], margin.value())
   } else {
     result[4] == "-"
   }
 
-  claim result[5] == if row.check.passes() { "PASS" } else { "FAIL" }
+  claim result[5] == if row.check().passes() { "PASS" } else { "FAIL" }
 
   [
     row.label,
-    row.check.value.text(),
+    row.check().value.text(),
     row.rounded(),
     limit_cell(row),
-    if row.check.printed_margin() is some(margin) { row.amount(margin.text()) } else { "-" },
-    verdict(row.check.passes()),
-    if row.check.submitted is some(figure) { row.amount(plain(figure)) } else { "-" },
+    if row.check().printed_margin() is some(margin) { row.amount(margin.text()) } else { "-" },
+    verdict(row.check().passes()),
+    if row.check().submitted is some(figure) { row.amount(plain(figure)) } else { "-" },
   ]
 }
 
@@ -201,8 +201,8 @@ pub proof fn a_flag_never_changes_its_row(row: Row, flag: Flag?) {
 }
 
 fn limit_cell(row: Row) -> Text {
-  bound = row.check.limit.bound(row.check.value) else return "no size"
-  kind = match row.check.limit {
+  bound = row.check().limit.bound(row.check().value) else return "no size"
+  kind = match row.check().limit {
     :at_most(_) => "max"
     :at_least(_) => "min"
     :carried_by(_) => "size"

@@ -1,11 +1,13 @@
 // Values that several modules' tests start from.
 import ./application
+import ./checks { Check, Limit }
+import ./equipment { Equipment }
 import ./panel { Panel, SafetyFactors, Site }
 import ./report
 import ./wires { NamedSize, Route, Wire, WireSize }
 import ./chains { Count, Run }
 import ./worksheet { Office }
-import ./exact
+import ./exact { Exact, Number }
 
 pub const typical_panel = Panel {
   voc_volts: 49.5,
@@ -65,6 +67,17 @@ pub fn typical_wire(length_m: exact.Positive, submitted: Str? = none) -> Wire {
     submitted.map(name => NamedSize { name, size: sizes.get(name) else panic("no such size") })
   route = Route { length_m, heat_factor: 1, bundle_factor: 1 }
   Wire { route, sizes: Frozen.of(sizes), max_drop_percent: 2, submitted_size }
+}
+
+pub fn check_of(value: Number, take limit: Limit, submitted: Number? = none) -> Check {
+  Check { value: Exact.of(value), limit, submitted }
+}
+
+pub fn at_most(highest: Number) -> Limit { :at_most(Exact.of(highest)) }
+pub fn at_least(lowest: Number) -> Limit { :at_least(Exact.of(lowest)) }
+
+pub fn two_fuses(submitted_size: Number?) -> Limit {
+  :carried_by(Equipment { kind: :fuse, sizes: [15, 20], largest_allowed: none, submitted_size })
 }
 
 const example_bytes: [u8] = embed "../examples/alder-street.json"

@@ -1,7 +1,7 @@
 // A wire's two checks: what it carries, and how much voltage it drops.
-import ./checks { Check, Flag, is_hiding, is_undersizing }
+import ./checks { Check }
 import ./equipment { Equipment }
-import ./exact { Amount, Exact, Number, product_of, value_of }
+import ./exact { Amount, Exact }
 import ./wires { Circuit, Demand, NamedSize, SubmittedWire }
 
 // `equipment` is the wire's fuse or breaker, and `needed` is that one's true need.
@@ -168,90 +168,4 @@ proof fn the_rows_say_what_turns(first: WireSheet, second: WireSheet) {
   if not wire.can_meet(one) and not wire.can_meet(other) {
     wires.every_failure_shows_one_size(wire, first.in_use, one, second.in_use, other)
   }
-}
-
-// The submitted amps meet the minimum that this need leads to, and the true amps don't.
-pub spec fn WireSheet.carries_only_on_paper(self, need: Int) -> Bool {
-  @amps.submitted is some(figure)
-    and @amps.value.value() < @equipment.wire_minimum_for(need) <= value_of(figure)
-}
-
-// `needs` are the installer's figures for what the wire's fuse or breaker has to carry.
-pub spec fn WireSheet.amps_hide_a_failure(self, needs: [Exact]) -> Bool {
-  @amps.hides_its_failure()
-    or (not @amps.meets_its_limit() and needs.any(need => @carries_only_on_paper(need.value())))
-}
-
-// The submitted amps and a submitted need can pass the row together, though neither would alone.
-pub fn WireSheet.amps_flag(self, needs: [Exact]) -> Flag? {
-  claim is_hiding(result) == @amps_hide_a_failure(needs) and not is_undersizing(result)
-  claim result == if is_hiding(result) { some(:hides_failure) } else { @amps.flag() }
-
-  submitted = Exact.of(try @amps.submitted)
-  hides = not @amps.passes() and needs.any(need => {
-    minimum = @equipment.wire_minimum(need)
-    minimum.is_at_most(submitted) and not minimum.is_at_most(@amps.value)
-  })
-
-  if hides { :hides_failure } else { @amps.flag() }
-}
-
-// `need` is the row of a fuse or a breaker, and `wire` is what that protects.
-pub spec fn need_hides_a_failure(need: Check, wire: Box<WireSheet>?) -> Bool {
-  need.hides_its_failure()
-    or (need.submitted is some(figure)
-      and wire is some(rows)
-      and rows.is_hidden_by(value_of(figure)))
-}
-
-pub spec fn need_only_undersizes(need: Check, wire: Box<WireSheet>?) -> Bool {
-  need.undersizes_its_equipment() and not need_hides_a_failure(need, wire)
-}
-
-// The other rows that are sized from a figure, once it's multiplied by `factor`.
-pub data Dependents {
-  factor: Number = 1,
-  breaker: read Check? = none,
-  wire: read Box<WireSheet>? = none,
-}
-
-pub spec fn Dependents.is_failed_by(self, figure: Number) -> Bool {
-  need = product_of(figure, @factor)
-  (@breaker?.is_failed_by(need) else false) or (@wire?.is_failed_by(need) else false)
-}
-
-// The note for a figure that's too high for its breaker, or else for its wire.
-pub fn Dependents.note(self, figure: Number) -> Flag? {
-  spec need = product_of(figure, @factor)
-  claim result
-    == if @breaker is some(row) and row.is_failed_by(need) {
-      some(:fails_breaker)
-    } else if @wire is some(rows) and rows.is_failed_by(need) {
-      some(:fails_wire)
-    } else {
-      none
-    }
-
-  needed = Exact.product(figure, @factor)
-  if @breaker is some(row) and row.passes() and not row.limit.allows(needed) {
-    return :fails_breaker
-  }
-
-  if @wire is some(rows) and rows.would_be_failed_by(needed) { :fails_wire } else { none }
-}
-
-pub fn need_flag(need: Check, wire: Box<WireSheet>?) -> Flag? {
-  claim is_hiding(result) == need_hides_a_failure(need, wire)
-  claim is_undersizing(result) == need_only_undersizes(need, wire)
-  claim if need.submitted is none { result is none }
-  claim if need.submitted is some(figure) and (need.hides_its_failure() or not is_hiding(result)) {
-    result == (need.flag() else Dependents { wire }.note(figure))
-  }
-
-  flag = need.flag()
-  if is_hiding(flag) { return flag }
-  rows = wire else return flag
-  figure = try need.submitted
-  if rows.would_be_hidden_by(Exact.of(figure)) { return :hides_wire_failure }
-  flag else Dependents { wire }.note(figure)
 }

@@ -2,14 +2,18 @@
 part guarantees, wire_guarantees
 
 import json { Json }
-import ./checks { Check, Flag, Tolerance, is_hiding, is_undersizing }
+import ./checks { Check }
 import ./equipment { Equipment }
 import ./exact { Exact, Number, product_of, value_of }
+import ./flags { Figure }
 import ./lengths { Counts, are_passing_counts }
 import ./panel { WorstCase, SafetyFactors, Site }
-import ./wire_sheet { Dependents, WireSheet }
+import ./wire_sheet { WireSheet }
 import ./wires { Circuit, Demand, Percent, SubmittedWire, Wire, WireSize, WireSizes }
 import ./chains as wiring { Chain, Count, Current, Group, Run, parallel_amps, series_volts }
+
+// How far a submitted figure may be from the true value, as a percentage of that value.
+pub type Tolerance = exact.Positive where it <= 5, "can't be more than 5"
 
 // The voltage limits apply to each chain, and the current limit to each group.
 pub data Office is Json {
@@ -212,52 +216,6 @@ pub fn GroupSheet.currents_pass(self) -> Bool {
     and @current.passes()
     and @breaker.passes()
     and (@wire?.amps.passes() else true)
-}
-
-// The breaker and the wire are sized from the current, so a submitted current can hide a failure in
-// their rows too.
-pub spec fn GroupSheet.current_hides_a_failure(self) -> Bool {
-  @current.hides_its_failure()
-    or (@current.submitted is some(figure)
-      and @breaker.is_hidden_by(product_of(figure, @equipment_factor)))
-    or (@current.submitted is some(figure)
-      and @wire is some(wire)
-      and wire.is_hidden_by(product_of(figure, @equipment_factor)))
-}
-
-// The submitted current would choose too small a size, but hides no failure.
-pub spec fn GroupSheet.current_only_undersizes(self) -> Bool {
-  figure = @current.submitted else return false
-  not @current_hides_a_failure()
-    and (@current.undersizes_its_equipment()
-      or @breaker.is_undersized_by(product_of(figure, @equipment_factor)))
-}
-
-pub fn GroupSheet.current_dependents(self) -> Dependents {
-  // Other claims call this, so they wouldn't notice if it left a row out.
-  claim result.factor == @equipment_factor and result.breaker == @breaker
-  claim identical(result.wire, @wire)
-
-  Dependents { factor: @equipment_factor, breaker: @breaker, wire: @wire }
-}
-
-pub fn GroupSheet.current_flag(self) -> Flag? {
-  claim is_hiding(result) == @current_hides_a_failure()
-  claim is_undersizing(result) == @current_only_undersizes()
-  claim if @current.submitted is none { result is none }
-  claim if @current.submitted is some(figure)
-      and not (is_hiding(result) or is_undersizing(result)) {
-    result == (@current.flag() else @current_dependents().note(figure))
-  }
-
-  flag = @current.flag()
-  if is_hiding(flag) { return flag }
-  figure = try @current.submitted
-  needed = Exact.product(figure, @equipment_factor)
-  if @breaker.limit.allows(needed) and not @breaker.passes() { return :hides_breaker_failure }
-  if @wire is some(wire) and wire.would_be_hidden_by(needed) { return :hides_wire_failure }
-  if @breaker.shortfall(needed) is some(shortfall) { return :needs_larger_size(shortfall) }
-  flag else @current_dependents().note(figure)
 }
 
 // What the installer says that the fuse has to carry.

@@ -1,5 +1,5 @@
 import ./chains as wiring { Count, Run, SubmittedChain, SubmittedGroup }
-import ./samples { steady_run, typical_office, typical_site, typical_wire }
+import ./samples { at_most, steady_run, typical_office, typical_site, typical_wire }
 
 fn group_of(take run: Run, copies: Count = 1) -> Group {
   Group { name: "roof", chains: [Chain { runs: [run], copies }] }
