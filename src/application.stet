@@ -1,9 +1,9 @@
 // Reads the clerk's JSON file into a Design.
 import json { Json }
 import scan
+import ./chains { Chain, Count, Group, Run, SubmittedChain, SubmittedGroup }
 import ./panel { WorstCase, Panel, Site }
 import ./wires { NamedSize, Route, Wire }
-import ./chains as wiring { Chain, Count, Group, Run, SubmittedChain, SubmittedGroup }
 import ./worksheet { Design, Office }
 
 // The message says where the mistake is.

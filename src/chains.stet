@@ -14,24 +14,24 @@ pub data Run { model: Text, worst_case: WorstCase, count: Count }
 // This and SubmittedGroup each list the wire's three fields. A shared format.Flat record would be
 // read after the other fields, so the mistake that's reported might not be the first in the file.
 pub data SubmittedChain is Json {
-  highest_volts: exact.Positive? = none,
-  lowest_volts: exact.Positive? = none,
-  fuse_needed_amps: exact.Positive? = none,
-  fuse_size: exact.Positive? = none,
+  highest_volts: Positive? = none,
+  lowest_volts: Positive? = none,
+  fuse_needed_amps: Positive? = none,
+  fuse_size: Positive? = none,
   wire_size: Text? = none,
-  wire_amps: exact.Positive? = none,
-  drop_volts: exact.Positive? = none,
+  wire_amps: Positive? = none,
+  drop_volts: Positive? = none,
 }
   where has_its_size(wire_amps, wire_size), "wire_amps needs a wire_size",
     has_its_size(drop_volts, wire_size), "drop_volts needs a wire_size"
 
 pub data SubmittedGroup is Json {
-  amps: exact.Positive? = none,
-  breaker_needed_amps: exact.Positive? = none,
-  breaker_size: exact.Positive? = none,
+  amps: Positive? = none,
+  breaker_needed_amps: Positive? = none,
+  breaker_size: Positive? = none,
   wire_size: Text? = none,
-  wire_amps: exact.Positive? = none,
-  drop_volts: exact.Positive? = none,
+  wire_amps: Positive? = none,
+  drop_volts: Positive? = none,
 }
   where has_its_size(wire_amps, wire_size), "wire_amps needs a wire_size",
     has_its_size(drop_volts, wire_size), "drop_volts needs a wire_size"

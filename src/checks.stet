@@ -1,6 +1,6 @@
 // One line of the worksheet: a value against its limit, and how that's rounded for printing.
 import ./equipment { Equipment, Shortfall }
-import ./exact { Exact, Number, value_of }
+import ./exact { Exact, Number, Positive, value_of }
 import ./panel
 
 pub type Limit = at_most(Exact) | at_least(Exact) | carried_by(Equipment)
@@ -80,7 +80,7 @@ pub fn Check.printed_value(self) -> Exact {
 }
 
 // The true value, rounded toward caution.
-pub fn Check.rounded_to(self, step: exact.Positive) -> Exact {
+pub fn Check.rounded_to(self, step: Positive) -> Exact {
   claim 0 <= @limit.room(@value.value(), result.value()) < value_of(step)
   claim result.value() % value_of(step) == 0
 

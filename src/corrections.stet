@@ -1,14 +1,14 @@
 // What the clerk is told to put in place of a flagged figure.
 import ./checks { Check }
 import ./equipment
-import ./exact { Exact, Number, product_of, value_of }
-import ./panel
+import ./exact { Exact, Number, Positive, product_of, value_of }
 import ./flags { Figure }
+import ./panel
 import ./wire_sheet { WireSheet }
 import ./worksheet { Design, GroupSheet }
 
 // From two places to nine, which is the most that can be entered.
-const steps: List<exact.Positive> = [
+const steps: List<Positive> = [
   0.01, 0.001, 0.0001, 0.00001, 0.000001, 0.0000001, 0.00000001, 0.000000001,
 ]
 
@@ -16,7 +16,7 @@ const steps: List<exact.Positive> = [
 // caution can get no other line.
 fn is_usable(rounded: Exact, figure: Figure) -> Bool {
   // The claims below call this, so they wouldn't notice if it allowed too much or too little.
-  claim result == any entered: exact.Positive {
+  claim result == any entered: Positive {
     value_of(entered) == rounded.value() and not figure.fails_a_row_as(entered)
   }
 

@@ -1,10 +1,10 @@
 // The listed lengths that would fail a drop row. A shorter chain has the same current at a lower
 // voltage, so its wires have a lower limit for the same drop.
 import big
+import ./chains { Chain, Count, Current, Group, Run, parallel_amps, series_volts }
 import ./exact { Amount, Exact }
 import ./lengths { Counts, lists }
 import ./wire_sheet { WireSheet }
-import ./chains as wiring { Chain, Count, Current, Group, Run, parallel_amps, series_volts }
 import ./worksheet { ChainSheet, GroupSheet, Office }
 
 // The lowest voltage that a chain needs, for its own drop row and its group's to pass.
@@ -167,7 +167,7 @@ pub proof fn a_listed_length_brings_no_unexpected_failure(
     == (fails_its_drop(again.chains[at].wire) or fails_its_drop(again.wire))
 
   volts = lowest_volts_with(sheet.chains[at], group.chains[at].runs[run_at], count)
-  wiring.a_count_changes_no_current(group, changed, at, run_at, count)
+  chains.a_count_changes_no_current(group, changed, at, run_at, count)
   prove volts == series_volts(changed.chains[at].runs, :lowest)
   prove volts >= 0
   prove fails_its_drop(again.chains[at].wire) == fails_at(sheet.chains[at].wire, volts) by {
@@ -176,7 +176,7 @@ pub proof fn a_listed_length_brings_no_unexpected_failure(
     }
   }
 
-  lowest = wiring.lowest_volts_among(changed.chains)
+  lowest = chains.lowest_volts_among(changed.chains)
   prove parallel_amps(changed.chains, :bare).value() == parallel_amps(group.chains, :bare).value()
   prove parallel_amps(changed.chains, :equipment).value()
     == parallel_amps(group.chains, :equipment).value()

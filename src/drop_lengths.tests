@@ -6,7 +6,7 @@ import ./wires { Wire }
 import ./worksheet { Design }
 
 // Each panel has 32.5 V, of which a wire may drop 0.65 V. From 7 to 12 of them are listed.
-fn chain_of(count: wiring.Count, take wire: Wire? = none) -> Chain {
+fn chain_of(count: Count, take wire: Wire? = none) -> Chain {
   Chain { runs: [steady_run(count, 50, 32.5)], copies: 1, wire }
 }
 

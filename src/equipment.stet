@@ -1,5 +1,5 @@
 // Choosing a fuse or a breaker from the office's standard sizes.
-import ./exact { Exact, Number, value_of }
+import ./exact { Exact, Number, Positive, value_of }
 import ./panel
 
 pub type Kind = fuse | breaker
@@ -7,7 +7,7 @@ pub type Kind = fuse | breaker
 // The sizes may be in any order. `submitted_size` is the one that the installer means to fit.
 pub data Equipment {
   kind: Kind,
-  sizes: List<exact.Positive>,
+  sizes: List<Positive>,
   largest_allowed: Number?,
   submitted_size: Number?,
 }

@@ -15,8 +15,8 @@ pub proof fn voltage_rows_never_mislead(
 
   spec chain = design.groups[group_at].chains[chain_at]
   spec rows = design.worksheet().groups[group_at].chains[chain_at]
-  spec open = wiring.open_volts_at(chain.runs, celsius)
-  spec working = wiring.working_volts_at(chain.runs, celsius)
+  spec open = chains.open_volts_at(chain.runs, celsius)
+  spec working = chains.working_volts_at(chain.runs, celsius)
   spec room_above = value_of(design.office.max_volts) - max(open, working)
   spec room_below = min(open, working) - value_of(design.office.min_volts)
 
@@ -41,7 +41,7 @@ pub proof fn voltage_rows_never_mislead(
     Figure.of_volts(rows.lowest_volts).flag() == :hides_failure
   }
 
-  wiring.chain_voltages_are_the_worst_case(
+  chains.chain_voltages_are_the_worst_case(
     chain.runs, design.site, design.office.safety_factors, celsius,
   )
 }
@@ -99,7 +99,7 @@ pub proof fn the_breaker_needs_the_current_times_the_factor(design: Design, at: 
   claim sheet.breaker.value.value() * 1_000_000_000
     == sheet.current.value.value() * sheet.equipment_factor.units
 
-  wiring.the_factor_applies_to_the_sum(
+  chains.the_factor_applies_to_the_sum(
     design.groups[at].chains,
     design.site,
     design.office.safety_factors,

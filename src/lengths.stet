@@ -1,7 +1,7 @@
 // The chain lengths that would pass the voltage limits.
 import big
-import ./exact { Exact, Number, value_of }
 import ./chains { Chain, Run, Voltage, series_volts }
+import ./exact { Exact, Number, value_of }
 
 // Every count from `fewest` to `most`.
 pub data Counts { fewest: big.Integer, most: big.Integer }

@@ -1,7 +1,7 @@
 // One panel's ratings, and what they become at the site's temperature extremes.
 import big
 import json { Json }
-import ./exact { Exact, Number, has_spare_places }
+import ./exact { Exact, NotNegative, Number, Positive, has_spare_places }
 
 // A dropped minus sign would make a cold panel's voltage look lower than it is, and so would a
 // fraction in place of a percentage. A coefficient of 0 means no correction.
@@ -9,7 +9,7 @@ pub type VoltageCoefficient = Number
   where it <= 0, "can't be positive: is its minus sign missing?",
     it <= -0.05 or it == 0, "must be in percent per °C (-0.05 or below, or 0): is it a fraction?"
 
-pub type CurrentCoefficient = exact.NotNegative
+pub type CurrentCoefficient = NotNegative
   where it >= 0.002 or it == 0,
     "must be in percent per °C (0.002 or above, or 0): is it a fraction?"
 
@@ -19,21 +19,17 @@ pub type SafetyFactor = Number where it >= 1, "must be at least 1"
 
 // A datasheet's ratings, which are for a panel at 25 °C.
 pub data Panel is Json {
-  voc_volts: exact.Positive,
-  vmp_volts: exact.Positive,
-  isc_amps: exact.Positive,
-  max_fuse_amps: exact.Positive,
+  voc_volts: Positive,
+  vmp_volts: Positive,
+  isc_amps: Positive,
+  max_fuse_amps: Positive,
   voc_percent_per_c: VoltageCoefficient,
   vmp_percent_per_c: VoltageCoefficient,
   isc_percent_per_c: CurrentCoefficient,
 } where vmp_volts <= voc_volts, "vmp_volts is above voc_volts"
 
 // The air's extremes, and how much hotter than the air a panel gets in the sun.
-pub data Site is Json {
-  lowest_c: Celsius,
-  highest_c: HighestCelsius,
-  panel_heating_c: exact.NotNegative,
-}
+pub data Site is Json { lowest_c: Celsius, highest_c: HighestCelsius, panel_heating_c: NotNegative }
   where lowest_c <= highest_c, "lowest_c is above highest_c",
     highest_c.units <= Int.max_value() - panel_heating_c.units, "the panels are too hot to add up"
 
@@ -221,7 +217,7 @@ proof fn voltages_never_cross(panel: Panel, site: Site, celsius: Number) {
 }
 
 proof fn rating_follows_its_coefficient(
-  rating: exact.Positive,
+  rating: Positive,
   percent_per_c: Number,
   cold: Number,
   hot: Number,

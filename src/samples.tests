@@ -1,13 +1,13 @@
 // Values that several modules' tests start from.
 import ./application
+import ./chains { Count, Run }
 import ./checks { Check, Limit }
 import ./equipment { Equipment }
+import ./exact { Exact, Number, Positive }
 import ./panel { Panel, SafetyFactors, Site }
 import ./report
 import ./wires { NamedSize, Route, Wire, WireSize }
-import ./chains { Count, Run }
 import ./worksheet { Office }
-import ./exact { Exact, Number }
 
 pub const typical_panel = Panel {
   voc_volts: 49.5,
@@ -36,10 +36,10 @@ pub fn typical_office() -> Office {
 // Panels whose ratings don't change with temperature, so that sums are easy to do by hand.
 pub fn steady_run(
   count: Count,
-  voc_volts: exact.Positive,
-  vmp_volts: exact.Positive,
-  isc_amps: exact.Positive = 10,
-  max_fuse_amps: exact.Positive = 20,
+  voc_volts: Positive,
+  vmp_volts: Positive,
+  isc_amps: Positive = 10,
+  max_fuse_amps: Positive = 20,
 ) -> Run {
   panel = Panel {
     voc_volts,
@@ -57,7 +57,7 @@ pub fn steady_run(
 }
 
 // A wire that keeps all of its rating, and may drop 2%.
-pub fn typical_wire(length_m: exact.Positive, submitted: Str? = none) -> Wire {
+pub fn typical_wire(length_m: Positive, submitted: Str? = none) -> Wire {
   var sizes = Map<Text, WireSize>()
   sizes["8 AWG"] = WireSize { amps: 55, ohms_per_km: 2.55 }
   sizes["12 AWG"] = WireSize { amps: 30, ohms_per_km: 6.5 }

@@ -43,7 +43,7 @@ pub proof fn a_passing_groups_wire_is_safe(group: Group, office: Office, sheet: 
   require sheet.is_for(group, office), sheet.passes()
 
   spec amps = parallel_amps(group.chains, :bare).value()
-  spec volts = wiring.lowest_volts_among(group.chains)
+  spec volts = chains.lowest_volts_among(group.chains)
   claim if group.wire is some(wire) {
     sheet.wire is some(rows) and is_safe_size(wire, rows.in_use.size, sheet.breaker, amps, volts)
   }

@@ -1,23 +1,19 @@
 // Choosing a wire from the office's sizes, by what it has to carry and how much voltage it drops.
 import json { Json }
-import ./exact { Amount, Exact, Number, has_spare_places, thousandths_of, value_of }
+import ./exact { Amount, Exact, Number, Positive, has_spare_places, thousandths_of, value_of }
 import ./panel
 
-pub type WireFactor = exact.Positive where it <= 1, "can't be more than 1"
-pub type Percent = exact.Positive where it <= 100, "can't be more than 100"
+pub type WireFactor = Positive where it <= 1, "can't be more than 1"
+pub type Percent = Positive where it <= 100, "can't be more than 100"
 
-pub data WireSize is Json { amps: exact.Positive, ohms_per_km: exact.Positive }
+pub data WireSize is Json { amps: Positive, ohms_per_km: Positive }
 pub data NamedSize { name: Text, size: WireSize }
 
 // The office's sizes, which every wire shares.
 pub type WireSizes = Frozen<Map<Text, WireSize>>
 
 // How far a wire goes, one way, and how much of its rating heat and bundling leave it.
-pub data Route is Json {
-  length_m: exact.Positive,
-  heat_factor: WireFactor,
-  bundle_factor: WireFactor,
-}
+pub data Route is Json { length_m: Positive, heat_factor: WireFactor, bundle_factor: WireFactor }
 
 // `submitted_size` is the one that the installer means to fit.
 pub data Wire {

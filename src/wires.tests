@@ -7,7 +7,7 @@ fn chosen(take wire: Wire, minimum: Number) -> Text {
   circuit_of(wire).size_in_use(Exact.of(minimum)).name
 }
 
-fn with_sizes(sizes: [(Str, exact.Positive, exact.Positive)]) -> Wire {
+fn with_sizes(sizes: [(Str, Positive, Positive)]) -> Wire {
   var named = Map<Text, WireSize>()
   for (name, amps, ohms_per_km) in sizes { named[name] = WireSize { amps, ohms_per_km } }
   Wire { ..typical_wire(80), sizes: Frozen.of(named) }

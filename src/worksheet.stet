@@ -2,27 +2,27 @@
 part guarantees, wire_guarantees
 
 import json { Json }
+import ./chains { Chain, Count, Current, Group, Run, parallel_amps, series_volts }
 import ./checks { Check }
 import ./equipment { Equipment }
-import ./exact { Exact, Number, product_of, value_of }
+import ./exact { Exact, NotNegative, Number, Positive, product_of, value_of }
 import ./flags { Figure }
 import ./lengths { Counts, are_passing_counts }
 import ./panel { WorstCase, SafetyFactors, Site }
 import ./wire_sheet { WireSheet }
 import ./wires { Circuit, Demand, Percent, SubmittedWire, Wire, WireSize, WireSizes }
-import ./chains as wiring { Chain, Count, Current, Group, Run, parallel_amps, series_volts }
 
 // How far a submitted figure may be from the true value, as a percentage of that value.
-pub type Tolerance = exact.Positive where it <= 5, "can't be more than 5"
+pub type Tolerance = Positive where it <= 5, "can't be more than 5"
 
 // The voltage limits apply to each chain, and the current limit to each group.
 pub data Office is Json {
-  max_volts: exact.Positive,
-  min_volts: exact.NotNegative,
-  max_amps: exact.Positive,
+  max_volts: Positive,
+  min_volts: NotNegative,
+  max_amps: Positive,
   safety_factors: SafetyFactors,
-  fuse_sizes: List<exact.Positive>,
-  breaker_sizes: List<exact.Positive>,
+  fuse_sizes: List<Positive>,
+  breaker_sizes: List<Positive>,
   max_drop_percent: Percent? = none,
   wire_sizes: WireSizes = Frozen.of(Map()),
   tolerance_percent: Tolerance? = none,
@@ -103,7 +103,7 @@ spec fn group_demand(group: Group, office: Office, needed: Int) -> Demand {
   Demand {
     minimum: breakers_for(group, office).wire_minimum_for(needed),
     bare_amps: parallel_amps(group.chains, :bare).value(),
-    lowest_volts: wiring.lowest_volts_among(group.chains),
+    lowest_volts: chains.lowest_volts_among(group.chains),
   }
 }
 
@@ -145,7 +145,7 @@ spec fn is_groups_wire(sheet: Box<WireSheet>?, group: Group, breakers: Equipment
   group.wire is some(wire)
     and identical(rows.circuit.wire, wire)
     and rows.circuit.bare_amps.value() == parallel_amps(group.chains, :bare).value()
-    and rows.circuit.lowest_volts.value() == wiring.lowest_volts_among(group.chains)
+    and rows.circuit.lowest_volts.value() == chains.lowest_volts_among(group.chains)
     and rows.equipment == breakers
     and rows.needed.value() == parallel_amps(group.chains, :equipment).value()
     and rows.amps.submitted == group.submitted.wire_amps

@@ -1,4 +1,4 @@
-import ./chains as wiring { Count, Run, SubmittedChain, SubmittedGroup }
+import ./chains { Count, Run, SubmittedChain, SubmittedGroup }
 import ./samples { at_most, steady_run, typical_office, typical_site, typical_wire }
 
 fn group_of(take run: Run, copies: Count = 1) -> Group {
