@@ -1,13 +1,12 @@
 // The wording of the lines under a table: why a row fails, and what's wrong with its figure.
 part flag_guarantees
 
-import ./chains { Group }
 import ./corrections
 import ./equipment { Equipment, Shortfall }
-import ./exact { Number, in_full, plain, product_of, value_of }
+import ./exact { Number, in_full, plain }
 import ./flags { Flag, is_hiding, is_undersizing }
-import ./rows { Row, row_blocks, rows_of }
-import ./worksheet { GroupSheet, Office, Tolerance, passes_only_on_paper }
+import ./rows { Row }
+import ./worksheet { Tolerance }
 
 pub fn findings_for(row: Row, tolerance: Tolerance?) -> List<Text> {
   claim result.any(line => line.starts_with("FAIL: {row.label}: ")) == not row.check().passes()

@@ -6,7 +6,6 @@ import ./chains { Chain, Count, Current, Group, Run, parallel_amps, series_volts
 import ./checks { Check }
 import ./equipment { Equipment }
 import ./exact { Exact, NotNegative, Number, Positive, product_of, value_of }
-import ./flags { Figure }
 import ./lengths { Counts, are_passing_counts }
 import ./panel { WorstCase, SafetyFactors, Site }
 import ./wire_sheet { WireSheet }
@@ -72,7 +71,7 @@ pub fn Design.new(
   Design { title, site, office, models, groups }
 }
 
-spec fn fuses_for(chain: Chain, office: Office) -> Equipment {
+pub spec fn fuses_for(chain: Chain, office: Office) -> Equipment {
   Equipment {
     kind: :fuse,
     sizes: office.fuse_sizes,
@@ -81,7 +80,7 @@ spec fn fuses_for(chain: Chain, office: Office) -> Equipment {
   }
 }
 
-spec fn breakers_for(group: Group, office: Office) -> Equipment {
+pub spec fn breakers_for(group: Group, office: Office) -> Equipment {
   Equipment {
     kind: :breaker,
     sizes: office.breaker_sizes,
@@ -91,7 +90,7 @@ spec fn breakers_for(group: Group, office: Office) -> Equipment {
 }
 
 // What's asked of the chain's wire, if its fuse has this need.
-spec fn chain_demand(chain: Chain, office: Office, needed: Int) -> Demand {
+pub spec fn chain_demand(chain: Chain, office: Office, needed: Int) -> Demand {
   Demand {
     minimum: fuses_for(chain, office).wire_minimum_for(needed),
     bare_amps: chain.amps(:bare).value(),
@@ -99,7 +98,7 @@ spec fn chain_demand(chain: Chain, office: Office, needed: Int) -> Demand {
   }
 }
 
-spec fn group_demand(group: Group, office: Office, needed: Int) -> Demand {
+pub spec fn group_demand(group: Group, office: Office, needed: Int) -> Demand {
   Demand {
     minimum: breakers_for(group, office).wire_minimum_for(needed),
     bare_amps: parallel_amps(group.chains, :bare).value(),
@@ -109,14 +108,14 @@ spec fn group_demand(group: Group, office: Office, needed: Int) -> Demand {
 
 spec fn is_sound_wire(wire: Wire?, demand: Demand) -> Bool { wire?.can_meet(demand) else true }
 
-spec fn is_sound_chain(chain: Chain, office: Office) -> Bool {
+pub spec fn is_sound_chain(chain: Chain, office: Office) -> Bool {
   series_volts(chain.runs, :highest) <= value_of(office.max_volts)
     and series_volts(chain.runs, :lowest) >= value_of(office.min_volts)
     and fuses_for(chain, office).can_carry(chain.amps(:equipment).value())
     and is_sound_wire(chain.wire, chain_demand(chain, office, chain.amps(:equipment).value()))
 }
 
-spec fn is_sound_group(group: Group, office: Office) -> Bool {
+pub spec fn is_sound_group(group: Group, office: Office) -> Bool {
   opaque
   needed = parallel_amps(group.chains, :equipment).value()
   group.chains.all(chain => is_sound_chain(chain, office))
@@ -140,7 +139,7 @@ spec fn is_chains_wire(sheet: Box<WireSheet>?, chain: Chain, fuses: Equipment) -
     and rows.drop.submitted == chain.submitted.drop_volts
 }
 
-spec fn is_groups_wire(sheet: Box<WireSheet>?, group: Group, breakers: Equipment) -> Bool {
+pub spec fn is_groups_wire(sheet: Box<WireSheet>?, group: Group, breakers: Equipment) -> Bool {
   rows = sheet else return group.wire is none
   group.wire is some(wire)
     and identical(rows.circuit.wire, wire)
