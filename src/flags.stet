@@ -180,7 +180,8 @@ pub spec fn Figure.only_undersizes(self) -> Bool {
       or (@breaker is some(row) and row.is_undersized_by(product_of(number, @factor))))
 }
 
-spec fn Figure.note(self) -> Flag? {
+// The note for a figure that neither hides a failure nor leads to too small a size.
+pub spec fn Figure.note(self) -> Flag? {
   number = try @check.submitted
   need = product_of(number, @factor)
   if @check.is_failed_by(value_of(number)) { return :false_alarm }

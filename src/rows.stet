@@ -87,6 +87,7 @@ spec fn Row.shows(self, label: [u8], unit: [u8], figure: Figure) -> Bool {
     and identical(@figure, figure)
     and is_hiding(@flag) == figure.hides_a_failure()
     and is_undersizing(@flag) == figure.only_undersizes()
+    and (is_hiding(@flag) or is_undersizing(@flag) or @flag == figure.note())
 }
 
 // From `start` on, there are just the wire's two rows, or none if there's no wire.
