@@ -3,6 +3,8 @@ import server/scenarios { CommandResult, run_command, start_command }
 import ./samples { example, replaced, single_spaced, wired_example, with_tolerance }
 
 const example_worksheet: [u8] = embed "../examples/alder-street.txt"
+const wired_application: [u8] = embed "../examples/birch-lane.json"
+const readme: [u8] = embed "../README.md"
 
 fn with_tool(scene: fn()) {
   scenarios.run(main, autostart: false, files: [("alder.json", example())], scene)
@@ -13,6 +15,15 @@ test "the example prints its worksheet, and exits with 1" with scenarios {
   with_tool(() => {
     expect run_command("alder.json") == expected
     expect run_command("-", input: example()) == expected
+  })
+}
+
+test "README.md's example runs as it's shown" with scenarios {
+  input = wired_application.utf8_lossy()
+  with_tool(() => {
+    run = run_command("-", input: input)
+    expect run.exit_code == 1
+    expect readme.contains("```json\n{input}```") and readme.contains("```text\n{run.stdout}```")
   })
 }
 

@@ -82,8 +82,8 @@ pub fn two_fuses(submitted_size: Number?) -> Limit {
 
 const example_bytes: [u8] = embed "../examples/alder-street.json"
 
-// The README's example, with a new value in JSON for each field, as in `("isc_amps", "9.4")`. If
-// several fields share a name, put an enclosing field's first, as in "chains.SR-400".
+// The Alder Street example, with a new value in JSON for each field, as in `("isc_amps", "9.4")`.
+// If several fields share a name, put an enclosing field's first, as in "chains.SR-400".
 pub fn example(values: [(Str, Str)] = []) -> Text {
   with_values(example_bytes.utf8_lossy(), values)
 }
