@@ -31,11 +31,7 @@
     exception is a true value that's too large to enter, which is given unrounded.
 
 ## Other rules
-The owner has settled these:
-
-- Each rating is corrected in a straight line from 25 °C by its own coefficient, and never from a
-  table. The safety factors are part of the input, and no electrical code is built in.
-- The clerk has to say how much hotter than the air a panel gets. Assuming 0 would flatter the design.
+- No electrical code or table of temperature corrections is built in.
 - A panel whose maximum-power voltage works out above its open-circuit voltage, at either extreme, is
   refused as a mistake. A chain of them could pass while it's outside the limits.
 - Every chain has a fuse, even one that's alone in its group, and every group has a breaker. Only
@@ -49,34 +45,17 @@ The owner has settled these:
 - Only the breaker's need is worked out from another submitted figure, the group's current. Chains'
   `fuse_needed_amps` aren't added up to judge the breaker.
 - A value that's exactly on its limit passes, with a margin of 0.00.
-- A wrong submitted figure is only pointed out, and doesn't fail a sound design. But a submitted fuse,
-  breaker or wire size is part of the design, so an unsuitable one fails.
-
-And in detail:
-
-- Rounded values and margins have two decimal places. Limits and submitted figures are printed as
-  they were entered, so against a limit of 600.005 V, a value that prints as 600.01 V can pass. A
-  wire's limits are printed in full, without trailing zeros.
-- A submitted figure gets a note if it looks safer than the true value by more than the office's
-  tolerance, or by any amount if there's none. It also gets one if it would fail a row that the true
-  value passes, however close it is. Otherwise, one that errs toward caution gets none.
-- With no submitted size, a submitted `…_needed_amps` hides a failure only if some size would carry
-  it and none carries the true current. If the true current just needs a larger size than the figure
-  would choose, it gets `NEEDS A LARGER SIZE` in place of its note.
-- So does a group's `amps` that, times the equipment factor, would choose too small a breaker. It's
-  the breaker's row that has to pass, and not the current's. The breaker's need may be submitted too.
-- A figure gets one line at most, and `HIDES A FAILURE` wins: first for its own row, then for the
-  breaker's, and then for the wire's. The last line counts the figures that hide a failure, and then
-  those that lead to too small a size. It leaves out a count of 0.
-- A figure that would turn one of its wire's rows to PASS hides a failure, even if the other row would
-  still fail. The drop's current and its limit always come from the true values.
+- Rounded values and margins have two decimal places. Limits and submitted figures are printed in full,
+  without trailing zeros, so against a limit of 600.005 V, a value that prints as 600.01 V can pass.
+- A group's `amps` can get `NEEDS A LARGER SIZE` even if its own row fails, or the breaker's need is
+  submitted too. It's the breaker's row that has to pass.
+- The last line leaves out a count of 0.
+- A figure that would turn one of its wire's rows gets its line even if the other row fails either way.
 - If a group submits both `amps` and `breaker_needed_amps`, its `wire_amps` is tried against the
   minimum from each, and either can bring `HIDES A FAILURE`. It's counted once.
 - A fuse or breaker row has no margin if nothing suits, or if the submitted size isn't a supplied
   one or is above a panel's largest fuse.
 - In a chain of several models, lengths are listed for each model, with the others left as they are.
-- If a current, fuse, breaker or wire row fails, the list of lengths says that no change of length will
-  cure it. A failed drop row doesn't bring that line.
 - When a length is tried on the drop rows, all of the chain's copies change with it. If another chain is
   too short for the group's drop, every listed length fails it.
 - An office's `max_drop_percent` and `wire_sizes` have their ranges checked even if nothing has a wire.
