@@ -147,6 +147,7 @@ fn a_row_turns(first: WireSheet, second: WireSheet) -> Bool {
   proved require identical(first.circuit, second.circuit), first.equipment == second.equipment
   claim result == first.turns(first.needed.value(), second.needed.value())
 
+  // The claim is about every supplied size, but the code only reads the rows of the two in use.
   proof the_rows_say_what_turns(first, second)
   (first.amps.passes() and not second.amps.passes())
     or (first.drop.passes() and not second.drop.passes())
